@@ -1,0 +1,84 @@
+// Takes a file's path apart, into the pieces that a person can mark.
+import ./formats
+import ./glossary
+
+const digits = ascii_set("0123456789")
+
+// The most pieces that one known word is cut into, which is six for "arm64-v8a".
+const longest_word = 6
+
+pub fn file_name(path: Str) -> Str { path[folder(path).size..] }
+
+// Includes the last slash, and is empty for a file at the top.
+pub fn folder(path: Str) -> Str { path[..(path.bytes.find_last('/') else -1) + 1] }
+
+// Returns the path without its ending, and the ending in lower case, such as "tar.gz" or "".
+pub fn cut_ending(path: Str) -> (Str, Text) {
+  (before, some(last)) = path.cut_last('.') else return (path, "")
+  if not is_ending(last.lower_ascii()) { return (path, "") }
+
+  var stem = before
+  while stem.cut_last('.') is (shorter, some(inner)) and is_known_ending(inner.lower_ascii()) {
+    stem = shorter
+  }
+
+  (stem, path[stem.size + 1..].lower_ascii())
+}
+
+pub fn ending(path: Str) -> Text { cut_ending(path).1 }
+
+pub fn is_known_ending(text: Str) -> Bool { text != "" and formats.format_of(text) != :unknown }
+
+fn is_ending(text: Str) -> Bool {
+  is_word = text != "" and text.bytes.all(c => c is 'a'..='z')
+  has_meaning = glossary.is_machine_word(text) or glossary.usual_stage(text) is not none
+  is_known_ending(text) or (is_word and not has_meaning)
+}
+
+// Cuts text into words, dotted numbers and single separators. A word such as x86_64 stays whole.
+pub fn pieces(text: Str) -> List<Text> {
+  var found = List<Text>(), at = 0
+  while at < text.size {
+    end = processor_word_end(text, at) else piece_end(text, at)
+    found.push(text[at..end])
+    at = end
+  }
+
+  found
+}
+
+pub fn is_separator(piece: Str) -> Bool {
+  piece.size == 1 and not is_letter(piece[0]) and not digits.has(piece[0])
+}
+
+pub fn starts_with_digit(piece: Str) -> Bool { piece.get(0) is some('0'..='9') }
+
+pub fn is_dotted_number(piece: Str) -> Bool { starts_with_digit(piece) and piece.has('.') }
+
+// Every byte outside ASCII counts, so a run of Chinese characters is one word.
+fn is_letter(byte: u8) -> Bool { byte is 'a'..='z' | 'A'..='Z' | 0x80..=0xff }
+
+fn piece_end(text: Str, start: Int) -> Int {
+  var end = start + 1
+  if digits.has(text[start]) {
+    end = text.bytes.skip(start, digits)
+    while text.get(end) == '.' and starts_with_digit(text[end + 1..]) {
+      end = text.bytes.skip(end + 1, digits)
+    }
+  } else if is_letter(text[start]) {
+    while end < text.size and is_letter(text[end]) { end += 1 }
+  }
+
+  end
+}
+
+fn processor_word_end(text: Str, start: Int) -> Int? {
+  var longest: Int? = none, end = start
+  for _ in 0..longest_word {
+    if end == text.size { break }
+    end = piece_end(text, end)
+    if glossary.usual_processor(text[start..end].lower_ascii()) is not none { longest = end }
+  }
+
+  longest
+}

@@ -1,0 +1,71 @@
+fn files(text: Str) -> List<Text> {
+  parse(text).entries
+    .map(entry => if entry.bytes is some(bytes) { "{entry.path}={bytes}" } else { entry.path })
+}
+
+test "plain names, in rows or columns" {
+  expect files("a-1.zip\r\n\n  b-1.zip   c-1.zip\td.exe e.exe\nMy App 2.0.exe")
+    == ["a-1.zip", "b-1.zip", "c-1.zip", "d.exe", "e.exe", "My App 2.0.exe"]
+  expect files("2K\ta.zip\nb.zip  30") == ["a.zip=2048", "b.zip=30"]
+}
+
+test "ls -lR, in English and Chinese" {
+  text = """
+    .:
+    total 8
+    drwxr-xr-x 2 ftp ftp 4096 Jan  8 07:45 1.0
+    lrwxrwxrwx 1 ftp ftp   11 Jan  8 07:45 latest.zip -> 1.0/a.zip
+
+    ./1.0:
+    总用量 12
+    -rw-r--r-- 1 may jun 1200 Mar 14  2025 2025 notes.txt
+    -rw-r--r--. 1 ftp ftp 1.5K 12月  3 10:00 a.zip
+    -rw-r--r-- 1 ftp ftp 77 2026-01-08 07:45:00.000000000 +0800 b.zip
+    """
+  expect files(text) == ["latest.zip", "1.0/2025 notes.txt=1200", "1.0/a.zip=1536", "1.0/b.zip=77"]
+}
+
+test "rsync" {
+  expect files("-rw-r--r--     12,345,678 2026/11/02 09:15:00 2.0/a.exe") == ["2.0/a.exe=12345678"]
+}
+
+test "index pages copied as text" {
+  text = """
+    Index of /tools/
+    File Name  ↓\tFile Size  ↓\tDate  ↓
+    ../
+    old/                 08-Jan-2026 07:45       -
+    nginx 1.0.zip        08-Jan-2026 07:45    5000
+    [   ]\tapache.zip\t2026-01-08 07:45 \t 2M\t 
+    fancy.zip\t1.5 KiB\t2026-01-08 07:45
+    """
+  expect files(text) == ["nginx 1.0.zip=5000", "apache.zip=2097152", "fancy.zip=1536"]
+  expect parse(text).skipped.map(line => (line.line_number, line.reason))
+    == [(1, :heading), (2, :heading), (3, :folder), (4, :folder)]
+}
+
+test "an index page's HTML gives whole names" {
+  text = """
+    <h1>Index of /</h1><pre><a href="?C=N">Name</a><a href="../">../</a>
+    <a href="a%20long%2Bname.zip">a long+n..&gt;</a> 08-Jan-2026 07:45  5000
+    <tr><td><a title="b" href='b&amp;c.zip'>b</a></td><td>1.5 KiB</td><td>2026-01-08 07:45</td></tr>
+    """
+  expect files(text) == ["a long+name.zip=5000", "b&c.zip=1536"]
+}
+
+test "find's folders and repeated names are skipped, and said to be" {
+  listing = parse(".\n./a\n./a/b\n./a/b/c.zip\na/b/c.zip")
+  expect listing.entries == [Entry { path: "a/b/c.zip" }]
+  expect listing.skipped.map(line => line.reason) == [:folder, :folder, :folder, :repeat]
+}
+
+test "a file whose name starts like a heading is still a file" {
+  expect files("Total Commander 11.exe") == ["Total Commander 11.exe"]
+}
+
+test "every line gives a file or is listed as skipped" (lines: List<Text>) {
+  text = lines.join("\n").replace("\u{a0}", " ")
+  listing = parse(text)
+  expect listing.entries.size + listing.skipped.size
+    >= text.lines().count(line => not line.is_blank())
+}

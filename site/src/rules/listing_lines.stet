@@ -1,0 +1,157 @@
+// Reads one line of a listing: from ls, rsync or find, or from an index page or its HTML.
+import html
+import ./names
+import ./sizes
+
+pub table Skip | label: Str {
+  folder       | "a folder"
+  heading      | "a heading"
+  repeat       | "listed twice"
+}
+
+pub type Item = file(path: Text, bytes: Int?) | skipped(Text, Skip)
+
+const blanks = ascii_set(" \t")
+const permission_bytes = ascii_set("-rwxsStT")
+const months = "jan feb mar apr may jun jul aug sep oct nov dec"
+
+const headings: List<Text> = [
+  "index of ", "total ", "总用量 ", "总计 ", "parent directory", "[parentdir]",
+]
+
+pub fn Item.inside(self, folder: Str) -> Item {
+  if self is :file(path, bytes) { :file(folder + path, bytes) } else { self }
+}
+
+fn named(name: Str, bytes: Int? = none) -> Item {
+  if name.ends_with("/") or name is "." | ".." { return :skipped(name, :folder) }
+  :file(name.trim_prefix("./"), bytes)
+}
+
+pub fn from_text(line: Str) -> List<Item> {
+  if is_heading(line.lower_ascii()) { return [:skipped(line, :heading)] }
+  if (from_long_ls(line) else from_index_row(line)) is some(item) { return [item] }
+
+  cells = line.replace("\t", "  ")
+    .split_text("  ")
+    .map(cell => cell.trim().text())
+    .filter(cell => cell != "")
+  if cells is [first, second] {
+    if sizes.parse(second) is some(bytes) { return [named(first, bytes)] }
+    if sizes.parse(first) is some(bytes) { return [named(second, bytes)] }
+  }
+
+  cells.flat_map(cell => names_in(cell))
+}
+
+fn is_heading(line: Str) -> Bool {
+  words = line.words().list()
+  is_like_one =
+    headings.any(start => line.starts_with(start)) or (words.has("name") and words.has("size"))
+  is_like_one and words.all(word => not names.is_known_ending(names.ending(word)))
+}
+
+// One space may be part of a name, as in "Firefox Setup 128.0.exe", unless each word has an ending.
+fn names_in(cell: Str) -> List<Item> {
+  words = cell.words().list()
+  if words.all(word => names.ending(word) != "") {
+    words.map(word => named(word))
+  } else {
+    [named(cell)]
+  }
+}
+
+// Reads "-rw-r--r-- 1 ftp ftp 1234 Jan 8 07:45 name", and rsync's shorter form of it.
+fn from_long_ls(line: Str) -> Item? {
+  words = line.words().list()
+  mode = try words.first()
+  if mode.size < 10 or not mode.bytes[1..10].all(c => permission_bytes.has(c)) { return none }
+  (date_at, name_at) = try find_timestamp(words)
+  name = try line.words_n(name_at + 1).get(name_at)
+  match mode[0] {
+    'd' => :skipped(name, :folder)
+    'l' => named(name.cut_text(" -> ").0)
+    else => named(name, sizes.parse(words[date_at - 1]))
+  }
+}
+
+// Returns where it starts and ends among the words.
+fn find_timestamp(words: [Str]) -> (Int, Int)? {
+  for at in 2..words.size {
+    if is_date(words[at]) {
+      has_zone = words.get(at + 2) is some(zone) and zone.size == 5 and zone[0] is '+' | '-'
+      return (at, at + if has_zone { 3 } else { 2 })
+    }
+
+    // The owner and the group come first, and may be called May or Jun.
+    if at >= 4 and is_month(words[at]) { return (at, at + 3) }
+  }
+
+  none
+}
+
+// Reads a row of an index page, which has the name first, and its size before or after the date.
+fn from_index_row(line: Str) -> Item? {
+  row = without_icon(line)
+  words = row.words().list()
+  date_at = try words.find_last_where(word => is_date(word))
+  if date_at == 0 { return none }
+
+  before = row.cut_last_text(words[date_at]).0.trim()
+  if first_size(words[date_at + 1..]) is some(bytes) { return named(before, bytes) }
+  spaced = before.replace("\t", "  ")
+  (name, size) = spaced.cut_text("  ")
+  named(name, sizes.parse((size else "").trim()))
+}
+
+// Copying Apache's index page brings its icons along, as "[DIR]" or "[   ]".
+fn without_icon(line: Str) -> Str {
+  (icon, some(rest)) = line.cut(']') else return line
+  is_icon = icon.starts_with("[") and icon.size <= 4 and rest.bytes.skip(0, blanks) > 0
+  if is_icon { rest.trim() } else { line }
+}
+
+fn first_size(words: [Str]) -> Int? {
+  for at, word in words {
+    with_unit = "{word} {words.get(at + 1) else ""}"
+    if (sizes.parse(with_unit) else sizes.parse(word)) is some(bytes) { return bytes }
+  }
+
+  none
+}
+
+fn is_month(word: Str) -> Bool {
+  word.ends_with("月") or months.words().any(month => month.equals_no_case_ascii(word))
+}
+
+fn is_date(word: Str) -> Bool {
+  parts = word.split_in(ascii_set("-/"))
+  parts.size == 3 and parts.all(part => part.parse_digits(10) is not none or is_month(part))
+}
+
+// The names come from the links, which are whole even where the page shows them cut short.
+pub fn from_html(line: Str) -> List<Item> {
+  anchors = line.replace("<A ", "<a ").replace("HREF=", "href=")
+  items = anchors.split_text("<a ")[1..].filter_map(anchor => from_anchor(anchor))
+  if items.is_empty() { [:skipped(line, :heading)] } else { items }
+}
+
+fn from_anchor(anchor: Str) -> Item? {
+  value = try anchor.cut_text("href=").1
+  address = html.unescape(match value.get(0) {
+    some('"') => value[1..].cut('"').0
+    some('\'') => value[1..].cut('\'').0
+    else => value.cut_in(ascii_set(" >")).0
+  })
+
+  // What's left is empty for a link that sorts the index.
+  path = address.cut_in(ascii_set("?#")).0
+  if path == "" { return :skipped(address, :heading) }
+  details = without_tags(anchor.cut_text("</").1 else "")
+  named(path.percent_decode() else path, first_size(details.words().list()))
+}
+
+// The markup begins inside a tag.
+fn without_tags(markup: Str) -> Text {
+  markup.split('<').list().map(part => (part.cut('>').1 else "").text()).join(" ")
+}

@@ -1,0 +1,142 @@
+// Lays a pattern over other names, to find the text that stands where its marks do.
+import ./glossary { Glossary }
+import ./names
+import ./pattern { Pattern, Role }
+import ./release { Release }
+
+// No mark stretches over more pieces than this, which keeps the search short for a very long name.
+const widest_mark = 16
+
+// A path without its ending, in pieces. `words` has them in lower case.
+pub data Name { pieces: List<Text>, words: List<Text>, ending: Text }
+
+pub fn Name.new(path: Str) -> Name {
+  (stem, ending) = names.cut_ending(path)
+  pieces = names.pieces(stem)
+  Name { words: pieces.map(piece => piece.lower_ascii()), pieces, ending }
+}
+
+// The text under each mark, as the name spells it.
+pub type Captures = Map<Role, Text>
+
+type Step = literal(Text) | mark(Role, example: Text)
+
+// A pattern that's ready to match. `depth` counts the folders that it reaches up through.
+pub type Template { pub readonly pattern: Pattern, steps: List<Step>, depth: Int }
+
+// Folders above the first mark are left out, so a file matches wherever it's kept.
+pub fn Template.new(pattern: Pattern) -> Template {
+  first_mark = pattern.pieces.find_where(piece => piece.role is not none) else 0
+  start = (pattern.pieces[..first_mark].find_last_where(piece => piece.text == "/") else -1) + 1
+  var steps = List<Step>()
+  for piece in pattern.pieces[start..] {
+    step: Step = match piece.role {
+      some(role) => :mark(role, pattern.marked_text(role))
+      none => :literal(piece.text.lower_ascii())
+    }
+
+    if step is :literal(_) or not steps.has(step) { steps.push(step) }
+  }
+
+  Template { pattern, depth: steps.count(step => step is :literal("/")), steps }
+}
+
+// If the name fits in several ways, this picks the one with the fewest strange words.
+pub fn Template.captures(self, name: Name, words: Glossary) -> Captures? {
+  if not @pattern.has_mark(:release) { return none }
+  var start = name.words.size + 1
+  for _ in 0..=@depth {
+    if start == 0 { return none }
+    start = (name.words[..start - 1].find_last("/") else -1) + 1
+  }
+
+  ways = ways_to_match(@steps, name, start, words).filter(way => @answers_apply(name, way))
+  try ways.min_by(way => count_strange(way, words))
+}
+
+// An answer such as "these are for any processor" was given about one kind of file. It mustn't
+// spread from app-1.0-mac.dmg to app-1.0-windows.zip.
+fn Template.answers_apply(self, name: Name, way: Captures) -> Bool {
+  if @pattern.has_mark(:system) and @pattern.has_mark(:processor) { return true }
+  system = way.get(:system)?.lower_ascii() else ""
+  name.ending == @pattern.ending and system == @pattern.marked_text(:system)
+}
+
+fn count_strange(way: Captures, words: Glossary) -> Int {
+  way.count(
+    (role, text) => role is :system | :processor and not is_known(role, text.lower_ascii(), words)
+  )
+}
+
+fn is_known(role: Role, word: Str, words: Glossary) -> Bool {
+  if role == :system { words.system(word) is not none } else { words.processor(word) is not none }
+}
+
+// It calls itself once for each mark, and there are at most four.
+fn ways_to_match(steps: [Step], name: Name, start: Int, words: Glossary) -> List<Captures> {
+  for offset, step in steps {
+    at = start + offset
+    match step {
+      :literal(word) => if name.words.get(at) != word { return [] }
+      :mark(role, example) => {
+        var ways = List<Captures>()
+        for end in reverse at + 1..=min(at + widest_mark, name.words.size) {
+          if steps.get(offset + 1) is some(:literal(next)) and name.words.get(end) != next {
+            continue
+          }
+
+          if not can_stand_for(name.words[at..end], role, example, words) { continue }
+          for rest in take ways_to_match(steps[offset + 1..], name, end, words) {
+            var way = rest
+            way[role] = name.pieces[at..end].join("")
+            ways.push(way)
+          }
+        }
+
+        return ways
+      }
+    }
+  }
+
+  if start + steps.size == name.words.size { [Map()] } else { [] }
+}
+
+fn can_stand_for(run: [Text], role: Role, example: Str, words: Glossary) -> Bool {
+  if run.has("/") or names.is_separator(run[0]) or names.is_separator(run[run.size - 1]) {
+    return false
+  }
+
+  text = run.join("")
+  match role {
+    :release => (text == example or is_like_a_release(run, example))
+      and Release.parse(text, word => words.stage(word)) is not none
+    :system | :processor => text == example or is_known(role, text, words) or is_new_word(run)
+    :edition => true
+  }
+}
+
+// This stops the release in app-1.0.zip from swallowing the rest of app-1.0-linux-32.zip.
+fn is_like_a_release(run: [Text], example: Str) -> Bool {
+  for at in 1..run.size {
+    if not names.is_separator(run[at - 1]) and run[at].size == 1 { continue }
+    word = run[at]
+    is_allowed = if names.starts_with_digit(word) {
+      is_count = not names.is_separator(run[at - 1]) or run[at - 1] == "."
+      is_count or not glossary.is_machine_word(word)
+    } else {
+      glossary.usual_stage(word) is not none or names.pieces(example).has(word)
+    }
+
+    if not is_allowed { return false }
+  }
+
+  true
+}
+
+// A word such as "kylin" or "sw_64", which the builder can then be asked about.
+fn is_new_word(run: [Text]) -> Bool {
+  is_taken = glossary.is_machine_word(run[0]) or glossary.usual_stage(run[0]) is not none
+  not is_taken
+    and not names.starts_with_digit(run[0])
+    and run.all(piece => piece == "_" or not names.is_separator(piece))
+}

@@ -34,7 +34,7 @@ pub table usual_processor(word: Str) -> Processor? {
 }
 
 // Words that mark a test release wherever they stand in a path.
-pub table stage_flagged_by(word: Str) -> Stage? {
+table stage_flagged_by(word: Str) -> Stage? {
   "nightly" or "snapshot" or "snapshots" or "daily" => :development
   "dev" or "canary" or "unstable" or "experimental" => :development
   "alpha" or "内测" or "内测版"            => :alpha
@@ -43,6 +43,15 @@ pub table stage_flagged_by(word: Str) -> Stage? {
   "insider" or "insiders" or "ea" or "eap" => :preview
   "rc"                                     => :candidate
   else                                     => none
+}
+
+const telling_words: List<Text> = [
+  "alpha", "beta", "nightly", "snapshot", "preview", "测试", "内测", "预览",
+]
+
+// It also looks inside a word, for names such as "AppBeta", and since Chinese has no spaces.
+pub fn hints_at_test(word: Str) -> Bool {
+  stage_flagged_by(word) is not none or telling_words.any(part => word.contains(part))
 }
 
 // These also count words such as the "b" of 3.0b2, which mean nothing away from a number.

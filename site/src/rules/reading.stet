@@ -1,0 +1,135 @@
+// Decides which release and machine a file is for. When in doubt, it gives a problem and not a
+// guess.
+import ./formats
+import ./glossary { Glossary }
+import ./listing { Entry }
+import ./machine { Processor, System, Target }
+import ./matching { Captures, Name, Template }
+import ./names
+import ./pattern { Pattern }
+import ./problem { Problem }
+import ./release { Release }
+
+// What a pattern found in a name. A word is none if the pattern has no mark for it.
+pub data Found {
+  pattern_id: Int,
+  release: Release,
+  system_word: Text?,
+  processor_word: Text?,
+  edition: Text,
+  stage_words: List<Text>,
+}
+
+pub type Outcome = understood(Found, Target) | stuck(Found?, Problem)
+pub data Reading { entry: Entry, outcome: Outcome }
+
+pub fn Reading.found(self) -> Found? {
+  match @outcome {
+    :understood(found, _) => found
+    :stuck(found, _) => found
+  }
+}
+
+pub fn Reading.problem(self) -> Problem? {
+  if @outcome is :stuck(_, problem) { problem } else { none }
+}
+
+pub fn read_all(entries: [Entry], patterns: [Pattern], words: Glossary) -> List<Reading> {
+  templates = patterns.map(pattern => Template(pattern))
+  entries.map(entry => Reading { entry, outcome: read_entry(entry, templates, words) })
+}
+
+// The first pattern that understands the whole name wins.
+fn read_entry(entry: Entry, templates: [Template], words: Glossary) -> Outcome {
+  if entry.is_cut_short() { return :stuck(none, :cut_short) }
+  name = Name(entry.path)
+  var closest: Outcome? = none
+  for template in templates {
+    captures = template.captures(name, words) else continue
+    found = interpret(template.pattern.id, captures, name, words) else continue
+    target = find_target(template.pattern, found, name, words) catch problem {
+      if closest is none { closest = :stuck(found, problem) }
+      continue
+    }
+
+    return :understood(found, target)
+  }
+
+  closest else :stuck(none, :no_pattern)
+}
+
+fn interpret(pattern_id: Int, captures: Captures, name: Name, words: Glossary) -> Found? {
+  marked = try Release.parse(try captures.get(:release), word => words.stage(word))
+  flags = test_flags(name.words)
+  Found {
+    pattern_id,
+    release: with_flags(marked, flags, words),
+    system_word: captures.get(:system)?.lower_ascii(),
+    processor_word: captures.get(:processor)?.lower_ascii(),
+    edition: captures.get(:edition) else "",
+    stage_words: marked.suffix.map(part => part.0).filter(word => word != "") + flags,
+  }
+}
+
+// The whole path is searched, since a mark may have missed the "rc1", or a folder may be "nightly".
+fn test_flags(path: [Text]) -> List<Text> {
+  var flags = List<Text>()
+  for at, word in path {
+    is_on_a_number = at > 0 and names.is_dotted_number(path[at - 1])
+    if glossary.hints_at_test(word) or (is_on_a_number and word is "a" | "b" | "m") {
+      flags.push(word)
+    }
+  }
+
+  flags
+}
+
+fn with_flags(marked: Release, flags: [Text], words: Glossary) -> Release {
+  claim result.is_test() == (marked.is_test() or flags.any(flag => words.stage(flag) != :stable))
+
+  if marked.is_test() { return marked }
+  word = flags.first_where(flag => words.stage(flag) != :stable) else return marked
+  marked.flagged(word, words.stage(word))
+}
+
+fn find_target(pattern: Pattern, found: Found, name: Name, words: Glossary) -> Target {
+  system = match found.system_word {
+    some(word) => words.system(word) else fail Problem.strange_system(word)
+    none => pattern.system else fail Problem.no_system
+  }
+
+  if system == :source { return Target { system, processor: :universal } }
+  processor = match found.processor_word {
+    some(word) => words.processor(word) else fail Problem.strange_processor(word)
+    none => pattern.processor else fail Problem.no_processor
+  }
+
+  clash =
+    other_system(system, found, name, words) else other_processor(processor, found, name, words)
+  if clash is some(word) { fail Problem.conflict(word) }
+  Target { system, processor }
+}
+
+// Returns a part of the name that speaks of a different system.
+fn other_system(system: System, found: Found, name: Name, words: Glossary) -> Text? {
+  if system == :other { return none }
+  if formats.system_needed_by(name.ending) is some(needed) and needed != system {
+    return ".{name.ending}"
+  }
+
+  var clues = names.pieces(found.edition.lower_ascii())
+  if found.system_word is none { clues.extend(name.words[..name.words.find_last("/") else 0]) }
+  try clues.first_where(word => words.system(word) is some(named) and named != system)
+}
+
+fn other_processor(processor: Processor, found: Found, name: Name, words: Glossary) -> Text? {
+  clues = if found.processor_word is none {
+    name.words
+  } else {
+    names.pieces(found.edition.lower_ascii())
+  }
+
+  try clues.first_where(
+    word => words.processor(word) is some(named) and named != processor and named != :universal
+  )
+}

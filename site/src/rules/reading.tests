@@ -1,0 +1,82 @@
+import ./guess { guess_pattern }
+import ./pattern { Role }
+
+fn verdict(patterns: [Pattern], path: Str, words: Glossary = Glossary {}) -> Text {
+  match read_all([Entry { path }], patterns, words)[0].outcome {
+    :understood(found, target) => "{found.release.label}, {found.release.stage.name}, {target.system.name}, {target.processor.name}"
+    :stuck(_, problem) => problem.explain()
+  }
+}
+
+fn marked(path: Str, marks: [(Str, Role)]) -> Pattern {
+  var pattern = Pattern.unmarked(1, path)
+  for (text, role) in marks {
+    pattern.toggle(
+      pattern.pieces.find_where(piece => piece.text == text) else panic("no {text}"),
+      role,
+    )
+  }
+
+  pattern
+}
+
+const full: List<Pattern> = [guess_pattern(1, "app-1.0-linux-x64.zip")]
+
+test "a strange word waits for the builder's answer" {
+  path = "app-2.0-kylin-aarch64.deb"
+  expect verdict(full, path) == "Say which system “kylin” means."
+  var words = Glossary {}
+  words.systems["kylin"] = :linux
+  expect verdict(full, path, words: words) == "2.0, stable, linux, arm64"
+}
+
+test "a name with no processor isn't taken to run on all of them" {
+  var pattern = guess_pattern(1, "app-1.0.exe")
+  expect verdict([pattern], "app-2.0.exe") == Problem.no_processor.explain()
+  pattern.processor = :x86
+  expect verdict([pattern], "app-2.0.exe") == "2.0, stable, windows, x86"
+  expect verdict([pattern], "arm64/app-2.0.exe") == Problem.conflict("arm64").explain()
+}
+
+test "an ending, an edition or a folder that names another machine stops the file" {
+  expect verdict(full, "app-2.0-linux-x64.exe") == Problem.conflict(".exe").explain()
+  pattern = Pattern {
+    ..marked("app-1.0-x64-lite.zip", [("1.0", :release), ("x64", :processor), ("lite", :edition)]),
+    system: :windows,
+  }
+
+  expect verdict([pattern], "app-1.0-x64-full.zip") == "1.0, stable, windows, x64"
+  expect verdict([pattern], "app-1.0-x64-full-mac.zip") == Problem.conflict("mac").explain()
+  expect verdict([pattern], "app-1.0-64-arm64.zip") == Problem.conflict("arm64").explain()
+  expect verdict([pattern], "linux/app-1.0-x64-full.zip") == Problem.conflict("linux").explain()
+}
+
+test "a test word counts wherever it is, marked or not" {
+  expect verdict(full, "nightly/app-2.0-linux-x64.zip") == "2.0 nightly, development, linux, x64"
+  expect verdict(full, "2.0b1/app-2.0-linux-x64.zip") == "2.0 b, beta, linux, x64"
+  expect verdict(full, "公开测试版/app-2.0-linux-x64.zip")
+    == "2.0 公开测试版, development, linux, x64"
+  careless =
+    marked("app-2.0rc1-win-x64.zip", [("2.0", :release), ("win", :system), ("x64", :processor)])
+  expect verdict([careless], "app-2.0rc1-win-x64.zip") == "2.0 rc, candidate, windows, x64"
+}
+
+test "the builder can say that a word is only part of the product's name" {
+  path = "Dev-Cpp-6.3-win-x64.zip"
+  expect verdict([guess_pattern(1, path)], path) == "6.3 dev, development, windows, x64"
+  words = Glossary { stable_words: ["dev"] }
+  expect verdict([guess_pattern(1, path)], path, words: words) == "6.3, stable, windows, x64"
+}
+
+test "a later pattern takes a name that an earlier one is stuck on" {
+  own = Pattern { ..guess_pattern(2, "app-1.0-win-portable.zip"), processor: :x64 }
+  expect verdict(full, "app-2.0-win-portable.zip") == "Say which processor “portable” means."
+  expect verdict(full + [own], "app-2.0-win-portable.zip") == "2.0, stable, windows, x64"
+}
+
+expect verdict(full, "app-1.0-linux-x64.ta..>") == Problem.cut_short.explain()
+
+test "no name makes guessing or reading panic" (before: Text, after: Text) {
+  path = "{before}1.2{after}"
+  _ = verdict(full + [guess_pattern(2, path)], path)
+}

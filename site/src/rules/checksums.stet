@@ -1,0 +1,101 @@
+// Pairs downloads with the files that check them. A listing has only names, so this goes by those.
+import ./names
+import ./release { Release }
+
+pub table Method | label: Str {
+  sha256         | "SHA-256"
+  sha512         | "SHA-512"
+  sha1           | "SHA-1"
+  md5            | "MD5"
+  checksum       | "Checksum"
+  signature      | "Signature"
+}
+
+// One that's shared, such as SHA256SUMS, has a line for each of several files.
+pub data Check { path: Text, method: Method, is_shared: Bool }
+
+table method_of_ending(ending: Str) -> Method? {
+  "sha256" or "sha256sum" => :sha256
+  "sha512" or "sha512sum" => :sha512
+  "sha1" or "sha1sum"     => :sha1
+  "md5" or "md5sum"       => :md5
+  "asc" or "sig" or "sign" or "gpg" or "minisig" => :signature
+  else                    => none
+}
+
+const list_names: List<(Text, Method)> = [
+  ("sha256sum", :sha256), ("shasums256", :sha256), ("sha512sum", :sha512), ("sha1sum", :sha1),
+  ("md5sum", :md5), ("checksum", :checksum),
+]
+
+pub fn is_check(path: Str) -> Bool { identify(path) is not none }
+
+// Returns the method, and what's left of the path, which says what is checked.
+fn identify(path: Str) -> (Method, Text)? {
+  (method, subject) = try (by_ending(path) else by_list_name(path))
+  if method != :signature { return (method, subject) }
+
+  // A checksum file's signature vouches for the same downloads as it does.
+  (_, signed) = by_ending(subject) else by_list_name(subject) else return (method, subject)
+  (method, signed)
+}
+
+fn by_ending(path: Str) -> (Method, Text)? {
+  (subject, ending) = path.trim_suffix(".txt").cut_last('.')
+  (try method_of_ending((try ending).lower_ascii()), subject)
+}
+
+fn by_list_name(path: Str) -> (Method, Text)? {
+  name = names.file_name(path).lower_ascii().trim_suffix(".txt").text()
+  if names.is_known_ending(names.ending(name)) { return none }
+  (word, method) = try list_names.first_where(((word, _)) => name.contains(word))
+  (method, names.folder(path) + name.replace("{word}s", "").replace(word, ""))
+}
+
+// `words` are the others in its name, such as "app" and "1.2" for app_1.2_checksums.txt.
+type SharedList { check: Check, words: List<Text>, has_release: Bool }
+
+// `own` is by the path of the file that's checked, and `shared` is by folder.
+pub type Index { own: Map<Text, List<Check>> = Map(), shared: Map<Text, List<SharedList>> = Map() }
+
+pub fn Index.new(paths: [Text]) -> Index {
+  listed = Set.of(paths)
+  var index = Index {}
+  for path in paths {
+    (method, subject) = identify(path) else continue
+    if listed.has(subject) {
+      index.own.get_or_insert(subject, []).push(Check { path, method, is_shared: false })
+    } else if names.ending(subject) == "" {
+      words = words_in(names.file_name(subject))
+      check = Check { path, method, is_shared: true }
+      has_release = words.any(word => names.starts_with_digit(word))
+      index.shared.get_or_insert(names.folder(path), [])
+        .push(SharedList { check, words, has_release })
+    }
+  }
+
+  index
+}
+
+// A file's own checks come first.
+pub fn Index.checks_for(self, path: Str, release: Release) -> List<Check> {
+  var checks: List<Check> = @own.get(path) else []
+  if @shared.get(names.folder(path)) is some(lists) {
+    (in_path, in_release) = (words_in(path), words_in(release.label))
+    for list in lists {
+      if list.covers(in_path, in_release) { checks.push(list.check) }
+    }
+  }
+
+  checks.sorted_by(check => (check.is_shared, Int(check.method)))
+}
+
+// The second test keeps the list for 2.0 away from the files of 2.0-rc1.
+fn SharedList.covers(self, in_path: [Text], in_release: [Text]) -> Bool {
+  if not @words.all(word => in_path.has(word)) { return false }
+  not @has_release or in_release.all(word => words_in(@check.path).has(word))
+}
+
+fn words_in(text: Str) -> List<Text> {
+  names.pieces(text.lower_ascii()).filter(piece => not names.is_separator(piece))
+}

@@ -1,3 +1,10 @@
+import ./catalog { Catalog }
+import ./checksums
+import ./download
+import ./glossary { Glossary }
+import ./guess { guess_pattern }
+import ./listing
+import ./reading
 import ./pattern { Pattern }
 
 // Writes the marks out, as in "app-[release 1.2]-[system linux]".
@@ -8,4 +15,12 @@ pub fn sketch(pattern: Pattern) -> Text {
   })
 
   runs.join("")
+}
+
+// Reads names such as app-1.0-linux-x64.zip.
+pub fn catalog_of(text: Str, held_at: Str = "") -> Catalog {
+  patterns = [guess_pattern(1, "app-1.0-linux-x64.zip")]
+  readings = reading.read_all(listing.parse(text).entries, patterns, Glossary {})
+  expect readings.all(file => file.problem() is none)
+  Catalog(download.downloads_from(readings, checksums.Index([])), held_at: held_at)
 }

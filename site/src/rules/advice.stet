@@ -1,0 +1,81 @@
+// Chooses what a button shows to a visitor.
+import ./catalog { Catalog, Group }
+import ./download { Download }
+import ./machine { Machine, System, is_wrong_for }
+
+// `others` are the same release's other files for this machine. An offer `is_older` if the default
+// release had none.
+pub data Offer { best: Download, others: List<Download>, is_older: Bool }
+
+pub type Advice = offer(Offer) | ask_system | ask_processor(System) | no_build | no_stable_release
+
+pub fn advise(catalog: Catalog, visitor: Machine) -> Advice {
+  // A button never offers a file for the wrong machine, or one from a test release.
+  claim if result is :offer(offer) {
+    is_harmless(offer.best, visitor) and every file in offer.others { is_harmless(file, visitor) }
+  }
+
+  // It offers the newest release that it can, from the default down.
+  claim if result is :offer(offer) and catalog.default_at is some(start) {
+    any at in start..catalog.groups.size {
+      catalog.groups[at].downloads.has(offer.best)
+        and offer.is_older == (at != start)
+        and every newer in start..at { not has_build(catalog.groups[newer], visitor) }
+    }
+  }
+
+  // A visitor whose machine is known leaves with a file if any of those releases has one for it.
+  claim if result is not :offer(_)
+      and visitor.processor is not none
+      and catalog.default_at is some(start) {
+    every at in start..catalog.groups.size { not has_build(catalog.groups[at], visitor) }
+  }
+
+  default_at = catalog.default_at else return :no_stable_release
+  system = visitor.system else return :ask_system
+  for at in default_at..catalog.groups.size {
+    invariant every newer in default_at..at { not has_build(catalog.groups[newer], visitor) }
+
+    group = catalog.groups[at]
+    if group.release.is_test() { continue }
+    files = easiest_first(group.downloads, visitor)
+    if files is [best, ..] {
+      return :offer(Offer { best, others: files[1..], is_older: at != default_at })
+    }
+
+    // Asking is better than falling back to an old universal build.
+    if visitor.processor is none and serves(group, system) { return :ask_processor(system) }
+  }
+
+  :no_build
+}
+
+spec fn is_harmless(file: Download, visitor: Machine) -> Bool {
+  not is_wrong_for(file.target, visitor) and file.release.stage == :stable
+}
+
+spec fn has_build(group: Group, visitor: Machine) -> Bool {
+  group.release.stage == :stable and any file in group.downloads {
+    file.format != :unknown and not is_wrong_for(file.target, visitor)
+  }
+}
+
+fn suits(file: Download, visitor: Machine) -> Bool {
+  file.format != :unknown and file.target.fits(visitor)
+}
+
+fn serves(group: Group, system: System) -> Bool {
+  system.machines().any(visitor => group.downloads.any(file => suits(file, visitor)))
+}
+
+// Installers come before archives. A shorter name is usually the plain edition, and not "-debug".
+fn easiest_first(files: [Download], visitor: Machine) -> List<Download> {
+  claim every file in result { files.has(file) and suits(file, visitor) }
+  claim if result.is_empty() {
+    every file in files { not suits(file, visitor) }
+  }
+
+  files.filter(file => suits(file, visitor)).sorted_by(file => {
+    (Int(file.format), file.target.processor == :universal, file.edition[..], file.name().size)
+  })
+}

@@ -1,3 +1,5 @@
+import ./project { Project }
+import ./survey { Survey }
 import ./catalog { Catalog }
 import ./checksums
 import ./download
@@ -23,4 +25,13 @@ pub fn catalog_of(text: Str, held_at: Str = "") -> Catalog {
   readings = reading.read_all(listing.parse(text).entries, patterns, Glossary {})
   expect readings.all(file => file.problem() is none)
   Catalog(download.downloads_from(readings, checksums.Index([])), held_at: held_at)
+}
+
+pub fn survey_of(project: Project) -> Survey {
+  Survey(
+    listing.parse(project.listing).entries,
+    project.patterns,
+    project.glossary,
+    project.held_at,
+  )
 }

@@ -1,0 +1,27 @@
+// Everything that follows from a listing and its marks, whatever the page's blocks are.
+import ./catalog { Catalog }
+import ./checksums
+import ./download
+import ./glossary { Glossary }
+import ./listing { Entry }
+import ./pattern { Pattern }
+import ./reading { Reading }
+
+// `readings` has one for each entry that isn't a checksum or a signature.
+pub data Survey { entries: List<Entry>, readings: List<Reading>, catalog: Catalog }
+
+pub fn Survey.new(entries: [Entry], patterns: [Pattern], words: Glossary, held_at: Str) -> Survey {
+  readings =
+    reading.read_all(entries.filter(entry => not checksums.is_check(entry.path)), patterns, words)
+  index = checksums.Index(entries.map(entry => entry.path))
+  Survey {
+    entries,
+    catalog: Catalog(download.downloads_from(readings, index), held_at: held_at),
+    readings,
+  }
+}
+
+// The names that no pattern matches.
+pub fn Survey.unread(self) -> List<Text> {
+  @readings.filter(file => file.problem() is some(:no_pattern)).map(file => file.entry.path)
+}

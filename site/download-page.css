@@ -1,0 +1,76 @@
+/* The download page's styles. The export has a copy of this file, and the preview uses it too. */
+.dl-cinnabar { --dl-accent: #b5352a; }
+.dl-jade { --dl-accent: #0d7259; }
+.dl-indigo { --dl-accent: #2d4fa8; }
+.dl-plum { --dl-accent: #7a2a80; }
+.dl-ink { --dl-accent: #2b2f36; }
+
+.dl-page {
+  --dl-muted: #665f57;
+  --dl-line: #e5dfd4;
+  --dl-mono: ui-monospace, "SF Mono", Consolas, "Liberation Mono", monospace;
+  container-type: inline-size;
+  color-scheme: light;
+  border-top: 5px solid var(--dl-accent);
+  background: #fcfaf6;
+  color: #221f1c;
+  font: 16px/1.55 -apple-system, "Segoe UI", Roboto, Arial, "PingFang SC", "Microsoft YaHei", sans-serif;
+  overflow-wrap: anywhere;
+}
+.dl-page :where(h1, h2, h3, p) { margin: 0; }
+.dl-page :where(a) { color: var(--dl-accent); text-underline-offset: 3px; }
+.dl-page :focus-visible { outline: 2px solid var(--dl-accent); outline-offset: 2px; }
+
+.dl-sheet { max-width: 780px; margin: 0 auto; padding: 32px 32px 56px; }
+.dl-mirror { color: var(--dl-accent); font-size: 12px; font-weight: 700; letter-spacing: 0.1em; text-transform: uppercase; }
+.dl-title { font: 700 44px/1.25 Georgia, "Liberation Serif", "Songti SC", serif; }
+.dl-tagline { color: var(--dl-muted); font-size: 18px; }
+.dl-block { margin-top: 32px; }
+.dl-heading { margin-bottom: 10px; font-size: 19px; }
+.dl-note { margin: 10px 0; padding: 8px 12px; border-radius: 8px; background: #fbf0d3; color: #664a06; font-size: 14px; }
+
+.dl-release { display: flex; align-items: center; gap: 8px; margin-top: 14px; font-size: 16px; }
+.dl-label { font-weight: 700; }
+.dl-badge { padding: 0 8px; border-radius: 99px; background: #fbf0d3; color: #664a06; font-size: 12px; font-weight: 700; }
+.dl-count { margin-left: auto; color: var(--dl-muted); font-size: 14px; }
+
+.dl-fold { border-bottom: 1px solid var(--dl-line); }
+.dl-fold > summary { display: flex; align-items: center; gap: 8px; padding: 10px 0; list-style: none; cursor: pointer; }
+.dl-fold > summary::-webkit-details-marker { display: none; }
+.dl-fold > summary::before { content: "+"; width: 14px; color: var(--dl-accent); font-weight: 700; }
+.dl-fold[open] > summary::before { content: "−"; }
+
+.dl-table { width: 100%; border-collapse: collapse; font-size: 14px; line-height: 1.35; }
+.dl-table :is(th, td) { padding: 8px 14px 8px 0; text-align: left; }
+.dl-table th { color: var(--dl-muted); font-size: 12px; white-space: nowrap; }
+.dl-table .dl-size { color: var(--dl-muted); text-align: right; white-space: nowrap; }
+.dl-table .dl-verify { padding-right: 0; text-align: right; }
+.dl-row { border-top: 1px solid var(--dl-line); }
+.dl-machine { width: 130px; white-space: nowrap; }
+.dl-system { font-weight: 700; }
+.dl-processor { color: var(--dl-muted); font-size: 13px; }
+.dl-name { font: 13px var(--dl-mono); text-decoration: none; }
+.dl-name:hover { text-decoration: underline; }
+.dl-check {
+  display: inline-block;
+  margin: 2px 0 2px 6px;
+  padding: 1px 8px;
+  border: 1px solid var(--dl-line);
+  border-radius: 6px;
+  background: white;
+  color: var(--dl-muted);
+  font-size: 12px;
+  text-decoration: none;
+  white-space: nowrap;
+}
+.dl-check:hover { border-color: var(--dl-accent); color: var(--dl-accent); }
+
+@container (max-width: 540px) {
+  .dl-sheet { padding: 24px 18px 40px; }
+  .dl-title { font-size: 34px; }
+  .dl-table thead { display: none; }
+  .dl-row { display: flex; flex-wrap: wrap; align-items: center; gap: 3px; padding: 10px 0; }
+  .dl-table td { padding: 0; }
+  .dl-machine { display: flex; align-items: baseline; gap: 8px; width: 100%; }
+  .dl-file { width: 100%; }
+}

@@ -1,0 +1,55 @@
+// Fills a project's blocks from its catalog, to make the whole page.
+import ../rules/catalog { Catalog }
+import ../rules/project { Block, Content, Project }
+import ./node { Node, words }
+import ./phrases { Phrase, say }
+import ./tables
+
+pub fn compose(project: Project, catalog: Catalog) -> Node {
+  sections = project.blocks.flat_map(block => fill(block, project, catalog))
+  :element(:div, "dl-sheet", [masthead(project)] + sections)
+}
+
+pub fn title_of(project: Project) -> Text {
+  if project.title.is_blank() { say(project.language, :downloads) } else { project.title.trim() }
+}
+
+fn masthead(project: Project) -> Node {
+  var lines = List<Node>()
+  if not project.mirror.is_blank() { lines.push(words(:p, "dl-mirror", project.mirror)) }
+  lines.push(words(:h1, "dl-title", title_of(project)))
+  if not project.tagline.is_blank() { lines.push(words(:p, "dl-tagline", project.tagline)) }
+  :element(:header, "dl-masthead", lines)
+}
+
+// A block that has nothing to show is left off the page, heading and all.
+pub fn fill(block: Block, project: Project, catalog: Catalog) -> List<Node> {
+  language = project.language
+  heading = if block.heading.is_blank() {
+    say(language, usual_heading(block.content, catalog))
+  } else {
+    block.heading
+  }
+
+  match block.content {
+    :file_table(:default) => section(heading, tables.default_table(catalog, language))
+    :file_table(:newer) => section(heading, tables.newer_tables(catalog, language))
+    :archive(has_tests) => section(heading, tables.archive(catalog, has_tests, language))
+    :button | :setup(_) => []
+  }
+}
+
+pub fn usual_heading(content: Content, catalog: Catalog) -> Phrase {
+  match content {
+    :file_table(:default) => :all_files(catalog.default()?.release.label else "…")
+    :file_table(:newer) if catalog.newer().all(group => group.release.is_test()) => :test_releases
+    :file_table(:newer) => :newer_releases
+    :archive(_) => :older_releases
+    :button | :setup(_) => :downloads
+  }
+}
+
+fn section(heading: Str, take body: List<Node>) -> List<Node> {
+  if body.is_empty() { return [] }
+  [:element(:section, "dl-block", [words(:h2, "dl-heading", heading)] + body)]
+}

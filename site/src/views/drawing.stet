@@ -1,0 +1,55 @@
+// Draws the download page's tree inside the builder.
+import widgets/toasts
+import ../output/node { Node, Tag }
+import ../rules/links { Base }
+
+pub view Drawn(nodes: [Node], base: Base) {
+  for at, node in nodes key at {
+    match node {
+      :text(text) => "{text}"
+      :element(tag, class, children) => <Tagged tag={tag} class={class}>
+        <Drawn nodes={children} base={base}/>
+      </Tagged>
+      :link(path, class, children) => {
+        address = base.link_to(path)
+        <a
+          class={class}
+          href={address}
+          on.click.prevent={toasts.show("This link leads to {address}")}
+        >
+          <Drawn nodes={children} base={base}/>
+        </a>
+      }
+      :fold(summary, children) => <Fold summary={summary} inside={children} base={base}/>
+    }
+  }
+}
+
+// An archive may have thousands of rows, so what's inside is only drawn once it's been opened.
+view Fold(summary: [Node], inside: [Node], base: Base) {
+  var was_opened = false
+
+  <details class="dl-fold">
+    <summary on.click={@was_opened = true}><Drawn nodes={summary} base={base}/></summary>
+    if @was_opened { <Drawn nodes={inside} base={base}/> }
+  </details>
+}
+
+view Tagged(tag: Tag, class: Literal, children: view()) {
+  match tag {
+    :div => <div class={class}>children()</div>
+    :header => <header class={class}>children()</header>
+    :section => <section class={class}>children()</section>
+    :h1 => <h1 class={class}>children()</h1>
+    :h2 => <h2 class={class}>children()</h2>
+    :h3 => <h3 class={class}>children()</h3>
+    :p => <p class={class}>children()</p>
+    :span => <span class={class}>children()</span>
+    :table => <table class={class}>children()</table>
+    :thead => <thead class={class}>children()</thead>
+    :tbody => <tbody class={class}>children()</tbody>
+    :tr => <tr class={class}>children()</tr>
+    :th => <th class={class}>children()</th>
+    :td => <td class={class}>children()</td>
+  }
+}

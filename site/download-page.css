@@ -65,6 +65,38 @@
 }
 .dl-check:hover { border-color: var(--dl-accent); color: var(--dl-accent); }
 
+.dl-card { padding: 20px 22px; border: 1px solid var(--dl-line); border-radius: 14px; background: white; box-shadow: 0 6px 20px -12px #4a3a2055; }
+.dl-for { margin-bottom: 10px; color: var(--dl-muted); font-size: 14px; font-weight: 700; }
+.dl-button {
+  display: inline-grid;
+  grid-template-columns: auto 1fr;
+  align-items: center;
+  column-gap: 16px;
+  padding: 13px 26px 13px 20px;
+  border-radius: 10px;
+  background: var(--dl-accent);
+  color: white;
+  line-height: 1.35;
+  text-decoration: none;
+}
+.dl-button::before { content: "↓"; grid-row: span 2; padding: 0 4px 3px; border-bottom: 2px solid; font-size: 24px; line-height: 1; }
+.dl-button:hover { filter: brightness(1.12); }
+.dl-action { font-size: 19px; font-weight: 700; }
+.dl-facts { font-size: 13px; }
+.dl-chosen { margin-top: 10px; }
+.dl-others { margin-top: 14px; padding-top: 10px; border-top: 1px solid var(--dl-line); color: var(--dl-muted); font-size: 13px; }
+.dl-other { display: flex; flex-wrap: wrap; align-items: baseline; column-gap: 8px; }
+.dl-question { font-size: 20px; font-weight: 700; }
+.dl-hint { color: var(--dl-muted); font-size: 14px; }
+.dl-choices { display: flex; flex-wrap: wrap; gap: 6px; margin: 4px 0 10px; }
+.dl-choice { padding: 3px 12px; border: 1px solid var(--dl-accent); border-radius: 8px; background: white; color: var(--dl-accent); font: inherit; cursor: pointer; }
+.dl-choice:hover { background: var(--dl-accent); color: white; }
+.dl-card .dl-choices { gap: 8px; margin-top: 10px; }
+.dl-card .dl-choice { padding: 9px 18px; font-weight: 700; }
+.dl-chooser { font-size: 14px; }
+.dl-chooser .dl-fold { border: 0; }
+.dl-chooser summary { color: var(--dl-muted); }
+
 @container (max-width: 540px) {
   .dl-sheet { padding: 24px 18px 40px; }
   .dl-title { font-size: 34px; }

@@ -1,6 +1,7 @@
 // Fills a project's blocks from its catalog, to make the whole page.
 import ../rules/catalog { Catalog }
 import ../rules/project { Block, Content, Project }
+import ./buttons { button_block }
 import ./node { Node, words }
 import ./phrases { Phrase, say }
 import ./tables
@@ -35,7 +36,8 @@ pub fn fill(block: Block, project: Project, catalog: Catalog) -> List<Node> {
     :file_table(:default) => section(heading, tables.default_table(catalog, language))
     :file_table(:newer) => section(heading, tables.newer_tables(catalog, language))
     :archive(has_tests) => section(heading, tables.archive(catalog, has_tests, language))
-    :button | :setup(_) => []
+    :button => section(block.heading, button_block(project, catalog))
+    :setup(_) => []
   }
 }
 
@@ -51,5 +53,6 @@ pub fn usual_heading(content: Content, catalog: Catalog) -> Phrase {
 
 fn section(heading: Str, take body: List<Node>) -> List<Node> {
   if body.is_empty() { return [] }
-  [:element(:section, "dl-block", [words(:h2, "dl-heading", heading)] + body)]
+  if not heading.is_blank() { body.insert(0, words(:h2, "dl-heading", heading)) }
+  [:element(:section, "dl-block", body)]
 }

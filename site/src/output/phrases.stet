@@ -1,6 +1,7 @@
 // All that the download page says, in each of its languages.
 import ../rules/checksums { Check }
-import ../rules/machine { Processor, System }
+import ../rules/formats { Format }
+import ../rules/machine { Machine, Processor, System }
 import ../rules/project { Language }
 
 pub type Phrase =
@@ -16,6 +17,16 @@ pub type Phrase =
   | file
   | size
   | verify
+  | your_machine(Text)
+  | download(Text)
+  | fell_back(missing: Text, found: Text)
+  | also_here
+  | which_system
+  | which_processor
+  | finding_processor(System)
+  | no_build
+  | no_stable_release
+  | change_machine
 
 pub fn say(language: Language, phrase: Phrase) -> Text {
   pick(language, match phrase {
@@ -34,6 +45,33 @@ pub fn say(language: Language, phrase: Phrase) -> Text {
     :file => ("File", "文件")
     :size => ("Size", "大小")
     :verify => ("Verify", "校验")
+    :your_machine(name) => ("For {name}", "适用于 {name}")
+    :download(what) => ("Download {what}", "下载 {what}")
+    :fell_back(missing, found) => (
+      "{missing} has no build for this machine. {found} is the latest stable release before it that has one.",
+      "{missing} 没有适用于此设备的文件，此前最近的可用稳定版是 {found}。",
+    )
+    :also_here => ("Also for this machine", "同样适用于此设备")
+    :which_system => ("Which system are you on?", "你使用的是哪种系统？")
+    :which_processor => ("Which processor does it have?", "你的设备使用哪种处理器？")
+    :finding_processor(:windows) => (
+      "Open Settings, then System, then About, and read “System type”.",
+      "打开“设置 > 系统 > 系统信息”，查看“系统类型”。",
+    )
+    :finding_processor(:macos) => (
+      "Open the Apple menu, then About This Mac. A chip such as M1 is Apple silicon.",
+      "打开苹果菜单中的“关于本机”。M1 等即为 Apple 芯片。",
+    )
+    :finding_processor(:linux) => (
+      "Run uname -m in a terminal. x86_64 is Intel / AMD 64-bit, and aarch64 is ARM 64-bit.",
+      "在终端运行 uname -m。x86_64 为 Intel / AMD 64 位，aarch64 为 ARM 64 位。",
+    )
+    :finding_processor(_) =>
+      ("Nearly every recent phone is ARM 64-bit.", "近年的手机几乎都是 ARM 64 位。")
+    :no_build =>
+      ("There's no recommended download for this machine.", "暂无适用于此设备的推荐下载。")
+    :no_stable_release => ("There's no stable release yet.", "目前还没有稳定版。")
+    :change_machine => ("Downloading for another machine?", "要为其他设备下载？")
   })
 }
 
@@ -60,6 +98,26 @@ pub fn processor_name(language: Language, system: System, processor: Processor) 
     :riscv64 => (processor.label, processor.label)
     :universal => (processor.label, "通用")
     :other => (processor.label, "其他处理器")
+  })
+}
+
+pub fn machine_name(language: Language, machine: Machine) -> Text {
+  system = machine.system else return pick(language, ("Unknown machine", "未知设备"))
+  processor = machine.processor else return system_name(language, system)
+  "{system_name(language, system)} · {processor_name(language, system, processor)}"
+}
+
+pub fn format_name(language: Language, format: Format) -> Text {
+  pick(language, match format {
+    :installer => ("Installer", "安装程序")
+    :app => ("App", "应用")
+    :disk_image => ("Disk image", "磁盘镜像")
+    :script => ("Install script", "安装脚本")
+    :archive => ("Archive to unpack", "压缩包")
+    :debian => ("Debian or Ubuntu package", "Debian / Ubuntu 软件包")
+    :red_hat => ("RPM package", "RPM 软件包")
+    :program => ("Program", "可执行文件")
+    :unknown => ("File", "文件")
   })
 }
 

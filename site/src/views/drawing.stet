@@ -1,37 +1,46 @@
 // Draws the download page's tree inside the builder.
 import widgets/toasts
 import ../output/node { Node, Tag }
-import ../rules/links { Base }
+import ../state/editor
+import ../state/workspace
 
-pub view Drawn(nodes: [Node], base: Base) {
+pub view Drawn(nodes: [Node]) {
   for at, node in nodes key at {
     match node {
       :text(text) => "{text}"
       :element(tag, class, children) => <Tagged tag={tag} class={class}>
-        <Drawn nodes={children} base={base}/>
+        <Drawn nodes={children}/>
       </Tagged>
       :link(path, class, children) => {
-        address = base.link_to(path)
+        address = editor.base.link_to(path)
         <a
           class={class}
           href={address}
           on.click.prevent={toasts.show("This link leads to {address}")}
         >
-          <Drawn nodes={children} base={base}/>
+          <Drawn nodes={children}/>
         </a>
       }
-      :fold(summary, children) => <Fold summary={summary} inside={children} base={base}/>
+      :only_for(machine, children) => if machine == workspace.visitor { <Drawn nodes={children}/> }
+      :choice(machine, label) => <button
+        type="button"
+        class="dl-choice"
+        on.click={workspace.visit_as(machine)}
+      >
+        {label}
+      </button>
+      :fold(summary, children) => <Fold summary={summary} inside={children}/>
     }
   }
 }
 
 // An archive may have thousands of rows, so what's inside is only drawn once it's been opened.
-view Fold(summary: [Node], inside: [Node], base: Base) {
+view Fold(summary: [Node], inside: [Node]) {
   var was_opened = false
 
   <details class="dl-fold">
-    <summary on.click={@was_opened = true}><Drawn nodes={summary} base={base}/></summary>
-    if @was_opened { <Drawn nodes={inside} base={base}/> }
+    <summary on.click={@was_opened = true}><Drawn nodes={summary}/></summary>
+    if @was_opened { <Drawn nodes={inside}/> }
   </details>
 }
 

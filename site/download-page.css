@@ -97,6 +97,11 @@
 .dl-chooser .dl-fold { border: 0; }
 .dl-chooser summary { color: var(--dl-muted); }
 
+.dl-steps { margin: 0; padding-left: 24px; }
+.dl-steps li { margin: 6px 0; padding-left: 4px; }
+.dl-steps li::marker { color: var(--dl-accent); font-weight: 700; }
+.dl-command { margin: 6px 0 10px; padding: 10px 14px; border-radius: 8px; background: #262320; color: #f4efe6; font: 13px/1.5 var(--dl-mono); white-space: pre-wrap; user-select: all; }
+
 @container (max-width: 540px) {
   .dl-sheet { padding: 24px 18px 40px; }
   .dl-title { font-size: 34px; }

@@ -1,9 +1,11 @@
 // Fills a project's blocks from its catalog, to make the whole page.
 import ../rules/catalog { Catalog }
-import ../rules/project { Block, Content, Project }
+import ../rules/project { Block, Content, Language, Project }
 import ./buttons { button_block }
 import ./node { Node, words }
 import ./phrases { Phrase, say }
+import ../rules/machine { Machine }
+import ./setup { setup_steps }
 import ./tables
 
 pub fn compose(project: Project, catalog: Catalog) -> Node {
@@ -27,7 +29,7 @@ fn masthead(project: Project) -> Node {
 pub fn fill(block: Block, project: Project, catalog: Catalog) -> List<Node> {
   language = project.language
   heading = if block.heading.is_blank() {
-    say(language, usual_heading(block.content, catalog))
+    usual_heading(block.content, catalog, language)
   } else {
     block.heading
   }
@@ -36,19 +38,25 @@ pub fn fill(block: Block, project: Project, catalog: Catalog) -> List<Node> {
     :file_table(:default) => section(heading, tables.default_table(catalog, language))
     :file_table(:newer) => section(heading, tables.newer_tables(catalog, language))
     :archive(has_tests) => section(heading, tables.archive(catalog, has_tests, language))
-    :button => section(block.heading, button_block(project, catalog))
-    :setup(_) => []
+    :button => section(heading, button_block(project, catalog))
+    :setup(steps) => Machine.all.filter_map(visitor => {
+      shown = section(heading, setup_steps(steps, visitor, project, catalog))
+      if shown.is_empty() { none } else { Node.only_for(visitor, shown) }
+    })
   }
 }
 
-pub fn usual_heading(content: Content, catalog: Catalog) -> Phrase {
-  match content {
+pub fn usual_heading(content: Content, catalog: Catalog, language: Language) -> Text {
+  phrase: Phrase = match content {
     :file_table(:default) => :all_files(catalog.default()?.release.label else "…")
     :file_table(:newer) if catalog.newer().all(group => group.release.is_test()) => :test_releases
     :file_table(:newer) => :newer_releases
     :archive(_) => :older_releases
-    :button | :setup(_) => :downloads
+    :setup(steps) => :setting_up(steps.audience)
+    :button => return ""
   }
+
+  say(language, phrase)
 }
 
 fn section(heading: Str, take body: List<Node>) -> List<Node> {

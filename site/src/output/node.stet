@@ -17,6 +17,9 @@ pub type Tag =
   | tr
   | th
   | td
+  | ol
+  | li
+  | pre
 
 // A `fold` is shut until the visitor opens it. A `choice` is a button by which they name their
 // machine, which decides the `only_for` that they see.

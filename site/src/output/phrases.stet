@@ -27,6 +27,7 @@ pub type Phrase =
   | no_build
   | no_stable_release
   | change_machine
+  | setting_up(System?)
 
 pub fn say(language: Language, phrase: Phrase) -> Text {
   pick(language, match phrase {
@@ -71,6 +72,8 @@ pub fn say(language: Language, phrase: Phrase) -> Text {
     :no_build =>
       ("There's no recommended download for this machine.", "暂无适用于此设备的推荐下载。")
     :no_stable_release => ("There's no stable release yet.", "目前还没有稳定版。")
+    :setting_up(none) => ("Getting started", "安装步骤")
+    :setting_up(some(system)) => ("Getting started on {system.label}", "在 {system.label} 上安装")
     :change_machine => ("Downloading for another machine?", "要为其他设备下载？")
   })
 }

@@ -23,7 +23,7 @@ pub fn sketch(pattern: Pattern) -> Text {
 pub fn catalog_of(text: Str, held_at: Str = "") -> Catalog {
   patterns = [guess_pattern(1, "app-1.0-linux-x64.zip")]
   readings = reading.read_all(listing.parse(text).entries, patterns, Glossary {})
-  expect readings.all(file => file.problem() is none)
+  if readings.any(file => file.problem() is not none) { panic("a name has the wrong shape") }
   Catalog(download.downloads_from(readings, checksums.Index([])), held_at: held_at)
 }
 

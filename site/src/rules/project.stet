@@ -1,6 +1,7 @@
 // All that the builder has entered. It's what is saved, and what Undo brings back.
 import json { Json }
 import ./glossary { Glossary }
+import ./links { Base }
 import ./machine { System }
 import ./pattern { Pattern }
 
@@ -44,6 +45,9 @@ pub data Project {
 }
 
 pub Project is Json
+
+// A mistyped address is flagged and stops the export. Meanwhile the preview does without it.
+pub fn Project.base(self) -> Base { Base.parse(@address) else Base.beside_the_files() }
 
 pub fn Project.next_pattern_id(self) -> Int {
   (@patterns.map(pattern => pattern.id).max() else 0) + 1

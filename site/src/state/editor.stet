@@ -1,6 +1,5 @@
 // The project that's being edited, and all that follows from it.
 import ../output/compose { compose }
-import ../rules/links { Base }
 import ../rules/listing
 import ../rules/survey { Survey }
 import ../samples/samples
@@ -10,4 +9,4 @@ pub var project = samples.desktop_app()
 pub live listed = listing.parse(@project.listing)
 pub live survey = Survey(@listed.entries, @project.patterns, @project.glossary, @project.held_at)
 pub live page = compose(@project, @survey.catalog)
-pub live base = Base.parse(@project.address) else Base.beside_the_files()
+pub live base = @project.base()

@@ -60,5 +60,8 @@ view Tagged(tag: Tag, class: Literal, children: view()) {
     :tr => <tr class={class}>children()</tr>
     :th => <th class={class}>children()</th>
     :td => <td class={class}>children()</td>
+    :ol => <ol class={class}>children()</ol>
+    :li => <li class={class}>children()</li>
+    :pre => <pre class={class}>children()</pre>
   }
 }

@@ -46,3 +46,17 @@ test "an unknown visitor answers two questions to reach their file" {
   tab.click(css(".dl-card button", text: "Intel"))
   expect offered(tab) == ["inkstone-2.10.0-macos-x64.dmg"]
 }
+
+test "each visitor gets the setup steps for their own system and file" {
+  tab = open_tab("/")
+  switch_to(tab, "Intel / AMD 32-bit")
+  expect tab.texts(css(".dl-command"))
+    == ["certutil -hashfile inkstone-2.9.0-windows-x86.exe SHA256"]
+  switch_to(tab, "macOS")
+  expect tab.texts(css(".dl-steps li")) == [
+    "Open inkstone-2.10.0-macos-arm64.dmg from your Downloads folder.",
+    "Drag Inkstone into Applications.",
+  ]
+  switch_to(tab, "Hidden")
+  expect tab.count(css(".dl-steps")) == 0
+}

@@ -1,0 +1,29 @@
+// Accounts for every listed file, by looking at the links that the finished page really has.
+import ../rules/checksums
+import ../rules/problem { Problem }
+import ../rules/survey { Survey }
+import ./node { Node, count_links }
+
+// Returns the files that the page doesn't link to, by path, each with the reason.
+pub fn find_unplaced(survey: Survey, page: Node) -> Map<Text, Problem> {
+  // Every listed file is either linked or reported, and never both.
+  claim every entry in survey.entries {
+    result.has(entry.path) == (count_links(page, entry.path) == 0)
+  }
+
+  var linked = Set<Text>()
+  page.collect_links(edit linked)
+  problems = Map.of(survey.readings, file => (file.entry.path, file.problem()))
+
+  var unplaced = Map<Text, Problem>()
+  for entry in survey.entries {
+    if not linked.has(entry.path) { unplaced[entry.path] = reason_for(entry.path, problems) }
+  }
+
+  unplaced
+}
+
+fn reason_for(path: Str, problems: Map<Text, Problem?>) -> Problem {
+  if problems.get(path) is some(some(problem)) { return problem }
+  if checksums.is_check(path) { :checks_nothing } else { :in_no_block }
+}

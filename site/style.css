@@ -5,3 +5,19 @@
 
 /* The exported page has only the browser's own styles under it, so its preview sheds the look's. */
 :where(.dl-page *), :where(.dl-page *)::before, :where(.dl-page *)::after { all: revert; }
+
+:root {
+  --font-sans: -apple-system, "Segoe UI", Roboto, Arial, "PingFang SC", "Microsoft YaHei", sans-serif;
+  --mono: ui-monospace, "SF Mono", Consolas, "Liberation Mono", monospace;
+}
+
+code { font-family: var(--mono); }
+
+.builder.side-by-side { display: grid; grid-template: auto minmax(0, 1fr) / minmax(0, 1fr); height: 100dvh; }
+.half { display: flex; flex-direction: column; min-width: 0; }
+.side-by-side .half { height: 100%; }
+.half > [role="tablist"] { flex: none; margin: 0; padding: 4px 20px 0; }
+.half > [role="tabpanel"] { display: flex; flex: 1; flex-direction: column; gap: 14px; min-height: 0; margin: 0; padding: 18px 20px; overflow: auto; }
+.half hgroup h2 { font-size: 1.1rem; }
+.steps { background: var(--card); }
+.outcomes { background: var(--muted); }

@@ -1,6 +1,23 @@
 // What the builder is looking at. None of it is saved or undone.
 import ../rules/machine { Machine }
 
+pub table Step | label: Str {
+  listing      | "Listing"
+}
+
+pub table Outcome | label: Str {
+  preview         | "Preview"
+}
+
+pub var step = Step.listing
+pub var outcome = Outcome.preview
 pub var visitor = Machine.windows_x64
 
-pub fn visit_as(machine: Machine) { @visitor = machine }
+pub fn go_to(next: Step) { @step = next }
+
+pub fn show(next: Outcome) { @outcome = next }
+
+pub fn visit_as(machine: Machine) {
+  @visitor = machine
+  @outcome = :preview
+}

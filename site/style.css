@@ -21,3 +21,14 @@ code { font-family: var(--mono); }
 .half hgroup h2 { font-size: 1.1rem; }
 .steps { background: var(--card); }
 .outcomes { background: var(--muted); }
+
+/* Each pen's color follows its part of a name through the steps. */
+.role-release { --role: light-dark(#1d56b8, #8db6ff); }
+.role-system { --role: light-dark(#14703f, #6fd39a); }
+.role-processor { --role: light-dark(#a3470a, #ffb074); }
+.role-edition { --role: light-dark(#8034ab, #d6a2f5); }
+.role-release, .role-system, .role-processor, .role-edition { --role-wash: color-mix(in srgb, var(--role) 12%, var(--card)); }
+
+.nudge { display: flex; align-items: center; justify-content: space-between; gap: 12px; padding: 8px 12px; border-radius: 8px; background: light-dark(#fdf3d8, #3a2f12); }
+.nudge button { flex: none; }
+select.unanswered { border-color: #c98a00; background-color: light-dark(#fdf3d8, #3a2f12); }

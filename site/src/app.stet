@@ -8,6 +8,7 @@ import widgets/tooltips
 import ./state/editor
 import ./state/workspace { Outcome, Step }
 import ./views/listing_step { ListingStep }
+import ./views/names_step { NamesStep }
 import ./views/preview { Preview }
 import ./views/top_bar { TopBar }
 
@@ -83,6 +84,7 @@ view Steps() {
     <tabs.Panel id="steps" key={workspace.step}>
       match workspace.step {
         :listing => <ListingStep/>
+        :names => <NamesStep/>
       }
     </tabs.Panel>
   </section>

@@ -3,6 +3,7 @@ import ../rules/machine { Machine }
 
 pub table Step | label: Str {
   listing      | "Listing"
+  names        | "Names"
 }
 
 pub table Outcome | label: Str {

@@ -3,6 +3,7 @@ import uploads
 import widgets/toasts
 import ../rules/listing { Skipped }
 import ../state/editor
+import ./names_step { SuggestBanner }
 
 action load_listing(file: File) {
   queue if running
@@ -41,6 +42,7 @@ pub view ListingStep() {
       "{editor.listed.entries.size.with_noun("file", "files")} found"
     </span>
   </div>
+  <SuggestBanner/>
   if not editor.listed.skipped.is_empty() { <SkippedLines skipped={editor.listed.skipped}/> }
 }
 

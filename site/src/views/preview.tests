@@ -1,10 +1,7 @@
-import test_tabs { BrowserTab, css, open_tab }
+import test_tabs { css, open_tab }
+import ./helpers { offered, switch_to }
 
 with test_tabs
-
-fn switch_to(tab: BrowserTab, label: Str) { tab.click(css(".switch button", text: label)) }
-
-fn offered(tab: BrowserTab) -> List<Text> { tab.texts(css(".dl-card .dl-name")) }
 
 test "the button follows the visitor switch" {
   tab = open_tab("/")

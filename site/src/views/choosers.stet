@@ -1,0 +1,18 @@
+// Fields for a system or a processor, which start out unanswered.
+import ../rules/machine { Processor, System }
+
+pub view SystemChooser(chosen: System?, on.choose: System?, ...select) {
+  <select class.unanswered={chosen is none} value={chosen} on.change={on.choose(value)} ...>
+    <option value="">"Choose…"</option>
+    for system in System.all { <option value={system.name}>{system.label}</option> }
+  </select>
+}
+
+pub view ProcessorChooser(chosen: Processor?, on.choose: Processor?, ...select) {
+  <select class.unanswered={chosen is none} value={chosen} on.change={on.choose(value)} ...>
+    <option value="">"Choose…"</option>
+    for processor in Processor.all {
+      <option value={processor.name}>{processor.label}</option>
+    }
+  </select>
+}

@@ -20,6 +20,8 @@ code { font-family: var(--mono); }
 .half > [role="tabpanel"] { display: flex; flex: 1; flex-direction: column; gap: 14px; min-height: 0; margin: 0; padding: 18px 20px; overflow: auto; }
 .half hgroup h2 { font-size: 1.1rem; }
 .steps { background: var(--card); }
+.step-number { display: grid; place-items: center; width: 20px; height: 20px; border-radius: 50%; background: var(--muted); font-size: 11px; }
+[aria-selected="true"] .step-number { background: var(--primary); color: var(--primary-foreground); }
 .outcomes { background: var(--muted); }
 
 /* Each pen's color follows its part of a name through the steps. */

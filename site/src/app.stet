@@ -11,6 +11,7 @@ import ./views/listing_step { ListingStep }
 import ./views/names_step { NamesStep }
 import ./views/preview { Preview }
 import ./views/top_bar { TopBar }
+import ./views/words_step { WordsStep }
 
 const config = site.Config { base: "./" }
 
@@ -79,12 +80,19 @@ view Steps() {
       selected={workspace.step}
       on.select={workspace.go_to(value)}
     >
-      view label(step) { <span class="step-name">{step.label}</span> }
+      view label(step) {
+        <b class="step-number" aria-hidden="true">"{Int(step) + 1}"</b>
+        <span>{step.label}</span>
+        if step == :words and words_step.unanswered > 0 {
+          <span class="badge warning">"{words_step.unanswered}"</span>
+        }
+      }
     </tabs.Tabs>
     <tabs.Panel id="steps" key={workspace.step}>
       match workspace.step {
         :listing => <ListingStep/>
         :names => <NamesStep/>
+        :words => <WordsStep/>
       }
     </tabs.Panel>
   </section>

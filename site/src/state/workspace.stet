@@ -4,6 +4,7 @@ import ../rules/machine { Machine }
 pub table Step | label: Str {
   listing      | "Listing"
   names        | "Names"
+  words        | "Words"
 }
 
 pub table Outcome | label: Str {

@@ -1,0 +1,41 @@
+import test_tabs { css, open_tab }
+import ./helpers { go_to, offered, open_with, switch_to }
+
+with test_tabs
+
+test "each word is listed with its count of files" {
+  tab = open_with(
+    "inkstone-1.0-WIN-x64.exe inkstone-1.1-win-x64.exe 2rc1/inkstone-2rc1-mac-x64.dmg"
+  )
+  go_to(tab, "Words")
+  expect tab.texts(css(".steps li code")) == ["win", "mac", "x64", "rc"]
+  expect tab.texts(css(".steps li small")) == ["2 files", "1 file", "3 files", "1 file"]
+  expect tab.is_visible("Always a test release")
+}
+
+test "answering for a strange word places its file" {
+  tab = open_tab("/")
+  expect tab.texts(css(".steps .badge")) == ["1"]
+  go_to(tab, "Words")
+  tab.type("Processor for sw_64", "Another processor")
+  expect tab.count(css(".steps .badge")) == 0 and tab.texts(css(".dl-processor")).has("sw_64")
+  tab.type("Processor for sw_64", "Choose…")
+  expect not tab.texts(css(".dl-processor")).has("sw_64")
+}
+
+test "a strange system is offered once it's been named" {
+  tab = open_with("inkstone-1.0-kylin-x64.deb")
+  switch_to(tab, "Linux")
+  expect offered(tab) == []
+  go_to(tab, "Words")
+  tab.type("System for kylin", "Linux")
+  expect offered(tab) == ["inkstone-1.0-kylin-x64.deb"]
+}
+
+test "a strange letter after the release is a test until it's switched off" {
+  tab = open_with("inkstone-1.1-win-x64.exe inkstone-1.1w-win-x64.exe")
+  expect offered(tab) == ["inkstone-1.1-win-x64.exe"]
+  go_to(tab, "Words")
+  tab.click("w means a test release")
+  expect offered(tab) == ["inkstone-1.1w-win-x64.exe"]
+}

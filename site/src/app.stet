@@ -7,6 +7,7 @@ import widgets/toasts
 import widgets/tooltips
 import ./state/editor
 import ./state/workspace { Outcome, Step }
+import ./views/blocks_step { BlocksStep }
 import ./views/listing_step { ListingStep }
 import ./views/names_step { NamesStep }
 import ./views/preview { Preview }
@@ -93,6 +94,7 @@ view Steps() {
         :listing => <ListingStep/>
         :names => <NamesStep/>
         :words => <WordsStep/>
+        :blocks => <BlocksStep/>
       }
     </tabs.Panel>
   </section>

@@ -5,6 +5,7 @@ pub table Step | label: Str {
   listing      | "Listing"
   names        | "Names"
   words        | "Words"
+  blocks       | "Blocks"
 }
 
 pub table Outcome | label: Str {

@@ -1,0 +1,183 @@
+// The fourth step, where the page's blocks are added, set up and put in order.
+import icons { Icon }
+import extra/sortable { Sortable }
+import ../output/compose
+import ../rules/machine { visitor_systems }
+import ../rules/project { Block, Content, Setup }
+import ../state/editor
+
+const new_contents: List<Content> = [
+  :button,
+  :file_table(:default),
+  :archive(true),
+  :setup(Setup { steps: "Open \{file}." }),
+]
+
+var open_id: Int? = none
+
+fn add(content: Content) {
+  id = editor.project.next_block_id()
+  editor.change(project => project.blocks.push(Block { id, content }))
+  @open_id = id
+}
+
+fn remove(id: Int) {
+  editor.change(project => project.blocks.retain(block => block.id != id))
+}
+
+fn change(id: Int, make_change: fn(edit Block), typed_in: Str? = none) {
+  editor.change(
+    project => if edit project.blocks.first_where(block => block.id == id) is some(block) {
+      make_change(edit block)
+    },
+    typed_in: typed_in.map(field => "{field} of block {id}"),
+  )
+}
+
+table kind_of(content: Content) -> Str {
+  :button        => "Button"
+  :file_table(_) => "Table"
+  :archive(_)    => "Archive"
+  :setup(_)      => "Setup"
+}
+
+fn summary_of(content: Content) -> Text {
+  match content {
+    :button => "The right file for each visitor"
+    :file_table(:default) => "The default release"
+    :file_table(:newer) => "Releases after the default"
+    :archive(true) => "Every older release"
+    :archive(false) => "Older stable releases"
+    :setup(setup) => "Steps for {setup.audience?.label else "everyone"}"
+  }
+}
+
+fn name_of(block: Block) -> Text { "{kind_of(block.content)}: {summary_of(block.content)}" }
+
+pub view BlocksStep() {
+  <hgroup>
+    <h2>"Arrange the blocks"</h2>
+    <p>"Drag them into order. Each fills itself from the listing."</p>
+  </hgroup>
+  <div class="adders">
+    for at, content in new_contents key at {
+      <button aria-label="Add {kind_of(content)}" on.click={add(content)}>
+        <Icon name={icons.plus}/>{kind_of(content)}
+      </button>
+    }
+  </div>
+  if editor.project.blocks.is_empty() {
+    <p class="empty">"The page has no blocks, so no file is on it."</p>
+  }
+  <Sortable
+    class="blocks"
+    items={editor.project.blocks}
+    id={block => block.id}
+    name={name_of}
+    label="Blocks"
+    by_handle_only
+    on.move={editor.change(project => value.apply(edit project.blocks, block => block.id))}
+  >
+    view row(block) { <BlockRow block={block}/> }
+  </Sortable>
+}
+
+view BlockRow(block: Block) {
+  live is_open = @open_id == block.id
+  live is_empty = compose.fill(block, editor.project, editor.survey.catalog).is_empty()
+
+  <button
+    class="plain title"
+    aria-label="Edit {name_of(block)}"
+    aria-expanded={@is_open}
+    on.click={@open_id = if @is_open { none } else { block.id }}
+  >
+    <BlockIcon content={block.content}/>
+    <span><b>{kind_of(block.content)}</b><small>{summary_of(block.content)}</small></span>
+    if @is_empty { <span class="badge">"Nothing to show"</span> }
+    <Icon name={if @is_open { icons.chevron_up } else { icons.chevron_down }}/>
+  </button>
+  <button
+    class="ghost icon small"
+    aria-label="Remove {name_of(block)}"
+    data-tip="Remove"
+    on.click={remove(block.id)}
+  >
+    <Icon name={icons.trash_2}/>
+  </button>
+  if @is_open { <Settings block={block}/> }
+}
+
+view BlockIcon(content: Content) {
+  <i>
+    match content {
+      :button => <Icon name={icons.mouse_pointer_click}/>
+      :file_table(_) => <Icon name={icons.table_2}/>
+      :archive(_) => <Icon name={icons.archive}/>
+      :setup(_) => <Icon name={icons.list_ordered}/>
+    }
+  </i>
+}
+
+view Settings(block: Block) {
+  <div class="settings stack">
+    <label>
+      "Heading"
+      <input
+        placeholder={compose.usual_heading(
+          block.content, editor.survey.catalog, editor.project.language,
+        )}
+        value={block.heading}
+        on.input={change(block.id, it => it.heading = value, typed_in: "heading")}
+      />
+    </label>
+    match block.content {
+      :button => {}
+      :file_table(shown) => <label>
+        "Shows"
+        <select value={shown} on.change={change(block.id, it => it.content = :file_table(value))}>
+          <option value="default">{summary_of(:file_table(:default))}</option>
+          <option value="newer">{summary_of(:file_table(:newer))}</option>
+        </select>
+      </label>
+      :archive(has_tests) => <label>
+        <input
+          type="checkbox"
+          checked={has_tests}
+          on.change={change(block.id, it => it.content = :archive(checked))}
+        />
+        "Include old test releases"
+      </label>
+      :setup(setup) => <SetupSettings id={block.id} setup={setup}/>
+    }
+  </div>
+}
+
+view SetupSettings(id: Int, setup: Setup) {
+  <label>
+    "Shown to"
+    <select
+      value={setup.audience}
+      on.change={change(id, it => it.content = :setup(Setup { ..setup, audience: value }))}
+    >
+      <option value="">"Everyone"</option>
+      for system in visitor_systems { <option value={system.name}>{system.label}</option> }
+    </select>
+  </label>
+  <label>
+    "One step on each line"
+    <textarea
+      aria-label="One step on each line"
+      value={setup.steps}
+      on.input={change(
+        id,
+        it => it.content = :setup(Setup { ..setup, steps: value }),
+        typed_in: "steps",
+      )}
+    ></textarea>
+    <small>
+      "Start a line with “$ ” for a command. \{file}, \{release} and \{url} stand for the visitor's download, "
+      "and \{verify} for the command that hashes it. Steps that can't be filled in are hidden."
+    </small>
+  </label>
+}

@@ -8,6 +8,7 @@ import widgets/tooltips
 import ./state/editor
 import ./state/workspace { Outcome, Step }
 import ./views/blocks_step { BlocksStep }
+import ./views/details_step { DetailsStep }
 import ./views/listing_step { ListingStep }
 import ./views/names_step { NamesStep }
 import ./views/preview { Preview }
@@ -95,6 +96,7 @@ view Steps() {
         :names => <NamesStep/>
         :words => <WordsStep/>
         :blocks => <BlocksStep/>
+        :details => <DetailsStep/>
       }
     </tabs.Panel>
   </section>

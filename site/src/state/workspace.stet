@@ -6,6 +6,7 @@ pub table Step | label: Str {
   names        | "Names"
   words        | "Words"
   blocks       | "Blocks"
+  details      | "Details"
 }
 
 pub table Outcome | label: Str {

@@ -1,0 +1,26 @@
+import test_tabs { css, open_tab }
+import ./helpers { go_to, offered }
+
+with test_tabs
+
+test "the page takes its name, address and language" {
+  tab = open_tab("/")
+  go_to(tab, "Details")
+  tab.type("Program's name", "砚台")
+  tab.type("Address of the listed folder", "/pub")
+  tab.type("Page's language", "简体中文 (Chinese)")
+  expect tab.texts(css(".dl-button span")) == ["下载 砚台 2.10.0", "安装程序 · 77 MB"]
+  expect tab.attribute(css(".dl-button"), "href") == "/pub/2.10.0/inkstone-2.10.0-windows-x64.exe"
+}
+
+test "the default can be held back, until that release leaves the listing" {
+  tab = open_tab("/")
+  go_to(tab, "Details")
+  expect tab.count(css("option[value='2.8.0']")) == 1 and tab.count(css("option[value*=beta]")) == 0
+  tab.type("Default release", "Hold at 2.9.0")
+  expect offered(tab) == ["inkstone-2.9.0-windows-x64.exe"] and tab.is_visible("Newer releases")
+
+  go_to(tab, "Listing")
+  tab.type("Directory listing", "inkstone-3.0-win-x64.exe")
+  expect offered(tab) == ["inkstone-3.0-win-x64.exe"]
+}

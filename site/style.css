@@ -34,3 +34,8 @@ code { font-family: var(--mono); }
 .nudge { display: flex; align-items: center; justify-content: space-between; gap: 12px; padding: 8px 12px; border-radius: 8px; background: light-dark(#fdf3d8, #3a2f12); }
 .nudge button { flex: none; }
 select.unanswered { border-color: #c98a00; background-color: light-dark(#fdf3d8, #3a2f12); }
+
+.outcomes .card { padding: 12px; }
+.outcomes td code { padding: 0; background: none; overflow-wrap: anywhere; }
+.two-lines { display: grid; }
+.two-lines small { color: var(--muted-foreground); overflow-wrap: anywhere; }

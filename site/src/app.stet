@@ -9,10 +9,12 @@ import ./state/editor
 import ./state/workspace { Outcome, Step }
 import ./views/blocks_step { BlocksStep }
 import ./views/details_step { DetailsStep }
+import ./views/files_report { FilesReport }
 import ./views/listing_step { ListingStep }
 import ./views/names_step { NamesStep }
 import ./views/preview { Preview }
 import ./views/top_bar { TopBar }
+import ./views/visitors_report { VisitorsReport }
 import ./views/words_step { WordsStep }
 
 const config = site.Config { base: "./" }
@@ -74,7 +76,7 @@ view Page() {
 }
 
 view Steps() {
-  <section class="half steps">
+  <section class="half steps" id="step-top" tabindex="-1">
     <tabs.Tabs
       id="steps"
       aria-label="Steps"
@@ -111,11 +113,18 @@ view Outcomes() {
       selected={workspace.outcome}
       on.select={workspace.show(value)}
     >
-      view label(outcome) { <span>{outcome.label}</span> }
+      view label(outcome) {
+        <span>{outcome.label}</span>
+        if outcome == :files and editor.unplaced.size > 0 {
+          <span class="badge warning">"{editor.unplaced.size.with_commas()} unplaced"</span>
+        }
+      }
     </tabs.Tabs>
     <tabs.Panel id="outcomes" key={workspace.outcome}>
       match workspace.outcome {
         :preview => <Preview/>
+        :visitors => <VisitorsReport/>
+        :files => <FilesReport/>
       }
     </tabs.Panel>
   </section>

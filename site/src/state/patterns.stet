@@ -44,7 +44,4 @@ pub fn suggest_for_unread() {
   show(first.id)
 }
 
-pub fn show(id: Int) {
-  workspace.go_to(:names)
-  Window.focus("pattern-{id}")
-}
+pub fn show(id: Int) { workspace.jump_to(:names, focus_on: "pattern-{id}") }

@@ -11,6 +11,8 @@ pub table Step | label: Str {
 
 pub table Outcome | label: Str {
   preview         | "Preview"
+  visitors        | "Every visitor"
+  files           | "Files"
 }
 
 pub var step = Step.listing
@@ -18,6 +20,12 @@ pub var outcome = Outcome.preview
 pub var visitor = Machine.windows_x64
 
 pub fn go_to(next: Step) { @step = next }
+
+// Moving the focus also scrolls there, which matters on a phone, where the steps are out of sight.
+pub fn jump_to(next: Step, focus_on: Str = "step-top") {
+  @step = next
+  Window.focus(focus_on)
+}
 
 pub fn show(next: Outcome) { @outcome = next }
 

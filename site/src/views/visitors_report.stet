@@ -1,0 +1,59 @@
+// What the button says to every kind of visitor, side by side.
+import fields
+import extra/data_table { column }
+import ../output/phrases
+import ../rules/advice { Advice, advise }
+import ../rules/machine { Machine }
+import ../state/editor
+import ../state/workspace
+
+pub data VisitorRow { visitor: Machine, verdict: Text, file: Text }
+pub VisitorRow is fields.Fields
+
+// Returns the words, and the class that colors them.
+fn verdict_on(advice: Advice) -> (Text, Literal) {
+  match advice {
+    :offer(offer) if offer.is_older => ("Older release", "warning")
+    :offer(_) => ("Default release", "success")
+    :ask_system | :ask_processor(_) => ("A question", "primary")
+    :no_build | :no_stable_release => ("No button", "muted")
+  }
+}
+
+fn row_for(visitor: Machine) -> VisitorRow {
+  advice = advise(editor.survey.catalog, visitor)
+  VisitorRow {
+    visitor,
+    verdict: verdict_on(advice).0,
+    file: if advice is :offer(offer) { offer.best.name() } else { "" },
+  }
+}
+
+pub view VisitorsReport() {
+  live columns = [
+    column("visitor", "Visitor"),
+    column("verdict", "Gets"),
+    column("file", "File", cell_class: "wrap"),
+  ]
+  live rows = Machine.all.map(visitor => row_for(visitor))
+  live table = data_table.table(@rows, row => row.visitor.name, @columns)
+
+  if not editor.project.blocks.any(block => block.content is :button) {
+    <p class="nudge">"The page has no button block, so nobody sees these recommendations."</p>
+  }
+  <div class="card">
+    <data_table.Table table={@table} label="Visitors">
+      view cell(row, field) {
+        match field {
+          "visitor" => <button class="link" on.click={workspace.visit_as(row.visitor)}>
+            {phrases.machine_name(:english, row.visitor)}
+          </button>
+          "verdict" => <span class="status {verdict_on(advise(editor.survey.catalog, row.visitor)).1}">
+            {row.verdict}
+          </span>
+          else => <code>{row.file}</code>
+        }
+      }
+    </data_table.Table>
+  </div>
+}

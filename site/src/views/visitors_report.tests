@@ -1,0 +1,20 @@
+import test_tabs { css, open_tab }
+import ./helpers { go_to, offered }
+
+with test_tabs
+
+test "every visitor's file is listed, and is the one that their preview offers" {
+  tab = open_tab("/")
+  go_to(tab, "Every visitor")
+  files = tab.texts(css("td code")).filter(name => name != "")
+  expect files.map(name => name.trim_prefix("inkstone").text()) == [
+    "-2.10.0-windows-x64.exe", "-2.10.0-windows-arm64.exe", "-2.9.0-windows-x86.exe",
+    "-2.10.0-macos-arm64.dmg", "-2.10.0-macos-x64.dmg", "-2.10.0-linux-x86_64.AppImage",
+    "-2.10.0-linux-aarch64.AppImage", "_2.10.0_loong64.deb", "-2.10.0-android-universal.apk",
+    "-2.10.0-android-universal.apk", "-2.10.0-android-universal.apk",
+  ]
+  expect tab.texts(css("td .status"))[1..4] == ["Default release", "Older release", "A question"]
+
+  tab.click("Linux · ARM 64-bit")
+  expect offered(tab) == [files[6]]
+}

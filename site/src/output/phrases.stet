@@ -27,6 +27,7 @@ pub type Phrase =
   | no_build
   | no_stable_release
   | change_machine
+  | needs_script
   | setting_up(System?)
 
 pub fn say(language: Language, phrase: Phrase) -> Text {
@@ -74,6 +75,10 @@ pub fn say(language: Language, phrase: Phrase) -> Text {
     :no_stable_release => ("There's no stable release yet.", "目前还没有稳定版。")
     :setting_up(none) => ("Getting started", "安装步骤")
     :setting_up(some(system)) => ("Getting started on {system.label}", "在 {system.label} 上安装")
+    :needs_script => (
+      "Turn on JavaScript to be shown the right file for your machine.",
+      "启用 JavaScript 后，本页可为你的设备推荐合适的文件。",
+    )
     :change_machine => ("Downloading for another machine?", "要为其他设备下载？")
   })
 }

@@ -1,8 +1,11 @@
 // The bar along the top, with the commands that apply to the whole project.
 import icons { Icon }
 import ../state/editor
+import ./export_dialog { ExportDialog }
 
 pub view TopBar() {
+  var is_exporting = false
+
   <header>
     <h1>
       <Icon name={icons.hard_drive_download}/>
@@ -26,5 +29,9 @@ pub view TopBar() {
     >
       <Icon name={icons.redo_2}/>
     </button>
+    <button class="primary" on.click={@is_exporting = true}>
+      <Icon name={icons.download}/>"Export"
+    </button>
   </header>
+  if @is_exporting { <ExportDialog on.close={@is_exporting = false}/> }
 }

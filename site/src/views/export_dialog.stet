@@ -1,0 +1,100 @@
+// Sums up the page before it's exported, with anything that the builder should know first.
+import icons { Icon }
+import extra/code_view
+import widgets/dialog
+import widgets/toasts
+import ../output/standalone { standalone_page }
+import ../rules/links { Base }
+import ../state/editor
+import ../state/workspace
+
+pub view ExportDialog(on.close) {
+  var shows_source = false
+  live html = standalone_page(editor.project, editor.page)
+  live has_bad_address = Base.parse(editor.project.address) is none
+
+  fn download() {
+    Files.download(Files.from_bytes("index.html", "text/html", @html.bytes))
+    toasts.show("Exported index.html.", kind: :success)
+    on.close()
+  }
+
+  <dialog.Dialog class="export" aria-label="Export the page" on.close={on.close()}>
+    <h2>"Export the page"</h2>
+    <p class="muted">"It's one file, which loads nothing from any other site."</p>
+    <ul>
+      <ReleaseFinding/>
+      <Finding is_good={editor.unplaced.size == 0}>
+        <span>{placement()}</span>
+        if editor.unplaced.size > 0 {
+          <button
+            class="small"
+            on.click={
+              workspace.show(:files)
+              on.close()
+            }
+          >
+            "See which"
+          </button>
+        }
+      </Finding>
+      <Finding is_good={not @has_bad_address}>
+        if @has_bad_address {
+          <span>"The folder's address isn't valid, so no link would work."</span>
+          <button
+            class="small"
+            on.click={
+              on.close()
+              workspace.jump_to(:details, focus_on: "address")
+            }
+          >
+            "Mend it"
+          </button>
+        } else if editor.project.address.is_blank() {
+          <span>"Put the page in the folder that you listed."</span>
+        } else {
+          <span>"Links start from {editor.base.link_to("")}"</span>
+        }
+      </Finding>
+    </ul>
+    if @shows_source { <code_view.Code text={@html} title="index.html"/> }
+    <footer class="row">
+      <button
+        class="ghost"
+        aria-expanded={@shows_source}
+        on.click={@shows_source = not @shows_source}
+      >
+        "HTML source"
+      </button>
+      <button class="end" on.click={on.close()}>"Cancel"</button>
+      <button class="primary" autofocus disabled={@has_bad_address} on.click={download()}>
+        "Download index.html"
+      </button>
+    </footer>
+  </dialog.Dialog>
+}
+
+fn placement() -> Text {
+  (total, unplaced) = (editor.survey.entries.size, editor.unplaced.size)
+  placed = "The page links to {(total - unplaced).with_commas()} of {total.with_noun("listed file", "listed files")}"
+  if unplaced == 0 { "{placed}." } else { "{placed}, with {unplaced.with_commas()} unplaced." }
+}
+
+view ReleaseFinding() {
+  if editor.survey.catalog.default() is some(group) {
+    <Finding is_good={true}><span>"The default release is {group.release.label}."</span></Finding>
+  } else {
+    <Finding is_good={false}>
+      <span>"There's no stable release, so no button offers a file."</span>
+    </Finding>
+  }
+}
+
+view Finding(is_good: Bool, children: view()) {
+  <li>
+    <i class={if is_good { "success" } else { "warning" }}>
+      <Icon name={if is_good { icons.circle_check } else { icons.triangle_alert }}/>
+    </i>
+    children()
+  </li>
+}

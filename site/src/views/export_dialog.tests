@@ -1,0 +1,34 @@
+import test_tabs { css, open_tab }
+import ./helpers { go_to, open_with }
+
+with test_tabs
+
+test "the export says what's unplaced, and downloads the page" {
+  tab = open_tab("/")
+  tab.click("Export")
+  expect tab.texts(css("dialog li span")) == [
+    "The default release is 2.10.0.",
+    "The page links to 40 of 42 listed files, with 2 unplaced.",
+    "Links start from https://mirrors.qinghe.example/inkstone/",
+  ]
+  tab.click("Download index.html")
+  expect tab.downloads().map(file => file.name) == ["index.html"]
+  expect tab.downloads()[0].text().contains("<title>Inkstone</title>")
+}
+
+test "a mistyped address stops the export" {
+  tab = open_tab("/")
+  go_to(tab, "Details")
+  tab.type("Address of the listed folder", "mirrors.example/app")
+  go_to(tab, "Listing")
+  tab.click("Export")
+  expect tab.is_disabled("Download index.html")
+  tab.click("Mend it")
+  expect tab.is_focused("Address of the listed folder")
+}
+
+test "the export warns when every release is a test" {
+  tab = open_with("inkstone-1.0-beta-win-x64.exe")
+  tab.click("Export")
+  expect tab.is_visible("There's no stable release, so no button offers a file.")
+}

@@ -1,0 +1,43 @@
+#!/usr/bin/env node
+// Runs a listing the size of a long-lived project's through the built site, from paste to export.
+import assert from "node:assert/strict";
+import { withTab } from "./support/browser.mjs";
+
+const builds = [
+  "win-x64.zip", "win-x64.msi", "win-x86.zip", "win-arm64.zip", "darwin-x64.tar.gz",
+  "darwin-arm64.tar.gz", "linux-x64.tar.xz", "linux-arm64.tar.xz", "linux-s390x.tar.xz",
+  "aix-ppc64.tar.gz",
+];
+const releases = Array.from({ length: 500 }, (_, n) => `v${1 + Math.floor(n / 20)}.${n % 20}.0`);
+const paths = releases
+  .flatMap((release) => builds.map((build) => `${release}/tool-${release}-${build}`))
+  .flatMap((file) => [file, `${file}.sha256`])
+  .sort();
+
+await withTab(async (tab) => {
+  async function timed(what, step) {
+    const start = Date.now();
+    await step();
+    await tab.run(() => new Promise((resolve) => requestAnimationFrame(() => setTimeout(resolve))));
+    console.log(`${what}: ${Date.now() - start} ms`);
+  }
+  const type = (selector, text) => tab.run((selector, text) => {
+    const field = document.querySelector(selector);
+    field.value = text;
+    field.dispatchEvent(new InputEvent("input", { bubbles: true }));
+  }, selector, text);
+
+  await tab.visit("/index.html");
+  await timed("Pasting", () => type("textarea", paths.join("\n")));
+  await timed("Suggesting", () => tab.click("Suggest patterns"));
+  await timed("Switching the visitor", () => tab.click("macOS"));
+  assert.deepEqual(await tab.texts(".dl-chosen .dl-name"), ["tool-v25.19.0-darwin-arm64.tar.gz"]);
+  await tab.click("5Details");
+  await timed("Typing a title", () => type(".steps input", "Tool"));
+  await timed("Exporting", tab.exportPage);
+
+  await tab.visit("/downloads/index.html");
+  assert.deepEqual(await tab.texts(".dl-label"), releases.toReversed().slice(1).map((it) => it.slice(1)));
+  const linked = await tab.run(() => [...new Set([...document.links].map((link) => link.pathname))]);
+  assert.deepEqual(linked.sort(), paths.map((file) => `/inkstone/${file}`));
+});

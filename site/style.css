@@ -32,6 +32,7 @@ code { font-family: var(--mono); }
 .role-release, .role-system, .role-processor, .role-edition { --role-wash: color-mix(in srgb, var(--role) 12%, var(--card)); }
 
 .nudge { display: flex; align-items: center; justify-content: space-between; gap: 12px; padding: 8px 12px; border-radius: 8px; background: light-dark(#fdf3d8, #3a2f12); }
+.nudge.welcome { background: color-mix(in srgb, var(--primary) 12%, var(--card)); }
 .nudge button { flex: none; }
 select.unanswered { border-color: #c98a00; background-color: light-dark(#fdf3d8, #3a2f12); }
 

@@ -46,6 +46,20 @@ pub data Project {
 
 pub Project is Json
 
+// Reads a saved project, which may have been edited by hand.
+pub fn Project.read(text: Str) -> Project? {
+  // Every field has a default, so any other JSON object would pass for a blank project.
+  _ = try json.try_decode<HasListing>(text)
+  project = try json.try_decode<Project>(text)
+  has_own_ids = are_distinct(project.patterns.map(pattern => pattern.id))
+    and are_distinct(project.blocks.map(block => block.id))
+  if has_own_ids { project } else { none }
+}
+
+data HasListing is Json { listing: Text }
+
+fn are_distinct(ids: [Int]) -> Bool { Set.of(ids).size == ids.size }
+
 // A mistyped address is flagged and stops the export. Meanwhile the preview does without it.
 pub fn Project.base(self) -> Base { Base.parse(@address) else Base.beside_the_files() }
 

@@ -13,7 +13,12 @@ var history = undo.History<Project>.new(max_steps: 200)
 // The field that made the last change. More typing there joins the same step of Undo.
 var last_field: Text? = none
 
-live saved = storage.slot("project", samples.desktop_app(), on.outside_change: forget_history())
+live saved = storage.slot(
+  "project",
+  samples.desktop_app(),
+  from_text: Project.read,
+  on.outside_change: forget_history(),
+)
 
 pub live project = @saved.value
 pub live can_undo = @history.can_undo()

@@ -3,6 +3,7 @@ import uploads
 import widgets/toasts
 import ../rules/listing { Skipped }
 import ../state/editor
+import ../state/projects
 import ./names_step { SuggestBanner }
 
 action load_listing(file: File) {
@@ -20,8 +21,15 @@ pub view ListingStep() {
       "Use the output of find, ls -lR or rsync --list-only, or copy the mirror's index page or its HTML."
     </p>
   </hgroup>
+  if projects.is_sample {
+    <div class="nudge welcome">
+      <span>"This is a sample. Try the visitor switch, or look through the steps."</span>
+      <button class="small primary" on.click={projects.start_blank()}>"Start my own"</button>
+    </div>
+  }
   <uploads.DropZone class="paste" on.files={for file in value { load_listing(file) }}>
     <textarea
+      id="listing"
       aria-label="Directory listing"
       wrap="off"
       spellcheck="false"

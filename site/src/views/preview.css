@@ -21,3 +21,4 @@
 .address-bar { display: flex; align-items: center; gap: 8px; padding: 8px 14px; background: var(--card); color: var(--muted-foreground); font-size: 0.8rem; }
 .address-bar span { overflow: hidden; text-overflow: ellipsis; white-space: nowrap; }
 .dl-page { flex: 1; overflow-y: auto; }
+.missing { margin: 0 32px 32px; padding: 56px 24px; border: 2px dashed var(--dl-line); border-radius: 14px; color: var(--dl-muted); text-align: center; }

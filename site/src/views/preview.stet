@@ -24,9 +24,16 @@ pub view Preview() {
         tabindex="0"
       >
         <Drawn nodes={[editor.page]}/>
+        if what_is_missing() is some(hint) { <p class="missing">{hint}</p> }
       </div>
     </div>
   </div>
+}
+
+fn what_is_missing() -> Text? {
+  if editor.survey.entries.is_empty() { return "Paste a listing, and the page takes shape here." }
+  if not editor.survey.catalog.groups.is_empty() { return none }
+  "No name has been understood yet. Mark one under Names, and answer any questions there and under Words."
 }
 
 view VisitorSwitch() {

@@ -1,6 +1,10 @@
 // The bar along the top, with the commands that apply to the whole project.
 import icons { Icon }
+import uploads
+import widgets/menus
+import ../samples/samples
 import ../state/editor
+import ../state/projects
 import ./export_dialog { ExportDialog }
 
 pub view TopBar() {
@@ -29,9 +33,43 @@ pub view TopBar() {
     >
       <Icon name={icons.redo_2}/>
     </button>
+    <NewMenu/>
+    <uploads.FileButton
+      class="ghost"
+      aria-label="Open"
+      data-tip="Open a saved project"
+      accept=".json"
+      multiple={false}
+      on.files={for file in value { projects.open_file(file) }}
+    >
+      <Icon name={icons.folder_open}/><span class="wide-only">"Open"</span>
+    </uploads.FileButton>
+    <button
+      class="ghost"
+      aria-label="Save"
+      data-tip="Save the project, to hand on or come back to"
+      on.click={projects.save_file()}
+    >
+      <Icon name={icons.save}/><span class="wide-only">"Save"</span>
+    </button>
     <button class="primary" on.click={@is_exporting = true}>
       <Icon name={icons.download}/>"Export"
     </button>
   </header>
   if @is_exporting { <ExportDialog on.close={@is_exporting = false}/> }
+}
+
+view NewMenu() {
+  <menus.Menu class="ghost" aria-label="New">
+    view label() {
+      <Icon name={icons.file_plus}/><span class="wide-only">"New"</span>
+    }
+    <menus.MenuItem on.click={projects.start_blank()}>"Blank page"</menus.MenuItem>
+    <menus.MenuItem on.click={projects.replace_with(samples.desktop_app(), "Opened a sample.")}>
+      "Sample: a desktop app"
+    </menus.MenuItem>
+    <menus.MenuItem on.click={projects.replace_with(samples.disk_images(), "Opened a sample.")}>
+      "Sample: disk images, in Chinese"
+    </menus.MenuItem>
+  </menus.Menu>
 }

@@ -1,6 +1,7 @@
 // Fills a project's blocks from its catalog, to make the whole page.
 import ../rules/catalog { Catalog }
 import ../rules/project { Block, Content, Language, Project }
+import ../rules/survey { Survey }
 import ./buttons { button_block }
 import ./node { Node, words }
 import ./phrases { Phrase, say }
@@ -8,8 +9,8 @@ import ../rules/machine { Machine }
 import ./setup { setup_steps }
 import ./tables
 
-pub fn compose(project: Project, catalog: Catalog) -> Node {
-  sections = project.blocks.flat_map(block => fill(block, project, catalog))
+pub fn compose(project: Project, survey: Survey) -> Node {
+  sections = project.blocks.flat_map(block => fill(block, project, survey))
   :element(:div, "dl-sheet", [masthead(project)] + sections)
 }
 
@@ -26,8 +27,9 @@ fn masthead(project: Project) -> Node {
 }
 
 // A block that has nothing to show is left off the page, heading and all.
-pub fn fill(block: Block, project: Project, catalog: Catalog) -> List<Node> {
+pub fn fill(block: Block, project: Project, survey: Survey) -> List<Node> {
   language = project.language
+  catalog = survey.catalog
   heading = if block.heading.is_blank() {
     usual_heading(block.content, catalog, language)
   } else {
@@ -37,6 +39,7 @@ pub fn fill(block: Block, project: Project, catalog: Catalog) -> List<Node> {
   match block.content {
     :file_table(:default) => section(heading, tables.default_table(catalog, language))
     :file_table(:newer) => section(heading, tables.newer_tables(catalog, language))
+    :file_table(:unread) => section(heading, tables.plain_table(survey.unread_with_checks()))
     :archive(has_tests) => section(heading, tables.archive(catalog, has_tests, language))
     :button => section(heading, button_block(project, catalog))
     :setup(steps) => Machine.all.filter_map(visitor => {
@@ -51,6 +54,7 @@ pub fn usual_heading(content: Content, catalog: Catalog, language: Language) -> 
     :file_table(:default) => :all_files(catalog.default()?.release.label else "…")
     :file_table(:newer) if catalog.newer().all(group => group.release.is_test()) => :test_releases
     :file_table(:newer) => :newer_releases
+    :file_table(:unread) => :other_files
     :archive(_) => :older_releases
     :setup(steps) => :setting_up(steps.audience)
     :button => return ""

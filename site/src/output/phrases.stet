@@ -12,6 +12,7 @@ pub type Phrase =
   | test_warning
   | test_badge
   | older_releases
+  | other_files
   | file_count(Int)
   | machine
   | file
@@ -42,6 +43,7 @@ pub fn say(language: Language, phrase: Phrase) -> Text {
     )
     :test_badge => ("Test", "测试版")
     :older_releases => ("Older releases", "历史版本")
+    :other_files => ("Other files", "其他文件")
     :file_count(count) => (count.with_noun("file", "files"), "{count} 个文件")
     :machine => ("Machine", "适用设备")
     :file => ("File", "文件")

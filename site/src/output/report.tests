@@ -5,7 +5,7 @@ import ./compose { compose }
 
 fn unplaced_in(project: Project) -> Map<Text, Problem> {
   survey = survey_of(project)
-  find_unplaced(survey, compose(project, survey.catalog))
+  find_unplaced(survey, compose(project, survey))
 }
 
 test "the sample leaves two files, and a stray checksum makes three" {

@@ -5,7 +5,7 @@ import ./compose { compose }
 import ./report { find_unplaced }
 
 fn exported(project: Project) -> Text {
-  standalone_page(project, compose(project, survey_of(project).catalog))
+  standalone_page(project, compose(project, survey_of(project)))
 }
 
 test "whatever the blocks, a file is in the HTML just when it isn't reported" (
@@ -15,7 +15,7 @@ test "whatever the blocks, a file is in the HTML just when it isn't reported" (
   blocks = contents.filter_map(content => Block { id: 0, content: try content })
   project = Project { ..samples.desktop_app(), address: "", blocks }
   survey = survey_of(project)
-  page = compose(project, survey.catalog)
+  page = compose(project, survey)
   (html, unplaced) = (standalone_page(project, page), find_unplaced(survey, page))
   for entry in survey.entries {
     expect html.contains("href='{entry.path}'") != unplaced.has(entry.path)

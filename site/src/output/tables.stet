@@ -1,6 +1,7 @@
 // The table and archive blocks.
 import ../rules/catalog { Catalog, Group }
 import ../rules/download { Download }
+import ../rules/listing { Entry }
 import ../rules/project { Language }
 import ../rules/sizes
 import ./node { Node, words }
@@ -27,6 +28,20 @@ pub fn newer_tables(catalog: Catalog, language: Language) -> List<Node> {
 pub fn archive(catalog: Catalog, has_tests: Bool, language: Language) -> List<Node> {
   groups = catalog.older().filter(group => has_tests or not group.release.is_test())
   groups.map(group => folded_table(group, language))
+}
+
+// Nothing is known of these files' releases or machines, so the table says nothing of them.
+pub fn plain_table(entries: [Entry]) -> List<Node> {
+  if entries.is_empty() { return [] }
+  rows = entries.map(entry => {
+    name = Node.element(:td, "dl-file", [:link(entry.path, "dl-name", [:text(entry.path)])])
+    Node.element(:tr, "dl-row", [
+      name,
+      words(:td, "dl-size", entry.bytes.map(sizes.describe) else ""),
+    ])
+  })
+
+  [:element(:table, "dl-table", [:element(:tbody, "", rows)])]
 }
 
 fn folded_table(group: Group, language: Language) -> Node {

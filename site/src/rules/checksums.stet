@@ -30,6 +30,9 @@ const list_names: List<(Text, Method)> = [
 
 pub fn is_check(path: Str) -> Bool { identify(path) is not none }
 
+// The path of the file that this one checks, or else its own.
+pub fn subject_of(path: Str) -> Text { identify(path)?.1 else path }
+
 // Returns the method, and what's left of the path, which says what is checked.
 fn identify(path: Str) -> (Method, Text)? {
   (method, subject) = try (by_ending(path) else by_list_name(path))

@@ -12,6 +12,8 @@ pub fn guess_pattern(id: Int, path: Str) -> Pattern {
   pattern
 }
 
+pub fn has_release(path: Str) -> Bool { guess_pattern(0, path).has_mark(:release) }
+
 fn mark_release(edit pattern: Pattern) {
   words = pattern.pieces.map(piece => piece.text.lower_ascii())
   number_at = find_release(words) else return

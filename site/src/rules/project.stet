@@ -13,7 +13,8 @@ pub table Language | label: Str           | tag: Literal {
 pub type Accent = cinnabar | jade | indigo | plum | ink
 
 // `newer` is every release above the default, which usually means the tests of the next one.
-pub type TableOf = default | newer
+// `unread` is the files that no pattern reads, such as a README.
+pub type TableOf = default | newer | unread
 
 // An `audience` of none is everyone.
 pub data Setup { audience: System? = none, steps: Text = "" }

@@ -25,3 +25,9 @@ pub fn Survey.new(entries: [Entry], patterns: [Pattern], words: Glossary, held_a
 pub fn Survey.unread(self) -> List<Text> {
   @readings.filter(file => file.problem() is some(:no_pattern)).map(file => file.entry.path)
 }
+
+// Those files, each with any checksum or signature of its own.
+pub fn Survey.unread_with_checks(self) -> List<Entry> {
+  unread = Set.of(@unread())
+  @entries.filter(entry => unread.has(checksums.subject_of(entry.path)))
+}

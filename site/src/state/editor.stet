@@ -31,7 +31,7 @@ live marks = (@project.patterns, @project.glossary, @project.held_at)
 
 pub live listed = listing.parse(@listing_text)
 pub live survey = Survey(@listed.entries, @marks.0, @marks.1, @marks.2)
-pub live page = compose(@project, @survey.catalog)
+pub live page = compose(@project, @survey)
 pub live base = @project.base()
 pub live unplaced = find_unplaced(@survey, @page)
 

@@ -3,7 +3,7 @@ import icons { Icon }
 import extra/sortable { Sortable }
 import ../output/compose
 import ../rules/machine { visitor_systems }
-import ../rules/project { Block, Content, Setup }
+import ../rules/project { Block, Content, Setup, TableOf }
 import ../state/editor
 
 const new_contents: List<Content> = [
@@ -15,7 +15,7 @@ const new_contents: List<Content> = [
 
 var open_id: Int? = none
 
-fn add(content: Content) {
+pub fn add(content: Content) {
   id = editor.project.next_block_id()
   editor.change(project => project.blocks.push(Block { id, content }))
   @open_id = id
@@ -46,6 +46,7 @@ fn summary_of(content: Content) -> Text {
     :button => "The right file for each visitor"
     :file_table(:default) => "The default release"
     :file_table(:newer) => "Releases after the default"
+    :file_table(:unread) => "Files that no pattern reads"
     :archive(true) => "Every older release"
     :archive(false) => "Older stable releases"
     :setup(setup) => "Steps for {setup.audience?.label else "everyone"}"
@@ -84,7 +85,7 @@ pub view BlocksStep() {
 
 view BlockRow(block: Block) {
   live is_open = @open_id == block.id
-  live is_empty = compose.fill(block, editor.project, editor.survey.catalog).is_empty()
+  live is_empty = compose.fill(block, editor.project, editor.survey).is_empty()
 
   <button
     class="plain title"
@@ -136,8 +137,9 @@ view Settings(block: Block) {
       :file_table(shown) => <label>
         "Shows"
         <select value={shown} on.change={change(block.id, it => it.content = :file_table(value))}>
-          <option value="default">{summary_of(:file_table(:default))}</option>
-          <option value="newer">{summary_of(:file_table(:newer))}</option>
+          for choice in TableOf.all {
+            <option value={choice.name}>{summary_of(:file_table(choice))}</option>
+          }
         </select>
       </label>
       :archive(has_tests) => <label>

@@ -3,10 +3,12 @@ import fields
 import extra/data_table { DataTable, column }
 import ../output/phrases
 import ../rules/download { Download }
+import ../rules/guess
 import ../rules/problem { Problem }
 import ../state/editor
 import ../state/patterns
 import ../state/workspace
+import ./blocks_step
 
 pub data FileRow { path: Text, status: Text, note: Text }
 pub FileRow is fields.Fields
@@ -81,7 +83,18 @@ pub view FilesReport() {
 view MendButton(path: Str, problem: Problem) {
   // A checksum file is placed by mending the file that it checks.
   if problem is :checks_nothing { return }
-  <button class="small" aria-label="Mend {path}" on.click={mend(path, problem)}>"Mend"</button>
+  if problem is :no_pattern and not guess.has_release(path) {
+    <button
+      class="small"
+      aria-label="List {path}"
+      data-tip="Add a table of the files that no pattern reads"
+      on.click={blocks_step.add(:file_table(:unread))}
+    >
+      "List"
+    </button>
+  } else {
+    <button class="small" aria-label="Mend {path}" on.click={mend(path, problem)}>"Mend"</button>
+  }
 }
 
 fn mend(path: Str, problem: Problem) {
@@ -89,8 +102,8 @@ fn mend(path: Str, problem: Problem) {
     :cut_short | :checks_nothing => workspace.jump_to(:listing)
     :no_pattern | :conflict(_) => patterns.start_from(path)
     :no_system | :no_processor => {
-      reading = editor.survey.readings.first_where(file => file.entry.path == path)
-      patterns.show(reading?.found()?.pattern_id else return)
+      reading = editor.survey.readings.first_where(file => file.entry.path == path) else return
+      patterns.show(reading.found()?.pattern_id else return)
     }
     :strange_system(_) | :strange_processor(_) => show_unanswered_word()
     :in_no_block => workspace.jump_to(:blocks)

@@ -21,12 +21,25 @@ test "the counts add up, and follow the blocks" {
 }
 
 test "Mend leads to the step that can place the file" {
-  tab = open_tab("/")
+  tab = open_with("inkstone_2.10.0_sw_64.deb setup-1.0.exe")
   go_to(tab, "Files")
-  tab.click("Mend 2.10.0/inkstone_2.10.0_sw_64.deb")
+  tab.click("Mend inkstone_2.10.0_sw_64.deb")
   expect tab.is_focused("Processor for sw_64")
-  tab.click("Mend README.txt")
-  expect tab.is_focused(css("#pattern-4"))
+
+  // At first it has no pattern, and then its pattern has no processor.
+  for _ in 0..2 {
+    tab.click("Mend setup-1.0.exe")
+    expect tab.is_focused(css("#pattern-4"))
+  }
+}
+
+test "a file with no release can be listed in a table of its own" {
+  tab = open_with("KEYS\nKEYS.asc\ngone.zip.md5\ninkstone-1.0-win-x64.exe")
+  go_to(tab, "Files")
+  tab.click("List KEYS")
+  expect tab.is_visible("1 unplaced")
+  go_to(tab, "Preview")
+  expect tab.texts(css(".dl-sheet > :last-child a")) == ["KEYS", "KEYS.asc"]
 }
 
 test "an empty listing has nothing to report" {

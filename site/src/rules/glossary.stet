@@ -56,11 +56,13 @@ pub fn hints_at_test(word: Str) -> Bool {
 
 // These also count words such as the "b" of 3.0b2, which mean nothing away from a number.
 pub table usual_stage(word: Str) -> Stage? {
-  "a" or "m" => :alpha
-  "b"        => :beta
+  "git" or "svn" or "next" or "edge" => :development
+  "cr"                               => :candidate
+  "a" or "m" or "milestone"          => :alpha
+  "b"                                => :beta
   "lts" or "esr" or "stable" or "final" or "ga" => :stable
   "release" or "post" or "patch" or "sp" or "p" or "u" => :stable
-  else       => stage_flagged_by(word)
+  else                               => stage_flagged_by(word)
 }
 
 // No answer of the builder's can make these stable, as one can the "dev" in Dev-Cpp.

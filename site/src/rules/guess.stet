@@ -1,13 +1,15 @@
-// Makes a first guess at a name's marks, for the builder to correct.
+// Makes a first guess at a name's marks, for the builder to correct. If the name speaks of two
+// systems or two processors, neither is marked.
 import ./formats
 import ./glossary
 import ./names
-import ./pattern { Pattern, Piece }
+import ./pattern { Pattern }
 
 pub fn guess_pattern(id: Int, path: Str) -> Pattern {
   var pattern = Pattern.unmarked(id, path)
   mark_release(edit pattern)
-  mark_machine(edit pattern)
+  mark_system(edit pattern)
+  mark_processor(edit pattern)
   fill_in_system(edit pattern)
   pattern
 }
@@ -38,45 +40,68 @@ fn find_release(words: [Text]) -> Int? {
   name = words[name_at..]
   if name.find_where(word => names.is_dotted_number(word)) is some(at) { return name_at + at }
   if words.find_last_where(word => names.is_dotted_number(word)) is some(at) { return at }
+
+  // The 3 of Miniconda3-latest isn't a release.
+  if name.has("latest") { return none }
   name_at + try name.find_where(
     word => names.starts_with_digit(word) and not glossary.is_machine_word(word)
   )
 }
 
-// A word such as x64 beats a bare number, since the 32 of "win32-x64" isn't the processor.
-fn mark_machine(edit pattern: Pattern) {
-  named =
-    find_word(pattern.pieces, word => is_processor(word) and not names.starts_with_digit(word))
-  if (named else find_width(pattern.pieces)) is some(at) { pattern.mark(at, at, :processor) }
-  if find_word(pattern.pieces, word => glossary.usual_system(word) is not none) is some(at) {
-    has_width = pattern.pieces.get(at + 1) is some(Piece { text: "32" | "64", role: none })
-    pattern.mark(at, if has_width { at + 1 } else { at }, :system)
+// The 32 of "win32-x64" is part of the system's name, but that of "win32" alone is the processor.
+fn mark_system(edit pattern: Pattern) {
+  words = unmarked_words(pattern)
+  places = likely_places(pattern, word => glossary.usual_system(word) is not none)
+  at = places.first() else return
+  if places.any(other => glossary.usual_system(words[other]) != glossary.usual_system(words[at])) {
+    return
   }
+
+  names_processor = words.any(word => is_processor(word) and not names.starts_with_digit(word))
+  takes_width = names_processor and words[at] == "win" and words.get(at + 1) is some("32" | "64")
+  pattern.mark(at, if takes_width { at + 1 } else { at }, :system)
+}
+
+fn mark_processor(edit pattern: Pattern) {
+  words = unmarked_words(pattern)
+  places = likely_places(pattern, word => is_processor(word) or word is "arm" | "m" | "silicon")
+  at = places.first() else return
+  meaning = glossary.usual_processor(words[at]) else return
+  if places.any(other => glossary.usual_processor(words[other]) != meaning) { return }
+
+  // Neither the "all" of "all-in-one" nor the 64 of "sw_64" means what it does alone.
+  if words[at] == "all" and at + 1 < words.size { return }
+  before = pattern.pieces[..at].last_where(piece => not names.is_separator(piece.text))?.role
+  if names.starts_with_digit(words[at]) and before is none { return }
+  pattern.mark(at, at, :processor)
 }
 
 fn is_processor(word: Str) -> Bool { glossary.usual_processor(word) is not none }
 
-// The 64 of "win64" means Intel, but that of "sw_64" doesn't.
-fn find_width(pieces: [Piece]) -> Int? {
-  at = try find_word(pieces, is_processor)
-  before = try pieces[..at].last_where(piece => not names.is_separator(piece.text))
-  follows_system = glossary.usual_system(before.text.lower_ascii()) is not none
-  if follows_system or before.role is some(:release) { at } else { none }
+// It has a blank in the place of each marked piece.
+fn unmarked_words(pattern: Pattern) -> List<Text> {
+  pattern.pieces.map(piece => if piece.role is none { piece.text.lower_ascii() } else { "" })
 }
 
-// A word after the release is preferred, since one before it may be the product's, as in
+// Words after the release are preferred, since one before it may be the product's, as in
 // android-studio.
-fn find_word(pieces: [Piece], is_wanted: fn(Str) -> Bool) -> Int? {
-  fits = pieces.map(piece => piece.role is none and is_wanted(piece.text.lower_ascii()))
-  release_at = pieces.find_where(piece => piece.role is some(:release)) else 0
-  if fits[release_at..].find(true) is some(at) { release_at + at } else { fits.find_last(true) }
+fn likely_places(pattern: Pattern, is_wanted: fn(Str) -> Bool) -> List<Int> {
+  release_at = pattern.pieces.find_where(piece => piece.role is some(:release)) else 0
+  var places = List<Int>()
+  for at, word in unmarked_words(pattern) {
+    if is_wanted(word) { places.push(at) }
+  }
+
+  later = places.filter(at => at > release_at)
+  if later.is_empty() { places } else { later }
 }
 
-// The ending may give the system away. Nothing gives the processor away, so that's never guessed.
+// The ending may give the system away. Nothing gives the processor away, so that's never filled in.
 fn fill_in_system(edit pattern: Pattern) {
   pattern.system = formats.system_needed_by(pattern.ending)
   if pattern.ending == "iso" { pattern.system = :any_computer }
-  if pattern.ending.starts_with("tar") and not pattern.has_mark(:processor) {
-    pattern.system = :source
-  }
+
+  is_tarball = pattern.ending.starts_with("tar") or pattern.ending == "tgz"
+  names_machine = pattern.pieces.any(piece => glossary.is_machine_word(piece.text.lower_ascii()))
+  if is_tarball and not names_machine { pattern.system = :source }
 }

@@ -31,3 +31,17 @@ test "an ending gives the system, but never the processor" {
   expect guess_pattern(1, "ubuntu-24.04-desktop-amd64.iso").system == System.any_computer
   expect guess_pattern(1, "app-1.0.tar.xz").system == System.source
 }
+
+test "a name that speaks of two machines is left for the builder to mark" {
+  for path in [
+    "app-1.0-win64-arm.zip", "app-1.0-mac64-m1.zip", "app-1.0-all-windows-x64.zip",
+    "app-1.0-intel-linux-arm64.zip", "app-1.0-linux-intel-32.zip", "app-1.0-windows-all-in-one.exe",
+  ] {
+    expect not guess_pattern(1, path).has_mark(:processor)
+  }
+
+  triple = guess_pattern(1, "app-1.0-aarch64-linux-android.tar.gz")
+  expect not triple.has_mark(:system) and triple.system is none
+}
+
+expect not has_release("Miniconda3-latest-Linux-x86_64.sh")

@@ -75,10 +75,11 @@ fn interpret(pattern_id: Int, captures: Captures, name: Name, words: Glossary) -
 fn test_flags(path: [Text]) -> List<Text> {
   var flags = List<Text>()
   for at, word in path {
-    is_on_a_number = at > 0 and names.is_dotted_number(path[at - 1])
-    if glossary.hints_at_test(word) or (is_on_a_number and word is "a" | "b" | "m") {
-      flags.push(word)
-    }
+    follows_number =
+      path[..at].last_items(2).any(piece => names.is_dotted_number(piece)) and path[at - 1] != "/"
+    is_suffix = follows_number and glossary.usual_stage(word) is some(stage) and stage != :stable
+    is_channel = word is "edge" | "next" and path.get(at + 1) == "/"
+    if is_suffix or is_channel or glossary.hints_at_test(word) { flags.push(word) }
   }
 
   flags

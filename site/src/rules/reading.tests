@@ -56,6 +56,10 @@ test "a test word counts wherever it is, marked or not" {
   expect verdict(full, "2.0b1/app-2.0-linux-x64.zip") == "2.0 b, beta, linux, x64"
   expect verdict(full, "公开测试版/app-2.0-linux-x64.zip")
     == "2.0 公开测试版, development, linux, x64"
+  expect verdict(full, "2.0.b1/app-2.0-linux-x64.zip") == "2.0 b, beta, linux, x64"
+  expect verdict(full, "edge/app-2.0-linux-x64.zip") == "2.0 edge, development, linux, x64"
+  expect verdict(full, "app-2.0-CR1-linux-x64.zip") == "2.0-CR1, candidate, linux, x64"
+  expect verdict(full, "2.0/git/app-2.0-linux-x64.zip") == "2.0, stable, linux, x64"
   careless =
     marked("app-2.0rc1-win-x64.zip", [("2.0", :release), ("win", :system), ("x64", :processor)])
   expect verdict([careless], "app-2.0rc1-win-x64.zip") == "2.0 rc, candidate, windows, x64"

@@ -24,15 +24,14 @@ test "suggested patterns place a new listing, and ask what they can't tell" {
   expect offered(tab) == ["py-3.10.0.exe"]
 }
 
-test "a wrong guess is mended with a pen" {
+test "a name that can't be guessed is marked with a pen" {
   tab = open_with("sdk-2.0-android-windows-x64.zip")
   go_to(tab, "Names")
   tab.click("Mark sdk-2.0-android-windows-x64.zip")
   expect tab.is_focused(css("#pattern-4")) and offered(tab) == []
+  expect tab.texts(css("#pattern-4 .marked button")) == ["2.0", "x64"]
   tab.click("System pen")
   tab.click(css("#pattern-4 button", text: "windows"))
-  expect tab.texts(css("#pattern-4 .marked button")) == ["2.0", "android", "windows", "x64"]
-  tab.click(css("#pattern-4 button", text: "android"))
   expect tab.texts(css("#pattern-4 .marked button")) == ["2.0", "windows", "x64"]
   expect offered(tab) == ["sdk-2.0-android-windows-x64.zip"]
 

@@ -105,6 +105,9 @@
 @container (max-width: 540px) {
   .dl-sheet { padding: 24px 18px 40px; }
   .dl-title { font-size: 34px; }
+  .dl-card { padding: 16px; }
+  .dl-button { display: grid; column-gap: 12px; padding-inline: 14px; }
+  .dl-action { font-size: 17px; }
   .dl-table thead { display: none; }
   .dl-row { display: flex; flex-wrap: wrap; align-items: center; gap: 3px; padding: 10px 0; }
   .dl-table td { padding: 0; }

@@ -38,5 +38,10 @@ select.unanswered { border-color: #c98a00; background-color: light-dark(#fdf3d8,
 
 .outcomes .card { padding: 12px; }
 .outcomes td code { padding: 0; background: none; overflow-wrap: anywhere; }
+.outcomes td .link:not(:hover) { text-decoration: none; }
 .two-lines { display: grid; }
 .two-lines small { color: var(--muted-foreground); overflow-wrap: anywhere; }
+
+@media (max-width: 520px) {
+  .step-number { display: none; }
+}

@@ -20,8 +20,8 @@ import ./views/words_step { WordsStep }
 const config = site.Config { base: "./" }
 
 const layout = [
-  Pane { label: "Steps", size: 540, least: 380 },
-  Pane { label: "Outcome", least: 420 },
+  Pane { label: "Steps", size: 520, least: 490 },
+  Pane { label: "Outcome", least: 400 },
 ]
 
 const wide_window = "(min-width: 900px)"

@@ -1,4 +1,5 @@
 import test_tabs { css, open_tab }
+import ./views/helpers { go_to }
 
 with test_tabs
 
@@ -41,4 +42,18 @@ test "Undo can't erase another tab's work" {
   first.type("Directory listing", "a.zip")
   second.type("Directory listing", two_files)
   expect first.is_visible("2 files found") and first.is_disabled("Undo")
+}
+
+test "every step and outcome fits a phone" {
+  tab = open_tab("/")
+  tab.resize(390, 800)
+  for label in Step.all.map(step => step.label) + Outcome.all.map(outcome => outcome.label) {
+    go_to(tab, label)
+    expect not tab.overflows_horizontally(css("html"))
+  }
+}
+
+test "clicking and typing at random breaks nothing" {
+  set_time_limit(3m)
+  open_tab("/").run_random_steps(120)
 }

@@ -1,5 +1,5 @@
 .adders { display: grid; grid-template-columns: repeat(4, 1fr); gap: 6px; }
-.adders button { gap: 4px; padding-inline: 4px; border-style: dashed; }
+.adders button { gap: 4px; padding-inline: 4px; }
 
 .blocks { display: grid; gap: 8px; }
 .blocks > :global(li) { display: grid; grid-template-columns: auto minmax(0, 1fr) auto; align-items: center; gap: 0 6px; padding: 6px 8px; border: 1px solid var(--border); border-radius: 10px; background: var(--card); }

@@ -1,6 +1,7 @@
 // The first step, where the listing is pasted.
 import uploads
 import widgets/toasts
+import ../rules/guess
 import ../rules/listing { Skipped }
 import ../state/editor
 import ../state/projects
@@ -50,7 +51,7 @@ pub view ListingStep() {
       "{editor.listed.entries.size.with_noun("file", "files")} found"
     </span>
   </div>
-  <SuggestBanner/>
+  if editor.survey.unread().any(path => guess.has_release(path)) { <SuggestBanner/> }
   if not editor.listed.skipped.is_empty() { <SkippedLines skipped={editor.listed.skipped}/> }
 }
 

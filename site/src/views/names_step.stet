@@ -7,6 +7,13 @@ import ./pattern_card { PatternCard }
 
 const most_unread_shown = 8
 
+table pen_hint(role: Role) -> Str {
+  :release   => "Such as 2.10.0 or 3.0-beta.2"
+  :system    => "Such as win, darwin or linux"
+  :processor => "Such as x86_64, arm64 or loong64"
+  :edition   => "Any other part that varies, such as desktop or server"
+}
+
 pub view NamesStep() {
   var pen = Role.release
 
@@ -21,6 +28,7 @@ pub view NamesStep() {
       <button
         class="plain pen role-{role.name}"
         aria-label="{role.label} pen"
+        data-tip={pen_hint(role)}
         aria-pressed={@pen == role}
         on.click={@pen = role}
       >

@@ -41,9 +41,9 @@ test "a name that can't be guessed is marked with a pen" {
 
 test "a name with no release gets no suggestion, and one pattern however often it's marked" {
   tab = open_tab("/")
+  go_to(tab, "Names")
   tab.click("Suggest patterns")
   expect tab.is_visible("No release number could be found in these names.")
-  go_to(tab, "Names")
   for _ in 0..2 { tab.click("Mark README.txt") }
   expect tab.count(css("article")) == 4 and tab.is_visible("Mark the release number")
 }

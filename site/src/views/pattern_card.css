@@ -1,7 +1,8 @@
 article { display: grid; gap: 8px; padding: 14px 14px 6px; border: 1px solid var(--border); border-radius: 10px; scroll-margin: 60px; }
 footer { display: flex; align-items: center; gap: 14px; font-size: 0.85rem; }
-footer button { margin-inline-start: auto; }
-label { grid-template-columns: 1fr 11rem; align-items: center; font-size: 0.85rem; font-weight: 400; }
+.tally { display: flex; flex: 1; flex-wrap: wrap; gap: 2px 12px; }
+label { display: flex; align-items: center; justify-content: space-between; gap: 8px; font-size: 0.85rem; }
+label :global(select) { flex: none; width: 11rem; }
 
 .pieces { display: flex; flex-wrap: wrap; align-items: start; row-gap: 6px; font: 14px var(--mono); }
 .slot { display: grid; text-align: center; }

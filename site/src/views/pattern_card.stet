@@ -3,6 +3,7 @@ import icons { Icon }
 import ../rules/machine { System }
 import ../rules/names
 import ../rules/pattern { Pattern, Role }
+import ../rules/problem { Problem }
 import ../state/editor
 import ../state/patterns
 import ./choosers { ProcessorChooser, SystemChooser }
@@ -55,7 +56,7 @@ view Answers(pattern: Pattern) {
   if not pattern.has_mark(:release) { return }
   if not pattern.has_mark(:system) {
     <label>
-      "No system is marked. These are for"
+      <span>"No system is marked. These are for"</span>
       <SystemChooser
         chosen={pattern.system}
         on.choose={patterns.change(pattern.id, it => it.system = value)}
@@ -64,7 +65,7 @@ view Answers(pattern: Pattern) {
   }
   if not pattern.has_mark(:processor) and not is_source(pattern) {
     <label>
-      "No processor is marked. These are for"
+      <span>"No processor is marked. These are for"</span>
       <ProcessorChooser
         chosen={pattern.processor}
         on.choose={patterns.change(pattern.id, it => it.processor = value)}
@@ -79,15 +80,21 @@ fn is_source(pattern: Pattern) -> Bool {
 }
 
 view Tally(pattern: Pattern) {
-  live matched = patterns.matches.get(pattern.id)?.size else 0
-  live stuck = patterns.matches.get(pattern.id)?.count(file => file.problem() is not none) else 0
+  live problems: List<Problem> =
+    patterns.matches.get(pattern.id)?.filter_map(file => file.problem()) else []
+  live understood = (patterns.matches.get(pattern.id)?.size else 0) - @problems.size
 
-  if not pattern.has_mark(:release) {
-    <span class="status warning">"Mark the release number"</span>
-  } else {
-    <span class="status" class.success={@matched > @stuck}>
-      "Reads {(@matched - @stuck).with_noun("file", "files")}"
-    </span>
-    if @stuck > 0 { <span class="status warning">"Stuck on {@stuck}"</span> }
-  }
+  <div class="tally">
+    if not pattern.has_mark(:release) {
+      <span class="status warning">"Mark the release number"</span>
+    } else {
+      <span class="status" class.success={@understood > 0}>
+        "Reads {@understood.with_noun("file", "files")}"
+      </span>
+    }
+    if @problems.first() is some(problem) {
+      <span class="status warning">"Stuck on {@problems.size}"</span>
+      <span class="muted">{problem.explain()}</span>
+    }
+  </div>
 }

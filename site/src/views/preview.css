@@ -2,7 +2,7 @@
 
 .switch { display: grid; grid-template-columns: auto minmax(0, 1fr); align-items: center; justify-items: start; gap: 6px 12px; }
 .switch > span { color: var(--muted-foreground); font-size: 0.8rem; font-weight: 600; }
-.segmented { max-width: 100%; flex-wrap: nowrap; overflow-x: auto; background: var(--border); scrollbar-width: thin; }
+.segmented { max-width: 100%; flex-wrap: wrap; background: var(--border); }
 .segmented button { flex: none; padding-inline: 10px; font-size: 0.8rem; white-space: nowrap; }
 
 .window {

@@ -20,6 +20,15 @@ fn verdict_on(advice: Advice) -> (Text, Literal) {
   }
 }
 
+fn name_of(visitor: Machine) -> Text {
+  name = phrases.machine_name(:english, visitor)
+  if visitor.system is not none and visitor.processor is none {
+    "{name} · processor hidden"
+  } else {
+    name
+  }
+}
+
 fn row_for(visitor: Machine) -> VisitorRow {
   advice = advise(editor.survey.catalog, visitor)
   VisitorRow {
@@ -46,7 +55,7 @@ pub view VisitorsReport() {
       view cell(row, field) {
         match field {
           "visitor" => <button class="link" on.click={workspace.visit_as(row.visitor)}>
-            {phrases.machine_name(:english, row.visitor)}
+            {name_of(row.visitor)}
           </button>
           "verdict" => <span class="status {verdict_on(advise(editor.survey.catalog, row.visitor)).1}">
             {row.verdict}

@@ -3,6 +3,8 @@ import ../rules/guess { guess_pattern }
 import ../rules/pattern { Pattern }
 import ../rules/project { Block, Project, Setup }
 
+pub const mirror_address = "https://mirrors.qinghe.example"
+
 const inkstone_listing: Str = embed "inkstone.txt"
 const qinghe_listing: Str = embed "qinghe.txt"
 
@@ -21,7 +23,7 @@ pub fn desktop_app() -> Project {
     title: "Inkstone",
     tagline: "A quiet editor for theses, lab reports and lecture notes.",
     mirror: "Qinghe University Open Source Mirror",
-    address: "https://mirrors.qinghe.example/inkstone/",
+    address: "{mirror_address}/inkstone/",
     listing: inkstone_listing,
     patterns: [
       guess_pattern(1, "inkstone-2.10.0-windows-x64.exe"),
@@ -50,7 +52,7 @@ pub fn disk_images() -> Project {
     title: "清河 Linux",
     tagline: "为校园机房和个人电脑准备的发行版。",
     mirror: "清河大学开源软件镜像站",
-    address: "https://mirrors.qinghe.example/qinghe-linux/",
+    address: "{mirror_address}/qinghe-linux/",
     language: :chinese,
     accent: :jade,
     listing: qinghe_listing,

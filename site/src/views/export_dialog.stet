@@ -5,6 +5,7 @@ import widgets/dialog
 import widgets/toasts
 import ../output/standalone { standalone_page }
 import ../rules/links { Base }
+import ../samples/samples
 import ../state/editor
 import ../state/workspace
 
@@ -12,6 +13,7 @@ pub view ExportDialog(on.close) {
   var shows_source = false
   live html = standalone_page(editor.project, editor.page)
   live has_bad_address = Base.parse(editor.project.address) is none
+  live has_sample_address = editor.project.address.starts_with(samples.mirror_address)
 
   fn download() {
     Files.download(Files.from_bytes("index.html", "text/html", @html.bytes))
@@ -38,7 +40,7 @@ pub view ExportDialog(on.close) {
           </button>
         }
       </Finding>
-      <Finding is_good={not @has_bad_address}>
+      <Finding is_good={not @has_bad_address and not @has_sample_address}>
         if @has_bad_address {
           <span>"The folder's address isn't valid, so no link would work."</span>
           <button
@@ -50,6 +52,8 @@ pub view ExportDialog(on.close) {
           >
             "Mend it"
           </button>
+        } else if @has_sample_address {
+          <span>"Links start from {editor.base.link_to("")}, on the samples' made-up mirror."</span>
         } else if editor.project.address.is_blank() {
           <span>"Put the page in the folder that you listed."</span>
         } else {

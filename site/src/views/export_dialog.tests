@@ -9,7 +9,7 @@ test "the export says what's unplaced, and downloads the page" {
   expect tab.texts(css("dialog li span")) == [
     "The default release is 2.10.0.",
     "The page links to 40 of 42 listed files, with 2 unplaced.",
-    "Links start from https://mirrors.qinghe.example/inkstone/",
+    "Links start from https://mirrors.qinghe.example/inkstone/, on the samples' made-up mirror.",
   ]
   tab.click("Download index.html")
   expect tab.downloads().map(file => file.name) == ["index.html"]
@@ -25,6 +25,9 @@ test "a mistyped address stops the export" {
   expect tab.is_disabled("Download index.html")
   tab.click("Mend it")
   expect tab.is_focused("Address of the listed folder")
+  tab.type("Address of the listed folder", "https://mirrors.example/app")
+  tab.click("Export")
+  expect tab.is_visible("Links start from https://mirrors.example/app/")
 }
 
 test "the export warns when every release is a test" {

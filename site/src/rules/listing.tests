@@ -63,6 +63,13 @@ test "a file whose name starts like a heading is still a file" {
   expect files("Total Commander 11.exe") == ["Total Commander 11.exe"]
 }
 
+test "no file is lost beside a folder, or among HTML" {
+  expect files("a.zip  2024-01-15  b.zip") == ["a.zip", "2024-01-15", "b.zip"]
+  expect files("KEYS  a.zip  2024-01-15") == ["KEYS", "a.zip", "2024-01-15"]
+  expect files("a.zip old/") == ["a.zip"]
+  expect files("<link href='x.css'>\n<a\n  href='a.zip'>a</a>\nb.zip") == ["a.zip", "b.zip"]
+}
+
 test "every line gives a file or is listed as skipped" (lines: List<Text>) {
   text = lines.join("\n").replace("\u{a0}", " ")
   listing = parse(text)

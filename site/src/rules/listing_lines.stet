@@ -51,10 +51,12 @@ fn is_heading(line: Str) -> Bool {
   is_like_one and words.all(word => not names.is_known_ending(names.ending(word)))
 }
 
+fn is_like_a_name(word: Str) -> Bool { word.ends_with("/") or names.ending(word) != "" }
+
 // One space may be part of a name, as in "Firefox Setup 128.0.exe", unless each word has an ending.
 fn names_in(cell: Str) -> List<Item> {
   words = cell.words().list()
-  if words.all(word => names.ending(word) != "") {
+  if words.all(word => is_like_a_name(word)) {
     words.map(word => named(word))
   } else {
     [named(cell)]
@@ -95,13 +97,19 @@ fn from_index_row(line: Str) -> Item? {
   row = without_icon(line)
   words = row.words().list()
   date_at = try words.find_last_where(word => is_date(word))
-  if date_at == 0 { return none }
+
+  // A row of plain `ls` may have a folder that's named for a date, with files on either side.
+  name_count = words.count(word => is_like_a_name(word))
+  if date_at == 0 or name_count > 1 or words[date_at..].any(word => is_like_a_name(word)) {
+    return none
+  }
 
   before = row.cut_last_text(words[date_at]).0.trim()
   if first_size(words[date_at + 1..]) is some(bytes) { return named(before, bytes) }
   spaced = before.replace("\t", "  ")
   (name, size) = spaced.cut_text("  ")
-  named(name, sizes.parse((size else "").trim()))
+  size_text = (size else "-").trim()
+  if size_text == "-" { named(name) } else { named(name, try sizes.parse(size_text)) }
 }
 
 // Copying Apache's index page brings its icons along, as "[DIR]" or "[   ]".
@@ -131,13 +139,22 @@ fn is_date(word: Str) -> Bool {
 
 // The names come from the links, which are whole even where the page shows them cut short.
 pub fn from_html(line: Str) -> List<Item> {
-  anchors = line.replace("<A ", "<a ").replace("HREF=", "href=")
-  items = anchors.split_text("<a ")[1..].filter_map(anchor => from_anchor(anchor))
-  if items.is_empty() { [:skipped(line, :heading)] } else { items }
+  parts = line.replace("HREF=", "href=").split_text("href=").map(part => part.text())
+  var items = List<Item>()
+  for at in 1..parts.size {
+    is_stylesheet = (parts[at - 1].cut_last('<').1 else "").starts_with("link")
+    if not is_stylesheet { items.push(from_anchor(parts[at])) }
+  }
+
+  if not items.is_empty() { return items }
+
+  // Someone may have added a name by hand, below the HTML.
+  if not line.has('<') and line.words().any(word => is_like_a_name(word)) { return from_text(line) }
+  [:skipped(line, :heading)]
 }
 
-fn from_anchor(anchor: Str) -> Item? {
-  value = try anchor.cut_text("href=").1
+// The text begins just after "href=".
+fn from_anchor(value: Str) -> Item {
   address = html.unescape(match value.get(0) {
     some('"') => value[1..].cut('"').0
     some('\'') => value[1..].cut('\'').0
@@ -147,7 +164,7 @@ fn from_anchor(anchor: Str) -> Item? {
   // What's left is empty for a link that sorts the index.
   path = address.cut_in(ascii_set("?#")).0
   if path == "" { return :skipped(address, :heading) }
-  details = without_tags(anchor.cut_text("</").1 else "")
+  details = without_tags(value.cut_text("</").1 else "")
   named(path.percent_decode() else path, first_size(details.words().list()))
 }
 

@@ -1,11 +1,11 @@
 // Fills a project's blocks from its catalog, to make the whole page.
 import ../rules/catalog { Catalog }
+import ../rules/machine { Machine }
 import ../rules/project { Block, Content, Language, Project }
 import ../rules/survey { Survey }
 import ./buttons { button_block }
 import ./node { Node, words }
 import ./phrases { Phrase, say }
-import ../rules/machine { Machine }
 import ./setup { setup_steps }
 import ./tables
 

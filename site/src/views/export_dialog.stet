@@ -13,7 +13,6 @@ pub view ExportDialog(on.close) {
   var shows_source = false
   live html = standalone_page(editor.project, editor.page)
   live has_bad_address = Base.parse(editor.project.address) is none
-  live has_sample_address = editor.project.address.starts_with(samples.mirror_address)
 
   fn download() {
     Files.download(Files.from_bytes("index.html", "text/html", @html.bytes))
@@ -26,40 +25,19 @@ pub view ExportDialog(on.close) {
     <p class="muted">"It's one file, which loads nothing from any other site."</p>
     <ul>
       <ReleaseFinding/>
-      <Finding is_good={editor.unplaced.size == 0}>
-        <span>{placement()}</span>
-        if editor.unplaced.size > 0 {
-          <button
-            class="small"
-            on.click={
-              workspace.show(:files)
-              on.close()
-            }
-          >
-            "See which"
-          </button>
+      <PlacementFinding
+        on.inspect={
+          workspace.show(:files)
+          on.close()
         }
-      </Finding>
-      <Finding is_good={not @has_bad_address and not @has_sample_address}>
-        if @has_bad_address {
-          <span>"The folder's address isn't valid, so no link would work."</span>
-          <button
-            class="small"
-            on.click={
-              on.close()
-              workspace.jump_to(:details, focus_on: "address")
-            }
-          >
-            "Mend it"
-          </button>
-        } else if @has_sample_address {
-          <span>"Links start from {editor.base.link_to("")}, on the samples' made-up mirror."</span>
-        } else if editor.project.address.is_blank() {
-          <span>"Put the page in the folder that you listed."</span>
-        } else {
-          <span>"Links start from {editor.base.link_to("")}"</span>
+      />
+      <AddressFinding
+        is_invalid={@has_bad_address}
+        on.mend={
+          on.close()
+          workspace.jump_to(:details, focus_on: "address")
         }
-      </Finding>
+      />
     </ul>
     if @shows_source { <code_view.Code text={@html} title="index.html"/> }
     <footer class="row">
@@ -78,12 +56,6 @@ pub view ExportDialog(on.close) {
   </dialog.Dialog>
 }
 
-fn placement() -> Text {
-  (total, unplaced) = (editor.survey.entries.size, editor.unplaced.size)
-  placed = "The page links to {(total - unplaced).with_commas()} of {total.with_noun("listed file", "listed files")}"
-  if unplaced == 0 { "{placed}." } else { "{placed}, with {unplaced.with_commas()} unplaced." }
-}
-
 view ReleaseFinding() {
   if editor.survey.catalog.default() is some(group) {
     <Finding is_good={true}><span>"The default release is {group.release.label}."</span></Finding>
@@ -92,6 +64,39 @@ view ReleaseFinding() {
       <span>"There's no stable release, so no button offers a file."</span>
     </Finding>
   }
+}
+
+view PlacementFinding(on.inspect) {
+  live total = editor.survey.entries.size
+  live unplaced = editor.unplaced.size
+  live share =
+    "{(@total - @unplaced).with_commas()} of {@total.with_noun("listed file", "listed files")}"
+
+  <Finding is_good={@unplaced == 0}>
+    if @unplaced == 0 {
+      <span>"The page links to {@share}."</span>
+    } else {
+      <span>"The page links to {@share}, with {@unplaced.with_commas()} unplaced."</span>
+      <button class="small" on.click={on.inspect()}>"See which"</button>
+    }
+  </Finding>
+}
+
+view AddressFinding(is_invalid: Bool, on.mend) {
+  live is_made_up = editor.project.address.starts_with(samples.mirror_address)
+
+  <Finding is_good={not is_invalid and not @is_made_up}>
+    if is_invalid {
+      <span>"The folder's address isn't valid, so no link would work."</span>
+      <button class="small" on.click={on.mend()}>"Mend it"</button>
+    } else if @is_made_up {
+      <span>"Links start from {editor.base.link_to("")}, on the samples' made-up mirror."</span>
+    } else if editor.project.address.is_blank() {
+      <span>"Put the page in the folder that you listed."</span>
+    } else {
+      <span>"Links start from {editor.base.link_to("")}"</span>
+    }
+  </Finding>
 }
 
 view Finding(is_good: Bool, children: view()) {

@@ -57,3 +57,10 @@ test "clicking and typing at random breaks nothing" {
   set_time_limit(3m)
   open_tab("/").run_random_steps(120)
 }
+
+test "work goes on when the browser can't save it" {
+  tab = open_tab("/")
+  tab.set_storage_full(true)
+  tab.type("Directory listing", two_files)
+  expect tab.is_visible("Download Inkstone 10.0")
+}

@@ -1,4 +1,5 @@
 import ../rules/helpers { survey_of }
+import ../rules/machine { Machine }
 import ../rules/project { Block, Content }
 import ../samples/samples
 import ./compose { compose }
@@ -31,4 +32,35 @@ test "a Chinese page says that it is one" {
   html = exported(samples.disk_images())
   expect html.contains(`<html lang="zh-CN">`) and html.contains("下载 清河 Linux 26.03")
   expect html.contains(`class="dl-page dl-jade"`)
+}
+
+test "each visitor's button in the HTML links to the file for their machine" {
+  html = exported(Project { ..samples.desktop_app(), address: "" })
+  var offered = List<Text>()
+  for card in html.lines().filter(line => line.contains("class='dl-button'")) {
+    visitor = (card.cut_text("data-for='").1 else "").cut('\'').0
+    path = (card.cut_text("href='").1 else "").cut('\'').0
+    offered.push("{visitor} {path.cut_last_text(".0").1 else ""}")
+  }
+
+  expect offered == [
+    "windows_x64 -windows-x64.exe",
+    "windows_arm64 -windows-arm64.exe",
+    "windows_x86 -windows-x86.exe",
+    "macos_arm64 -macos-arm64.dmg",
+    "macos_x64 -macos-x64.dmg",
+    "linux_x64 -linux-x86_64.AppImage",
+    "linux_arm64 -linux-aarch64.AppImage",
+    "linux_loong64 _loong64.deb",
+    "android_arm64 -android-universal.apk",
+    "android_arm32 -android-universal.apk",
+    "android -android-universal.apk",
+  ]
+}
+
+test "a visitor can pick any machine, so a file that only a button links to can be reached" {
+  html = exported(samples.desktop_app())
+  for machine in Machine.all.filter(machine => machine.processor is not none) {
+    expect html.contains("data-choose='{machine.name}'")
+  }
 }

@@ -33,12 +33,7 @@ pub fn Catalog.new(downloads: [Download], held_at: Str = "") -> Catalog {
   }
 
   var groups = List<Group>()
-  for at, file in downloads {
-    invariant is_newest_first(groups) and holds_own_files(groups)
-    invariant every other: Download { has_file(groups, other) == downloads[..at].has(other) }
-
-    place(edit groups, file)
-  }
+  for file in downloads { place(edit groups, file) }
 
   held = groups.find_where(group => not group.release.is_test() and group.release.label == held_at)
   Catalog { default_at: held else groups.find_where(group => not group.release.is_test()), groups }

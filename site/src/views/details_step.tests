@@ -24,3 +24,12 @@ test "the default can be held back, until that release leaves the listing" {
   tab.type("Directory listing", "inkstone-3.0-win-x64.exe")
   expect offered(tab) == ["inkstone-3.0-win-x64.exe"]
 }
+
+test "each line of the masthead has its own field, and the page takes its color" {
+  tab = open_tab("/")
+  go_to(tab, "Details")
+  tab.type("One line about it", "For notes")
+  tab.type("Mirror's name", "Our mirror")
+  tab.click("plum")
+  expect tab.texts(css(".dl-plum .dl-masthead > *")) == ["Our mirror", "Inkstone", "For notes"]
+}

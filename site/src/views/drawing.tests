@@ -1,4 +1,5 @@
 import test_tabs { css, open_tab }
+import ./helpers { open_with }
 
 with test_tabs
 
@@ -18,4 +19,11 @@ test "a row has its file's machine, size and checksum" {
   expect tab.texts(css("details .dl-name"))[2] == "inkstone-2.8.0-macos-x64.dmg"
   expect tab.texts(css("details td.dl-size")) == ["113 MB", "110 MB", "65 MB", "76 MB"]
   expect tab.texts(css("details .dl-check")) == List.filled(4, "SHA-256 list")
+}
+
+test "test releases come with a warning, and all but the newest are folded" {
+  tab = open_with("inkstone-2.0-beta9-win-x64.exe inkstone-2.0-beta10-win-x64.exe")
+  expect tab.texts(css(".dl-label")) == ["2.0-beta10", "2.0-beta9"]
+  expect tab.texts(css(".dl-name")) == ["inkstone-2.0-beta10-win-x64.exe"]
+  expect tab.is_visible("Test releases are unfinished. Don't rely on one for work that matters.")
 }

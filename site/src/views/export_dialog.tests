@@ -35,3 +35,11 @@ test "the export warns when every release is a test" {
   tab.click("Export")
   expect tab.is_visible("There's no stable release, so no button offers a file.")
 }
+
+test "the export leads to the unplaced files" {
+  tab = open_tab("/")
+  tab.click("Export")
+  tab.click("See which")
+  expect tab.texts(css(".two-lines code"))[..2]
+    == ["2.10.0/inkstone_2.10.0_sw_64.deb", "README.txt"]
+}

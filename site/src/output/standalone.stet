@@ -24,7 +24,7 @@ pub fn standalone_page(project: Project, page: Node) -> Text {
     {to_html([page], project.base())}
     """
 
-  // The styles and the script are our own files, and hold nothing that the builder typed.
+  // The styles and the script are our own files, and hold nothing that the author typed.
   """
     {head.text()}
     <style>

@@ -23,7 +23,7 @@ test "whatever the blocks, a file is in the HTML just when it isn't reported" (
   }
 }
 
-test "what the builder types can't become markup" {
+test "what the author types can't become markup" {
   html = exported(Project { ..samples.desktop_app(), title: "</title><script>alert(1)</script>" })
   expect html.count("<script>") == 1 and html.contains("&lt;script&gt;alert(1)")
 }

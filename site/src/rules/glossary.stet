@@ -65,7 +65,7 @@ pub table usual_stage(word: Str) -> Stage? {
   else                               => stage_flagged_by(word)
 }
 
-// No answer of the builder's can make these stable, as one can the "dev" in Dev-Cpp.
+// No answer of the author's can make these stable, as one can the "dev" in Dev-Cpp.
 pub fn always_means_test(word: Str) -> Bool {
   word is "alpha" | "beta" | "rc" | "nightly" | "prerelease"
 }
@@ -74,7 +74,7 @@ pub fn is_machine_word(word: Str) -> Bool {
   usual_system(word) is not none or usual_processor(word) is not none
 }
 
-// The builder's own answers, which come before the usual meanings.
+// The author's own answers, which come before the usual meanings.
 pub data Glossary {
   systems: Map<Text, System> = Map(),
   processors: Map<Text, Processor> = Map(),

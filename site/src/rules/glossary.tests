@@ -1,4 +1,4 @@
-test "the builder's answers come before the usual meanings" {
+test "the author's answers come before the usual meanings" {
   var glossary = Glossary {}
   expect glossary.processor("64") == Processor.x64 and glossary.system("kylin") is none
   glossary.processors["64"] = :arm64
@@ -12,5 +12,5 @@ test "a strange word is a test until it's vouched for, and a beta always is" {
   expect vouched.stage("hotfix") == :stable and vouched.stage("beta") == :beta
 }
 
-// Projects use a bare "arm" for both widths, so the builder has to be asked.
+// Projects use a bare "arm" for both widths, so the author has to be asked.
 expect usual_processor("arm") is none

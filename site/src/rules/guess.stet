@@ -1,4 +1,4 @@
-// Makes a first guess at a name's marks, for the builder to correct. If the name speaks of two
+// Makes a first guess at a name's marks, for the author to correct. If the name speaks of two
 // systems or two processors, neither is marked.
 import ./formats
 import ./glossary

@@ -32,7 +32,7 @@ test "an ending gives the system, but never the processor" {
   expect guess_pattern(1, "app-1.0.tar.xz").system == System.source
 }
 
-test "a name that speaks of two machines is left for the builder to mark" {
+test "a name that speaks of two machines is left for the author to mark" {
   for path in [
     "app-1.0-win64-arm.zip", "app-1.0-mac64-m1.zip", "app-1.0-all-windows-x64.zip",
     "app-1.0-intel-linux-arm64.zip", "app-1.0-linux-intel-32.zip", "app-1.0-windows-all-in-one.exe",

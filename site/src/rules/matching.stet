@@ -133,7 +133,7 @@ fn is_like_a_release(run: [Text], example: Str) -> Bool {
   true
 }
 
-// A word such as "kylin" or "sw_64", which the builder can then be asked about.
+// A word such as "kylin" or "sw_64", which the author can then be asked about.
 fn is_new_word(run: [Text]) -> Bool {
   is_taken = glossary.is_machine_word(run[0]) or glossary.usual_stage(run[0]) is not none
   not is_taken

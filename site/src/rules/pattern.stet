@@ -14,7 +14,7 @@ pub table Role | label: Str {
 
 pub data Piece { text: Text, role: Role? = none }
 
-// `system` and `processor` are the builder's answers for a name that doesn't give them.
+// `system` and `processor` are the author's answers for a name that doesn't give them.
 pub data Pattern {
   key id: Int,
   pieces: List<Piece>,

@@ -1,4 +1,4 @@
-// All that the builder has entered. It's what is saved, and what Undo brings back.
+// All that the author has entered. It's what is saved, and what Undo brings back.
 import json { Json }
 import ./glossary { Glossary }
 import ./links { Base }

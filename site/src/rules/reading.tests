@@ -22,7 +22,7 @@ fn marked(path: Str, marks: [(Str, Role)]) -> Pattern {
 
 const full: List<Pattern> = [guess_pattern(1, "app-1.0-linux-x64.zip")]
 
-test "a strange word waits for the builder's answer" {
+test "a strange word waits for the author's answer" {
   path = "app-2.0-kylin-aarch64.deb"
   expect verdict(full, path) == "Say which system “kylin” means."
   var words = Glossary {}
@@ -65,7 +65,7 @@ test "a test word counts wherever it is, marked or not" {
   expect verdict([careless], "app-2.0rc1-win-x64.zip") == "2.0 rc, candidate, windows, x64"
 }
 
-test "the builder can say that a word is only part of the product's name" {
+test "the author can say that a word is only part of the product's name" {
   path = "Dev-Cpp-6.3-win-x64.zip"
   expect verdict([guess_pattern(1, path)], path) == "6.3 dev, development, windows, x64"
   words = Glossary { stable_words: ["dev"] }

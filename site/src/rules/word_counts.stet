@@ -1,4 +1,4 @@
-// Collects the words that the patterns found, so that the builder can check what each one means.
+// Collects the words that the patterns found, so that the author can check what each one means.
 import ./reading { Found, Reading }
 
 pub data WordCount { key word: Text, files: Int, example: Text }

@@ -1,4 +1,4 @@
-// What the builder is looking at. None of it is saved or undone.
+// What the author is looking at. None of it is saved or undone.
 import ../rules/machine { Machine }
 
 pub table Step | label: Str {

@@ -1,4 +1,4 @@
-// Sums up the page before it's exported, with anything that the builder should know first.
+// Sums up the page before it's exported, with anything that the author should know first.
 import icons { Icon }
 import extra/code_view
 import widgets/dialog

@@ -1,4 +1,4 @@
-// The third step, where the builder says what the marked words mean.
+// The third step, where the author says what the marked words mean.
 import ../rules/glossary { always_means_test, usual_stage }
 import ../rules/machine { Processor, System }
 import ../rules/release { Stage }

@@ -6,6 +6,17 @@ pub fn open_with(listing: Str) -> BrowserTab {
   tab
 }
 
+// Starts blank, and takes the suggested patterns.
+pub fn start_with(listing: Str, address: Str = "https://mirror.example/app/") -> BrowserTab {
+  tab = open_tab("/")
+  tab.click("Start my own")
+  tab.type("Directory listing", listing)
+  tab.click("Suggest patterns")
+  go_to(tab, "Details")
+  tab.type("Address of the listed folder", address)
+  tab
+}
+
 pub fn go_to(tab: BrowserTab, label: Str) { tab.click(css("[role=tab] span", text: label)) }
 
 pub fn switch_to(tab: BrowserTab, label: Str) { tab.click(css(".switch button", text: label)) }

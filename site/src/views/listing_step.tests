@@ -1,0 +1,73 @@
+import test_tabs { BrowserTab, css }
+import ./helpers { go_to, start_with }
+
+with test_tabs
+
+const installer = "https://mirror.example/app/1.10/app-1.10-windows-x64.exe"
+const checksums = "https://mirror.example/app/1.10/SHA256SUMS"
+
+const found_by_full_path = """
+  /srv/mirror/app/1.10
+  /srv/mirror/app/1.10/app-1.10-windows-x64.exe
+  /srv/mirror/app/1.10/SHA256SUMS
+  """
+
+fn link_of(tab: BrowserTab, selector: Str) -> Text? { tab.attribute(css(selector), "href") }
+
+test "every link leaves out the folder that the listing opens with" {
+  tab = start_with("{each("/srv/mirror/app", "/srv/mirror/app/")}\n{found_by_full_path}")
+  go_to(tab, "Blocks")
+  tab.click("Add Setup")
+  tab.type("One step on each line", "$ curl -O \{url}")
+  expect link_of(tab, ".dl-button") == installer
+  expect link_of(tab, ".dl-card .dl-check") == checksums
+  expect tab.texts(css(".dl-command")) == ["curl -O {installer}"]
+
+  tab.click("Export")
+  tab.click("Download index.html")
+  html = tab.downloads()[0].text()
+  expect html.contains("class='dl-button' href='{installer}'")
+  expect html.contains("href='{checksums}'") and html.contains("curl -O {installer}")
+  expect not html.contains("/srv/mirror")
+}
+
+test "with no address, a link is the path below the listed folder" {
+  tab = start_with("/srv/mirror/app\n{found_by_full_path}", address: "")
+  expect link_of(tab, ".dl-button") == "1.10/app-1.10-windows-x64.exe"
+}
+
+test "find may open with just the folder's name" {
+  tab = start_with("app\napp/1.10\napp/1.10/app-1.10-windows-x64.exe")
+  expect link_of(tab, ".dl-button") == installer
+}
+
+test "ls -lR names the listed folder in its first heading" {
+  folder = each("app", "/srv/mirror/app")
+  listing = """
+    {folder}:
+    total 4
+    drwxr-xr-x 2 ftp ftp 4096 Jan  8 07:45 1.10
+
+    {folder}/1.10:
+    total 124
+    -rw-r--r-- 1 ftp ftp 123456 Jan  8 07:45 app-1.10-windows-x64.exe
+    """
+  expect link_of(start_with(listing), ".dl-button") == installer
+}
+
+test "a folder that every file is in stays in the links, if no line names it" {
+  tab = start_with("1.10/app-1.10-windows-x64.exe\n1.10/SHA256SUMS")
+  expect link_of(tab, ".dl-button") == installer
+  expect link_of(tab, ".dl-card .dl-check") == checksums
+}
+
+test "a test word in the listed folder's own path still counts" {
+  tab = start_with(
+    "/srv/mirror/app/nightly\n/srv/mirror/app/nightly/app-2.0-windows-x64.exe",
+    address: "https://mirror.example/app/nightly/",
+  )
+  expect tab.count(css(".dl-button")) == 0 and tab.texts(css(".dl-heading")) == ["Test releases"]
+  expect link_of(tab, ".dl-table a") == "https://mirror.example/app/nightly/app-2.0-windows-x64.exe"
+  tab.click("Export")
+  expect tab.is_visible("There's no stable release, so no button offers a file.")
+}

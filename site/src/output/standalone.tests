@@ -3,6 +3,7 @@ import ../rules/machine { Machine }
 import ../rules/project { Block, Content }
 import ../samples/samples
 import ./compose { compose }
+import ./made_up_folder { Folder, FolderName, Parent, Tool, project_for }
 import ./report { find_unplaced }
 
 fn exported(project: Project) -> Text {
@@ -21,6 +22,36 @@ test "whatever the blocks, a file is in the HTML just when it isn't reported" (
   for entry in survey.entries {
     expect html.contains("href='{entry.path}'") != unplaced.has(entry.path)
   }
+}
+
+// Where each link leads, and then each address that a setup step fetches.
+fn addresses_in(html: Str) -> List<Text> {
+  links = html.split_text("href='")[1..].map(rest => rest.cut('\'').0.text())
+  links + html.split_text("curl -O ")[1..].map(rest => rest.cut('<').0.text())
+}
+
+test "however a folder is listed, the page is the same, and its links lead to the files" (
+  folder: Folder,
+  tool: Tool,
+  parent: Parent,
+  name: FolderName?,
+  has_slash: Bool,
+  has_blank_lines: Bool,
+  has_address: Bool,
+) {
+  set_time_limit(2m)
+  address = if has_address { "https://m.example/pub/" } else { "" }
+  given = "{parent.text}{name?.text else "."}{if has_slash { "/" } else { "" }}"
+  printed = folder.listed_by(tool, given)
+  listing = if has_blank_lines { "\n{printed}".replace("\n", "\r\n \n") } else { printed }
+  project = project_for(listing, address)
+  (html, survey) = (exported(project), survey_of(project))
+
+  served = folder.paths().map(path => address + path.replace(" ", "%20"))
+  linked = Set.of(addresses_in(html))
+  for link in linked { expect served.has(link) }
+  expect linked.size + find_unplaced(survey, compose(project, survey)).size == served.size
+  expect html == exported(project_for(folder.listed_by(tool, "."), address))
 }
 
 test "what the author types can't become markup" {

@@ -14,6 +14,18 @@ It opens on a sample. Press **Start my own**, and go through the steps.
 
 **Preview** has the visitor switch, **Every visitor** lists all the recommendations at once, and **Files** says what became of each file. Then press **Export**. Work is kept in the browser, and **Save** makes a file to hand to next year's students. When a release comes out, paste the new listing and export again.
 
+## Where links lead
+
+If a text listing opens by naming a folder that holds all its other entries, as `find /srv/mirror/app` and `ls -lR app` do, that's the listed folder. Blank lines and a trailing slash make no difference. Every link, including checksums and a setup step's `{url}`, is the address followed by the file's path below that folder. With no address it's that path alone, and a step with `{url}` is left out, since a command needs a whole address.
+
+Paths from `find .`, plain `ls -lR` or rsync follow the address as they're listed. Links in pasted HTML and whole web addresses lead where they would in a browser.
+
+The rule has these limits:
+
+- **Only the first line can name the folder.** Any entry outside it, such as a pasted prompt, an error message or a whole web address, means that none is taken. So does rsync's row for a folder, or an `ls` that leaves out its first heading, as a Mac's does. A path such as `app/1.10/x.exe` then follows the address whole.
+- **`find *` in a folder that has only `1.10` looks just like `find 1.10`,** so the address has to be that of `1.10`. `find .` is never mistaken.
+- **Marks and test words see the whole path.** Under `/srv/nightly/app` every release is a test, though `find .` there wouldn't show it. So a release, a machine or a test word in the folder's own path can change which block has a file, or leave it unplaced, but not where its link leads.
+
 ## The rules that it keeps
 
 | Rule | Proved | Only tested |
@@ -23,7 +35,7 @@ It opens on a sample. Press **Start my own**, and go through the steps.
 | A button never offers a file for the wrong machine. | Each file that's recommended to a visitor is for their system and processor. If the processor is hidden, only a file for any processor is. A known machine does get a file, from the newest stable release that has one in a known format, counting down from the default. | Reading the machine out of a name, putting the recommendation on the button, and the exported script that recognizes the visitor. |
 | Every listed file is reachable or reported. | A file is reported as unplaced exactly when the page has no link to it. | Finding the files in the pasted text, writing the page as HTML, and that a visitor can get to each link. |
 
-Pairing files with checksums, the setup steps, saving and Undo are only tested. The proofs don't rule out a panic.
+Finding the listed folder, where links lead, pairing files with checksums, the setup steps, saving and Undo are only tested. The proofs don't rule out a panic.
 
 ## Where the brief was silent
 

@@ -39,11 +39,12 @@ pub fn fill(block: Block, project: Project, survey: Survey) -> List<Node> {
   match block.content {
     :file_table(:default) => section(heading, tables.default_table(catalog, language))
     :file_table(:newer) => section(heading, tables.newer_tables(catalog, language))
-    :file_table(:unread) => section(heading, tables.plain_table(survey.unread_with_checks()))
+    :file_table(:unread) =>
+      section(heading, tables.plain_table(survey.unread_with_checks(), survey.folder))
     :archive(has_tests) => section(heading, tables.archive(catalog, has_tests, language))
     :button => section(heading, button_block(project, catalog))
     :setup(steps) => Machine.all.filter_map(visitor => {
-      shown = section(heading, setup_steps(steps, visitor, project, catalog))
+      shown = section(heading, setup_steps(steps, visitor, project, survey))
       if shown.is_empty() { none } else { Node.only_for(visitor, shown) }
     })
   }

@@ -65,7 +65,10 @@ pub fn Folder.listed_by(self, tool: Tool, given: Str) -> Text {
 
     lines.push("{title}:")
     if tool == :long_ls { lines.push("total 8") }
-    if place == :top { lines += below.map(inner => ls_row(tool, "d", inner.path.trim_suffix("/"))) }
+    if place == :top {
+      lines += below.map(inner => ls_row(tool, "d", inner.path.trim_suffix("/")))
+    }
+
     lines += @names_in(place).map(name => ls_row(tool, "-", name))
     lines.push("")
   }

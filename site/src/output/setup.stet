@@ -1,20 +1,20 @@
 // The setup block.
 import ../rules/advice { advise }
-import ../rules/catalog { Catalog }
 import ../rules/download { Download }
 import ../rules/instructions { steps_for }
 import ../rules/machine { Machine }
 import ../rules/project { Project, Setup }
+import ../rules/survey { Survey }
 import ./node { Node, words }
 
-pub fn setup_steps(
-  setup: Setup,
-  visitor: Machine,
-  project: Project,
-  catalog: Catalog,
-) -> List<Node> {
-  offered: Download? = if advise(catalog, visitor) is :offer(offer) { offer.best } else { none }
-  items = steps_for(setup, visitor, offered, project.base()).map(step => {
+pub fn setup_steps(setup: Setup, visitor: Machine, project: Project, survey: Survey) -> List<Node> {
+  offered: Download? = if advise(survey.catalog, visitor) is :offer(offer) {
+    offer.best
+  } else {
+    none
+  }
+
+  items = steps_for(setup, visitor, offered, project.base(survey.folder)).map(step => {
     var parts: List<Node> = [:text(step.text)]
     if not step.commands.is_empty() {
       parts.push(words(:pre, "dl-command", step.commands.join("\n")))

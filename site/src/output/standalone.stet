@@ -9,7 +9,7 @@ import ./phrases { say }
 const styles: Str = embed "../../download-page.css"
 const script: Str = embed "../../download-page.js"
 
-pub fn standalone_page(project: Project, page: Node) -> Text {
+pub fn standalone_page(project: Project, page: Node, base: Base) -> Text {
   head: Html = """
     <!doctype html>
     <html lang="{project.language.tag}">
@@ -21,7 +21,7 @@ pub fn standalone_page(project: Project, page: Node) -> Text {
   body: Html = """
     <body class="dl-page dl-{project.accent}" style="margin: 0; min-height: 100vh; box-sizing: border-box">
     <p class="dl-note" id="needs-script">{say(project.language, :needs_script)}</p>
-    {to_html([page], project.base())}
+    {to_html([page], base)}
     """
 
   // The styles and the script are our own files, and hold nothing that the author typed.

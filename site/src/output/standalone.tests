@@ -7,7 +7,8 @@ import ./made_up_folder { Folder, FolderName, Parent, Tool, project_for }
 import ./report { find_unplaced }
 
 fn exported(project: Project) -> Text {
-  standalone_page(project, compose(project, survey_of(project)))
+  survey = survey_of(project)
+  standalone_page(project, compose(project, survey), project.base(survey.folder))
 }
 
 test "whatever the blocks, a file is in the HTML just when it isn't reported" (
@@ -18,7 +19,8 @@ test "whatever the blocks, a file is in the HTML just when it isn't reported" (
   project = Project { ..samples.desktop_app(), address: "", blocks }
   survey = survey_of(project)
   page = compose(project, survey)
-  (html, unplaced) = (standalone_page(project, page), find_unplaced(survey, page))
+  html = standalone_page(project, page, project.base(survey.folder))
+  unplaced = find_unplaced(survey, page)
   for entry in survey.entries {
     expect html.contains("href='{entry.path}'") != unplaced.has(entry.path)
   }
@@ -52,6 +54,13 @@ test "however a folder is listed, the page is the same, and its links lead to th
   for link in linked { expect served.has(link) }
   expect linked.size + find_unplaced(survey, compose(project, survey)).size == served.size
   expect html == exported(project_for(folder.listed_by(tool, "."), address))
+}
+
+test "a release can be read from the listed folder's name, and still finds its checksums" {
+  listing = "app/1.10\napp/1.10/app-windows-x64.exe\napp/1.10/app_1.10_checksums.txt"
+  html = exported(project_for(listing, ""))
+  expect html.contains("All files for 1.10")
+  expect addresses_in(html)[..2] == ["app-windows-x64.exe", "app_1.10_checksums.txt"]
 }
 
 test "what the author types can't become markup" {

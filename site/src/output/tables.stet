@@ -2,6 +2,7 @@
 import ../rules/catalog { Catalog, Group }
 import ../rules/download { Download }
 import ../rules/listing { Entry }
+import ../rules/names
 import ../rules/project { Language }
 import ../rules/sizes
 import ./node { Node, words }
@@ -31,10 +32,11 @@ pub fn archive(catalog: Catalog, has_tests: Bool, language: Language) -> List<No
 }
 
 // Nothing is known of these files' releases or machines, so the table says nothing of them.
-pub fn plain_table(entries: [Entry]) -> List<Node> {
+pub fn plain_table(entries: [Entry], listed_folder: Str) -> List<Node> {
   if entries.is_empty() { return [] }
   rows = entries.map(entry => {
-    name = Node.element(:td, "dl-file", [:link(entry.path, "dl-name", [:text(entry.path)])])
+    label = names.below(entry.path, listed_folder)
+    name = Node.element(:td, "dl-file", [:link(entry.path, "dl-name", [:text(label)])])
     Node.element(:tr, "dl-row", [
       name,
       words(:td, "dl-size", entry.bytes.map(sizes.describe) else ""),

@@ -59,11 +59,15 @@ fn by_list_name(path: Str) -> (Method, Text)? {
 type SharedList { check: Check, words: List<Text>, has_release: Bool }
 
 // `own` is by the path of the file that's checked, and `shared` is by folder.
-pub type Index { own: Map<Text, List<Check>> = Map(), shared: Map<Text, List<SharedList>> = Map() }
+pub type Index {
+  listed_folder: Text,
+  own: Map<Text, List<Check>> = Map(),
+  shared: Map<Text, List<SharedList>> = Map(),
+}
 
-pub fn Index.new(paths: [Text]) -> Index {
+pub fn Index.new(paths: [Text], listed_folder: Str = "") -> Index {
   listed = Set.of(paths)
-  var index = Index {}
+  var index = Index { listed_folder }
   for path in paths {
     (method, subject) = identify(path) else continue
     if listed.has(subject) {
@@ -84,7 +88,9 @@ pub fn Index.new(paths: [Text]) -> Index {
 pub fn Index.checks_for(self, path: Str, release: Release) -> List<Check> {
   var checks: List<Check> = @own.get(path) else []
   if @shared.get(names.folder(path)) is some(lists) {
-    (in_path, in_release) = (words_in(path), words_in(release.label))
+    // Where the listed folder is kept says nothing of a file, unless its release was read there.
+    in_release = words_in(release.label)
+    in_path = words_in(names.below(path, @listed_folder)) + in_release
     for list in lists {
       if list.covers(in_path, in_release) { checks.push(list.check) }
     }

@@ -28,10 +28,5 @@ pub fn catalog_of(text: Str, held_at: Str = "") -> Catalog {
 }
 
 pub fn survey_of(project: Project) -> Survey {
-  Survey(
-    listing.parse(project.listing).entries,
-    project.patterns,
-    project.glossary,
-    project.held_at,
-  )
+  Survey(listing.parse(project.listing), project.patterns, project.glossary, project.held_at)
 }

@@ -1,11 +1,12 @@
 // Turns a listed path into the address that the page links to.
+import ./names
 
 const path_bytes =
   ascii_set_where(c => c is 'a'..='z' | 'A'..='Z' | '0'..='9' | '-' | '.' | '_' | '~' | '/')
 
-// The folder that links start from. It ends in a slash, or is empty for a page that sits beside its
-// files.
-pub type Base { folder: Text }
+// `folder` is the address that links start from. It ends in a slash, or is empty for a page that
+// sits beside its files. `listed` is the same folder as the listing's paths spell it.
+pub type Base { folder: Text, listed: Text = "" }
 
 pub fn Base.beside_the_files() -> Base { Base { folder: "" } }
 
@@ -21,8 +22,11 @@ pub fn Base.parse(address: Str) -> Base? {
   Base { folder }
 }
 
+pub fn Base.listed_as(self, listed: Str) -> Base { Base { ..self, listed } }
+
 // As in a browser, a path may also be a whole address, or start from the top of the site.
-pub fn Base.link_to(self, path: Str) -> Href {
+pub fn Base.link_to(self, listed_path: Str) -> Href {
+  path = names.below(listed_path, @listed)
   origin = origin_of(path)
   encoded = path[origin.size..].percent_encode(keep: path_bytes)
   address = if origin != "" or path.starts_with("/") {

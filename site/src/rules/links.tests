@@ -15,6 +15,13 @@ test "a path that's already rooted stays so" {
   expect link("https://m.example/app", "http://other.example/a.zip") == "http://other.example/a.zip"
 }
 
+test "the address takes the place of the listed folder, once" {
+  base = Base.beside_the_files()
+  expect "{base.listed_as("app/").link_to("app/app/a.zip")}" == "app/a.zip"
+  expect "{base.listed_as("app/").link_to("app//1/a.zip")}" == "1/a.zip"
+  expect "{base.listed_as("/").link_to("/1/a.zip")}" == "1/a.zip"
+}
+
 test "neither a name nor an address can smuggle in a script" {
   expect link("", "javascript:alert(1)") == "javascript%3Aalert%281%29"
   expect link(

@@ -5,15 +5,21 @@ import ./names
 
 pub data Entry { path: Text, bytes: Int? = none }
 pub data Skipped { line_number: Int, text: Text, reason: Skip }
-pub data Listing { entries: List<Entry> = [], skipped: List<Skipped> = [] }
+
+// `folder` is the listed folder as the paths spell it, such as "/srv/app/". It's empty if they
+// already start from inside it.
+pub data Listing { folder: Text = "", entries: List<Entry> = [], skipped: List<Skipped> = [] }
 
 // Index pages shorten long names on screen, and a link to one of those would lead nowhere.
 pub fn Entry.is_cut_short(self) -> Bool { @path.ends_with("..>") or @path.ends_with("…") }
 
 pub fn parse(text: Str) -> Listing {
-  items = numbered_items(text)
+  lines = numbered_lines(text)
+  is_html = text.lower_ascii().contains(" href=")
+  folder = if is_html { "" } else { opening_folder(lines) else "" }
+  items = if is_html { html_items(lines) } else { text_items(lines, folder) }
   folders = folders_of(items)
-  var listing = Listing {}, seen = Set<Text>()
+  var listing = Listing { folder }, seen = Set<Text>()
   for (line_number, item) in items {
     match item {
       :file(path, _) if folders.has("{path}/") => listing.skip(line_number, path, :folder)
@@ -33,24 +39,67 @@ fn Listing.skip(edit self, line_number: Int, text: Str, reason: Skip) {
   @skipped.push(Skipped { line_number, text, reason })
 }
 
-fn numbered_items(text: Str) -> List<(Int, Item)> {
-  is_html = text.lower_ascii().contains(" href=")
-  var items = List<(Int, Item)>(), folder = ""
+// Blank lines are left out.
+fn numbered_lines(text: Str) -> List<(Int, Text)> {
+  var lines = List<(Int, Text)>()
   for index, untrimmed in text.lines() {
     line = untrimmed.replace("\u{a0}", " ").trim().text()
-    if line.is_empty() { continue }
-    if is_html {
-      for item in listing_lines.from_html(line) { items.push((index + 1, item)) }
-    } else if line.strip_suffix(":") is some(name) {
-      // This is how `ls -R` begins each folder.
-      folder = "{name.trim_suffix("/")}/".trim_prefix("./")
-      items.push((index + 1, :skipped(line, :folder)))
+    if not line.is_empty() { lines.push((index + 1, line)) }
+  }
+
+  lines
+}
+
+// The folder that the first line names, as `find` and `ls -R` do, if it holds all the other
+// entries.
+fn opening_folder(lines: [(Int, Text)]) -> Text? {
+  (_, first) = try lines.first()
+  folder = heading_folder(first) else names.as_folder(first)
+  is_folder = first.ends_with(":") or lines[1..].any(((_, line)) => line.contains(folder))
+  if not is_folder or folder == "" or first.contains("://") { return none }
+
+  // BSD's plain `ls -R` has no first heading, so it may open with the name of its only subfolder.
+  subfolder_heading = "./{first}:"
+  if lines.any(((_, line)) => line == subfolder_heading) { return none }
+
+  var is_under_heading = false
+  for (_, line) in lines {
+    if heading_folder(line) is some(named) {
+      if not named.starts_with(folder) { return none }
+      is_under_heading = true
+    } else if not is_under_heading and not starts_in(line, folder) {
+      if listing_lines.from_text(line).any(item => item.is_outside(folder)) { return none }
+    }
+  }
+
+  folder
+}
+
+// This is how `ls -R` begins each folder.
+fn heading_folder(line: Str) -> Text? { names.as_folder(try line.strip_suffix(":")) }
+
+fn html_items(lines: [(Int, Text)]) -> List<(Int, Item)> {
+  lines.flat_map(((number, line)) => listing_lines.from_html(line).map(item => (number, item)))
+}
+
+fn text_items(lines: [(Int, Text)], folder: Str) -> List<(Int, Item)> {
+  var items = List<(Int, Item)>(), heading = ""
+  for (number, line) in lines {
+    if heading_folder(line) is some(named) {
+      heading = named
+      items.push((number, :skipped(line, :folder)))
+    } else if heading == "" and starts_in(line, folder) {
+      for item in listing_lines.from_find(line, folder) { items.push((number, item)) }
     } else {
-      for item in listing_lines.from_text(line) { items.push((index + 1, item.inside(folder))) }
+      for item in listing_lines.from_text(line) { items.push((number, item.inside(heading))) }
     }
   }
 
   items
+}
+
+fn starts_in(line: Str, folder: Str) -> Bool {
+  folder != "" and names.as_folder(line).starts_with(folder)
 }
 
 // `find` lists a folder just as it does a file, so one is known only by what's in it.

@@ -70,6 +70,41 @@ test "no file is lost beside a folder, or among HTML" {
   expect files("<link href='x.css'>\n<a\n  href='a.zip'>a</a>\nb.zip") == ["a.zip", "b.zip"]
 }
 
+test "the listed folder is the one that opens the listing and holds all the rest" {
+  text = each(
+    "app\napp/1/a.zip",
+    "\n./app//\n\n./app//1/\n./app//1/a.zip",
+    "app\napp/1/a.zip\napp\napp/1/a.zip",
+    "app\n2K\tapp/1/a.zip",
+    "app/:\n1\n\napp/1:\na.zip",
+  )
+  expect parse(text).folder == "app/"
+  expect parse(text).entries.map(entry => entry.path) == ["app/1/a.zip"]
+}
+
+test "no other first line is taken for the listed folder" {
+  text = each(
+    "",
+    "a.zip",
+    "a.zip\n./a.zip\ntotal 4",
+    ".\n./1\n./1/a.zip",
+    ".:\n1\n\n./1:\na.zip",
+    "1\n\n./1:\na.zip",
+    "total 4\ndrwxr-xr-x 2 ftp ftp 4096 Jan  8 07:45 1\n\n./1:\na.zip",
+    "drwxr-xr-x 4,096 2026/11/02 09:15:00 1\n-rw-r--r-- 12 2026/11/02 09:15:00 1/a.zip",
+    "1.1\n1.1/a.zip\n1.10/a.zip",
+    "1/\n1/a.zip\n2/",
+    "1:\na.zip\n\n2:",
+    "https://m.example/app\nhttps://m.example/app/a.zip",
+    "/app/\n<a href='/app/a.zip'>a</a>",
+  )
+  expect parse(text).folder == ""
+}
+
+test "one name that's misread doesn't cost the others their folder" {
+  expect parse("app\napp/a.zip\napp/release  notes.txt").folder == "app/"
+}
+
 test "every line gives a file or is listed as skipped" (lines: List<Text>) {
   text = lines.join("\n").replace("\u{a0}", " ")
   listing = parse(text)

@@ -23,9 +23,20 @@ pub fn Item.inside(self, folder: Str) -> Item {
   if self is :file(path, bytes) { :file(folder + path, bytes) } else { self }
 }
 
+pub fn Item.is_outside(self, folder: Str) -> Bool {
+  self is :file(path, _) | :skipped(path, :folder) and not path.starts_with(folder)
+}
+
 fn named(name: Str, bytes: Int? = none) -> Item {
   if name.ends_with("/") or name is "." | ".." { return :skipped(name, :folder) }
-  :file(name.trim_prefix("./"), bytes)
+  :file(names.without_dot(name), bytes)
+}
+
+// Reads a line that starts with the folder just as if `find .` had printed it, so that the words in
+// the folder's name can't be taken for a heading or for several files.
+pub fn from_find(line: Str, folder: Str) -> List<Item> {
+  if line.ends_with("/") or names.as_folder(line) == folder { return [:skipped(line, :folder)] }
+  from_text("./{names.below(names.without_dot(line), folder)}").map(item => item.inside(folder))
 }
 
 pub fn from_text(line: Str) -> List<Item> {

@@ -3,6 +3,7 @@ import ./formats
 import ./glossary
 
 const digits = ascii_set("0123456789")
+const slashes = ascii_set("/")
 
 // The most pieces that one known word is cut into, which is six for "arm64-v8a".
 const longest_word = 6
@@ -11,6 +12,18 @@ pub fn file_name(path: Str) -> Str { path[folder(path).size..] }
 
 // Includes the last slash, and is empty for a file at the top.
 pub fn folder(path: Str) -> Str { path[..(path.bytes.find_last('/') else -1) + 1] }
+
+// Given "./", BSD's find doubles the slash.
+pub fn without_dot(path: Str) -> Str { path.strip_prefix(".//") else path.trim_prefix("./") }
+
+// Spells a folder's name as `folder` does.
+pub fn as_folder(name: Str) -> Text { without_dot("{name.trim_end_chars(slashes)}/") }
+
+// A path that isn't in the folder stays whole.
+pub fn below(path: Str, top: Str) -> Str {
+  if top == "" { return path }
+  (path.strip_prefix(top) else return path).trim_start_chars(slashes)
+}
 
 // Returns the path without its ending, and the ending in lower case, such as "tar.gz" or "".
 pub fn cut_ending(path: Str) -> (Str, Text) {

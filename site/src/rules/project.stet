@@ -62,7 +62,9 @@ data HasListing is Json { listing: Text }
 fn are_distinct(ids: [Int]) -> Bool { Set.of(ids).size == ids.size }
 
 // A mistyped address is flagged and stops the export. Meanwhile the preview does without it.
-pub fn Project.base(self) -> Base { Base.parse(@address) else Base.beside_the_files() }
+pub fn Project.base(self, listed_folder: Str) -> Base {
+  (Base.parse(@address) else Base.beside_the_files()).listed_as(listed_folder)
+}
 
 pub fn Project.next_pattern_id(self) -> Int {
   (@patterns.map(pattern => pattern.id).max() else 0) + 1

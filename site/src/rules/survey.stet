@@ -3,18 +3,21 @@ import ./catalog { Catalog }
 import ./checksums
 import ./download
 import ./glossary { Glossary }
-import ./listing { Entry }
+import ./listing { Entry, Listing }
 import ./pattern { Pattern }
 import ./reading { Reading }
 
-// `readings` has one for each entry that isn't a checksum or a signature.
-pub data Survey { entries: List<Entry>, readings: List<Reading>, catalog: Catalog }
+// `folder` is the listing's, and `readings` has one for each entry that isn't a checksum or a
+// signature.
+pub data Survey { folder: Text, entries: List<Entry>, readings: List<Reading>, catalog: Catalog }
 
-pub fn Survey.new(entries: [Entry], patterns: [Pattern], words: Glossary, held_at: Str) -> Survey {
+pub fn Survey.new(listed: Listing, patterns: [Pattern], words: Glossary, held_at: Str) -> Survey {
+  entries = listed.entries
   readings =
     reading.read_all(entries.filter(entry => not checksums.is_check(entry.path)), patterns, words)
-  index = checksums.Index(entries.map(entry => entry.path))
+  index = checksums.Index(entries.map(entry => entry.path), listed_folder: listed.folder)
   Survey {
+    folder: listed.folder,
     entries,
     catalog: Catalog(download.downloads_from(readings, index), held_at: held_at),
     readings,

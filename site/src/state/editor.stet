@@ -30,9 +30,9 @@ live listing_text = @project.listing
 live marks = (@project.patterns, @project.glossary, @project.held_at)
 
 pub live listed = listing.parse(@listing_text)
-pub live survey = Survey(@listed.entries, @marks.0, @marks.1, @marks.2)
+pub live survey = Survey(@listed, @marks.0, @marks.1, @marks.2)
 pub live page = compose(@project, @survey)
-pub live base = @project.base()
+pub live base = @project.base(@listed.folder)
 pub live unplaced = find_unplaced(@survey, @page)
 
 pub fn change(make_change: fn(edit Project), typed_in: Text? = none) {

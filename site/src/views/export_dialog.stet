@@ -11,7 +11,7 @@ import ../state/workspace
 
 pub view ExportDialog(on.close) {
   var shows_source = false
-  live html = standalone_page(editor.project, editor.page)
+  live html = standalone_page(editor.project, editor.page, editor.base)
   live has_bad_address = Base.parse(editor.project.address) is none
 
   fn download() {

@@ -1,5 +1,5 @@
 import test_tabs { css, open_tab }
-import ./helpers { go_to, open_with }
+import ./helpers { go_to, open_with, start_with }
 
 with test_tabs
 
@@ -40,6 +40,26 @@ test "a file with no release can be listed in a table of its own" {
   expect tab.is_visible("1 unplaced")
   go_to(tab, "Preview")
   expect tab.texts(css(".dl-sheet > :last-child a")) == ["KEYS", "KEYS.asc"]
+}
+
+test "full paths are unplaced if no line names their folder, whatever the blocks" {
+  listing = """
+    /srv/mirror/app/1.9/app-1.9-windows-x64.exe
+    /srv/mirror/app/1.10/app-1.10-windows-x64.exe
+    """
+  tab = start_with(listing)
+  go_to(tab, "Blocks")
+  tab.click("Add Table")
+  tab.type("Shows", "Files that no pattern reads")
+  expect tab.count(css(".dl-sheet a")) == 0
+
+  go_to(tab, "Files")
+  advice = "A path that starts with / doesn't say which folder was listed. List again from inside the folder, as by “find .”"
+  expect tab.texts(css(".two-lines small")) == [advice, advice]
+  tab.click("Mend /srv/mirror/app/1.9/app-1.9-windows-x64.exe")
+  expect tab.is_visible("Directory listing")
+  tab.click("Export")
+  expect tab.is_visible("The page links to 0 of 2 listed files, with 2 unplaced.")
 }
 
 test "an empty listing has nothing to report" {

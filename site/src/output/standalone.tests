@@ -56,6 +56,26 @@ test "however a folder is listed, the page is the same, and its links lead to th
   expect html == exported(project_for(folder.listed_by(tool, "."), address))
 }
 
+test "a full path is never linked unless its folder opens the listing" (
+  folder: Folder,
+  tool: Tool?,
+  has_patterns: Bool,
+) {
+  set_time_limit(2m)
+  listing = match tool {
+    some(used) => "{folder.listed_by(used, "/srv/app")}\n{folder.listed_by(used, "/srv/app2")}"
+    none => folder.paths().map(path => "/srv/app/{path}\n/srv/app2/{path}").join("\n")
+  }
+
+  var project = project_for("{each("", "KEYS\n")}{listing}", "https://m.example/")
+  if not has_patterns { project.patterns = [] }
+  survey = survey_of(project)
+  unplaced = find_unplaced(survey, compose(project, survey))
+  expect not exported(project).contains("/srv")
+  expect unplaced.size == 2 * folder.paths().size and not unplaced.has("KEYS")
+  for _, problem in unplaced { expect problem.explain().contains("List again from inside") }
+}
+
 test "a release can be read from the listed folder's name, and still finds its checksums" {
   listing = "app/1.10\napp/1.10/app-windows-x64.exe\napp/1.10/app_1.10_checksums.txt"
   html = exported(project_for(listing, ""))

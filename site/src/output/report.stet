@@ -1,5 +1,6 @@
 // Accounts for every listed file, by looking at the links that the finished page really has.
 import ../rules/checksums
+import ../rules/listing { Entry }
 import ../rules/problem { Problem }
 import ../rules/survey { Survey }
 import ./node { Node, count_links }
@@ -17,13 +18,14 @@ pub fn find_unplaced(survey: Survey, page: Node) -> Map<Text, Problem> {
 
   var unplaced = Map<Text, Problem>()
   for entry in survey.entries {
-    if not linked.has(entry.path) { unplaced[entry.path] = reason_for(entry.path, problems) }
+    if not linked.has(entry.path) { unplaced[entry.path] = reason_for(entry, problems) }
   }
 
   unplaced
 }
 
-fn reason_for(path: Str, problems: Map<Text, Problem?>) -> Problem {
-  if problems.get(path) is some(some(problem)) { return problem }
-  if checksums.is_check(path) { :checks_nothing } else { :in_no_block }
+fn reason_for(entry: Entry, problems: Map<Text, Problem?>) -> Problem {
+  if entry.has_unknown_folder { return :unknown_folder }
+  if problems.get(entry.path) is some(some(problem)) { return problem }
+  if checksums.is_check(entry.path) { :checks_nothing } else { :in_no_block }
 }

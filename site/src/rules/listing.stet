@@ -3,11 +3,14 @@
 import ./listing_lines { Item, Skip }
 import ./names
 
-pub data Entry { path: Text, bytes: Int? = none }
+// An entry `has_unknown_folder` if its path starts from the top of a disk, and no line says how
+// much of that is the listed folder. Any link to it would be a guess.
+pub data Entry { path: Text, bytes: Int? = none, has_unknown_folder: Bool = false }
+
 pub data Skipped { line_number: Int, text: Text, reason: Skip }
 
-// `folder` is the listed folder as the paths spell it, such as "/srv/app/". It's empty if they
-// already start from inside it.
+// `folder` is the listed folder as the paths spell it, such as "/srv/app/". It's empty for ".",
+// and if the listing doesn't name one.
 pub data Listing { folder: Text = "", entries: List<Entry> = [], skipped: List<Skipped> = [] }
 
 // Index pages shorten long names on screen, and a link to one of those would lead nowhere.
@@ -26,7 +29,8 @@ pub fn parse(text: Str) -> Listing {
       :file(path, _) if seen.has(path) => listing.skip(line_number, path, :repeat)
       :file(path, bytes) => {
         _ = seen.add(path)
-        listing.entries.push(Entry { path, bytes })
+        has_unknown_folder = not is_html and folder == "" and path.starts_with("/")
+        listing.entries.push(Entry { path, bytes, has_unknown_folder })
       }
       :skipped(words, reason) => listing.skip(line_number, words, reason)
     }

@@ -2,6 +2,7 @@
 
 pub type Problem =
   | cut_short
+  | unknown_folder
   | no_pattern
   | no_system
   | no_processor
@@ -14,6 +15,7 @@ pub type Problem =
 pub fn Problem.explain(self) -> Text {
   match self {
     :cut_short => "The index page cut this name short. Paste its HTML source instead."
+    :unknown_folder => "A path that starts with / doesn't say which folder was listed. List again from inside the folder, as by “find .”"
     :no_pattern => "No pattern reads this name."
     :no_system => "Its pattern doesn't say which system it's for."
     :no_processor => "Its pattern doesn't say which processor it's for."

@@ -47,6 +47,7 @@ fn read_entry(entry: Entry, templates: [Template], words: Glossary) -> Outcome {
   for template in templates {
     captures = template.captures(name, words) else continue
     found = interpret(template.pattern.id, captures, name, words) else continue
+    if entry.has_unknown_folder { return :stuck(found, :unknown_folder) }
     target = find_target(template.pattern, found, name, words) catch problem {
       if closest is none { closest = :stuck(found, problem) }
       continue

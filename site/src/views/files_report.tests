@@ -51,10 +51,10 @@ test "full paths are unplaced if no line names their folder, whatever the blocks
   go_to(tab, "Blocks")
   tab.click("Add Table")
   tab.type("Shows", "Files that no pattern reads")
-  expect tab.count(css(".dl-sheet a")) == 0
+  advice = "A path that starts with / doesn't say which folder was listed. List again from inside the folder, as by “find .”"
+  expect tab.count(css(".dl-sheet a")) == 0 and tab.texts(css(".missing")) == [advice]
 
   go_to(tab, "Files")
-  advice = "A path that starts with / doesn't say which folder was listed. List again from inside the folder, as by “find .”"
   expect tab.texts(css(".two-lines small")) == [advice, advice]
   tab.click("Mend /srv/mirror/app/1.9/app-1.9-windows-x64.exe")
   expect tab.is_visible("Directory listing")

@@ -2,6 +2,7 @@
 import icons { Icon }
 import ../output/phrases
 import ../rules/machine { Machine, visitor_systems }
+import ../rules/problem { Problem }
 import ../state/editor
 import ../state/workspace
 import ./drawing { Drawn }
@@ -33,6 +34,10 @@ pub view Preview() {
 fn what_is_missing() -> Text? {
   if editor.survey.entries.is_empty() { return "Paste a listing, and the page takes shape here." }
   if not editor.survey.catalog.groups.is_empty() { return none }
+  if editor.survey.entries.any(entry => entry.has_unknown_folder) {
+    return Problem.unknown_folder.explain()
+  }
+
   "No name has been understood yet. Mark one under Names, and answer any questions there and under Words."
 }
 

@@ -16,7 +16,9 @@ It opens on a sample. Press **Start my own**, and go through the steps.
 
 ## Where links lead
 
-If a text listing opens by naming a folder that holds all its other entries, as `find /srv/mirror/app` and `ls -lR app` do, that's the listed folder. Blank lines and a trailing slash make no difference. Every link, including checksums and a setup step's `{url}`, is the address followed by the file's path below that folder. With no address it's that path alone, and a step with `{url}` is left out, since a command needs a whole address.
+If a text listing opens by naming a folder that holds all its other entries, as `find /srv/mirror/app` and `ls -lR app` do, that's the listed folder. Blank lines and a trailing slash make no difference, and the Listing step says which folder it took. Every link, including checksums and a setup step's `{url}`, is the address followed by the file's path below that folder. With no address it's that path alone, and a step with `{url}` is left out, since a command needs a whole address.
+
+If a text listing's paths start with `/` and no such line opens it, no block links those files. They're reported as unplaced, with advice to list again from inside the folder, as by `find .`.
 
 Paths from `find .`, plain `ls -lR` or rsync follow the address as they're listed. Links in pasted HTML and whole web addresses lead where they would in a browser.
 

@@ -3,6 +3,7 @@ import uploads
 import widgets/toasts
 import ../rules/guess
 import ../rules/listing { Skipped }
+import ../rules/problem { Problem }
 import ../state/editor
 import ../state/projects
 import ./names_step { SuggestBanner }
@@ -51,8 +52,26 @@ pub view ListingStep() {
       "{editor.listed.entries.size.with_noun("file", "files")} found"
     </span>
   </div>
+  <ListedFolder/>
   if editor.survey.unread().any(path => guess.has_release(path)) { <SuggestBanner/> }
   if not editor.listed.skipped.is_empty() { <SkippedLines skipped={editor.listed.skipped}/> }
+}
+
+view ListedFolder() {
+  if editor.listed.entries.is_empty() { return }
+  if editor.listed.folder != "" {
+    <p class="listed-folder muted">
+      "The listed folder is "
+      <code>{editor.listed.folder}</code>
+      ", so links use the paths below it."
+    </p>
+  } else if editor.listed.entries.any(entry => entry.has_unknown_folder) {
+    <p class="listed-folder nudge">{Problem.unknown_folder.explain()}</p>
+  } else {
+    <p class="listed-folder muted">
+      "Links use the paths as they're listed, with no folder left out."
+    </p>
+  }
 }
 
 view SkippedLines(skipped: [Skipped]) {

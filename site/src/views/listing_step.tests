@@ -1,5 +1,5 @@
 import test_tabs { BrowserTab, css }
-import ./helpers { go_to, start_with }
+import ./helpers { go_to, open_with, start_with }
 
 with test_tabs
 
@@ -70,4 +70,17 @@ test "a test word in the listed folder's own path still counts" {
   expect link_of(tab, ".dl-table a") == "https://mirror.example/app/nightly/app-2.0-windows-x64.exe"
   tab.click("Export")
   expect tab.is_visible("There's no stable release, so no button offers a file.")
+}
+
+test "the step says which folder it took, if any" {
+  tab = open_with("/srv/mirror/app\n{found_by_full_path}")
+  note = css(".listed-folder")
+  expect tab.texts(note)
+    == ["The listed folder is /srv/mirror/app/, so links use the paths below it."]
+  tab.type("Directory listing", ".\n./1.10/SHA256SUMS")
+  expect tab.texts(note) == ["Links use the paths as they're listed, with no folder left out."]
+  tab.type("Directory listing", "KEYS\n/srv/mirror/app/1.10/SHA256SUMS")
+  expect tab.texts(note) == [Problem.unknown_folder.explain()]
+  tab.type("Directory listing", "")
+  expect tab.count(note) == 0
 }

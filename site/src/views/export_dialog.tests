@@ -1,5 +1,5 @@
 import test_tabs { css, open_tab }
-import ./helpers { go_to, open_with }
+import ./helpers { go_to, open_with, start_with }
 
 with test_tabs
 
@@ -42,4 +42,15 @@ test "the export leads to the unplaced files" {
   tab.click("See which")
   expect tab.texts(css(".two-lines code"))[..2]
     == ["2.10.0/inkstone_2.10.0_sw_64.deb", "README.txt"]
+}
+
+const rooted_html = `<a href="/pub/app/app-1.10-windows-x64.exe">app-1.10-windows-x64.exe</a>`
+
+test "the export doesn't say that links start from the address when pasted HTML leads elsewhere" {
+  tab = start_with(rooted_html)
+  link = "https://mirror.example/pub/app/app-1.10-windows-x64.exe"
+  expect tab.attribute(css(".dl-button"), "href") == link
+  tab.click("Export")
+  expect not tab.screen().contains("Links start from")
+  expect tab.texts(css(".sample-link code")) == [link]
 }

@@ -54,3 +54,30 @@ test "the export doesn't say that links start from the address when pasted HTML 
   expect not tab.screen().contains("Links start from")
   expect tab.texts(css(".sample-link code")) == [link]
 }
+
+test "what the export says of the links is true of the page, for every mix of their kinds" {
+  set_time_limit(2m)
+  address = each("https://mirror.example/app/", "{samples.mirror_address}/app/")
+  tab = start_with(rooted_html, address: address)
+  go_to(tab, "Listing")
+  starts: List<Text> = ["", "/app/", "/pub/", "https://other.example/"]
+  for first in starts {
+    for second in starts {
+      listing = """
+        <a href="/help">Help</a>
+        <a href="{first}app-1.0-windows-x64.exe">Windows</a>
+        <a href="{second}app-1.0-macos-x64.dmg">Mac</a>
+        """
+      tab.type("Directory listing", listing)
+      links =
+        ["exe", "dmg"].filter_map(ending => tab.attribute(css("td a[href$={ending}]"), "href"))
+      strays = links.filter(link => not link.starts_with(address))
+
+      tab.click("Export")
+      expect tab.screen().contains("Links start from {address}") == strays.is_empty()
+      expect tab.screen().contains("made-up mirror") == address.starts_with(samples.mirror_address)
+      expect tab.texts(css(".sample-link code")) == (strays + links)[..1]
+      tab.click("Cancel")
+    }
+  }
+}

@@ -20,7 +20,7 @@ If a text listing opens by naming a folder that holds all its other entries, as 
 
 If a text listing's paths start with `/` and no such line opens it, no block links those files. They're reported as unplaced, with advice to list again from inside the folder, as by `find .`.
 
-Paths from `find .`, plain `ls -lR` or rsync follow the address as they're listed. Links in pasted HTML and whole web addresses lead where they would in a browser.
+Paths from `find .`, plain `ls -lR` or rsync follow the address as they're listed. Links in pasted HTML and whole web addresses lead where they would in a browser. Export shows one file's whole link, choosing one that doesn't start from the address if there is one. Try it, since the builder never asks the mirror.
 
 The rule has these limits:
 

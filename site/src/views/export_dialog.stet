@@ -4,15 +4,27 @@ import extra/code_view
 import widgets/dialog
 import widgets/toasts
 import ../output/standalone { standalone_page }
+import ../rules/checksums
 import ../rules/links { Base }
 import ../samples/samples
 import ../state/editor
 import ../state/workspace
 
+// Each placed file's link, with the checksums and signatures last.
+fn page_links() -> List<Text> {
+  editor.survey.entries
+    .filter(entry => not editor.unplaced.has(entry.path))
+    .sorted_by(entry => checksums.is_check(entry.path))
+    .map(entry => "{editor.base.link_to(entry.path)}")
+}
+
 pub view ExportDialog(on.close) {
   var shows_source = false
   live html = standalone_page(editor.project, editor.page, editor.base)
   live has_bad_address = Base.parse(editor.project.address) is none
+  live links = page_links()
+  live start = "{editor.base.link_to("")}"
+  live stray_link: Text? = @links.first_where(link => not link.starts_with(@start))
 
   fn download() {
     Files.download(Files.from_bytes("index.html", "text/html", @html.bytes))
@@ -33,12 +45,16 @@ pub view ExportDialog(on.close) {
       />
       <AddressFinding
         is_invalid={@has_bad_address}
+        has_stray_link={@stray_link is not none}
         on.mend={
           on.close()
           workspace.jump_to(:details, focus_on: "address")
         }
       />
     </ul>
+    if not @has_bad_address and (@stray_link else @links.first()) is some(link) {
+      <p class="sample-link">"Check one file's link before you publish:" <code>{link}</code></p>
+    }
     if @shows_source { <code_view.Code text={@html} title="index.html"/> }
     <footer class="row">
       <button
@@ -82,13 +98,17 @@ view PlacementFinding(on.inspect) {
   </Finding>
 }
 
-view AddressFinding(is_invalid: Bool, on.mend) {
+view AddressFinding(is_invalid: Bool, has_stray_link: Bool, on.mend) {
   live is_made_up = editor.project.address.starts_with(samples.mirror_address)
 
   <Finding is_good={not is_invalid and not @is_made_up}>
     if is_invalid {
       <span>"The folder's address isn't valid, so no link would work."</span>
       <button class="small" on.click={on.mend()}>"Mend it"</button>
+    } else if @is_made_up and has_stray_link {
+      <span>"The folder's address is on the samples' made-up mirror."</span>
+    } else if has_stray_link {
+      <span>"The listing has links of its own, which lead outside the folder's address."</span>
     } else if @is_made_up {
       <span>"Links start from {editor.base.link_to("")}, on the samples' made-up mirror."</span>
     } else if editor.project.address.is_blank() {

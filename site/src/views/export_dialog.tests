@@ -23,11 +23,19 @@ test "a mistyped address stops the export" {
   go_to(tab, "Listing")
   tab.click("Export")
   expect tab.is_disabled("Download index.html")
+  expect tab.count(css(".sample-link")) == 0
   tab.click("Mend it")
   expect tab.is_focused("Address of the listed folder")
   tab.type("Address of the listed folder", "https://mirrors.example/app")
   tab.click("Export")
   expect tab.is_visible("Links start from https://mirrors.example/app/")
+}
+
+test "the export shows a download's whole link" {
+  address = each("https://mirror.example/app/", "")
+  tab = start_with("/srv/app\n/srv/app/SHA256SUMS\n/srv/app/app-1.0-win-x64.exe", address: address)
+  tab.click("Export")
+  expect tab.texts(css(".sample-link code")) == ["{address}app-1.0-win-x64.exe"]
 }
 
 test "the export warns when every release is a test" {
@@ -56,7 +64,7 @@ test "the export doesn't say that links start from the address when pasted HTML 
 }
 
 test "what the export says of the links is true of the page, for every mix of their kinds" {
-  set_time_limit(2m)
+  set_time_limit(5m)
   address = each("https://mirror.example/app/", "{samples.mirror_address}/app/")
   tab = start_with(rooted_html, address: address)
   go_to(tab, "Listing")

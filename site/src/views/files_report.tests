@@ -60,6 +60,7 @@ test "full paths are unplaced if no line names their folder, whatever the blocks
   expect tab.is_visible("Directory listing")
   tab.click("Export")
   expect tab.is_visible("The page links to 0 of 2 listed files, with 2 unplaced.")
+  expect tab.count(css(".sample-link")) == 0
 }
 
 test "an empty listing has nothing to report" {

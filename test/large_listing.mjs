@@ -14,7 +14,7 @@ const paths = releases
   .flatMap((file) => [file, `${file}.sha256`])
   .sort();
 
-await withTab(async (tab) => {
+async function pasteAndExport(tab, lines) {
   async function timed(what, step) {
     const start = Date.now();
     await step();
@@ -28,7 +28,7 @@ await withTab(async (tab) => {
   }, selector, text);
 
   await tab.visit("/index.html");
-  await timed("Pasting", () => type("textarea", paths.join("\n")));
+  await timed("Pasting", () => type("textarea", lines.join("\n")));
   await timed("Suggesting", () => tab.click("Suggest patterns"));
   await timed("Switching the visitor", () => tab.click("macOS"));
   assert.deepEqual(await tab.texts(".dl-chosen .dl-name"), ["tool-v25.19.0-darwin-arm64.tar.gz"]);
@@ -40,4 +40,9 @@ await withTab(async (tab) => {
   assert.deepEqual(await tab.texts(".dl-label"), releases.toReversed().slice(1).map((it) => it.slice(1)));
   const linked = await tab.run(() => [...new Set([...document.links].map((link) => link.pathname))]);
   assert.deepEqual(linked.sort(), paths.map((file) => `/inkstone/${file}`));
-});
+}
+
+const folder = "/srv/mirror/tool";
+for (const lines of [paths, [folder, ...paths.map((file) => `${folder}/${file}`)]]) {
+  await withTab((tab) => pasteAndExport(tab, lines));
+}

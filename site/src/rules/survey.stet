@@ -32,5 +32,7 @@ pub fn Survey.unread(self) -> List<Text> {
 // Those of them that can be linked, each with any checksum or signature of its own.
 pub fn Survey.unread_with_checks(self) -> List<Entry> {
   unread = Set.of(@unread())
-  @entries.filter(entry => not entry.has_unknown_folder and unread.has(checksums.subject_of(entry.path)))
+  @entries.filter(
+    entry => not entry.has_unknown_folder and unread.has(checksums.subject_of(entry.path))
+  )
 }

@@ -4,6 +4,11 @@ import ./release { Release }
 
 pub data Group { release: Release, downloads: List<Download> }
 
+// One release may be spelled 2.1 in one name and 2.1.0 in another, and answers to both.
+pub fn Group.is_called(self, label: Str) -> Bool {
+  @downloads.any(file => file.release.label == label)
+}
+
 pub type Catalog { pub readonly groups: List<Group>, pub readonly default_at: Size? }
   // The newest release comes first, and none comes twice.
   claim is_newest_first(@groups)
@@ -21,22 +26,34 @@ spec fn is_newest_first(groups: [Group]) -> Bool {
 
 spec fn holds_own_files(groups: [Group]) -> Bool {
   every group in groups {
-    every file in group.downloads { file.release.rank() == group.release.rank() }
+    group.downloads.first()?.release == group.release
+      and every file in group.downloads { file.release.rank() == group.release.rank() }
   }
 }
 
 // The default is the newest stable release, unless `held_at` is the label of another stable one.
 pub fn Catalog.new(downloads: [Download], held_at: Str = "") -> Catalog {
   claim every file: Download { has_file(result.groups, file) == downloads.has(file) }
-  claim if result.default_at is some(at) and result.groups[at].release.label != held_at {
+
+  spec is_held = any file in downloads { is_stable_called(file, held_at) }
+  claim if is_held {
+    result.default_at is some(at)
+      and any file in result.groups[at].downloads { is_stable_called(file, held_at) }
+  }
+
+  claim if not is_held and result.default_at is some(at) {
     every newer in result.groups[..at] { newer.release.stage != :stable }
   }
 
   var groups = List<Group>()
   for file in downloads { place(edit groups, file) }
 
-  held = groups.find_where(group => not group.release.is_test() and group.release.label == held_at)
+  held = groups.find_where(group => not group.release.is_test() and group.is_called(held_at))
   Catalog { default_at: held else groups.find_where(group => not group.release.is_test()), groups }
+}
+
+spec fn is_stable_called(file: Download, label: Str) -> Bool {
+  file.release.stage == :stable and file.release.label == label
 }
 
 // Adds the file to its release's group, or starts that group in its place.
@@ -56,7 +73,7 @@ fn place(edit groups: List<Group>, file: Download) {
   }
 }
 
-spec fn has_file(groups: [Group], file: Download) -> Bool {
+pub spec fn has_file(groups: [Group], file: Download) -> Bool {
   any group in groups { group.downloads.has(file) }
 }
 

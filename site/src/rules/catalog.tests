@@ -19,6 +19,12 @@ test "the default can be held at a stable release, and at no other" {
   expect catalog_of(files, held_at: each("2.0-rc1", "0.1")).default()?.release.label == "1.10"
 }
 
+test "a hold finds its release by any file's spelling" {
+  expect catalog_of("app-2.0-win-x64.exe {files}", held_at: each("1.10", "1.10.0"))
+      .default()?.release.label
+    == "1.10"
+}
+
 test "with only test releases there's no default" {
   catalog = catalog_of("app-1.0a1-win-x64.exe app-1.0b1-win-x64.exe")
   expect catalog.default() is none and labels(catalog.newer()) == ["1.0b1", "1.0a1"]

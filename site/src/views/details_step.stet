@@ -74,10 +74,10 @@ view AddressField() {
 }
 
 view DefaultRelease() {
+  live held_at = editor.project.held_at
   live stable = editor.survey.catalog.groups
     .filter(group => not group.release.is_test())
-    .map(group => group.release.label)
-  live held_at = editor.project.held_at
+    .map(group => if group.is_called(@held_at) { @held_at } else { group.release.label })
 
   <label>
     "Default release"

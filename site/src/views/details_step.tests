@@ -25,6 +25,21 @@ test "the default can be held back, until that release leaves the listing" {
   expect offered(tab) == ["inkstone-3.0-win-x64.exe"]
 }
 
+test "a hold outlasts a new file that spells its release another way" {
+  tab = open_tab("/")
+  go_to(tab, "Details")
+  tab.type("Default release", "Hold at 2.9.0")
+  go_to(tab, "Listing")
+  tab.type(
+    "Directory listing",
+    "inkstone-2.9-mac-x64.dmg inkstone-2.9.0-win-x64.exe inkstone-3.0-win-x64.exe",
+  )
+  expect offered(tab) == ["inkstone-2.9.0-win-x64.exe"]
+  go_to(tab, "Details")
+  expect tab.texts(css("[aria-label='Default release'] option"))
+    == ["The newest stable one", "Hold at 3.0", "Hold at 2.9.0"]
+}
+
 test "each line of the masthead has its own field, and the page takes its color" {
   tab = open_tab("/")
   go_to(tab, "Details")

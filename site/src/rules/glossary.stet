@@ -51,7 +51,16 @@ const telling_words: List<Text> = [
 
 // It also looks inside a word, for names such as "AppBeta", and since Chinese has no spaces.
 pub fn hints_at_test(word: Str) -> Bool {
-  stage_flagged_by(word) is not none or telling_words.any(part => word.contains(part))
+  stage_flagged_by(word) is not none
+    or telling_words.any(part => word.contains(part))
+    or latin_inside(word).any(inner => stage_flagged_by(inner) is not none)
+}
+
+// The words that run into Chinese characters or punctuation, as in "rc版" or "（mac）".
+pub fn latin_inside(word: Str) -> List<Text> {
+  if word.bytes.all(byte => byte < 0x80) { return [] }
+  spaced = word.bytes.map(byte => if byte < 0x80 { byte } else { ' ' }).utf8_lossy()
+  spaced.words().list().map(inner => inner.text())
 }
 
 // These also count words such as the "b" of 3.0b2, which mean nothing away from a number.

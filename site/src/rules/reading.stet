@@ -121,7 +121,8 @@ fn other_system(system: System, found: Found, name: Name, words: Glossary) -> Te
 
   var clues = names.pieces(found.edition.lower_ascii())
   if found.system_word is none { clues.extend(name.words[..name.words.find_last("/") else 0]) }
-  try clues.first_where(word => words.system(word) is some(named) and named != system)
+  try with_inner_words(clues)
+    .first_where(word => words.system(word) is some(named) and named != system)
 }
 
 fn other_processor(processor: Processor, found: Found, name: Name, words: Glossary) -> Text? {
@@ -131,7 +132,11 @@ fn other_processor(processor: Processor, found: Found, name: Name, words: Glossa
     names.pieces(found.edition.lower_ascii())
   }
 
-  try clues.first_where(
+  try with_inner_words(clues).first_where(
     word => words.processor(word) is some(named) and named != processor and named != :universal
   )
+}
+
+fn with_inner_words(clues: [Text]) -> List<Text> {
+  clues + clues.flat_map(clue => glossary.latin_inside(clue))
 }

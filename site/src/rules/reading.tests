@@ -65,6 +65,19 @@ test "a test word counts wherever it is, marked or not" {
   expect verdict([careless], "app-2.0rc1-win-x64.zip") == "2.0 rc, candidate, windows, x64"
 }
 
+test "a test word counts where it runs into Chinese" {
+  expect verdict(full, "RC版/app-2.0-linux-x64.zip") == "2.0 rc版, development, linux, x64"
+  expect verdict(full, "2.0（RC1）/app-2.0-linux-x64.zip") == "2.0 （rc, development, linux, x64"
+  expect verdict(full, "Arc正式版/app-2.0-linux-x64.zip") == "2.0, stable, linux, x64"
+}
+
+test "so does a word that names another machine" {
+  pattern = Pattern { ..guess_pattern(1, "app-1.0.zip"), system: :windows, processor: :arm64 }
+  expect verdict([pattern], "Windows版/app-1.0.zip") == "1.0, stable, windows, arm64"
+  expect verdict([pattern], "Mac版/app-1.0.zip") == Problem.conflict("mac").explain()
+  expect verdict([pattern], "适用于Intel芯片/app-1.0.zip") == Problem.conflict("intel").explain()
+}
+
 test "the author can say that a word is only part of the product's name" {
   path = "Dev-Cpp-6.3-win-x64.zip"
   expect verdict([guess_pattern(1, path)], path) == "6.3 dev, development, windows, x64"

@@ -1,5 +1,5 @@
 // File endings, and what each says about a file.
-import ./machine { System }
+import ./machine { Machine, System }
 
 // From the easiest for a newcomer to the hardest. A button never offers one that's `unknown`.
 pub type Format =
@@ -35,4 +35,14 @@ pub table system_needed_by(ending: Str) -> System? {
   "ipa"                        => :ios
   "hap"                        => :harmony
   else                         => none
+}
+
+// The same from the visitor's side, written apart so that a slip in the table is noticed.
+pub spec fn can_open(visitor: Machine, ending: Str) -> Bool {
+  (visitor.system == System.windows or ending is not ("exe" | "msi" | "msix"))
+    and (visitor.system == System.macos or ending is not ("dmg" | "pkg"))
+    and (visitor.system == System.linux or ending is not ("deb" | "rpm" | "appimage"))
+    and (visitor.system == System.android or ending != "apk")
+    and (visitor.system == System.ios or ending != "ipa")
+    and (visitor.system == System.harmony or ending != "hap")
 }

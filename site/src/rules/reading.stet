@@ -5,6 +5,7 @@ import ./glossary { Glossary }
 import ./listing { Entry }
 import ./machine { Processor, System, Target }
 import ./matching { Captures, Name, Template }
+import ./meaning { is_contradicted, is_openable, meant_target, mentions }
 import ./names
 import ./pattern { Pattern }
 import ./problem { Problem }
@@ -95,6 +96,19 @@ fn with_flags(marked: Release, flags: [Text], words: Glossary) -> Release {
 }
 
 fn find_target(pattern: Pattern, found: Found, name: Name, words: Glossary) -> Target {
+  // The machine is the one that's meant, and a file is stopped just when something contradicts it.
+  claim if succeeds {
+    meant_target(pattern, found, words) == result
+      and not is_contradicted(result, found, name, words)
+  }
+
+  claim if fails and meant_target(pattern, found, words) is some(meant) {
+    is_contradicted(meant, found, name, words)
+  }
+
+  // Whatever the marks and the answers say, nobody is given a file that their system can't open.
+  claim if succeeds { is_openable(name.ending, result) }
+
   system = match found.system_word {
     some(word) => words.system(word) else fail Problem.strange_system(word)
     none => pattern.system else fail Problem.no_system
@@ -138,5 +152,7 @@ fn other_processor(processor: Processor, found: Found, name: Name, words: Glossa
 }
 
 fn with_inner_words(clues: [Text]) -> List<Text> {
+  claim every word: Text { result.has(word) == mentions(clues, word) }
+
   clues + clues.flat_map(clue => glossary.latin_inside(clue))
 }

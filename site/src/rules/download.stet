@@ -22,6 +22,17 @@ pub data Download {
 pub fn Download.name(self) -> Str { names.file_name(@path) }
 
 pub fn downloads_from(readings: [Reading], index: checksums.Index) -> List<Download> {
+  // There's a download for each name that was understood and no other, and it says what was read.
+  claim every file in result {
+    any reading in readings { is_from(file, reading) }
+  }
+
+  claim every reading in readings {
+    if reading.outcome is :understood(_, _) {
+      any file in result { is_from(file, reading) }
+    }
+  }
+
   readings.filter_map(reading => {
     :understood(found, target) = reading.outcome else return none
     path = reading.entry.path
@@ -37,4 +48,10 @@ pub fn downloads_from(readings: [Reading], index: checksums.Index) -> List<Downl
       checks: index.checks_for(path, found.release),
     }
   })
+}
+
+pub spec fn is_from(file: Download, reading: Reading) -> Bool {
+  reading.outcome is :understood(found, target)
+    and (file.path, file.release, file.target) == (reading.entry.path, found.release, target)
+    and file.format == formats.format_of(names.ending(file.path))
 }

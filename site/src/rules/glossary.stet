@@ -102,7 +102,7 @@ pub fn Glossary.processor(self, word: Str) -> Processor? {
 
 // A word that nobody has vouched for counts as a test, which is the safer mistake.
 pub fn Glossary.stage(self, word: Str) -> Stage {
-  claim if word is "alpha" | "beta" | "rc" | "nightly" { result != :stable }
+  claim if word is "alpha" | "beta" | "rc" | "nightly" | "prerelease" { result != :stable }
   claim if result == :stable { @stable_words.has(word) or usual_stage(word) == Stage.stable }
 
   if @stable_words.has(word) and not always_means_test(word) { return :stable }

@@ -3,10 +3,74 @@
 import ./formats { can_open }
 import ./glossary { Glossary }
 import ./machine { Machine, Processor, System, Target, is_wrong_for }
-import ./matching { Name }
+import ./matching { Captures, Name, Template }
 import ./names
 import ./pattern { Pattern }
 import ./reading { Found }
+import ./release { Release, has_word, opens_with, without_v }
+
+// Whether one of the patterns matches the path, and its marks there mean this release and machine.
+pub spec fn is_meant_by(
+  path: Str,
+  release: Release,
+  target: Target,
+  patterns: [Pattern],
+  words: Glossary,
+) -> Bool {
+  any pattern in patterns {
+    is_read_by(Template(pattern), Name(path), release, target, words)
+  }
+}
+
+pub spec fn is_read_by(
+  template: Template,
+  name: Name,
+  release: Release,
+  target: Target,
+  words: Glossary,
+) -> Bool {
+  template.captures(name, words) is some(captures) and any found: Found {
+    found.release == release
+      and is_under_marks(found, captures, name, words)
+      and meant_target(template.pattern, found, words) == target
+      and not is_contradicted(target, found, name, words)
+  }
+}
+
+pub spec fn is_under_marks(found: Found, captures: Captures, name: Name, words: Glossary) -> Bool {
+  captures.get(:release) is some(marked)
+    and is_release_of(without_v(marked).lower_ascii(), found.release, name, words)
+    and found.system_word == captures.get(:system)?.lower_ascii()
+    and found.processor_word == captures.get(:processor)?.lower_ascii()
+    and found.edition == (captures.get(:edition) else "")
+}
+
+// A release has its mark's numbers. It's a test if a word in the mark isn't known to be stable, or
+// one anywhere in the path hints at a test, and it's never one without such a word.
+spec fn is_release_of(mark: Str, release: Release, name: Name, words: Glossary) -> Bool {
+  is_marked_test = any word: Text { has_word(mark, word) and words.stage(word) != :stable }
+  doubtful = name.words.filter(word => words.stage(word) != :stable)
+  opens_with(mark, release.numbers)
+    and if release.stage == :stable {
+      not is_marked_test and every word in doubtful { not glossary.hints_at_test(word) }
+    } else {
+      is_marked_test or any word in doubtful { can_flag(word) }
+    }
+}
+
+pub spec fn can_flag(word: Str) -> Bool {
+  glossary.hints_at_test(word) or glossary.usual_stage(word) is not none
+}
+
+// The harm that no marks and no answers may do: to pass a plain test off as stable, or to give a
+// file to a visitor whose system can't open it.
+pub spec fn is_safe_reading(name: Name, release: Release, target: Target) -> Bool {
+  is_openable(name.ending, target) and (release.stage != :stable or not is_plainly_test(name))
+}
+
+pub spec fn is_plainly_test(name: Name) -> Bool {
+  any word in name.words { word is "alpha" | "beta" | "rc" | "nightly" | "prerelease" }
+}
 
 // A marked word decides, and the pattern's answer stands in only for a mark that it lacks.
 pub spec fn meant_target(pattern: Pattern, found: Found, words: Glossary) -> Target? {

@@ -5,7 +5,10 @@ import ./glossary { Glossary }
 import ./listing { Entry }
 import ./machine { Processor, System, Target }
 import ./matching { Captures, Name, Template }
-import ./meaning { is_contradicted, is_openable, meant_target, mentions }
+import ./meaning {
+  can_flag, is_contradicted, is_meant_by, is_openable, is_plainly_test, is_read_by, is_safe_reading,
+  is_under_marks, meant_target, mentions,
+}
 import ./names
 import ./pattern { Pattern }
 import ./problem { Problem }
@@ -36,16 +39,32 @@ pub fn Reading.problem(self) -> Problem? {
 }
 
 pub fn read_all(entries: [Entry], patterns: [Pattern], words: Glossary) -> List<Reading> {
+  claim result.map(reading => reading.entry) == entries
+  claim every reading in result {
+    if reading.outcome is :understood(found, target) {
+      is_meant_by(reading.entry.path, found.release, target, patterns, words)
+        and is_safe_reading(Name(reading.entry.path), found.release, target)
+    }
+  }
+
   templates = patterns.map(pattern => Template(pattern))
   entries.map(entry => Reading { entry, outcome: read_entry(entry, templates, words) })
 }
 
 // The first pattern that understands the whole name wins.
 fn read_entry(entry: Entry, templates: [Template], words: Glossary) -> Outcome {
+  claim if result is :understood(found, target) {
+    is_safe_reading(Name(entry.path), found.release, target) and any template in templates {
+      is_read_by(template, Name(entry.path), found.release, target, words)
+    }
+  }
+
   if entry.is_cut_short() { return :stuck(none, :cut_short) }
   name = Name(entry.path)
   var closest: Outcome? = none
   for template in templates {
+    invariant closest is not some(:understood(_, _))
+
     captures = template.captures(name, words) else continue
     found = interpret(template.pattern.id, captures, name, words) else continue
     if entry.has_unknown_folder { return :stuck(found, :unknown_folder) }
@@ -61,6 +80,9 @@ fn read_entry(entry: Entry, templates: [Template], words: Glossary) -> Outcome {
 }
 
 fn interpret(pattern_id: Int, captures: Captures, name: Name, words: Glossary) -> Found? {
+  claim if result is some(found) { is_under_marks(found, captures, name, words) }
+  claim if result is some(found) and is_plainly_test(name) { found.release.stage != :stable }
+
   marked = try Release.parse(try captures.get(:release), word => words.stage(word))
   flags = test_flags(name.words)
   Found {
@@ -75,6 +97,9 @@ fn interpret(pattern_id: Int, captures: Captures, name: Name, words: Glossary) -
 
 // The whole path is searched, since a mark may have missed the "rc1", or a folder may be "nightly".
 fn test_flags(path: [Text]) -> List<Text> {
+  claim every word in path { result.has(word) or not glossary.hints_at_test(word) }
+  claim every word in result { path.has(word) and can_flag(word) }
+
   var flags = List<Text>()
   for at, word in path {
     follows_number =

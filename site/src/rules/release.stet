@@ -42,8 +42,7 @@ const joiners = ascii_set(".-_+~ ")
 // Reads text such as "v2.10.1", "3.0-rc.2" or "2024.10-1". `stage_of` says what a word in it means.
 pub fn Release.parse(text: Str, stage_of: fn(Str) -> Stage) -> Release? {
   claim if result is some(release) {
-    (release.label == text or text == "v{release.label}" or text == "V{release.label}")
-      and opens_with(release.label.lower_ascii(), release.numbers)
+    release.label == without_v(text) and opens_with(release.label.lower_ascii(), release.numbers)
   }
 
   // It's as unfinished as the least finished word in it, and is stable if it has none.
@@ -80,6 +79,10 @@ pub proof fn minor_numbers_decide(
   require opens_with("{major}.{smaller}", earlier.numbers)
     and opens_with("{major}.{greater}", later.numbers)
   claim earlier.rank() < later.rank()
+}
+
+pub spec fn without_v(text: Str) -> Str {
+  if text.get(0) is some('v' | 'V') { text[1..] } else { text }
 }
 
 // Whether these are the numbers that the label opens with, less any zeros at their end.

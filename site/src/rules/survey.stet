@@ -1,17 +1,44 @@
 // Everything that follows from a listing and its marks, whatever the page's blocks are.
-import ./catalog { Catalog }
+import ./catalog { Catalog, has_file }
 import ./checksums
-import ./download
+import ./download { Download, is_from }
 import ./glossary { Glossary }
 import ./listing { Entry, Listing }
+import ./matching { Name }
+import ./meaning { is_meant_by, is_safe_reading }
 import ./pattern { Pattern }
 import ./reading { Reading }
 
 // `folder` is the listing's, and `readings` has one for each entry that isn't a checksum or a
 // signature.
-pub data Survey { folder: Text, entries: List<Entry>, readings: List<Reading>, catalog: Catalog }
+pub type Survey {
+  pub readonly folder: Text,
+  pub readonly entries: List<Entry>,
+  pub readonly readings: List<Reading>,
+  pub readonly catalog: Catalog,
+}
+  claim every file: Download {
+    if has_file(@catalog.groups, file) {
+      is_safe_reading(Name(file.path), file.release, file.target)
+    }
+  }
 
 pub fn Survey.new(listed: Listing, patterns: [Pattern], words: Glossary, held_at: Str) -> Survey {
+  claim result.folder == listed.folder and result.entries == listed.entries
+  claim every file: Download {
+    if has_file(result.catalog.groups, file) {
+      is_meant_by(file.path, file.release, file.target, patterns, words)
+    }
+  }
+
+  claim every reading in result.readings {
+    if reading.outcome is :understood(_, _) {
+      any file: Download {
+        has_file(result.catalog.groups, file) and is_from(file, reading)
+      }
+    }
+  }
+
   entries = listed.entries
   readings =
     reading.read_all(entries.filter(entry => not checksums.is_check(entry.path)), patterns, words)

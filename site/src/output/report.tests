@@ -18,6 +18,13 @@ test "the sample leaves two files, and a stray checksum makes three" {
   ]
 }
 
+test "a list of checksums whose name was cut short is reported, and not linked" {
+  var project = samples.desktop_app()
+  project.listing = "inkstone_3.1_amd64.deb\ninkstone_3.1_checksum..>"
+  expect unplaced_in(project).map((path, problem) => (path, problem))
+    == [("inkstone_3.1_checksum..>", :cut_short)]
+}
+
 test "with only a button, just what it offers to someone is placed" {
   unplaced =
     unplaced_in(Project { ..samples.desktop_app(), blocks: [Block { id: 1, content: :button }] })

@@ -65,10 +65,27 @@ pub type Index {
   shared: Map<Text, List<SharedList>> = Map(),
 }
 
+pub spec fn Index.has(self, path: Text) -> Bool {
+  (any _, checks in @own {
+    any check in checks { check.path == path }
+  })
+    or any _, lists in @shared {
+      any list in lists { list.check.path == path }
+    }
+}
+
 pub fn Index.new(paths: [Text], listed_folder: Str = "") -> Index {
+  claim every path: Text {
+    if result.has(path) { paths.has(path) }
+  }
+
   listed = Set.of(paths)
   var index = Index { listed_folder }
   for path in paths {
+    invariant every indexed: Text {
+      if index.has(indexed) { paths.has(indexed) }
+    }
+
     (method, subject) = identify(path) else continue
     if listed.has(subject) {
       index.own.get_or_insert(subject, []).push(Check { path, method, is_shared: false })
@@ -86,12 +103,16 @@ pub fn Index.new(paths: [Text], listed_folder: Str = "") -> Index {
 
 // A file's own checks come first.
 pub fn Index.checks_for(self, path: Str, release: Release) -> List<Check> {
+  claim every check in result { @has(check.path) }
+
   var checks: List<Check> = @own.get(path) else []
   if @shared.get(names.folder(path)) is some(lists) {
     // Where the listed folder is kept says nothing of a file, unless its release was read there.
     in_release = words_in(release.label)
     in_path = words_in(names.below(path, @listed_folder)) + in_release
     for list in lists {
+      invariant every check in checks { @has(check.path) }
+
       if list.covers(in_path, in_release) { checks.push(list.check) }
     }
   }

@@ -33,6 +33,10 @@ pub fn downloads_from(readings: [Reading], index: checksums.Index) -> List<Downl
     }
   }
 
+  claim every file in result {
+    every check in file.checks { index.has(check.path) }
+  }
+
   readings.filter_map(reading => {
     :understood(found, target) = reading.outcome else return none
     path = reading.entry.path

@@ -16,6 +16,15 @@ pub data Listing { folder: Text = "", entries: List<Entry> = [], skipped: List<S
 // Index pages shorten long names on screen, and a link to one of those would lead nowhere.
 pub fn Entry.is_cut_short(self) -> Bool { @path.ends_with("..>") or @path.ends_with("…") }
 
+pub fn Entry.can_be_linked(self) -> Bool { not @has_unknown_folder and not @is_cut_short() }
+
+// Whether the listing has this path, and a link to it wouldn't be a guess.
+pub spec fn is_linkable(entries: [Entry], path: Str) -> Bool {
+  any entry in entries {
+    entry.path == path and not entry.has_unknown_folder and not entry.is_cut_short()
+  }
+}
+
 pub fn parse(text: Str) -> Listing {
   lines = numbered_lines(text)
   is_html = text.lower_ascii().contains(" href=")

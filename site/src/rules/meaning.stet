@@ -17,6 +17,8 @@ pub spec fn is_meant_by(
   patterns: [Pattern],
   words: Glossary,
 ) -> Bool {
+  opaque
+
   any pattern in patterns {
     is_read_by(Template(pattern), Name(path), release, target, words)
   }
@@ -65,6 +67,8 @@ pub spec fn can_flag(word: Str) -> Bool {
 // The harm that no marks and no answers may do: to pass a plain test off as stable, or to give a
 // file to a visitor whose system can't open it.
 pub spec fn is_safe_reading(name: Name, release: Release, target: Target) -> Bool {
+  opaque
+
   is_openable(name.ending, target) and (release.stage != :stable or not is_plainly_test(name))
 }
 

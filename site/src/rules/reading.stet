@@ -42,7 +42,8 @@ pub fn read_all(entries: [Entry], patterns: [Pattern], words: Glossary) -> List<
   claim result.map(reading => reading.entry) == entries
   claim every reading in result {
     if reading.outcome is :understood(found, target) {
-      is_meant_by(reading.entry.path, found.release, target, patterns, words)
+      reading.entry.can_be_linked()
+        and is_meant_by(reading.entry.path, found.release, target, patterns, words)
         and is_safe_reading(Name(reading.entry.path), found.release, target)
     }
   }
@@ -54,9 +55,11 @@ pub fn read_all(entries: [Entry], patterns: [Pattern], words: Glossary) -> List<
 // The first pattern that understands the whole name wins.
 fn read_entry(entry: Entry, templates: [Template], words: Glossary) -> Outcome {
   claim if result is :understood(found, target) {
-    is_safe_reading(Name(entry.path), found.release, target) and any template in templates {
-      is_read_by(template, Name(entry.path), found.release, target, words)
-    }
+    entry.can_be_linked()
+      and is_safe_reading(Name(entry.path), found.release, target)
+      and any template in templates {
+        is_read_by(template, Name(entry.path), found.release, target, words)
+      }
   }
 
   if entry.is_cut_short() { return :stuck(none, :cut_short) }

@@ -3,7 +3,7 @@ import ./catalog { Catalog, has_file }
 import ./checksums
 import ./download { Download, is_from }
 import ./glossary { Glossary }
-import ./listing { Entry, Listing }
+import ./listing { Entry, Listing, is_linkable }
 import ./matching { Name }
 import ./meaning { is_meant_by, is_safe_reading }
 import ./pattern { Pattern }
@@ -20,6 +20,13 @@ pub type Survey {
   claim every file: Download {
     if has_file(@catalog.groups, file) {
       is_safe_reading(Name(file.path), file.release, file.target)
+    }
+  }
+  // No download, and none of its checks, has a path that would make a dead link.
+  claim every file: Download {
+    if has_file(@catalog.groups, file) {
+      is_linkable(@entries, file.path)
+        and every check in file.checks { is_linkable(@entries, check.path) }
     }
   }
 
@@ -42,13 +49,21 @@ pub fn Survey.new(listed: Listing, patterns: [Pattern], words: Glossary, held_at
   entries = listed.entries
   readings =
     reading.read_all(entries.filter(entry => not checksums.is_check(entry.path)), patterns, words)
-  index = checksums.Index(entries.map(entry => entry.path), listed_folder: listed.folder)
-  Survey {
-    folder: listed.folder,
-    entries,
-    catalog: Catalog(download.downloads_from(readings, index), held_at: held_at),
-    readings,
+  linkable = entries.filter(entry => entry.can_be_linked()).map(entry => entry.path)
+  index = checksums.Index(linkable, listed_folder: listed.folder)
+  downloads = download.downloads_from(readings, index)
+  prove every path in linkable { is_linkable(entries, path) }
+  prove every file in downloads {
+    every check in file.checks { linkable.has(check.path) }
   }
+
+  prove every reading in readings { entries.has(reading.entry) }
+  prove every file in downloads { is_linkable(entries, file.path) }
+  prove every file in downloads {
+    is_meant_by(file.path, file.release, file.target, patterns, words)
+  }
+
+  Survey { folder: listed.folder, entries, catalog: Catalog(downloads, held_at: held_at), readings }
 }
 
 // The names that no pattern matches.
@@ -58,8 +73,8 @@ pub fn Survey.unread(self) -> List<Text> {
 
 // Those of them that can be linked, each with any checksum or signature of its own.
 pub fn Survey.unread_with_checks(self) -> List<Entry> {
+  claim every entry in result { is_linkable(@entries, entry.path) }
+
   unread = Set.of(@unread())
-  @entries.filter(
-    entry => not entry.has_unknown_folder and unread.has(checksums.subject_of(entry.path))
-  )
+  @entries.filter(entry => entry.can_be_linked() and unread.has(checksums.subject_of(entry.path)))
 }

@@ -26,13 +26,32 @@ pub spec fn is_linkable(entries: [Entry], path: Str) -> Bool {
 }
 
 pub fn parse(text: Str) -> Listing {
+  // The listed folder holds every entry, so each has a path below it.
+  claim every entry in result.entries { entry.path.starts_with(result.folder) }
+  claim every entry in result.entries {
+    entry.has_unknown_folder == (is_folderless(text, result) and entry.path.starts_with("/"))
+  }
+
+  claim every later in 0..result.entries.size {
+    every earlier in 0..later { result.entries[earlier].path != result.entries[later].path }
+  }
+
   lines = numbered_lines(text)
   is_html = text.lower_ascii().contains(" href=")
   folder = if is_html { "" } else { opening_folder(lines) else "" }
   items = if is_html { html_items(lines) } else { text_items(lines, folder) }
   folders = folders_of(items)
   var listing = Listing { folder }, seen = Set<Text>()
+  prove every row in items { is_file_in(row.1, folder) }
   for (line_number, item) in items {
+    invariant listing.folder == folder
+    invariant every entry in listing.entries {
+      seen.has(entry.path)
+        and entry.path.starts_with(folder)
+        and entry.has_unknown_folder
+          == (not is_html and folder == "" and entry.path.starts_with("/"))
+    }
+
     match item {
       :file(path, _) if folders.has("{path}/") => listing.skip(line_number, path, :folder)
       :file(path, _) if seen.has(path) => listing.skip(line_number, path, :repeat)
@@ -46,6 +65,11 @@ pub fn parse(text: Str) -> Listing {
   }
 
   listing
+}
+
+// Whether it's a text listing that doesn't open with its folder.
+pub spec fn is_folderless(text: Str, listing: Listing) -> Bool {
+  listing.folder == "" and not text.lower_ascii().contains(" href=")
 }
 
 fn Listing.skip(edit self, line_number: Int, text: Str, reason: Skip) {
@@ -66,6 +90,8 @@ fn numbered_lines(text: Str) -> List<(Int, Text)> {
 // The folder that the first line names, as `find` and `ls -R` do, if it holds all the other
 // entries.
 fn opening_folder(lines: [(Int, Text)]) -> Text? {
+  claim if result is some(folder) { folder != "" and holds_all(folder, lines) }
+
   (_, first) = try lines.first()
   folder = heading_folder(first) else names.as_folder(first)
   is_folder = first.ends_with(":") or lines[1..].any(((_, line)) => line.contains(folder))
@@ -76,7 +102,10 @@ fn opening_folder(lines: [(Int, Text)]) -> Text? {
   if lines.any(((_, line)) => line == subfolder_heading) { return none }
 
   var is_under_heading = false
-  for (_, line) in lines {
+  for at, (_, line) in lines {
+    invariant is_under_heading == has_heading(lines[..at])
+    invariant every done in 0..at { holds_line(folder, lines, done) }
+
     if heading_folder(line) is some(named) {
       if not named.starts_with(folder) { return none }
       is_under_heading = true
@@ -88,6 +117,29 @@ fn opening_folder(lines: [(Int, Text)]) -> Text? {
   folder
 }
 
+spec fn holds_all(folder: Str, lines: [(Int, Text)]) -> Bool {
+  every at in 0..lines.size { holds_line(folder, lines, at) }
+}
+
+spec fn holds_line(folder: Str, lines: [(Int, Text)], at: Int) -> Bool {
+  require 0 <= at < lines.size
+
+  line = lines[at].1
+  if heading_folder(line) is some(named) { return named.starts_with(folder) }
+  has_heading(lines[..at])
+    or starts_in(line, folder)
+    or every item in listing_lines.from_text(line) { is_file_in(item, folder) }
+}
+
+spec fn has_heading(lines: [(Int, Text)]) -> Bool {
+  any line in lines { heading_folder(line.1) is not none }
+}
+
+// An item that isn't a file passes.
+spec fn is_file_in(item: Item, folder: Str) -> Bool {
+  if item is :file(path, _) { path.starts_with(folder) } else { true }
+}
+
 // This is how `ls -R` begins each folder.
 fn heading_folder(line: Str) -> Text? { names.as_folder(try line.strip_suffix(":")) }
 
@@ -96,8 +148,14 @@ fn html_items(lines: [(Int, Text)]) -> List<(Int, Item)> {
 }
 
 fn text_items(lines: [(Int, Text)], folder: Str) -> List<(Int, Item)> {
+  proved require folder == "" or holds_all(folder, lines)
+  claim every row in result { is_file_in(row.1, folder) }
+
   var items = List<(Int, Item)>(), heading = ""
-  for (number, line) in lines {
+  for at, (number, line) in lines {
+    invariant if has_heading(lines[..at]) { heading.starts_with(folder) } else { heading == "" }
+    invariant every row in items { is_file_in(row.1, folder) }
+
     if heading_folder(line) is some(named) {
       heading = named
       items.push((number, :skipped(line, :folder)))

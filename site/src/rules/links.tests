@@ -22,6 +22,12 @@ test "the address takes the place of the listed folder, once" {
   expect "{base.listed_as("/").link_to("/1/a.zip")}" == "1/a.zip"
 }
 
+test "a path in the listed folder is never taken for a whole address" {
+  base = Base.parse("https://m.example/my app") else panic("it's an address")
+  expect "{base.listed_as("app/").link_to("app/http://other.example/a.zip")}"
+    == "https://m.example/my%20app/http%3A//other.example/a.zip"
+}
+
 test "neither a name nor an address can smuggle in a script" {
   expect link("", "javascript:alert(1)") == "javascript%3Aalert%281%29"
   expect link(

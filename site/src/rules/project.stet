@@ -63,6 +63,9 @@ fn are_distinct(ids: [Int]) -> Bool { Set.of(ids).size == ids.size }
 
 // A mistyped address is flagged and stops the export. Meanwhile the preview does without it.
 pub fn Project.base(self, listed_folder: Str) -> Base {
+  claim result.listed == listed_folder
+  claim if Base.parse(@address) is some(base) { result.folder == base.folder }
+
   (Base.parse(@address) else Base.beside_the_files()).listed_as(listed_folder)
 }
 

@@ -33,35 +33,50 @@ pub type Node =
 
 pub fn words(tag: Tag, class: Literal, text: Str) -> Node { :element(tag, class, [:text(text)]) }
 
-pub spec fn count_links(node: Node, path: Str) -> Int {
-  claim result >= 0
+// A link that a claim looks for. With a `visitor`, it has to be where they can see it once the
+// folds are open, and with `is_button`, it has to be a download button.
+pub data Sought { path: Text, visitor: Machine? = none, is_button: Bool = false }
 
+pub spec fn has_link(node: Node, sought: Sought) -> Bool {
   match node {
-    :link(target, _, _) => if target == path { 1 } else { 0 }
-    :element(_, _, children) | :fold(_, children) | :only_for(_, children) =>
-      children.sum(child => count_links(child, path))
-    :text(_) | :choice(_, _) => 0
+    :link(path, class, children) => (path == sought.path
+        and (class == "dl-button" or not sought.is_button))
+      or any child in children { has_link(child, sought) }
+    :element(_, _, children) => any child in children { has_link(child, sought) }
+    :fold(summary, children) => (any child in summary { has_link(child, sought) })
+      or any child in children { has_link(child, sought) }
+    :only_for(machine, children) => (sought.visitor is none or sought.visitor == machine)
+      and any child in children { has_link(child, sought) }
+    :text(_) | :choice(_, _) => false
   }
 }
 
-// Adds the path of every file that the node links to.
-pub fn Node.collect_links(self, edit paths: Set<Text>) {
+pub spec fn any_has_link(nodes: [Node], sought: Sought) -> Bool {
+  any node in nodes { has_link(node, sought) }
+}
+
+// Adds the path of every file that the nodes link to.
+pub fn collect_links(nodes: [Node], edit paths: Set<Text>) {
   claim every path: Text {
-    paths.has(path) == ((old paths).has(path) or count_links(self, path) > 0)
+    paths.has(path) == ((old paths).has(path) or any_has_link(nodes, Sought { path }))
   }
 
-  match self {
-    :link(target, _, _) => _ = paths.add(target)
-    :element(_, _, children)
-      | :fold(_, children)
-      | :only_for(_, children) => for at, child in children {
-        invariant every path: Text {
-          paths.has(path)
-            == ((old paths).has(path) or children[..at].sum(done => count_links(done, path)) > 0)
-        }
+  for at, node in nodes {
+    invariant every path: Text {
+      paths.has(path) == ((old paths).has(path) or any_has_link(nodes[..at], Sought { path }))
+    }
 
-        child.collect_links(edit paths)
+    match node {
+      :link(target, _, children) => {
+        _ = paths.add(target)
+        collect_links(children, edit paths)
       }
-    :text(_) | :choice(_, _) => {}
+      :fold(summary, children) => {
+        collect_links(summary, edit paths)
+        collect_links(children, edit paths)
+      }
+      :element(_, _, children) | :only_for(_, children) => collect_links(children, edit paths)
+      :text(_) | :choice(_, _) => {}
+    }
   }
 }

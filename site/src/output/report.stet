@@ -3,17 +3,17 @@ import ../rules/checksums
 import ../rules/listing { Entry }
 import ../rules/problem { Problem }
 import ../rules/survey { Survey }
-import ./node { Node, count_links }
+import ./node { Node, Sought, collect_links, has_link }
 
 // Returns the files that the page doesn't link to, by path, each with the reason.
 pub fn find_unplaced(survey: Survey, page: Node) -> Map<Text, Problem> {
   // Every listed file is either linked or reported, and never both.
   claim every entry in survey.entries {
-    result.has(entry.path) == (count_links(page, entry.path) == 0)
+    result.has(entry.path) == not has_link(page, Sought { path: entry.path })
   }
 
   var linked = Set<Text>()
-  page.collect_links(edit linked)
+  collect_links([page], edit linked)
   problems = Map.of(survey.readings, file => (file.entry.path, file.problem()))
 
   var unplaced = Map<Text, Problem>()

@@ -31,7 +31,11 @@ pub type Node =
   | only_for(Machine, children: List<Node>)
   | choice(Machine, label: Text)
 
-pub fn words(tag: Tag, class: Literal, text: Str) -> Node { :element(tag, class, [:text(text)]) }
+pub fn words(tag: Tag, class: Literal, text: Str) -> Node {
+  claim every sought: Sought { not has_link(result, sought) }
+
+  :element(tag, class, [:text(text)])
+}
 
 // A link that a claim looks for. With a `visitor`, it has to be where they can see it once the
 // folds are open, and with `is_button`, it has to be a download button.

@@ -5,15 +5,25 @@ import ../rules/listing { Entry }
 import ../rules/names
 import ../rules/project { Language }
 import ../rules/sizes
-import ./node { Node, words }
+import ./contents { is_check_of, is_in_tables, is_in_table }
+import ./node { Node, Sought, any_has_link, has_link, words }
 import ./phrases { Phrase, say }
 
 pub fn default_table(catalog: Catalog, language: Language) -> List<Node> {
+  claim every sought: Sought {
+    any_has_link(result, sought)
+      == (catalog.default_at is some(at) and is_in_table(catalog.groups[at], sought))
+  }
+
   [file_table(catalog.default() else return [], language)]
 }
 
 // The newest is open, and the rest are folded, since there may be a month of nightly builds.
 pub fn newer_tables(catalog: Catalog, language: Language) -> List<Node> {
+  claim every sought: Sought {
+    any_has_link(result, sought) == is_in_tables(catalog.newer(), sought)
+  }
+
   groups = catalog.newer()
   newest = groups.first() else return []
   var nodes = List<Node>()
@@ -27,12 +37,23 @@ pub fn newer_tables(catalog: Catalog, language: Language) -> List<Node> {
 }
 
 pub fn archive(catalog: Catalog, has_tests: Bool, language: Language) -> List<Node> {
+  claim every sought: Sought {
+    any_has_link(result, sought) == any group in catalog.older() {
+      (has_tests or group.release.stage == :stable) and is_in_table(group, sought)
+    }
+  }
+
   groups = catalog.older().filter(group => has_tests or not group.release.is_test())
   groups.map(group => folded_table(group, language))
 }
 
 // Nothing is known of these files' releases or machines, so the table says nothing of them.
 pub fn plain_table(entries: [Entry], listed_folder: Str) -> List<Node> {
+  claim every sought: Sought {
+    any_has_link(result, sought)
+      == (not sought.is_button and any entry in entries { entry.path == sought.path })
+  }
+
   if entries.is_empty() { return [] }
   rows = entries.map(entry => {
     label = names.below(entry.path, listed_folder)
@@ -47,11 +68,15 @@ pub fn plain_table(entries: [Entry], listed_folder: Str) -> List<Node> {
 }
 
 fn folded_table(group: Group, language: Language) -> Node {
+  claim every sought: Sought { has_link(result, sought) == is_in_table(group, sought) }
+
   count = words(:span, "dl-count", say(language, :file_count(group.downloads.size)))
   :fold(release_title(group, language) + [count], [file_table(group, language)])
 }
 
 fn release_title(group: Group, language: Language) -> List<Node> {
+  claim every sought: Sought { not any_has_link(result, sought) }
+
   label = words(:span, "dl-label", group.release.label)
   if group.release.is_test() {
     [label, words(:span, "dl-badge", say(language, :test_badge))]
@@ -61,6 +86,8 @@ fn release_title(group: Group, language: Language) -> List<Node> {
 }
 
 fn file_table(group: Group, language: Language) -> Node {
+  claim every sought: Sought { has_link(result, sought) == is_in_table(group, sought) }
+
   files = group.downloads.sorted_by(file => {
     (Int(file.target.system), Int(file.target.processor), Int(file.format), file.path[..])
   })
@@ -87,6 +114,12 @@ table Column | heading: Phrase | class: Literal {
 }
 
 fn cell(file: Download, column: Column, language: Language) -> Node {
+  claim every sought: Sought {
+    has_link(result, sought)
+      == ((column == :file and not sought.is_button and file.path == sought.path)
+        or (column == :verify and is_check_of(file, sought)))
+  }
+
   :element(:td, column.class, match column {
     :machine => machine_of(file, language)
     :file => [:link(file.path, "dl-name", [:text(file.name())])]
@@ -96,6 +129,8 @@ fn cell(file: Download, column: Column, language: Language) -> Node {
 }
 
 fn machine_of(file: Download, language: Language) -> List<Node> {
+  claim every sought: Sought { not any_has_link(result, sought) }
+
   target = file.target
   system = if target.system == :other and file.system_word is some(word) {
     word
@@ -114,6 +149,8 @@ fn machine_of(file: Download, language: Language) -> List<Node> {
 }
 
 pub fn check_links(file: Download, language: Language) -> List<Node> {
+  claim every sought: Sought { any_has_link(result, sought) == is_check_of(file, sought) }
+
   file.checks.map(check => Node.link(check.path, "dl-check", [
     :text(phrases.check_name(language, check)),
   ]))

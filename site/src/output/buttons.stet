@@ -6,17 +6,26 @@ import ../rules/download { Download }
 import ../rules/machine { Machine, System, machine_with, visitor_systems }
 import ../rules/project { Language, Project }
 import ../rules/sizes
-import ./node { Node, words }
+import ./contents { is_advised, is_listed, is_offered, is_on_a_card }
+import ./node { Node, Sought, any_has_link, has_link, words }
 import ./phrases { say }
 import ./tables { check_links }
 
 pub fn button_block(project: Project, catalog: Catalog) -> List<Node> {
+  claim every sought: Sought {
+    any_has_link(result, sought) == is_on_a_card(catalog, sought)
+  }
+
   if catalog.groups.is_empty() { return [] }
   cards = Machine.all.map(visitor => Node.only_for(visitor, [card(visitor, project, catalog)]))
   cards + [chooser(project.language)]
 }
 
 fn card(visitor: Machine, project: Project, catalog: Catalog) -> Node {
+  claim every sought: Sought {
+    has_link(result, sought) == is_advised(catalog, visitor, sought)
+  }
+
   language = project.language
   var body: List<Node> = match advise(catalog, visitor) {
     :offer(offer) => offered(offer, project, catalog)
@@ -42,6 +51,8 @@ fn card(visitor: Machine, project: Project, catalog: Catalog) -> Node {
 }
 
 fn offered(offer: Offer, project: Project, catalog: Catalog) -> List<Node> {
+  claim every sought: Sought { any_has_link(result, sought) == is_offered(offer, sought) }
+
   (file, language) = (offer.best, project.language)
   action = say(language, :download("{project.title.trim()} {file.release.label}".trim()))
   face: List<Node> = [
@@ -69,6 +80,8 @@ fn offered(offer: Offer, project: Project, catalog: Catalog) -> List<Node> {
 }
 
 fn alternative(file: Download, language: Language) -> Node {
+  claim every sought: Sought { has_link(result, sought) == is_listed(file, sought) }
+
   link = Node.link(file.path, "dl-name", [:text(file.name())])
   :element(
     :p,
@@ -87,6 +100,8 @@ fn facts(file: Download, language: Language) -> Text {
 }
 
 fn system_choices(language: Language) -> Node {
+  claim every sought: Sought { not has_link(result, sought) }
+
   choices = visitor_systems.map(
     system => Node.choice(machine_with(system), phrases.system_name(language, system))
   )
@@ -94,6 +109,8 @@ fn system_choices(language: Language) -> Node {
 }
 
 fn processor_choices(system: System, language: Language) -> Node {
+  claim every sought: Sought { not has_link(result, sought) }
+
   choices = system.machines().filter_map(
     machine => Node.choice(machine, phrases.processor_name(language, system, try machine.processor))
   )
@@ -101,6 +118,8 @@ fn processor_choices(system: System, language: Language) -> Node {
 }
 
 fn chooser(language: Language) -> Node {
+  claim every sought: Sought { not has_link(result, sought) }
+
   rows = visitor_systems.flat_map(system => [
     words(:p, "dl-system", phrases.system_name(language, system)),
     processor_choices(system, language),

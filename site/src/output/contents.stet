@@ -1,6 +1,8 @@
 // Which links each block has to have, for the claims about the page. None of this runs.
-import ../rules/catalog { Group }
+import ../rules/advice { Offer, advise }
+import ../rules/catalog { Catalog, Group }
 import ../rules/download { Download }
+import ../rules/machine { Machine }
 import ./node { Sought }
 
 pub spec fn is_check_of(file: Download, sought: Sought) -> Bool {
@@ -18,4 +20,23 @@ pub spec fn is_in_table(group: Group, sought: Sought) -> Bool {
 
 pub spec fn is_in_tables(groups: [Group], sought: Sought) -> Bool {
   any group in groups { is_in_table(group, sought) }
+}
+
+// The best file is on the button, and the others are listed below it.
+pub spec fn is_offered(offer: Offer, sought: Sought) -> Bool {
+  offer.best.path == sought.path
+    or is_check_of(offer.best, sought)
+    or any file in offer.others { is_listed(file, sought) }
+}
+
+pub spec fn is_advised(catalog: Catalog, visitor: Machine, sought: Sought) -> Bool {
+  advise(catalog, visitor) is :offer(offer) and is_offered(offer, sought)
+}
+
+// A visitor sees their own card, and nobody else's.
+pub spec fn is_on_a_card(catalog: Catalog, sought: Sought) -> Bool {
+  match sought.visitor {
+    some(visitor) => is_advised(catalog, visitor, sought)
+    none => any visitor in Machine.all { is_advised(catalog, visitor, sought) }
+  }
 }

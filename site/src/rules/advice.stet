@@ -1,5 +1,5 @@
 // Chooses what a button shows to a visitor.
-import ./catalog { Catalog, Group }
+import ./catalog { Catalog, Group, has_file }
 import ./download { Download }
 import ./machine { Machine, System, is_wrong_for }
 
@@ -13,6 +13,13 @@ pub fn advise(catalog: Catalog, visitor: Machine) -> Advice {
   // A button never offers a file for the wrong machine, or one from a test release.
   claim if result is :offer(offer) {
     is_harmless(offer.best, visitor) and every file in offer.others { is_harmless(file, visitor) }
+  }
+
+  // It offers only the catalog's files, and nothing while there's no default.
+  claim if result is :offer(offer) {
+    catalog.default_at is not none
+      and has_file(catalog.groups, offer.best)
+      and every file in offer.others { has_file(catalog.groups, file) }
   }
 
   // It offers the newest release that it can, from the default down.

@@ -4,12 +4,15 @@ import ../rules/machine { Machine }
 import ../rules/project { Block, Content, Language, Project }
 import ../rules/survey { Survey }
 import ./buttons { button_block }
-import ./node { Node, words }
+import ./contents { is_in_block, is_page_of }
+import ./node { Node, Sought, any_has_link, has_link, words }
 import ./phrases { Phrase, say }
 import ./setup { setup_steps }
 import ./tables
 
 pub fn compose(project: Project, survey: Survey) -> Node {
+  claim is_page_of(result, project, survey)
+
   sections = project.blocks.flat_map(block => fill(block, project, survey))
   :element(:div, "dl-sheet", [masthead(project)] + sections)
 }
@@ -19,6 +22,8 @@ pub fn title_of(project: Project) -> Text {
 }
 
 fn masthead(project: Project) -> Node {
+  claim every sought: Sought { not has_link(result, sought) }
+
   var lines = List<Node>()
   if not project.mirror.is_blank() { lines.push(words(:p, "dl-mirror", project.mirror)) }
   lines.push(words(:h1, "dl-title", title_of(project)))
@@ -28,6 +33,10 @@ fn masthead(project: Project) -> Node {
 
 // A block that has nothing to show is left off the page, heading and all.
 pub fn fill(block: Block, project: Project, survey: Survey) -> List<Node> {
+  claim every sought: Sought {
+    any_has_link(result, sought) == is_in_block(block.content, survey, sought)
+  }
+
   language = project.language
   catalog = survey.catalog
   heading = if block.heading.is_blank() {
@@ -65,6 +74,10 @@ pub fn usual_heading(content: Content, catalog: Catalog, language: Language) -> 
 }
 
 fn section(heading: Str, take body: List<Node>) -> List<Node> {
+  claim every sought: Sought {
+    any_has_link(result, sought) == any_has_link(old body, sought)
+  }
+
   if body.is_empty() { return [] }
   if not heading.is_blank() { body.insert(0, words(:h2, "dl-heading", heading)) }
   [:element(:section, "dl-block", body)]

@@ -3,7 +3,33 @@ import ../rules/advice { Offer, advise }
 import ../rules/catalog { Catalog, Group }
 import ../rules/download { Download }
 import ../rules/machine { Machine }
-import ./node { Sought }
+import ../rules/project { Content, Project }
+import ../rules/survey { Survey }
+import ./node { Node, Sought, has_link }
+
+// The page has its blocks' links, and no others.
+pub spec fn is_page_of(page: Node, project: Project, survey: Survey) -> Bool {
+  every sought: Sought {
+    has_link(page, sought)
+      == any block in project.blocks { is_in_block(block.content, survey, sought) }
+  }
+}
+
+pub spec fn is_in_block(content: Content, survey: Survey, sought: Sought) -> Bool {
+  catalog = survey.catalog
+  match content {
+    :button => is_on_a_card(catalog, sought)
+    :file_table(:default) =>
+      catalog.default_at is some(at) and is_in_table(catalog.groups[at], sought)
+    :file_table(:newer) => is_in_tables(catalog.newer(), sought)
+    :file_table(:unread) => not sought.is_button
+      and any entry in survey.unread_with_checks() { entry.path == sought.path }
+    :archive(has_tests) => any group in catalog.older() {
+      (has_tests or group.release.stage == :stable) and is_in_table(group, sought)
+    }
+    :setup(_) => false
+  }
+}
 
 pub spec fn is_check_of(file: Download, sought: Sought) -> Bool {
   not sought.is_button and any check in file.checks { check.path == sought.path }

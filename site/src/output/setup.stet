@@ -5,9 +5,11 @@ import ../rules/instructions { steps_for }
 import ../rules/machine { Machine }
 import ../rules/project { Project, Setup }
 import ../rules/survey { Survey }
-import ./node { Node, words }
+import ./node { Node, Sought, any_has_link, words }
 
 pub fn setup_steps(setup: Setup, visitor: Machine, project: Project, survey: Survey) -> List<Node> {
+  claim every sought: Sought { not any_has_link(result, sought) }
+
   offered: Download? = if advise(survey.catalog, visitor) is :offer(offer) {
     offer.best
   } else {

@@ -1,0 +1,103 @@
+// What holds of every page that `compose` makes, whatever its listing, marks and blocks. These are
+// worded from the visitor's side, and follow from the claims of the steps that make the page.
+import ../rules/advice { advise }
+import ../rules/catalog { has_file }
+import ../rules/download { Download }
+import ../rules/formats { can_open }
+import ../rules/listing { is_linkable }
+import ../rules/machine { Machine, is_wrong_for }
+import ../rules/matching { Name }
+import ../rules/meaning { is_plainly_test }
+import ../rules/project { Content, Project }
+import ../rules/survey { Survey }
+import ./contents { is_in_block, is_in_table, is_page_of }
+import ./node { Node, Sought, has_link }
+
+spec fn has_block(project: Project, content: Content) -> Bool {
+  any block in project.blocks { block.content == content }
+}
+
+pub proof fn a_button_has_the_advised_file(
+  page: Node,
+  project: Project,
+  survey: Survey,
+  visitor: Machine,
+  path: Text,
+) {
+  require is_page_of(page, project, survey)
+  claim has_link(page, Sought { path, visitor, is_button: true })
+    == (has_block(project, :button)
+      and advise(survey.catalog, visitor) is :offer(offer)
+      and offer.best.path == path)
+}
+
+pub proof fn a_button_does_no_harm(
+  page: Node,
+  project: Project,
+  survey: Survey,
+  visitor: Machine,
+  path: Text,
+) {
+  require is_page_of(page, project, survey)
+  require has_link(page, Sought { path, visitor, is_button: true })
+  claim can_open(visitor, Name(path).ending) and not is_plainly_test(Name(path))
+  claim any file: Download {
+    has_file(survey.catalog.groups, file)
+      and file.path == path
+      and file.release.stage == :stable
+      and not is_wrong_for(file.target, visitor)
+  }
+
+  a_button_has_the_advised_file(page, project, survey, visitor, path)
+}
+
+// So a file whose folder is unknown, or whose name was cut short, is never linked.
+pub proof fn no_link_is_a_guess(page: Node, project: Project, survey: Survey, path: Text) {
+  require is_page_of(page, project, survey)
+  require has_link(page, Sought { path })
+  claim is_linkable(survey.entries, path)
+
+  prove every block in project.blocks {
+    if is_in_block(block.content, survey, Sought { path }) { is_linkable(survey.entries, path) }
+  } by {
+    no_block_guesses(block.content, survey, path)
+  }
+}
+
+proof fn no_block_guesses(content: Content, survey: Survey, path: Text) {
+  require is_in_block(content, survey, Sought { path })
+  claim is_linkable(survey.entries, path)
+
+  prove every group in survey.catalog.groups {
+    if is_in_table(group, Sought { path }) { is_linkable(survey.entries, path) }
+  }
+
+  prove if content == :button { is_linkable(survey.entries, path) }
+  prove if content == :file_table(:default) { is_linkable(survey.entries, path) }
+  prove if content == :file_table(:newer) { is_linkable(survey.entries, path) }
+  prove if content is :archive(_) { is_linkable(survey.entries, path) }
+  prove if content == :file_table(:unread) { is_linkable(survey.entries, path) }
+}
+
+pub proof fn some_visitor_sees_each_link(page: Node, project: Project, survey: Survey, path: Text) {
+  require is_page_of(page, project, survey)
+  require has_link(page, Sought { path })
+  claim any visitor in Machine.all { has_link(page, Sought { path, visitor }) }
+}
+
+// A new project has these three blocks.
+pub proof fn the_usual_tables_show_every_file(
+  page: Node,
+  project: Project,
+  survey: Survey,
+  file: Download,
+  visitor: Machine,
+) {
+  require is_page_of(page, project, survey)
+  require has_block(project, :file_table(:default))
+    and has_block(project, :file_table(:newer))
+    and has_block(project, :archive(true))
+  require has_file(survey.catalog.groups, file)
+  claim has_link(page, Sought { path: file.path, visitor })
+  claim every check in file.checks { has_link(page, Sought { path: check.path, visitor }) }
+}

@@ -4,7 +4,8 @@ import ../rules/advice { advise }
 import ../rules/catalog { has_file }
 import ../rules/download { Download }
 import ../rules/formats { can_open }
-import ../rules/listing { is_linkable }
+import ../rules/links { Base, leads_to, path_below }
+import ../rules/listing { Listing, is_folderless, is_linkable, knows_its_folder }
 import ../rules/machine { Machine, is_wrong_for }
 import ../rules/matching { Name }
 import ../rules/meaning { is_plainly_test }
@@ -77,6 +78,46 @@ proof fn no_block_guesses(content: Content, survey: Survey, path: Text) {
   prove if content == :file_table(:newer) { is_linkable(survey.entries, path) }
   prove if content is :archive(_) { is_linkable(survey.entries, path) }
   prove if content == :file_table(:unread) { is_linkable(survey.entries, path) }
+}
+
+// What `listing.parse`, `Survey.new` and `compose` claim, when each is given the last one's result.
+spec fn is_made_from(listed: Listing, page: Node, project: Project, survey: Survey) -> Bool {
+  knows_its_folder(listed, project.listing)
+    and (survey.folder, survey.entries) == (listed.folder, listed.entries)
+    and is_page_of(page, project, survey)
+}
+
+pub proof fn a_full_path_needs_its_folder(
+  listed: Listing,
+  page: Node,
+  project: Project,
+  survey: Survey,
+  path: Text,
+) {
+  require is_made_from(listed, page, project, survey) and is_folderless(project.listing, listed)
+  require path.starts_with("/")
+  claim not has_link(page, Sought { path })
+
+  if has_link(page, Sought { path }) { no_link_is_a_guess(page, project, survey, path) }
+}
+
+pub proof fn links_lead_below_the_listed_folder(
+  listed: Listing,
+  page: Node,
+  project: Project,
+  survey: Survey,
+  path: Text,
+) {
+  require is_made_from(listed, page, project, survey) and listed.folder != ""
+  require has_link(page, Sought { path })
+  claim path_below(path, listed.folder) is not none
+  claim if Base.parse(project.address) is some(address)
+      and path_below(path, listed.folder) is some(below)
+      and project.base(listed.folder).link_to(path) returns link {
+    leads_to(link, address.folder, below)
+  }
+
+  no_link_is_a_guess(page, project, survey, path)
 }
 
 pub proof fn some_visitor_sees_each_link(page: Node, project: Project, survey: Survey, path: Text) {

@@ -104,6 +104,7 @@ pub fn Glossary.processor(self, word: Str) -> Processor? {
 pub fn Glossary.stage(self, word: Str) -> Stage {
   claim if word is "alpha" | "beta" | "rc" | "nightly" | "prerelease" { result != :stable }
   claim if result == :stable { @stable_words.has(word) or usual_stage(word) == Stage.stable }
+  claim if not @stable_words.has(word) and usual_stage(word) is some(usual) { result == usual }
 
   if @stable_words.has(word) and not always_means_test(word) { return :stable }
   usual_stage(word) else :development

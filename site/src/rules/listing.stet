@@ -26,12 +26,7 @@ pub spec fn is_linkable(entries: [Entry], path: Str) -> Bool {
 }
 
 pub fn parse(text: Str) -> Listing {
-  // The listed folder holds every entry, so each has a path below it.
-  claim every entry in result.entries { entry.path.starts_with(result.folder) }
-  claim every entry in result.entries {
-    entry.has_unknown_folder == (is_folderless(text, result) and entry.path.starts_with("/"))
-  }
-
+  claim knows_its_folder(result, text)
   claim every later in 0..result.entries.size {
     every earlier in 0..later { result.entries[earlier].path != result.entries[later].path }
   }
@@ -65,6 +60,14 @@ pub fn parse(text: Str) -> Listing {
   }
 
   listing
+}
+
+// The listed folder holds every entry. If there's none, just the full paths are marked as unknown.
+pub spec fn knows_its_folder(listing: Listing, text: Str) -> Bool {
+  every entry in listing.entries {
+    entry.path.starts_with(listing.folder)
+      and entry.has_unknown_folder == (is_folderless(text, listing) and entry.path.starts_with("/"))
+  }
 }
 
 // Whether it's a text listing that doesn't open with its folder.

@@ -1,9 +1,11 @@
+import ../rules/guess { guess_pattern }
 import ../rules/helpers { survey_of }
 import ../rules/machine { Machine }
-import ../rules/project { Block, Content }
+import ../rules/project { Block, Content, Setup }
 import ../samples/samples
 import ./compose { compose }
 import ./made_up_folder { Folder, FolderName, Parent, Tool, project_for }
+import ./made_up_releases { Build, Number, Printer }
 import ./report { find_unplaced }
 
 fn exported(project: Project) -> Text {
@@ -123,4 +125,83 @@ test "a visitor can pick any machine, so a file that only a button links to can 
   for machine in Machine.all.filter(machine => machine.processor is not none) {
     expect html.contains("data-choose='{machine.name}'")
   }
+}
+
+const mirror = "https://m.example/"
+
+// Each build is listed with its own checksum file.
+fn project_of(builds: [Build], printer: Printer, contents: [Content]) -> Project {
+  Project {
+    address: mirror,
+    listing: printer.list(builds.flat_map(build => [build.path(), "{build.path()}.sha256"])),
+    patterns: [guess_pattern(1, "app-1.0-linux-x64.zip")],
+    blocks: contents.map(content => Block { id: 0, content }),
+  }
+}
+
+fn paths_in(html: Str) -> List<Text> {
+  addresses_in(html)
+    .map(link => link.trim_prefix(mirror).percent_decode() else panic("{link} is garbled"))
+}
+
+// What the HTML has for this visitor alone.
+fn shown_to(visitor: Machine, html: Str) -> Text {
+  parts = html.split_text("data-for='").filter(part => part.starts_with("{visitor.name}'"))
+  parts.map(part => part.text()).join("")
+}
+
+test "each visitor is offered the newest stable build that runs on their machine" (
+  builds: [Build; 12],
+  printer: Printer,
+  held: Number?,
+) {
+  set_time_limit(2m)
+  project = project_of(builds, printer, [:button, :setup(Setup { steps: "$ curl -O \{url}" })])
+  html = exported(Project { ..project, held_at: held?.text else "" })
+
+  stable = builds.filter(build => build.trial is none and build.can_be_placed())
+  top = stable.first_where(build => build.number == held)?.number else Number.ten
+  for visitor in Machine.all {
+    usable = stable.filter(build => build.runs_on(visitor) and Int(build.number) <= Int(top))
+    newest = usable.max_by(build => Int(build.number))?.number
+    wanted = usable.filter(build => build.number == newest).map(build => build.path())
+    card = shown_to(visitor, html)
+    if card.contains("Which processor") {
+      expect visitor.processor is none and paths_in(card) == []
+      continue
+    }
+
+    // Each file comes with its checksum, and the setup step fetches the one on the button.
+    [button, ..] = paths_in(card) else {
+      expect wanted == []
+      continue
+    }
+
+    expect card.contains("class='dl-button' href='{mirror}{button}'")
+    expect paths_in(card).last() == button
+    expect Set.of(paths_in(card)) == Set.of(wanted.flat_map(path => [path, "{path}.sha256"]))
+  }
+}
+
+test "the tables have each build once, newest first, and the rest are reported" (
+  builds: [Build; 12],
+  printer: Printer,
+) {
+  set_time_limit(2m)
+  project =
+    project_of(builds, printer, [:file_table(:newer), :file_table(:default), :archive(true)])
+  rows = paths_in(exported(project)).chunks(2).map(row => {
+    expect row[1] == "{row[0]}.sha256"
+    builds.first_where(build => build.path() == row[0]) else panic("{row[0]} wasn't listed")
+  })
+
+  placed = Set.of(builds.filter(build => build.can_be_placed()))
+  expect Set.of(rows) == placed and rows.size == placed.size
+  ranks = rows.map(build => (Int(build.number), build.trial is none))
+  expect ranks == ranks.sorted().reversed()
+
+  survey = survey_of(project)
+  left = builds.filter(build => not build.can_be_placed()).map(build => build.path())
+  expect Set.of(find_unplaced(survey, compose(project, survey)).keys())
+    == Set.of(left.flat_map(path => [path, "{path}.sha256"]))
 }

@@ -20,26 +20,27 @@ pub table Trial | folder: Str | suffix: Str {
 }
 
 // The last two can't be placed: one's ending contradicts its name, and one has a strange word.
-pub table Platform | text: Str | runs_on: Str {
-  windows      | "windows-x64.exe"           | "windows_x64"
-  windows_zip  | "Win-AMD64.zip"             | "windows_x64"
-  windows_arm  | "win-arm64.msi"             | "windows_arm64"
-  windows_old  | "win32-ia32.zip"            | "windows_x86"
-  mac          | "macos-universal.dmg"       | "macos_arm64 macos_x64 macos"
-  mac_intel    | "darwin-x86_64.tar.gz"      | "macos_x64"
-  mac_arm      | "osx-aarch64.pkg"           | "macos_arm64"
-  linux        | "linux-x86_64.AppImage"     | "linux_x64"
-  linux_arm    | "linux-armhf.deb"           | "linux_arm32"
-  linux_old    | "linux-i686.rpm"            | "linux_x86"
-  loongson     | "linux-loongarch64.tar.xz"  | "linux_loong64"
-  android      | "android-universal.apk"     | "android_arm64 android_arm32 android"
-  android_arm  | "android-arm64-v8a.apk"     | "android_arm64"
-  harmony      | "harmonyos-arm64.hap"       | "harmony"
-  bsd          | "freebsd-amd64.tar.gz"      | ""
-  mainframe    | "linux-s390x.tar.gz"        | ""
-  symbols      | "windows-x64.pdb"           | ""
-  contradicted | "linux-x64.EXE"             | ""
-  strange      | "kylin-x64.deb"             | ""
+pub table Platform | text: Str                  | runs_on: Str {
+  windows          | "windows-x64.exe"          | "windows_x64"
+  windows_zip      | "Win-AMD64.zip"            | "windows_x64"
+  windows_arm      | "win-arm64.msi"            | "windows_arm64"
+  windows_old      | "win32-ia32.zip"           | "windows_x86"
+  mac              | "macos-universal.dmg"      | "macos_arm64 macos_x64 macos"
+  mac_intel        | "darwin-x86_64.tar.gz"     | "macos_x64"
+  mac_arm          | "osx-aarch64.pkg"          | "macos_arm64"
+  linux            | "linux-x86_64.AppImage"    | "linux_x64"
+  linux_arm        | "linux-armhf.deb"          | "linux_arm32"
+  linux_old        | "linux-i686.rpm"           | "linux_x86"
+  loongson         | "linux-loongarch64.tar.xz" | "linux_loong64"
+  android          | "android-universal.apk"    | "android_arm64 android_arm32 android"
+  android_arm      | "android-arm64-v8a.apk"    | "android_arm64"
+  iphone           | "ios-arm64.ipa"            | "ios"
+  harmony          | "harmonyos-arm64.hap"      | "harmony"
+  bsd              | "freebsd-amd64.tar.gz"     | ""
+  mainframe        | "linux-s390x.tar.gz"       | ""
+  symbols          | "windows-x64.pdb"          | ""
+  contradicted     | "linux-x64.EXE"            | ""
+  strange          | "kylin-x64.deb"            | ""
 }
 
 pub data Build { number: Number, trial: Trial?, platform: Platform }
@@ -62,7 +63,8 @@ pub fn Printer.list(self, paths: [Text]) -> Text {
     :find => "./{path}"
     :rsync => "-rw-r--r--     12,345,678 2026/11/02 09:15:00 {path}"
     :index_text => "{path}    08-Jan-2026 07:45    5000"
-    :index_html => "<a href=\"{path.replace("版", "%E7%89%88")}\">app..&gt;</a> 08-Jan-2026 07:45  5000"
+    :index_html =>
+      "<a href=\"{path.replace("版", "%E7%89%88")}\">app..&gt;</a> 08-Jan-2026 07:45  5000"
   })
 
   lines.join("\n")

@@ -1,7 +1,7 @@
 import ../rules/guess { guess_pattern }
 import ../rules/helpers { survey_of }
 import ../rules/machine { Machine }
-import ../rules/project { Block, Content, Setup }
+import ../rules/project { Block, Content, Language, Setup }
 import ../samples/samples
 import ./compose { compose }
 import ./made_up_folder { Folder, FolderName, Parent, Tool, project_for }
@@ -204,4 +204,57 @@ test "the tables have each build once, newest first, and the rest are reported" 
   left = builds.filter(build => not build.can_be_placed()).map(build => build.path())
   expect Set.of(find_unplaced(survey, compose(project, survey)).keys())
     == Set.of(left.flat_map(path => [path, "{path}.sha256"]))
+}
+
+// The text of each element that starts this way, up to the next tag.
+fn texts_after(start: Str, html: Str) -> List<Text> {
+  html.split_text(start)[1..].map(rest => rest.cut('<').0.text())
+}
+
+test "each answer that a visitor can give is labeled with the machine that it picks" {
+  (language, answers) = each(
+    (
+      Language.english,
+      """
+        windows Windows, macos macOS, linux Linux, android Android, ios iOS, harmony HarmonyOS,
+        windows_x64 Intel / AMD 64-bit, windows_arm64 ARM 64-bit, windows_x86 Intel / AMD 32-bit,
+        macos_arm64 Apple silicon, macos_x64 Intel, linux_x64 Intel / AMD 64-bit,
+        linux_arm64 ARM 64-bit, linux_loong64 LoongArch, linux_riscv64 RISC-V,
+        linux_x86 Intel / AMD 32-bit, linux_arm32 ARM 32-bit, android_arm64 ARM 64-bit,
+        android_arm32 ARM 32-bit, ios ARM 64-bit, harmony ARM 64-bit
+        """,
+    ),
+    (
+      Language.chinese,
+      """
+        windows Windows, macos macOS, linux Linux, android Android, ios iOS, harmony 鸿蒙,
+        windows_x64 Intel / AMD 64 位, windows_arm64 ARM 64 位, windows_x86 Intel / AMD 32 位,
+        macos_arm64 Apple 芯片, macos_x64 Intel 芯片, linux_x64 Intel / AMD 64 位,
+        linux_arm64 ARM 64 位, linux_loong64 龙芯 LoongArch, linux_riscv64 RISC-V,
+        linux_x86 Intel / AMD 32 位, linux_arm32 ARM 32 位, android_arm64 ARM 64 位,
+        android_arm32 ARM 32 位, ios ARM 64 位, harmony ARM 64 位
+        """,
+    ),
+  )
+  html = exported(Project { ..samples.desktop_app(), language })
+  expect Set.of(texts_after("data-choose='", html).map(answer => answer.replace("'>", " ")))
+    == Set.of(answers.split(',').list().map(answer => answer.trim().text()))
+}
+
+test "a table's row names its file's machine, and a test release has a badge" {
+  builds = [
+    Build { number: :ten, trial: :beta, platform: :linux_arm },
+    Build { number: :nine, trial: none, platform: :mac_arm },
+    Build { number: :one_ten, trial: none, platform: :mainframe },
+    Build { number: :one_nine, trial: :candidate, platform: :windows_old },
+  ]
+  html = exported(project_of(builds, :find, [
+    :file_table(:newer), :file_table(:default), :archive(true),
+  ]))
+  expect texts_after("'dl-system'>", html) == ["Linux", "macOS", "Linux", "Windows"]
+  expect texts_after("'dl-processor'>", html)
+    == ["ARM 32-bit", "Apple silicon", "s390x", "Intel / AMD 32-bit"]
+  titles = html.split_text("'dl-label'>")[1..]
+    .map(rest => (rest.cut('<').0.text(), rest.contains("'dl-badge'")))
+  expect titles == [("10.0-beta.2", true), ("1.10", false), ("1.9-RC1", true)]
 }

@@ -52,7 +52,7 @@ pub fn Catalog.new(downloads: [Download], held_at: Str = "") -> Catalog {
   Catalog { default_at: held else groups.find_where(group => not group.release.is_test()), groups }
 }
 
-spec fn is_stable_called(file: Download, label: Str) -> Bool {
+pub spec fn is_stable_called(file: Download, label: Str) -> Bool {
   file.release.stage == :stable and file.release.label == label
 }
 

@@ -15,6 +15,10 @@ test "a mark stretches and shrinks to fit" {
   expect found("app-1.0-win64.exe", "app-1.1b32-linux32.sh") == "1.1b32 linux 32"
 }
 
+test "of two ways to fit, the one with known words wins" {
+  expect found("app_1.0_linux_x64.zip", "app_1.1_open_kylin_x64.zip") == "1.1 open_kylin x64"
+}
+
 test "the unmarked text has to be the same" {
   path = each("other-1.0-linux-x64.zip", "app-1.0-linux-x64-debug.zip", "app-latest-linux-x64.zip")
   expect found("app-1.0-linux-x64.zip", path) == "no match"

@@ -91,7 +91,7 @@ test "a later pattern takes a name that an earlier one is stuck on" {
   expect verdict(full + [own], "app-2.0-win-portable.zip") == "2.0, stable, windows, x64"
 }
 
-expect verdict(full, "app-1.0-linux-x64.ta..>") == Problem.cut_short.explain()
+expect verdict(full, "app-1.0-linux-x64.ta{each("..>", "…")}") == Problem.cut_short.explain()
 
 test "no name makes guessing or reading panic" (before: Text, after: Text) {
   path = "{before}1.2{after}"

@@ -1,5 +1,5 @@
 // Everything that follows from a listing and its marks, whatever the page's blocks are.
-import ./catalog { Catalog, has_file }
+import ./catalog { Catalog, has_file, is_stable_called }
 import ./checksums
 import ./download { Download, is_from }
 import ./glossary { Glossary }
@@ -35,6 +35,12 @@ pub fn Survey.new(listed: Listing, patterns: [Pattern], words: Glossary, held_at
   claim every file: Download {
     if has_file(result.catalog.groups, file) {
       is_meant_by(file.path, file.release, file.target, patterns, words)
+    }
+  }
+
+  claim every file: Download {
+    if has_file(result.catalog.groups, file) and is_stable_called(file, held_at) {
+      result.catalog.default_at is some(at) and result.catalog.groups[at].is_called(held_at)
     }
   }
 

@@ -48,8 +48,6 @@ pub proof fn a_button_does_no_harm(
       and file.release.stage == :stable
       and not is_wrong_for(file.target, visitor)
   }
-
-  a_button_has_the_advised_file(page, project, survey, visitor, path)
 }
 
 // So a file whose folder is unknown, or whose name was cut short, is never linked.
@@ -72,12 +70,6 @@ proof fn no_block_guesses(content: Content, survey: Survey, path: Text) {
   prove every group in survey.catalog.groups {
     if is_in_table(group, Sought { path }) { is_linkable(survey.entries, path) }
   }
-
-  prove if content == :button { is_linkable(survey.entries, path) }
-  prove if content == :file_table(:default) { is_linkable(survey.entries, path) }
-  prove if content == :file_table(:newer) { is_linkable(survey.entries, path) }
-  prove if content is :archive(_) { is_linkable(survey.entries, path) }
-  prove if content == :file_table(:unread) { is_linkable(survey.entries, path) }
 }
 
 // What `listing.parse`, `Survey.new` and `compose` claim, when each is given the last one's result.

@@ -37,7 +37,6 @@ pub fn parse(text: Str) -> Listing {
   items = if is_html { html_items(lines) } else { text_items(lines, folder) }
   folders = folders_of(items)
   var listing = Listing { folder }, seen = Set<Text>()
-  prove every row in items { is_file_in(row.1, folder) }
   for (line_number, item) in items {
     invariant listing.folder == folder
     invariant every entry in listing.entries {
@@ -107,7 +106,6 @@ fn opening_folder(lines: [(Int, Text)]) -> Text? {
   var is_under_heading = false
   for at, (_, line) in lines {
     invariant is_under_heading == has_heading(lines[..at])
-    invariant every done in 0..at { holds_line(folder, lines, done) }
 
     if heading_folder(line) is some(named) {
       if not named.starts_with(folder) { return none }
@@ -157,7 +155,6 @@ fn text_items(lines: [(Int, Text)], folder: Str) -> List<(Int, Item)> {
   var items = List<(Int, Item)>(), heading = ""
   for at, (number, line) in lines {
     invariant if has_heading(lines[..at]) { heading.starts_with(folder) } else { heading == "" }
-    invariant every row in items { is_file_in(row.1, folder) }
 
     if heading_folder(line) is some(named) {
       heading = named

@@ -125,12 +125,6 @@ spec fn is_word_at(text: [u8], start: Int, word: [u8]) -> Bool {
 proof fn words_follow_the_numbers(text: [u8], end: Int) {
   require 0 <= end <= text.size and every at in 0..end { not is_letter_at(text, at) }
   claim every word: Text { has_word(text, word) == has_word(text[end..], word) }
-
-  prove every word: Text {
-    every at in 0..text.size - end {
-      is_word_at(text[end..], at, word) == is_word_at(text, end + at, word)
-    }
-  }
 }
 
 // Also returns where they end. They have to share one joiner, so that 1.2-3 isn't taken for 1.2.3.
@@ -147,7 +141,6 @@ fn leading_numbers(text: Str) -> (List<Int>, Int)? {
   spec mark = joiner else '.'
   while joins_a_number(text, end) and text[end] == joiner {
     invariant 0 < end <= text.size and not is_digit_at(text, end)
-    invariant every at in 0..end { not is_letter_at(text, at) }
     invariant text.bytes[..end].parts(mark).size == numbers.size
     invariant every at, part in text.bytes[..end].parts(mark) { is_written_as(numbers[at], part) }
 
@@ -158,14 +151,7 @@ fn leading_numbers(text: Str) -> (List<Int>, Int)? {
     proof parts_join(text.bytes[..start - 1], mark, text.bytes[start..end])
   }
 
-  spec written = numbers
-  while numbers.last() == 0 {
-    invariant numbers.size <= written.size
-    invariant every at, number in written { number == (numbers.get(at) else 0) }
-
-    _ = numbers.pop()
-  }
-
+  while numbers.last() == 0 { _ = numbers.pop() }
   (numbers, end)
 }
 

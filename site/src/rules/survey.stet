@@ -63,11 +63,7 @@ pub fn Survey.new(listed: Listing, patterns: [Pattern], words: Glossary, held_at
     every check in file.checks { linkable.has(check.path) }
   }
 
-  prove every reading in readings { entries.has(reading.entry) }
   prove every file in downloads { is_linkable(entries, file.path) }
-  prove every file in downloads {
-    is_meant_by(file.path, file.release, file.target, patterns, words)
-  }
 
   Survey { folder: listed.folder, entries, catalog: Catalog(downloads, held_at: held_at), readings }
 }

@@ -32,12 +32,15 @@ The rule has these limits:
 
 | Rule | Proved | Only tested |
 |-|-|-|
-| Releases sort by their numbers. | Releases are grouped newest first, and the first number that differs decides by its value. A test comes before the release that it leads to. Grouping loses no file and invents none. | Reading the numbers out of a name, and drawing the groups in that order. |
-| A test release is never the default. | The default is the newest stable release, or the stable one that you hold it at. There's none only if no release is stable. No file of a test release is recommended. No answer under Words makes `alpha`, `beta`, `rc` or `nightly` stable. | Spotting such words in a path. A test release whose path has no word that we know will pass for stable, unless its Release mark covers the strange word. |
-| A button never offers a file for the wrong machine. | Each file that's recommended to a visitor is for their system and processor. If the processor is hidden, only a file for any processor is. A known machine does get a file, from the newest stable release that has one in a known format, counting down from the default. | Reading the machine out of a name, putting the recommendation on the button, and the exported script that recognizes the visitor. |
-| Every listed file is reachable or reported. | A file is reported as unplaced exactly when the page has no link to it. | Finding the files in the pasted text, writing the page as HTML, and that a visitor can get to each link. |
+| Releases sort by their numbers. | A release's numbers are those that its marked text opens with. Releases are grouped newest first, the first number that differs decides by its value, and 1.9 comes before 1.9.1. A test comes before the release that it leads to. Each understood file is in a group, and no other is. | The order of two tests of one release, and drawing the groups in order. |
+| A test release is never the default. | If you hold the default at a stable release that's listed, it's that one, and otherwise it's the newest stable one. There's none only if no release is stable. A release is a test if its mark has a word that's neither known nor said to be stable. Whatever the marks and the answers, a file isn't stable if `alpha`, `beta`, `rc`, `nightly` or `prerelease` is a word of its path. No file of a test release is on a button. | Which other words hint at a test. A test release whose path has no word that we know will pass for stable, unless its Release mark covers the strange word. |
+| A button never offers a file for the wrong machine. | A file's machine is what its marked words mean, or its pattern's answer where it has no mark. A file is stopped if its ending, its edition or a folder contradicts that, as set out below. Each visitor's button has the file that's recommended to them, and their card has no link but the recommended files and their checks. Each of those files is for their system and processor, or for any processor if theirs is hidden. Whatever the marks and the answers, no button has an ending that needs another system, as `.exe` does on Linux. A known machine does get a file, from the newest stable release that has one in a known format, counting down from the default. | What each usual word means, the labels of the answers that a visitor picks from, and the exported script that recognizes the visitor. |
+| Every listed file is reachable or reported. | A file is reported as unplaced exactly when the page has no link to it. Each link is in a part of the page that's shown to some machine. With a new project's tables and archive, every understood file is linked, with the checksums that were paired with it. | Finding the files in the pasted text, that a name which fits a pattern is understood, and that a visitor can pick each machine and open each fold. |
+| A link leads to its file. | A folder is taken as the listed one only if it holds every entry. Each link is then the address and the file's path below that folder, encoded so that it decodes to that path. A relative path with no listed folder follows the address in the same way. The page links only to listed files, and never to a full path in a text listing that names no folder, or to a name that was cut short. | That the first line's folder is taken when it should be, telling that a name was cut short, which addresses are accepted, rooted links and whole addresses in a listing, and a setup step's `{url}`. |
 
-Finding the listed folder, where links lead, pairing files with checksums, the setup steps, saving and Undo are only tested. The proofs don't rule out a panic.
+The proofs stop at both ends. They begin once a path has been cut into its words and its ending, and a pattern's marks have been laid over it. They end at the page's tree and at the address for each of its paths. So the cutting, the matching, the guessed marks, drawing the preview and writing the HTML are only tested. So are handing each step's result to the next in `state/editor.stet`, pairing files with checksums, the setup steps, saving and Undo. The proofs don't rule out a panic. One rule is checked on every call, and not proved: that a link is safe for a browser to follow.
+
+`output/promises.stet` states what holds of every page. `rules/meaning.stet` and `output/contents.stet` define what the claims mean by a name's reading and a block's links, and are kept apart from the code that they judge.
 
 ## Where the brief was silent
 
@@ -45,7 +48,9 @@ Finding the listed folder, where links lead, pairing files with checksums, the s
 - **The page asks when it can't tell.** Safari, Firefox and any browser on plain HTTP hide the processor, so their visitors usually answer one question first. Linux distributions aren't told apart, so a `.deb` or an `.rpm` comes after an AppImage or an archive, and says what it is.
 - **A name with no processor isn't taken to run on all of them.** It stays unplaced until you say.
 - **A machine that was dropped** gets its last stable release, with a note that says so.
-- **A test word counts anywhere in a path,** as in `nightly/app-2.0.zip`. 2.1 and 2.1.0 are one release.
+- **A name that contradicts its pattern stays unplaced,** unless a later pattern reads it. That's so if its ending needs another system, or its edition names another machine. It's also so if a folder names another system and none is marked, or any word names another processor and none is marked. Only a known word can contradict, so a folder called `苹果` doesn't. Source code is never stopped, and a file for another system is stopped only by its processor, since no button offers those.
+- **A test word counts anywhere in a path,** as in `nightly/app-2.0.zip`, and even where it runs into Chinese, as in `RC版`. So does the `Mac` of `Mac版`, as a contradiction.
+- **2.1 and 2.1.0 are one release,** and a hold at it lasts while any file has the spelling that it was held by.
 - **Checksums are paired by name,** since a listing has no contents. `x.zip.sha256` goes with `x.zip`, and `SHA256SUMS` with the files in its folder.
 - **One listing is one program.** Two programs' releases would be sorted together.
 - **The exported page needs JavaScript for its buttons and setup steps.** Its tables work without.
@@ -57,7 +62,7 @@ Finding the listed folder, where links lead, pairing files with checksums, the s
     stet test --thorough --scripts      # needs Chromium
     stet release                        # writes the site to site/dist
 
-In site/src, `rules/` reads the listing and chooses the files, `output/` makes the page, `state/` holds the project, and `views/` is the builder's own screen. The page is one tree, in `output/node.stet`, which the preview draws, the export writes and the report reads. The scripts in test/ export from the built site, visit the result as 16 different browsers, and run a listing of 10,000 files.
+In site/src, `rules/` reads the listing and chooses the files, `output/` makes the page, `state/` holds the project, and `views/` is the builder's own screen. The page is one tree, in `output/node.stet`, which the preview draws, the export writes and the report reads. The scripts in test/ export from the built site, visit the result as 31 different browsers, and run a listing of 10,000 files.
 
 These parts of Stet might have fitted, and were left out:
 

@@ -78,6 +78,33 @@ test "so does a word that names another machine" {
   expect verdict([pattern], "适用于Intel芯片/app-1.0.zip") == Problem.conflict("intel").explain()
 }
 
+test "another processor's width isn't taken for Intel's" {
+  var words = Glossary {}
+  words.systems["winarm"] = :windows
+  vlc = [guess_pattern(1, "vlc-3.0.21-win64.exe")]
+  expect verdict(vlc, "vlc-3.0.22-winarm64.exe", words: words) == Problem.no_pattern.explain()
+  expect verdict(vlc, "aarch64/vlc-3.0.22-win64.exe") == Problem.no_pattern.explain()
+  expect verdict(vlc, "x86/vlc-3.0.22-win64.exe") == "3.0.22, stable, windows, x64"
+
+  image =
+    marked("os_20_lite_x86_64.iso", [("20", :release), ("lite", :edition), ("x86_64", :processor)])
+  expect verdict([Pattern { ..image, system: :any_computer }], "os_20_lite_sw_64.iso")
+    == "Say which processor “sw_64” means."
+}
+
+test "an answer doesn't spread to a folder for another machine, or out of one" {
+  (example, path) = each(
+    ("app-1.0.zip", "arm/app-1.0.zip"),
+    ("app-1.0.zip", "苹果/app-1.0.zip"),
+    ("app-1.0.zip", "鸿蒙版/app-1.0.zip"),
+    ("安卓/app-1.0.zip", "苹果/app-1.0.zip"),
+    ("Mac版/app-1.0.zip", "app-1.0.zip"),
+  )
+  pattern = Pattern { ..guess_pattern(1, example), system: :macos, processor: :x64 }
+  expect verdict([pattern], example) == "1.0, stable, macos, x64"
+  expect verdict([pattern], path) == Problem.no_pattern.explain()
+}
+
 test "the author can say that a word is only part of the product's name" {
   path = "Dev-Cpp-6.3-win-x64.zip"
   expect verdict([guess_pattern(1, path)], path) == "6.3 dev, development, windows, x64"

@@ -48,7 +48,8 @@ The proofs stop at both ends. They begin once a path has been cut into its words
 - **The page asks when it can't tell.** Safari, Firefox and any browser on plain HTTP hide the processor, so their visitors usually answer one question first. Linux distributions aren't told apart, so a `.deb` or an `.rpm` comes after an AppImage or an archive, and says what it is.
 - **A name with no processor isn't taken to run on all of them.** It stays unplaced until you say.
 - **A machine that was dropped** gets its last stable release, with a note that says so.
-- **A name that contradicts its pattern stays unplaced,** unless a later pattern reads it. That's so if its ending needs another system, or its edition names another machine. It's also so if a folder names another system and none is marked, or any word names another processor and none is marked. Only a known word can contradict, so a folder called `苹果` doesn't. Source code is never stopped, and a file for another system is stopped only by its processor, since no button offers those.
+- **A name that contradicts its pattern stays unplaced,** unless a later pattern reads it. That's so if its ending needs another system, or its edition names another machine. It's also so if a folder names another system and none is marked, or any word names another processor and none is marked. Source code is never stopped, and a file for another system is stopped only by its processor, since no button offers those.
+- **An answer keeps to files like the one that it was given about.** A word such as `arm`, `苹果` or `飞腾` hints at a machine without settling which, so a path that differs by one needs a pattern and an answer of its own. Likewise `64` alone means Intel's, unless the path hints at another processor, as `winarm64` does. `rules/hints.stet` has these words, and a folder with any other name takes the pattern's answer.
 - **A test word counts anywhere in a path,** as in `nightly/app-2.0.zip`, and even where it runs into Chinese, as in `RC版`. So does the `Mac` of `Mac版`, as a contradiction.
 - **2.1 and 2.1.0 are one release,** and a hold at it lasts while any file has the spelling that it was held by.
 - **Checksums are paired by name,** since a listing has no contents. `x.zip.sha256` goes with `x.zip`, and `SHA256SUMS` with the files in its folder.

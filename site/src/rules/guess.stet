@@ -2,6 +2,7 @@
 // systems or two processors, neither is marked.
 import ./formats
 import ./glossary
+import ./hints
 import ./names
 import ./pattern { Pattern }
 
@@ -69,11 +70,23 @@ fn mark_processor(edit pattern: Pattern) {
   meaning = glossary.usual_processor(words[at]) else return
   if places.any(other => glossary.usual_processor(words[other]) != meaning) { return }
 
-  // Neither the "all" of "all-in-one" nor the 64 of "sw_64" means what it does alone.
+  // The "all" of "all-in-one" doesn't mean what it does alone.
   if words[at] == "all" and at + 1 < words.size { return }
-  before = pattern.pieces[..at].last_where(piece => not names.is_separator(piece.text))?.role
-  if names.starts_with_digit(words[at]) and before is none { return }
+  if hints.is_bare_width(words[at]) { return mark_width(edit pattern, at) }
   pattern.mark(at, at, :processor)
+}
+
+// The 64 of "sw_64" or "winarm64" is marked with its word, so that the author is asked what that
+// means.
+fn mark_width(edit pattern: Pattern, at: Int) {
+  words = unmarked_words(pattern)
+  before = words[..at].find_last_where(word => not names.is_separator(word)) else return
+  is_joined = before == at - 1 or words[before + 1..at] == ["_"]
+  if is_joined and not hints.beyond_intel(words[before..=at]).is_empty() {
+    pattern.mark(before, at, :processor)
+  } else if words[before] == "" and hints.beyond_intel(words).is_empty() {
+    pattern.mark(at, at, :processor)
+  }
 }
 
 fn is_processor(word: Str) -> Bool { glossary.usual_processor(word) is not none }

@@ -22,7 +22,9 @@ test "names from real mirrors" {
 }
 
 test "a strange processor's width isn't taken for Intel's" {
-  expect guessed("app-1.0-linux-sw_64.zip") == "app-[release 1.0]-[system linux]-sw_64"
+  expect guessed("app-1.0-linux-sw_64.zip") == "app-[release 1.0]-[system linux]-[processor sw_64]"
+  expect guessed("vlc-3.0.22-winarm64.exe") == "vlc-[release 3.0.22]-[processor winarm64]"
+  expect guessed("arm/app-1.0-linux-32.zip") == "arm/app-[release 1.0]-[system linux]-32"
 }
 
 test "an ending gives the system, but never the processor" {

@@ -1,5 +1,7 @@
 // Lays a pattern over other names, to find the text that stands where its marks do.
+import ./formats
 import ./glossary { Glossary }
+import ./hints
 import ./names
 import ./pattern { Pattern, Role }
 import ./release { Release }
@@ -22,7 +24,13 @@ pub type Captures = Map<Role, Text>
 type Step = literal(Text) | mark(Role, example: Text)
 
 // A pattern that's ready to match. `depth` counts the folders that it reaches up through.
-pub type Template { pub readonly pattern: Pattern, steps: List<Step>, depth: Int }
+pub type Template {
+  pub readonly pattern: Pattern,
+  steps: List<Step>,
+  depth: Int,
+  system_hints: List<Text>,
+  processor_hints: List<Text>,
+}
 
 // Folders above the first mark are left out, so a file matches wherever it's kept.
 pub fn Template.new(pattern: Pattern) -> Template {
@@ -38,7 +46,14 @@ pub fn Template.new(pattern: Pattern) -> Template {
     if step is :literal(_) or not steps.has(step) { steps.push(step) }
   }
 
-  Template { pattern, depth: steps.count(step => step is :literal("/")), steps }
+  example_words = pattern.pieces.map(piece => piece.text.lower_ascii())
+  Template {
+    pattern,
+    depth: steps.count(step => step is :literal("/")),
+    steps,
+    system_hints: hints.of_system(example_words),
+    processor_hints: hints.of_processor(example_words),
+  }
 }
 
 // If the name fits in several ways, this picks the one with the fewest strange words.
@@ -50,16 +65,46 @@ pub fn Template.captures(self, name: Name, words: Glossary) -> Captures? {
     start = (name.words[..start - 1].find_last("/") else -1) + 1
   }
 
-  ways = ways_to_match(@steps, name, start, words).filter(way => @answers_apply(name, way))
+  ways = ways_to_match(@steps, name, start, words)
+    .filter(way => @answers_apply(name, way) and @width_applies(name, way))
   try ways.min_by(way => count_strange(way, words))
 }
 
 // An answer such as "these are for any processor" was given about one kind of file. It mustn't
-// spread from app-1.0-mac.dmg to app-1.0-windows.zip.
+// spread from app-1.0-mac.dmg to app-1.0-windows.zip, or into or out of a folder called "arm".
 fn Template.answers_apply(self, name: Name, way: Captures) -> Bool {
   if @pattern.has_mark(:system) and @pattern.has_mark(:processor) { return true }
   system = way.get(:system)?.lower_ascii() else ""
-  name.ending == @pattern.ending and system == @pattern.marked_text(:system)
+  if name.ending != @pattern.ending or system != @pattern.marked_text(:system) { return false }
+
+  @system_applies(name, way)
+    and (@pattern.has_mark(:processor)
+      or are_alike(@processor_hints, hints.of_processor(name.words)))
+}
+
+fn Template.system_applies(self, name: Name, way: Captures) -> Bool {
+  if @pattern.has_mark(:system) or formats.system_needed_by(name.ending) is not none { return true }
+
+  // The processor's mark mustn't swallow a system, since nothing would look for one there.
+  processor = way.get(:processor)?.lower_ascii() else ""
+  hides_system = processor != @pattern.marked_text(:processor)
+    and not hints.of_system(names.pieces(processor)).is_empty()
+  not hides_system and are_alike(@system_hints, hints.of_system(name.words))
+}
+
+// A usual word that the example lacks is let through, since it's then checked against the answer.
+fn are_alike(in_example: [Text], in_name: [Text]) -> Bool {
+  in_example.all(word => in_name.has(word))
+    and in_name.all(word => in_example.has(word) or glossary.is_machine_word(word))
+}
+
+// The mark on the 64 of "win64" mustn't take that of "winarm64", or of a file in "aarch64/".
+fn Template.width_applies(self, name: Name, way: Captures) -> Bool {
+  if not hints.is_bare_width(way.get(:processor)?.lower_ascii() else "") { return true }
+
+  // An author who marked the width in "gcc-arm-1.0-win64" has seen its "arm".
+  is_vouched = hints.is_bare_width(@pattern.marked_text(:processor))
+  hints.beyond_intel(name.words).all(word => is_vouched and @processor_hints.has(word))
 }
 
 fn count_strange(way: Captures, words: Glossary) -> Int {

@@ -41,6 +41,12 @@ test "a pattern that lacks a mark keeps to its own ending and system" {
   expect found("app-1.0-x64.exe", "app-1.1-x64.zip") == "no match"
 }
 
+test "a product's name or a milestone that looks like a machine doesn't narrow a pattern" {
+  expect found("winrar700.zip", "old/winrar701.zip") == "701"
+  expect found("tomcat-10.1.exe", "11.0-M1/tomcat-11.0-M1.exe") == "11.0-M1"
+  expect found("gcc-arm-9.3-win32.exe", "gcc-arm-10.3-win32.exe") == "10.3 win"
+}
+
 test "marks can be on folders" {
   expect found("128.0/win64/setup.exe", "pub/129.0/win32/setup.msi") == "129.0 win 32"
   expect found("128.0/win64/setup.exe", "setup.exe") == "no match"

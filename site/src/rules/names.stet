@@ -68,6 +68,11 @@ pub fn starts_with_digit(piece: Str) -> Bool { piece.get(0) is some('0'..='9') }
 
 pub fn is_dotted_number(piece: Str) -> Bool { starts_with_digit(piece) and piece.has('.') }
 
+// Whether the piece comes just after one, as the "b" of 2.0b1 and of 2.0-b1 does.
+pub fn follows_dotted_number(path: [Text], at: Int) -> Bool {
+  path[..at].last_items(2).any(piece => is_dotted_number(piece)) and path[at - 1] != "/"
+}
+
 // Every byte outside ASCII counts, so a run of Chinese characters is one word.
 fn is_letter(byte: u8) -> Bool { byte is 'a'..='z' | 'A'..='Z' | 0x80..=0xff }
 

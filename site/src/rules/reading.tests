@@ -47,7 +47,8 @@ test "an ending, an edition or a folder that names another machine stops the fil
 
   expect verdict([pattern], "app-1.0-x64-full.zip") == "1.0, stable, windows, x64"
   expect verdict([pattern], "app-1.0-x64-full-mac.zip") == Problem.conflict("mac").explain()
-  expect verdict([pattern], "app-1.0-64-arm64.zip") == Problem.conflict("arm64").explain()
+  expect verdict([pattern], "app-1.0-x64-arm64.zip") == Problem.conflict("arm64").explain()
+  expect verdict([pattern], "app-1.0-64-arm64.zip") == Problem.no_pattern.explain()
   expect verdict([pattern], "linux/app-1.0-x64-full.zip") == Problem.conflict("linux").explain()
 }
 

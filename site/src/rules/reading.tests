@@ -79,6 +79,11 @@ test "so does a word that names another machine" {
   expect verdict([pattern], "适用于Intel芯片/app-1.0.zip") == Problem.conflict("intel").explain()
 }
 
+test "the folders in which mirrors keep test builds don't pass for stable" {
+  folder = each("nightlies", "prereleases", "development", "128.0-candidates", "开发版", "公测")
+  expect not verdict(full, "{folder}/app-2.0-linux-x64.zip").contains("stable")
+}
+
 test "another processor's width isn't taken for Intel's" {
   var words = Glossary {}
   words.systems["winarm"] = :windows

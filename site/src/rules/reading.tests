@@ -84,6 +84,24 @@ test "the folders in which mirrors keep test builds don't pass for stable" {
   expect not verdict(full, "{folder}/app-2.0-linux-x64.zip").contains("stable")
 }
 
+test "no usual name for a test channel is stable, as a folder or after a release's number" {
+  channels = """
+    alpha alphas beta betas rc candidate candidates prerelease prereleases pre-releases preview
+    previews nightly nightlies daily dailies snapshot snapshots dev devel development trunk edge next
+    test testing staging unstable experimental canary 测试 内测 公测 预览 开发版 体验版 尝鲜版 候选版
+    """
+  for channel in channels.words() {
+    for folder in [channel.text(), "pub/{channel.upper_ascii()}/2.0", "2.0-{channel}/build1"] {
+      :understood(found, _) = read_all(
+        [Entry { path: "{folder}/app-2.0-linux-x64.zip" }],
+        full,
+        Glossary {},
+      )[0].outcome else panic("the name has the pattern's shape")
+      expect (folder, found.release.is_test()) == (folder, true)
+    }
+  }
+}
+
 test "another processor's width isn't taken for Intel's" {
   var words = Glossary {}
   words.systems["winarm"] = :windows

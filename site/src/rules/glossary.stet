@@ -36,17 +36,20 @@ pub table usual_processor(word: Str) -> Processor? {
 // Words that mark a test release wherever they stand in a path.
 table stage_flagged_by(word: Str) -> Stage? {
   "nightly" or "snapshot" or "snapshots" or "daily" => :development
+  "nightlies" or "dailies"                 => :development
   "dev" or "canary" or "unstable" or "experimental" => :development
   "alpha" or "内测" or "内测版"            => :alpha
   "beta" or "test" or "testing" or "测试" or "测试版" => :beta
   "pre" or "prerelease" or "preview" or "预览版" => :preview
+  "prereleases"                            => :preview
   "insider" or "insiders" or "ea" or "eap" => :preview
   "rc"                                     => :candidate
   else                                     => none
 }
 
 const telling_words: List<Text> = [
-  "alpha", "beta", "nightly", "snapshot", "preview", "测试", "内测", "预览",
+  "alpha", "beta", "nightly", "snapshot", "preview", "测试", "内测", "公测", "预览", "开发版",
+  "体验版", "尝鲜", "候选",
 ]
 
 // It also looks inside a word, for names such as "AppBeta", and since Chinese has no spaces.
@@ -63,15 +66,23 @@ pub fn latin_inside(word: Str) -> List<Text> {
   spaced.words().list().map(inner => inner.text())
 }
 
+// Words that mark a test release as a folder's name, but may be part of a product's, as in
+// SDL2-devel.
+pub fn is_test_channel(word: Str) -> Bool {
+  word is "edge" | "next" | "devel" | "development" | "trunk" | "staging" | "candidate"
+    | "candidates"
+}
+
 // These also count words such as the "b" of 3.0b2, which mean nothing away from a number.
 pub table usual_stage(word: Str) -> Stage? {
-  "git" or "svn" or "next" or "edge" => :development
-  "cr"                               => :candidate
-  "a" or "m" or "milestone"          => :alpha
-  "b"                                => :beta
+  "git" or "svn" or "next" or "edge"  => :development
+  "devel" or "development" or "trunk" or "staging" => :development
+  "cr" or "candidate" or "candidates" => :candidate
+  "a" or "m" or "milestone"           => :alpha
+  "b"                                 => :beta
   "lts" or "esr" or "stable" or "final" or "ga" => :stable
   "release" or "post" or "patch" or "sp" or "p" or "u" => :stable
-  else                               => stage_flagged_by(word)
+  else                                => stage_flagged_by(word)
 }
 
 // No answer of the author's can make these stable, as one can the "dev" in Dev-Cpp.

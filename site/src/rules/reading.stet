@@ -107,7 +107,7 @@ fn test_flags(path: [Text]) -> List<Text> {
   for at, word in path {
     follows_number = names.follows_dotted_number(path, at)
     is_suffix = follows_number and glossary.usual_stage(word) is some(stage) and stage != :stable
-    is_channel = word is "edge" | "next" and path.get(at + 1) == "/"
+    is_channel = glossary.is_test_channel(word) and path.get(at + 1) == "/"
     if is_suffix or is_channel or glossary.hints_at_test(word) { flags.push(word) }
   }
 

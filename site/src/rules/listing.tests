@@ -25,6 +25,51 @@ test "ls -lR, in English and Chinese" {
   expect files(text) == ["latest.zip", "1.0/2025 notes.txt=1200", "1.0/a.zip=1536", "1.0/b.zip=77"]
 }
 
+test "ls -l with the dates of other languages, and find -ls" {
+  text = """
+    -rw-r--r-- 1 ftp ftp 1  1月 8日 12:37 a.zip
+    -rw-r--r-- 1 ftp ftp 2 12月14日 10:20 b.zip
+    -rw-r--r-- 1 ftp ftp 3 2025年 3月14日 c.zip
+    -rw-r--r-- 1 ftp ftp 4 2025年12月 3日 d 1.zip
+    -rw-r--r--  1 ftp  staff  5  8 Jan 07:45 e.zip
+    -rw-r--r--  1 ftp  staff  6  1  8 07:45 f.zip
+      9977895      4 -rw-r--r--   1 ftp     ftp            7 Jan  8 12:37 ./2.0/g.zip
+    """
+  expect files(text)
+    == ["a.zip=1", "b.zip=2", "c.zip=3", "d 1.zip=4", "e.zip=5", "f.zip=6", "2.0/g.zip=7"]
+}
+
+test "ls in a terminal, which quotes some names and may mark their kinds" {
+  text = [
+    `.:`,
+    ` 2.0/            'a=b.zip'   'it'\''s $x.exe'   l.AppImage@`,
+    `'My App (new)'/  "it's.exe"  ''$'\347\240\232\345\217\260''.zip'`,
+    `./2.0:`,
+    `-rwxr-xr-x 1 ftp ftp 1 Jan  8 12:37 x.AppImage*`,
+    `'./My App (new)':`,
+    `-rw-r--r-- 1 ftp ftp 2 Jan  8 12:37 'a b.exe'`,
+  ].join("\n")
+  expect files(text) == [
+    "a=b.zip",
+    "it's $x.exe",
+    "l.AppImage",
+    "it's.exe",
+    "砚台.zip",
+    "2.0/x.AppImage=1",
+    "My App (new)/a b.exe=2",
+  ]
+}
+
+test "a line of find's is one file, whatever its name" {
+  expect files(".\n./2.0\n./2.0/draw.io 2.0.exe\n./2.0/My  App.dmg")
+    == ["2.0/draw.io 2.0.exe", "2.0/My  App.dmg"]
+}
+
+test "rsync's greeting isn't taken for a folder, and its escapes are undone" {
+  text = "Welcome!\nPlease note:\n\n-rw-r--r-- 12 2026/11/02 09:15:00 \\#347\\#240\\#232/a.exe"
+  expect files(text).last() == "砚/a.exe=12"
+}
+
 test "rsync" {
   expect files("-rw-r--r--     12,345,678 2026/11/02 09:15:00 2.0/a.exe") == ["2.0/a.exe=12345678"]
 }

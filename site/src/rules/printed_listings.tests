@@ -1,0 +1,83 @@
+// Prints files as each tool does, and expects to read back just those files.
+import ./listing
+
+table Name | text: Str           | quoted: Str {
+  plain    | "app-1.0.zip"       | "app-1.0.zip"
+  spaced   | "My App 1.0.exe"    | "'My App 1.0.exe'"
+  dotted   | "draw.io 1.0.exe"   | "'draw.io 1.0.exe'"
+  gapped   | "Read  me.txt"      | "'Read  me.txt'"
+  owned    | "Li's.zip"          | `"Li's.zip"`
+  priced   | "Li's $5.zip"       | `'Li'\''s $5.zip'`
+  chinese  | "砚台.apk"          | `''$'\347\240\232\345\217\260''.apk'`
+  numbered | "2025 12 notes.txt" | "'2025 12 notes.txt'"
+  program  | "app-1.0-linux"     | "app-1.0-linux"
+}
+
+table Folder | text: Str        | quoted: Str {
+  release    | "1.0"            | "./1.0"
+  spaced     | "Paint.NET (v1)" | "'./Paint.NET (v1)'"
+}
+
+table Date   | text: Str {
+  english    | "Jan  8 07:45"
+  old        | "Mar 14  2025"
+  day_first  | " 8 Jan 07:45"
+  mac_china  | " 3 14  2025"
+  old_china  | "12月  3 10:00"
+  china      | " 1月 8日 07:45"
+  wide_china | "12月14日 10:20"
+  china_year | "2025年 3月14日"
+  wide_year  | "2025年12月 3日"
+  three_part | "2025年 3月 6日"
+  iso        | "2026-01-08 07:45"
+}
+
+type Tool =
+  | find
+  | find_ls
+  | rsync(has_greeting: Bool)
+  | piped_ls(Date)
+  | long_ls(Date, has_marks: Bool)
+  | short_ls(has_marks: Bool)
+
+// Writes each byte that's outside ASCII in octal.
+fn escaped(text: Str, start: Str) -> Text {
+  text.bytes
+    .map(c => if c < 0x80 { "{Char(c)}" } else { "{start}{c / 64}{c / 8 % 8}{c % 8}" })
+    .join("")
+}
+
+fn Tool.print(self, folder: Folder, files: [Name], size: u16) -> Text {
+  paths = files.map(name => "{folder.text}/{name.text}")
+  row = "-rwxr-xr-x 1 ftp ftp {size}"
+  mark = if self is :long_ls(_, true) | :short_ls(true) { "*" } else { "" }
+  lines: List<Text> = match self {
+    :find => [".", "./{folder.text}"] + paths.map(path => "./{path}")
+    :find_ls =>
+      paths.map(path => " 9977  4 {row} Jan  8 07:45 ./{escaped(path.replace(" ", `\ `), `\`)}")
+    :rsync(has_greeting) => [if has_greeting { "Please note:" } else { "" }]
+      + paths.map(path => "-rw-r--r-- {size} 2026/11/02 09:15:00 {escaped(path, `\#`)}")
+    :piped_ls(date) =>
+      [".:", "./{folder.text}:"] + files.map(name => "{row} {date.text} {name.text}")
+    :long_ls(date, _) =>
+      [".:", "{folder.quoted}:"] + files.map(name => "{row} {date.text} {name.quoted}{mark}")
+    :short_ls(_) => [".:", "{folder.quoted}:", files.map(name => "{name.quoted}{mark}").join("  ")]
+  }
+
+  lines.join("\n")
+}
+
+test "the files that are read are the files that were listed" (
+  tool: Tool,
+  folder: Folder,
+  drawn: [Name; 3],
+  size: u16,
+) {
+  files = Name.all.filter(name => drawn.has(name))
+  entries = listing.parse(tool.print(folder, files, size)).entries
+    .filter(entry => entry.path != "Please note:")
+  expect entries.map(entry => entry.path) == files.map(name => "{folder.text}/{name.text}")
+  for entry in entries {
+    expect entry.bytes == if tool is :find | :short_ls(_) { none } else { Int(size) }
+  }
+}

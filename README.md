@@ -6,7 +6,7 @@ Turns a mirror's directory listing into a download page on which a newcomer find
 
 It opens on a sample. Press **Start my own**, and go through the steps.
 
-1. **Listing.** Paste the output of `find`, `ls -lR` or `rsync --list-only`, or an index page's text or HTML.
+1. **Listing.** Paste the output of `find`, `ls -lR` or `rsync --list-only`, or an index page's text or HTML. `ls` may have English or Chinese dates, a terminal's quotes and the marks of `-F`.
 2. **Names.** Mark the release, system and processor in one name, and it reads all the names like it. **Suggest patterns** guesses the marks. Check them, since a guess can be wrong.
 3. **Words.** Say what any strange word means, such as `sw_64` or `kylin`.
 4. **Blocks.** Arrange button, table, archive and setup blocks.

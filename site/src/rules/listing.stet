@@ -2,6 +2,7 @@
 // that it's reported as unplaced and never vanishes.
 import ./listing_lines { Item, Skip }
 import ./names
+import ./quoting
 
 // An entry `has_unknown_folder` if its path starts from the top of a disk, and no line says how
 // much of that is the listed folder. Any link to it would be a guess.
@@ -33,8 +34,16 @@ pub fn parse(text: Str) -> Listing {
 
   lines = numbered_lines(text)
   is_html = text.lower_ascii().contains(" href=")
-  folder = if is_html { "" } else { opening_folder(lines) else "" }
-  items = if is_html { html_items(lines) } else { text_items(lines, folder) }
+  is_rsync = lines.any(((_, line)) => listing_lines.is_rsync_row(line))
+  folder = if is_html or is_rsync { "" } else { opening_folder(lines) else "" }
+  items = if is_html {
+    html_items(lines)
+  } else if is_rsync {
+    rsync_items(lines)
+  } else {
+    text_items(lines, folder)
+  }
+
   folders = folders_of(items)
   var listing = Listing { folder }, seen = Set<Text>()
   for (line_number, item) in items {
@@ -142,10 +151,17 @@ spec fn is_file_in(item: Item, folder: Str) -> Bool {
 }
 
 // This is how `ls -R` begins each folder.
-fn heading_folder(line: Str) -> Text? { names.as_folder(try line.strip_suffix(":")) }
+fn heading_folder(line: Str) -> Text? {
+  names.as_folder(quoting.name_in(try line.strip_suffix(":")))
+}
 
 fn html_items(lines: [(Int, Text)]) -> List<(Int, Item)> {
   lines.flat_map(((number, line)) => listing_lines.from_html(line).map(item => (number, item)))
+}
+
+// Each row has its whole path, so a line that ends in a colon is only the server's greeting.
+fn rsync_items(lines: [(Int, Text)]) -> List<(Int, Item)> {
+  lines.flat_map(((number, line)) => listing_lines.from_text(line).map(item => (number, item)))
 }
 
 fn text_items(lines: [(Int, Text)], folder: Str) -> List<(Int, Item)> {

@@ -156,3 +156,9 @@ test "every line gives a file or is listed as skipped" (lines: List<Text>) {
   expect listing.entries.size + listing.skipped.size
     >= text.lines().count(line => not line.is_blank())
 }
+
+test "no name makes reading a row panic, or leaves a file with no path" (name: Text) {
+  start =
+    each("", "*", "'", "$'\\", "-rw-r--r-- 1 ftp ftp 1 Jan  8 07:45 \\", "1 2 -rw-r--r-- 1 a b 3 ")
+  for entry in parse(start + name).entries { expect entry.path != "" }
+}

@@ -1,6 +1,7 @@
 // Reads one line of a listing: from ls, rsync or find, or from an index page or its HTML.
 import html
 import ./names
+import ./quoting
 import ./sizes
 
 pub table Skip | label: Str {
@@ -43,6 +44,8 @@ pub fn from_text(line: Str) -> List<Item> {
   if is_heading(line.lower_ascii()) { return [:skipped(line, :heading)] }
   if (from_long_ls(line) else from_index_row(line)) is some(item) { return [item] }
 
+  if quoted_columns(line) is some(items) { return items }
+
   cells = line.replace("\t", "  ")
     .split_text("  ")
     .map(cell => cell.trim().text())
@@ -52,7 +55,38 @@ pub fn from_text(line: Str) -> List<Item> {
     if sizes.parse(first) is some(bytes) { return [named(second, bytes)] }
   }
 
+  if is_one_path(line) { return [named(line)] }
   cells.flat_map(cell => names_in(cell))
+}
+
+// `find .` prints a path on each line, whatever spaces it has.
+fn is_one_path(line: Str) -> Bool {
+  line.starts_with("./")
+    and not line.starts_with("./ ")
+    and not line.contains(" ./")
+    and not line.has('\t')
+}
+
+// Reads a row of plain `ls` in a terminal, if it has a quoted name. Any other then has no space.
+fn quoted_columns(line: Str) -> List<Item>? {
+  var items = List<Item>(), has_quotes = false, rest = line
+  while rest != "" {
+    if quoting.cut_quoted(rest) is some((name, after)) {
+      items.push(named(name))
+      has_quotes = true
+      rest = after
+    } else {
+      word = rest.cut_in(blanks).0
+      items.push(named(quoting.without_mark(word)))
+      rest = rest[word.size..]
+    }
+
+    is_column_end = rest == "" or rest.starts_with("\t") or rest.bytes.skip(0, blanks) > 1
+    if not is_column_end { return none }
+    rest = rest.trim()
+  }
+
+  if has_quotes { items } else { none }
 }
 
 fn is_heading(line: Str) -> Bool {
@@ -66,26 +100,36 @@ fn is_like_a_name(word: Str) -> Bool { word.ends_with("/") or names.ending(word)
 
 // One space may be part of a name, as in "Firefox Setup 128.0.exe", unless each word has an ending.
 fn names_in(cell: Str) -> List<Item> {
-  words = cell.words().list()
+  words = cell.words().list().map(word => quoting.without_mark(word).text())
   if words.all(word => is_like_a_name(word)) {
     words.map(word => named(word))
   } else {
-    [named(cell)]
+    [named(quoting.without_mark(cell))]
   }
 }
 
-// Reads "-rw-r--r-- 1 ftp ftp 1234 Jan 8 07:45 name", and rsync's shorter form of it.
+// Reads "-rw-r--r-- 1 ftp ftp 1234 Jan 8 07:45 name", and rsync's shorter form of it. `find -ls`
+// puts two numbers before that.
 fn from_long_ls(line: Str) -> Item? {
-  words = line.words().list()
-  mode = try words.first()
-  if mode.size < 10 or not mode.bytes[1..10].all(c => permission_bytes.has(c)) { return none }
+  mode_at = try line.words_n(4).find_where(word => sizes.parse(word) is none)
+  row = line.words_n(mode_at + 1)[mode_at]
+  words = row.words().list()
+  if not is_mode(words[0]) { return none }
   (date_at, name_at) = try find_timestamp(words)
-  name = try line.words_n(name_at + 1).get(name_at)
-  match mode[0] {
-    'd' => :skipped(name, :folder)
-    'l' => named(name.cut_text(" -> ").0)
-    else => named(name, sizes.parse(words[date_at - 1]))
+  name = try row.words_n(name_at + 1).get(name_at)
+  match words[0][0] {
+    'd' => :skipped(quoting.name_in(name), :folder)
+    'l' => named(quoting.name_in(name.cut_text(" -> ").0))
+    else => named(quoting.name_in(name), sizes.parse(words[date_at - 1]))
   }
+}
+
+fn is_mode(word: Str) -> Bool {
+  word.size >= 10 and word.bytes[1..10].all(c => permission_bytes.has(c))
+}
+
+pub fn is_rsync_row(line: Str) -> Bool {
+  line.words_n(4) is [mode, _, date, _] and is_mode(mode) and is_date(date)
 }
 
 // Returns where it starts and ends among the words.
@@ -97,11 +141,34 @@ fn find_timestamp(words: [Str]) -> (Int, Int)? {
     }
 
     // The owner and the group come first, and may be called May or Jun.
-    if at >= 4 and is_month(words[at]) { return (at, at + 3) }
+    if at >= 4 and timestamp_size(words[at..]) is some(size) { return (at, at + size) }
   }
 
   none
 }
+
+// Counts the words of the timestamp that these begin with. It has a year or a time, but not both.
+fn timestamp_size(words: [Str]) -> Int? {
+  [first, second, ..] = words else return none
+
+  // Chinese pads "2025年 3月 6日" and "12月14日 10:20" with spaces, but has none between their
+  // parts.
+  if first.contains("年") or first.contains("月") {
+    if words.first_items(3).find_where(word => is_chinese_day(word)) is some(day_at) {
+      return day_at + if first.contains("年") { 1 } else { 2 }
+    }
+  }
+
+  // A Mac may print "8 Jan 07:45", or in Chinese "1 8 07:45".
+  is_day_and_month = is_day(first) and (is_month(second) or is_day(second))
+  has_time = words.get(2) is some(third)
+    and (third.has(':') or (third.size == 4 and third.parse_digits(10) is not none))
+  if is_month(first) or (is_day_and_month and has_time) { 3 } else { none }
+}
+
+fn is_day(word: Str) -> Bool { word.parse_digits(10) is some(1..=31) }
+
+fn is_chinese_day(word: Str) -> Bool { names.starts_with_digit(word) and word.ends_with("日") }
 
 // Reads a row of an index page, which has the name first, and its size before or after the date.
 fn from_index_row(line: Str) -> Item? {

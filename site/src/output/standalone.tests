@@ -258,3 +258,22 @@ test "a table's row names its file's machine, and a test release has a badge" {
     .map(rest => (rest.cut('<').0.text(), rest.contains("'dl-badge'")))
   expect titles == [("10.0-beta.2", true), ("1.10", false), ("1.9-RC1", true)]
 }
+
+// The one file's link, or none if it's reported as unplaced.
+fn link_from(listing: Str) -> Text? {
+  var project = project_for(listing, "https://m.example/pub/")
+  project.blocks.retain(block => block.content is :file_table(_))
+  survey = survey_of(project)
+  links = addresses_in(exported(project))
+  expect links.size + find_unplaced(survey, compose(project, survey)).size == 1
+  try links.first()
+}
+
+test "a pasted address isn't made into another" {
+  spaced = "https://m.example/My%20App-1.0-win-x64.exe"
+  expect link_from(spaced) == spaced
+  expect link_from(`<a href="//cdn.example/a-1.0-win-x64.exe">a</a>`)
+    == "https://cdn.example/a-1.0-win-x64.exe"
+  expect link_from("ftp://m.example/a-1.0-win-x64.exe") is none
+  expect link_from(`<a href="%B2%E2/a-1.0-win-x64.exe">a</a>`) is none
+}

@@ -277,3 +277,28 @@ test "a pasted address isn't made into another" {
   expect link_from("ftp://m.example/a-1.0-win-x64.exe") is none
   expect link_from(`<a href="%B2%E2/a-1.0-win-x64.exe">a</a>`) is none
 }
+
+// How an address may start, and where a browser goes from https://m.example/pub/. There's no answer
+// for one that the page can't link to.
+table Start | pasted: Str                          | followed: Str? {
+  relative  | "./1.0/"                             | "https://m.example/pub/1.0/"
+  rooted    | "/app/"                              | "https://m.example/app/"
+  whole     | "http://o.example:81/"               | "http://o.example:81/"
+  capitals  | "HTTPS://o.example/"                 | "https://o.example/"
+  no_scheme | "//o.example/"                       | "https://o.example/"
+  encoded   | "https://o.example/%E7%A0%9A%20%25/" | "https://o.example/%E7%A0%9A%20%25/"
+  gbk       | "https://o.example/%D1%E2/"          | none
+  ftp       | "ftp://o.example/"                   | none
+  password  | "https://a:b@o.example/"             | none
+  backslash | `1.0\`                               | none
+}
+
+test "a pasted link leads where a browser would go, or is reported" {
+  (start, is_html) = (each(Start.all), each(true, false))
+  name = each("app-1.0-win-x64.exe", "My%20App-1.0-win-x64.exe")
+  if not is_html and not start.pasted.contains("://") { return }
+
+  address = "{start.pasted}{name}{each("", "#top")}"
+  listing = if is_html { "<a href='{address}'>a</a>" } else { address }
+  expect link_from(listing) == start.followed.map(folder => folder + name)
+}

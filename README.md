@@ -20,7 +20,7 @@ If a text listing opens by naming a folder that holds all its other entries, as 
 
 If a text listing's paths start with `/` and no such line opens it, no block links those files. They're reported as unplaced, with advice to list again from inside the folder, as by `find .`.
 
-Paths from `find .`, plain `ls -lR` or rsync follow the address as they're listed. Links in pasted HTML and whole web addresses lead where they would in a browser. Export shows one file's whole link, choosing one that doesn't start from the address if there is one. Try it, since the builder never asks the mirror.
+Paths from `find .`, plain `ls -lR` or rsync follow the address as they're listed. Links in pasted HTML and whole web addresses lead where they would in a browser, except that a `?` and what follows are dropped, and a `<base>` tag is ignored. One that can't be linked, such as an FTP address or a name that isn't UTF-8, is reported. Export shows one file's whole link, choosing one that doesn't start from the address if there is one. Try it, since the builder never asks the mirror.
 
 The rule has these limits:
 
@@ -36,7 +36,7 @@ The rule has these limits:
 | A test release is never the default. | If you hold the default at a stable release that's listed, it's that one, and otherwise it's the newest stable one. There's none only if no release is stable. A release is a test if its mark has a word that's neither known nor said to be stable. Whatever the marks and the answers, a file isn't stable if `alpha`, `beta`, `rc`, `nightly` or `prerelease` is a word of its path. No file of a test release is on a button. | Which other words hint at a test. A test release whose path has no word that we know will pass for stable, unless its Release mark covers the strange word. |
 | A button never offers a file for the wrong machine. | A file's machine is what its marked words mean, or its pattern's answer where it has no mark. A file is stopped if its ending, its edition or a folder contradicts that, as set out below. Each visitor's button has the file that's recommended to them, and their card has no link but the recommended files and their checks. Each of those files is for their system and processor, or for any processor if theirs is hidden. Whatever the marks and the answers, no button has an ending that needs another system, as `.exe` does on Linux. A known machine does get a file, from the newest stable release that has one in a known format, counting down from the default. | What each usual word means, the labels of the answers that a visitor picks from, and the exported script that recognizes the visitor. |
 | Every listed file is reachable or reported. | A file is reported as unplaced exactly when the page has no link to it. Each link is in a part of the page that's shown to some machine. With a new project's tables and archive, every understood file is linked, with the checksums that were paired with it. | Finding the files in the pasted text, that a name which fits a pattern is understood, and that a visitor can pick each machine and open each fold. |
-| A link leads to its file. | A folder is taken as the listed one only if it holds every entry. Each link is then the address and the file's path below that folder, encoded so that it decodes to that path. A relative path with no listed folder follows the address in the same way. The page links only to listed files, and never to a full path in a text listing that names no folder, or to a name that was cut short. | That the first line's folder is taken when it should be, telling that a name was cut short, which addresses are accepted, rooted links and whole addresses in a listing, and a setup step's `{url}`. |
+| A link leads to its file. | A folder is taken as the listed one only if it holds every entry. Each link is then the address and the file's path below that folder, encoded so that it decodes to that path. A relative path with no listed folder follows the address in the same way. The page links only to listed files, and never to a full path in a text listing that names no folder, or to a name that was cut short or garbled. | That the first line's folder is taken when it should be, telling that a name was cut short or garbled, which addresses are accepted, rooted links and whole addresses in a listing, and a setup step's `{url}`. |
 
 The proofs stop at both ends. They begin once a path has been cut into its words and its ending, and a pattern's marks have been laid over it. They end at the page's tree and at the address for each of its paths. So the cutting, the matching, the guessed marks, drawing the preview and writing the HTML are only tested. So are handing each step's result to the next in `state/editor.stet`, pairing files with checksums, the setup steps, saving and Undo. The proofs don't rule out a panic. One rule is checked on every call, and not proved: that a link is safe for a browser to follow.
 

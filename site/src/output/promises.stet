@@ -50,7 +50,7 @@ pub proof fn a_button_does_no_harm(
   }
 }
 
-// So a file whose folder is unknown, or whose name was cut short, is never linked.
+// So a file whose folder is unknown, or whose name was cut short or garbled, is never linked.
 pub proof fn no_link_is_a_guess(page: Node, project: Project, survey: Survey, path: Text) {
   require is_page_of(page, project, survey)
   require has_link(page, Sought { path })

@@ -64,6 +64,15 @@ pub spec fn leads_to(link: [u8], folder: [u8], path: [u8]) -> Bool {
     and every byte in link[folder.size..] { byte is not ('?' | '#' | ':') }
 }
 
+// The "https" of a whole address.
+pub fn scheme_of(path: Str) -> Str? {
+  (scheme, some(_)) = path.cut_text("://") else return none
+  if scheme != "" and scheme.bytes.all(c => c is 'a'..='z' | 'A'..='Z') { scheme } else { none }
+}
+
+// Whether it's a whole address that a page can't link to, such as one for FTP.
+pub fn is_off_the_web(path: Str) -> Bool { scheme_of(path) is not none and origin_of(path) == "" }
+
 // Returns the scheme and the host, or nothing if the address doesn't begin with valid ones.
 fn origin_of(address: Str) -> Str {
   rest = address.strip_prefix("https://") else address.strip_prefix("http://") else return ""

@@ -1,5 +1,6 @@
 // Reads a pasted directory listing. A line that isn't understood is taken for a file's name, so
 // that it's reported as unplaced and never vanishes.
+import ./links
 import ./listing_lines { Item, Skip }
 import ./names
 import ./quoting
@@ -17,12 +18,22 @@ pub data Listing { folder: Text = "", entries: List<Entry> = [], skipped: List<S
 // Index pages shorten long names on screen, and a link to one of those would lead nowhere.
 pub fn Entry.is_cut_short(self) -> Bool { @path.ends_with("..>") or @path.ends_with("…") }
 
-pub fn Entry.can_be_linked(self) -> Bool { not @has_unknown_folder and not @is_cut_short() }
+// A name that wasn't UTF-8 is left with a backslash or a replacement character in it.
+pub fn Entry.has_odd_address(self) -> Bool {
+  @path.has('\\') or @path.contains("\u{fffd}") or links.is_off_the_web(@path)
+}
+
+pub fn Entry.can_be_linked(self) -> Bool {
+  not @has_unknown_folder and not @is_cut_short() and not @has_odd_address()
+}
 
 // Whether the listing has this path, and a link to it wouldn't be a guess.
 pub spec fn is_linkable(entries: [Entry], path: Str) -> Bool {
   any entry in entries {
-    entry.path == path and not entry.has_unknown_folder and not entry.is_cut_short()
+    entry.path == path
+      and not entry.has_unknown_folder
+      and not entry.is_cut_short()
+      and not entry.has_odd_address()
   }
 }
 

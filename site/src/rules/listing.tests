@@ -96,6 +96,7 @@ test "an index page's HTML gives whole names" {
     <tr><td><a title="b" href='b&amp;c.zip'>b</a></td><td>1.5 KiB</td><td>2026-01-08 07:45</td></tr>
     """
   expect files(text) == ["a long+name.zip=5000", "b&c.zip=1536"]
+  expect files("<a href='100%-free.zip'>a</a>") == ["100%-free.zip"]
 }
 
 test "find's folders and repeated names are skipped, and said to be" {

@@ -1,5 +1,6 @@
 // Reads one line of a listing: from ls, rsync or find, or from an index page or its HTML.
 import html
+import ./links
 import ./names
 import ./quoting
 import ./sizes
@@ -28,7 +29,30 @@ pub fn Item.is_outside(self, folder: Str) -> Bool {
   self is :file(path, _) | :skipped(path, :folder) and not path.starts_with(folder)
 }
 
+// A text listing's name is as it's spelled, unless it's a whole address.
 fn named(name: Str, bytes: Int? = none) -> Item {
+  if links.scheme_of(name) is none { at_path(name, bytes) } else { at_address(name, bytes) }
+}
+
+fn at_address(address: Str, bytes: Int?) -> Item {
+  // What's left is empty for a link that sorts the index.
+  encoded = address.cut_in(ascii_set("?#")).0
+  if encoded == "" { return :skipped(address, :heading) }
+
+  path = decoded(encoded)
+  if path.starts_with("//") { return at_path("https:{path}", bytes) }
+  scheme = links.scheme_of(path) else ""
+  at_path(scheme.lower_ascii() + path[scheme.size..], bytes)
+}
+
+// A % that starts no escape is part of the name. One that isn't UTF-8 is marked as garbled, so that
+// it's reported and not linked.
+fn decoded(encoded: Str) -> Text {
+  bytes = encoded.bytes.percent_decode() else return encoded
+  bytes.utf8() else encoded.replace("%", "\u{fffd}")
+}
+
+fn at_path(name: Str, bytes: Int?) -> Item {
   if name.ends_with("/") or name is "." | ".." { return :skipped(name, :folder) }
   :file(names.without_dot(name), bytes)
 }
@@ -239,11 +263,8 @@ fn from_anchor(value: Str) -> Item {
     else => value.cut_in(ascii_set(" >")).0
   })
 
-  // What's left is empty for a link that sorts the index.
-  path = address.cut_in(ascii_set("?#")).0
-  if path == "" { return :skipped(address, :heading) }
   details = without_tags(value.cut_text("</").1 else "")
-  named(path.percent_decode() else path, first_size(details.words().list()))
+  at_address(address, first_size(details.words().list()))
 }
 
 // The markup begins inside a tag.

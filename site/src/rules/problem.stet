@@ -2,6 +2,7 @@
 
 pub type Problem =
   | cut_short
+  | odd_address
   | unknown_folder
   | no_pattern
   | no_system
@@ -15,6 +16,7 @@ pub type Problem =
 pub fn Problem.explain(self) -> Text {
   match self {
     :cut_short => "The index page cut this name short. Paste its HTML source instead."
+    :odd_address => "No link can be made from this. It needs a UTF-8 path with / between its folders, or a plain http or https address."
     :unknown_folder => "A path that starts with / doesn't say which folder was listed. List again from inside the folder, as by “find .”"
     :no_pattern => "No pattern reads this name."
     :no_system => "Its pattern doesn't say which system it's for."

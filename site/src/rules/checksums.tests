@@ -26,4 +26,9 @@ test "the checksum of a missing file isn't given to one with a similar name" {
   expect paired("a-1.0-x64.exe", "1.0", "a-1.0.exe.sha256 a-1.0-x64.zip.sha256") == []
 }
 
+test "a check that's named for one file isn't given to those with longer names" {
+  others = "a-1.0-x64.exe a-1.0-x64.sha256 a-1.0-x64-lite.sha256 a-1.0.tar.gz a-1.0.sig a.asc"
+  expect paired("a-1.0-x64-lite.zip", "1.0", others) == ["sha256 a-1.0-x64-lite.sha256"]
+}
+
 expect is_check("SHASUMS256.txt") and not is_check("checksum-tool-1.0.zip")

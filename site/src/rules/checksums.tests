@@ -31,4 +31,37 @@ test "a check that's named for one file isn't given to those with longer names" 
   expect paired("a-1.0-x64-lite.zip", "1.0", others) == ["sha256 a-1.0-x64-lite.sha256"]
 }
 
+// Each name has all the words of the one before.
+table Nested | stem: Str              | ending: Str {
+  short      | "a-1.0-linux"          | "sh"
+  middle     | "a-1.0-linux-x64"      | "tar.gz"
+  long       | "a-1.0-linux-x64-musl" | "zip"
+}
+
+// How a file's own check is named.
+table Naming  | keeps_ending: Bool | ending: Str | method: Str {
+  added       | true               | "sha256"    | "sha256"
+  swapped     | false              | "md5"       | "md5"
+  signed      | true               | "asc"       | "signature"
+  signed_stem | false              | "sig"       | "signature"
+}
+
+fn check_of(file: Nested, naming: Naming) -> Text {
+  "{file.stem}{if naming.keeps_ending { ".{file.ending}" } else { "" }}.{naming.ending}"
+}
+
+test "each file gets the checks that were made for it, and no other's" (
+  made: Set<(Nested, Naming)>,
+) {
+  checks = made.keys()
+  listed = Nested.all.map(file => "{file.stem}.{file.ending}")
+    + checks.map(((file, naming)) => check_of(file, naming))
+  for file in Nested.all {
+    own = checks
+      .filter(check => check.0 == file)
+      .map(((_, naming)) => "{naming.method} {check_of(file, naming)}")
+    expect Set.of(paired("{file.stem}.{file.ending}", "1.0", listed.join(" "))) == Set.of(own)
+  }
+}
+
 expect is_check("SHASUMS256.txt") and not is_check("checksum-tool-1.0.zip")

@@ -52,7 +52,7 @@ The proofs stop at both ends. They begin once a path has been cut into its words
 - **An answer keeps to files like the one that it was given about.** A word such as `arm`, `苹果` or `飞腾` hints at a machine without settling which, so a path that differs by one needs a pattern and an answer of its own. Likewise `64` alone means Intel's, unless the path hints at another processor, as `winarm64` does. `rules/hints.stet` has these words, and a folder with any other name takes the pattern's answer.
 - **A test word counts anywhere in a path,** as in `nightly/app-2.0.zip`, and even where it runs into Chinese, as in `RC版`. So does the `Mac` of `Mac版`, as a contradiction.
 - **2.1 and 2.1.0 are one release,** and a hold at it lasts while any file has the spelling that it was held by.
-- **Checksums are paired by name,** since a listing has no contents. `x.zip.sha256` goes with `x.zip`, and `SHA256SUMS` with the files in its folder.
+- **Checksums are paired by name,** since a listing has no contents. `x.zip.sha256` goes with `x.zip`, and `SHA256SUMS` with the files in its folder. `app-1.0-x64.sha256` goes with `app-1.0-x64.exe` alone, but `app-1.0.sha256` with the whole release. A signature is for one file, unless it signs a checksum file.
 - **One listing is one program.** Two programs' releases would be sorted together.
 - **The exported page needs JavaScript for its buttons and setup steps.** Its tables work without.
 

@@ -1,4 +1,5 @@
 // Pairs downloads with the files that check them. A listing has only names, so this goes by those.
+import ./glossary
 import ./names
 import ./release { Release }
 
@@ -80,6 +81,8 @@ pub fn Index.new(paths: [Text], listed_folder: Str = "") -> Index {
   }
 
   listed = Set.of(paths)
+  by_stem =
+    paths.filter(path => not is_check(path)).group_by(path => names.cut_ending(path).0.text())
   var index = Index { listed_folder }
   for path in paths {
     invariant every indexed: Text {
@@ -88,7 +91,11 @@ pub fn Index.new(paths: [Text], listed_folder: Str = "") -> Index {
 
     (method, subject) = identify(path) else continue
     if listed.has(subject) {
-      index.own.get_or_insert(subject, []).push(Check { path, method, is_shared: false })
+      index.add_own([subject], Check { path, method, is_shared: false })
+    } else if is_lone_signature(path) {
+      index.add_own(by_stem.get(subject) else [], Check { path, method, is_shared: false })
+    } else if by_stem.get(subject) is some(files) and names_a_machine(subject) {
+      index.add_own(files, Check { path, method, is_shared: files.size > 1 })
     } else if names.ending(subject) == "" {
       words = words_in(names.file_name(subject))
       check = Check { path, method, is_shared: true }
@@ -99,6 +106,25 @@ pub fn Index.new(paths: [Text], listed_folder: Str = "") -> Index {
   }
 
   index
+}
+
+fn Index.add_own(edit self, files: [Text], check: Check) {
+  claim every path: Text {
+    if @has(path) { (old self).has(path) or path == check.path }
+  }
+
+  for file in files { @own.get_or_insert(file, []).push(check) }
+}
+
+// One that doesn't sign a checksum file signs one download, or else is somebody's key.
+fn is_lone_signature(path: Str) -> Bool {
+  by_ending(path) is some((:signature, signed)) and not is_check(signed)
+}
+
+// Beside app-1.0.tar.gz, app-1.0.sha256 may still list the whole release. That's not so for one
+// that has a single build's name, as app-1.0-x64.sha256 does.
+fn names_a_machine(subject: Str) -> Bool {
+  words_in(names.file_name(subject)).any(word => glossary.is_machine_word(word))
 }
 
 // A file's own checks come first.

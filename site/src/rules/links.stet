@@ -70,8 +70,13 @@ pub fn scheme_of(path: Str) -> Str? {
   if scheme != "" and scheme.bytes.all(c => c is 'a'..='z' | 'A'..='Z') { scheme } else { none }
 }
 
-// Whether it's a whole address that a page can't link to, such as one for FTP.
-pub fn is_off_the_web(path: Str) -> Bool { scheme_of(path) is not none and origin_of(path) == "" }
+// Whether it's a whole address that a page can't link to, such as one for FTP or with a password.
+pub fn is_off_the_web(path: Str) -> Bool {
+  rest = path.strip_prefix("https://")
+    else path.strip_prefix("http://")
+    else return scheme_of(path) is not none
+  rest.cut('/').0.has('@')
+}
 
 // Returns the scheme and the host, or nothing if the address doesn't begin with valid ones.
 fn origin_of(address: Str) -> Str {

@@ -13,7 +13,7 @@ const system_parts: List<Text> = ["苹果", "安卓", "鸿蒙", "麒麟", "统�
 
 // These are too short to look for inside a word.
 const processor_words: List<Text> = [
-  "arm", "apple", "silicon", "m1", "m2", "sw", "ppc", "sparc", "la64", "rv64",
+  "arm", "apple", "silicon", "m1", "m2", "m3", "m4", "m5", "sw", "ppc", "sparc", "la64", "rv64",
 ]
 
 const processor_parts: List<Text> = [

@@ -119,6 +119,7 @@ test "another processor's width isn't taken for Intel's" {
 test "an answer doesn't spread to a folder for another machine, or out of one" {
   (example, path) = each(
     ("app-1.0.zip", "arm/app-1.0.zip"),
+    ("app-1.0.zip", "M4/app-1.0.zip"),
     ("app-1.0.zip", "苹果/app-1.0.zip"),
     ("app-1.0.zip", "鸿蒙版/app-1.0.zip"),
     ("安卓/app-1.0.zip", "苹果/app-1.0.zip"),

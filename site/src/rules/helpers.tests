@@ -8,6 +8,7 @@ import ./guess { guess_pattern }
 import ./listing
 import ./reading
 import ./pattern { Pattern }
+import ./suggest { suggest }
 
 // Writes the marks out, as in "app-[release 1.2]-[system linux]".
 pub fn sketch(pattern: Pattern) -> Text {
@@ -29,4 +30,11 @@ pub fn catalog_of(text: Str, held_at: Str = "") -> Catalog {
 
 pub fn survey_of(project: Project) -> Survey {
   Survey(listing.parse(project.listing), project.patterns, project.glossary, project.held_at)
+}
+
+// A blank project with this listing, once Suggest has been pressed.
+pub fn suggested_for(listing_text: Str) -> Project {
+  var project = Project { listing: listing_text }
+  project.patterns = suggest(survey_of(project).unread(), 1, project.glossary)
+  project
 }

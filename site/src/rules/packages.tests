@@ -37,3 +37,83 @@ test "a number that another download has too makes a release of its own" {
   expect releases(catalog) == [("2024.09.1-394", 2), ("2024.09.1-380", 2)]
   expect catalog.default()?.release.label == "2024.09.1-394"
 }
+
+// From the oldest to the newest.
+table Number | text: Str {
+  one_nine   | "1.9"
+  one_ten    | "1.10"
+  seven      | "7"
+}
+
+table Revision | text: Str {
+  absent       | ""
+  nine         | "-9"
+  ten          | "-10"
+}
+
+// The last isn't understood, since its system is strange.
+table Kind | before: Str | after: Str          | is_package: Bool {
+  deb      | "app_"      | "_amd64.deb"        | true
+  debug    | "app-dbg_"  | "_amd64.deb"        | true
+  rpm      | "app-"      | ".aarch64.RPM"      | true
+  exe      | "app-"      | "-windows-x64.exe"  | false
+  source   | "app-"      | ".tar.gz"           | false
+  strange  | "app-"      | "-kylin-x64.tar.xz" | false
+}
+
+data Build { number: Number, revision: Revision, kind: Kind }
+
+fn Build.path(self, folder: Str) -> Text {
+  "{folder}{@kind.before}{@number.text}{@revision.text}{@kind.after}"
+}
+
+// A revision counts only if a download that's no package has it.
+fn Build.release(self, builds: [Build]) -> (Number, Revision) {
+  counts = builds.any(other => {
+    not other.kind.is_package and (other.number, other.revision) == (@number, @revision)
+  })
+
+  (@number, if counts { @revision } else { :absent })
+}
+
+fn catalog_of_builds(builds: [Build], folder: Str) -> Catalog {
+  shapes = Kind.all
+    .filter(kind => kind != :strange)
+    .map(kind => Build { number: :one_nine, revision: :absent, kind }.path(""))
+  listing = builds.map(build => build.path(folder)).join("\n")
+  survey_of(Project { ..suggested_for(shapes.join("\n")), listing }).catalog
+}
+
+test "a revision makes a newer release only if a download that's no package has it" (
+  drawn: [Build; 7],
+  is_nightly: Bool,
+) {
+  (folder, flag) = if is_nightly { ("nightly/", " nightly") } else { ("", "") }
+  builds = drawn.filter(build => build.kind != :strange)
+  newest_first = builds.sorted_by(build => {
+    (number, revision) = build.release(builds)
+    (-Int(number), -Int(revision))
+  })
+
+  wanted = newest_first.chunks_by(build => build.release(builds)).map(same => {
+    (number, revision) = same[0].release(builds)
+    ("{number.text}{revision.text}{flag}", Set.of(same.map(build => build.path(folder))))
+  })
+
+  groups = catalog_of_builds(drawn, folder).groups
+  expect groups.map(it => (it.release.label, Set.of(it.downloads.map(file => file.path)))) == wanted
+  for group in groups { expect group.release.is_test() == is_nightly }
+}
+
+test "a button has the plain package of its release, at its highest revision" (
+  drawn: [(Revision, Bool); 4],
+) {
+  builds = drawn.map(((revision, is_debug)) => Build {
+    number: :one_ten,
+    revision,
+    kind: if is_debug { :debug } else { :deb },
+  })
+
+  best = builds.max_by(build => (build.kind == :deb, Int(build.revision)))
+  expect on_button(catalog_of_builds(builds, ""), :linux_x64) == best?.path("")
+}

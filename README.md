@@ -10,7 +10,6 @@ Each of these can put the wrong file or a dead link on the page, or lose work. T
 2. **Should a folder overrule a marked word?** Today `android/app-1.0-linux-arm64.zip` is offered to Linux, which is right for an SDK and wrong for a phone's build. It could be left unplaced.
 3. **Should a build with no known test word be trusted?** Today `weekly/app-2.0.exe` is stable, and `app-20240115.exe` outranks 2.0. So does a `plugin-9.0.exe` in the same listing, once it has a pattern. Holding the default avoids these, and Export could insist on that.
 4. **Should switching off a test word reach the release's own suffix?** Today switching off `dev` for Dev-Cpp makes `Dev-Cpp-7.0-dev` stable too. The switch could cover just the product's name.
-5. **Is a package's `2.0-1` the same release as `2.0`?** Today it's newer, so a `.deb` can push the same release's Windows files into the archive, with a note on the button. Merging them would hide real rebuilds.
 6. **Which edition goes on the button?** Today it's the first in the alphabet, so `debug` beats `desktop`. The author could pick.
 7. **Should a doubtful listing stop the export?** Today a pasted prompt above `find app`, rsync's row for a folder, or the output of a tool such as `tree` gives dead links that count as placed. Only trying Export's sample link shows it.
 8. **Should a replaced project outlast a reload?** Today Undo brings it back after **New** or **Open**, but not once the tab is reloaded or closed. The builder could keep it, or ask first.
@@ -41,11 +40,23 @@ The rule has these limits:
 - **`find *` in a folder that has only `1.10` looks just like `find 1.10`,** so the address has to be that of `1.10`. `find .` is never mistaken.
 - **Marks and test words see the whole path.** Under `/srv/nightly/app` every release is a test, though `find .` there wouldn't show it. So a release, a machine or a test word in the folder's own path can change which block has a file, or leave it unplaced, but not where its link leads.
 
+## A package's revision
+
+A `.deb` or `.rpm` whose release is numbers, a hyphen and one more number, such as `3.5-1` or `7-1`, belongs to the release without that revision. It's shown under that name, and shares that release's lists of checksums. But if an understood download with another ending has the same release, revision and all, that's a release of its own.
+
+Of two packages whose names differ just in the revision, the button takes the higher, and the tables have both. A hold at `3.5-1` is a hold at 3.5, for as long as 3.5 has a package with a revision and `3.5-1` isn't a release of its own.
+
+The rule has these limits:
+
+- **A release with a word in its mark keeps its revision,** as `2.0-rc1-1` does. So does one whose revision isn't a single number.
+- **`2024-01-15` is a date,** but a package's `2024-09` is revision 9 of 2024, unless another download has it too.
+
 ## The rules that it keeps
 
 | Rule | Proved | Only tested |
 |-|-|-|
-| Releases sort by their numbers. | A release's numbers are those that its marked text opens with. Releases are grouped newest first, the first number that differs decides by its value, and 1.9 comes before 1.9.1. A test comes before the release that it leads to. Each understood file is in a group, and no other is. | The order of two tests of one release, and drawing the groups in order. |
+| Releases sort by their numbers. | A release's numbers are those that its marked text opens with, less a package's revision. Releases are grouped newest first, the first number that differs decides by its value, and 1.9 comes before 1.9.1. A test comes before the release that it leads to. Each understood file is in a group, and no other is. | The order of two tests of one release, and drawing the groups in order. |
+| A package's revision alone makes no release newer. | Once a revision has been found in a mark, a `.deb` or `.rpm` is in the release without it, just when no understood download with another ending has it too. Any other file keeps the release that was read. Leaving out a revision never makes a test stable, and a stable release is left with the numbers before the hyphen. | That each revision is found, that the button takes the higher one, and a hold at a revision. |
 | A test release is never the default. | If you hold the default at a stable release that's listed, it's that one, and otherwise it's the newest stable one. There's none only if no release is stable. A release is a test if its mark has a word that's neither known nor said to be stable. Whatever the marks and the answers, a file isn't stable if `alpha`, `beta`, `rc`, `nightly` or `prerelease` is a word of its path. No file of a test release is on a button. | Which other words hint at a test. A test release whose path has no word that we know will pass for stable, unless its Release mark covers the strange word. |
 | A button never offers a file for the wrong machine. | A file's machine is what its marked words mean, or its pattern's answer where it has no mark. A file is stopped if its ending, its edition or a folder contradicts that, as set out below. Each visitor's button has the file that's recommended to them, and their card has no link but the recommended files and their checks. Each of those files is for their system and processor, or for any processor if theirs is hidden. Whatever the marks and the answers, no button has an ending that needs another system, as `.exe` does on Linux. A known machine does get a file, from the newest stable release that has one in a known format, counting down from the default. | What each usual word means, which files a pattern's answer reaches, the labels of the answers that a visitor picks from, and the exported script that recognizes the visitor. |
 | Every listed file is reachable or reported. | A file is reported as unplaced exactly when the page has no link to it. Each link is in a part of the page that's shown to some machine. With a new project's tables and archive, every understood file is linked, with the checksums that were paired with it. | Finding the files in the pasted text, that a name which fits a pattern is understood, and that a visitor can pick each machine and open each fold. |

@@ -76,6 +76,7 @@ fn serves(group: Group, system: System) -> Bool {
 }
 
 // Installers come before archives. A shorter name is usually the plain edition, and not "-debug".
+// Of two revisions of one package, the higher comes first.
 fn easiest_first(files: [Download], visitor: Machine) -> List<Download> {
   claim every file in result { files.has(file) and suits(file, visitor) }
   claim if result.is_empty() {
@@ -83,6 +84,13 @@ fn easiest_first(files: [Download], visitor: Machine) -> List<Download> {
   }
 
   files.filter(file => suits(file, visitor)).sorted_by(file => {
-    (Int(file.format), file.target.processor == :universal, file.edition[..], file.name().size)
+    kind = (Int(file.format), file.target.processor == :universal, file.edition[..])
+    (kind, plain_size(file), -(file.revision else -1), file.name().size)
   })
+}
+
+// A package's release is left out, so that revision 10 doesn't make a longer name than 9 does.
+fn plain_size(file: Download) -> Int {
+  name = file.name()
+  if file.format.is_package() { name.replace(file.marked.label, "").size } else { name.size }
 }

@@ -128,14 +128,15 @@ fn names_a_machine(subject: Str) -> Bool {
 }
 
 // A file's own checks come first.
-pub fn Index.checks_for(self, path: Str, release: Release) -> List<Check> {
+pub fn Index.checks_for(self, path: Str, release: Release, revision: Int? = none) -> List<Check> {
   claim every check in result { @has(check.path) }
 
   var checks: List<Check> = @own.get(path) else []
   if @shared.get(names.folder(path)) is some(lists) {
     // Where the listed folder is kept says nothing of a file, unless its release was read there.
     in_release = words_in(release.label)
-    in_path = words_in(names.below(path, @listed_folder)) + in_release
+    var in_path = words_in(names.below(path, @listed_folder)) + in_release
+    if revision is some(number) { in_path.push("{number}") }
     for list in lists {
       invariant every check in checks { @has(check.path) }
 

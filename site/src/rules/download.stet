@@ -3,13 +3,16 @@ import ./checksums { Check }
 import ./formats { Format }
 import ./machine { Target }
 import ./names
-import ./reading { Reading }
-import ./release { Release }
+import ./reading { Found, Reading }
+import ./release { Rank, Release, Revision, RevisionNumber }
 
-// The words are the name's own, and describe a system or a processor that we have no name for.
+// `marked` is the release as it was read, and `release` is that without a package's `revision`. The
+// words are the name's own, and describe a system or a processor that we have no name for.
 pub data Download {
   path: Text,
+  marked: Release,
   release: Release,
+  revision: RevisionNumber?,
   target: Target,
   format: Format,
   bytes: Int? = none,
@@ -24,7 +27,9 @@ pub fn Download.name(self) -> Str { names.file_name(@path) }
 pub fn downloads_from(readings: [Reading], index: checksums.Index) -> List<Download> {
   // There's a download for each name that was understood and no other, and it says what was read.
   claim every file in result {
-    any reading in readings { is_from(file, reading) }
+    any reading in readings {
+      is_from(file, reading) and is_in_its_release(file, reading, readings)
+    }
   }
 
   claim every reading in readings {
@@ -37,25 +42,80 @@ pub fn downloads_from(readings: [Reading], index: checksums.Index) -> List<Downl
     every check in file.checks { index.has(check.path) }
   }
 
+  shared = releases_beyond_packages(readings)
   readings.filter_map(reading => {
     :understood(found, target) = reading.outcome else return none
     path = reading.entry.path
+    format = formats.format_of(names.ending(path))
+    stands_alone = format.is_package() and not shared.has(whole_release(found))
+    revision: Revision? = if stands_alone { found.revision } else { none }
+    release = revision?.of else found.release
     Download {
       path,
-      release: found.release,
+      marked: found.release,
+      release,
+      revision: revision?.number,
       target,
-      format: formats.format_of(names.ending(path)),
+      format,
       bytes: reading.entry.bytes,
       edition: found.edition,
       system_word: found.system_word,
       processor_word: found.processor_word,
-      checks: index.checks_for(path, found.release),
+      checks: index.checks_for(path, release, revision: revision?.number),
     }
   })
 }
 
+// A release, revision and all. The rank alone would take 7-1 for 7.1.
+type WholeRelease = (Rank, List<Int>)
+
+fn whole_release(found: Found) -> WholeRelease {
+  (found.release.rank(), found.revision?.of.numbers else found.release.numbers)
+}
+
+fn releases_beyond_packages(readings: [Reading]) -> Set<WholeRelease> {
+  claim every whole: WholeRelease { result.has(whole) == is_beyond_packages(whole, readings) }
+
+  var releases = Set<WholeRelease>()
+  for reading in readings {
+    :understood(found, _) = reading.outcome else continue
+    format = formats.format_of(names.ending(reading.entry.path))
+    if not format.is_package() { _ = releases.add(whole_release(found)) }
+  }
+
+  releases
+}
+
+// The label that a hold stands for. One at 3.5-1 is at 3.5, if that has taken in a package.
+pub fn held_label(downloads: [Download], held_at: Str) -> Text {
+  if downloads.any(file => file.release.label == held_at) { return held_at }
+  plain = (Revision.parse(held_at) else return held_at).of.label
+  has_package = downloads.any(file => file.revision is not none and file.release.label == plain)
+  if has_package { plain } else { held_at }
+}
+
 pub spec fn is_from(file: Download, reading: Reading) -> Bool {
   reading.outcome is :understood(found, target)
-    and (file.path, file.release, file.target) == (reading.entry.path, found.release, target)
+    and (file.path, file.marked, file.target) == (reading.entry.path, found.release, target)
     and file.format == formats.format_of(names.ending(file.path))
+}
+
+// A .deb or .rpm is in the release without its revision, unless some other download has that too.
+pub spec fn is_in_its_release(file: Download, reading: Reading, readings: [Reading]) -> Bool {
+  :understood(found, _) = reading.outcome else return false
+  if names.ending(reading.entry.path) is "deb" | "rpm"
+      and found.revision is some(revision)
+      and not is_beyond_packages(whole_release(found), readings) {
+    file.release == revision.of and file.revision == revision.number
+  } else {
+    file.release == found.release and file.revision is none
+  }
+}
+
+spec fn is_beyond_packages(whole: WholeRelease, readings: [Reading]) -> Bool {
+  any reading in readings {
+    names.ending(reading.entry.path) is not ("deb" | "rpm")
+      and reading.outcome is :understood(found, _)
+      and whole_release(found) == whole
+  }
 }

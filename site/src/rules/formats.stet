@@ -13,6 +13,8 @@ pub type Format =
   | program
   | unknown
 
+pub fn Format.is_package(self) -> Bool { self is :debian | :red_hat }
+
 pub table format_of(ending: Str) -> Format {
   "exe" or "msi" or "msix" or "dmg" or "pkg" => :installer
   "apk" or "ipa" or "hap" or "appimage" or "jar" => :app

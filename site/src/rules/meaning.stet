@@ -60,6 +60,16 @@ spec fn is_release_of(mark: Str, release: Release, name: Name, words: Glossary) 
     }
 }
 
+// Leaving out a revision never makes a test stable, nor a stable release a test. A stable one is
+// left with the numbers before its hyphen.
+pub spec fn has_sound_revision(found: Found) -> Bool {
+  plain = found.revision?.of else return true
+  if found.release.is_test() { return plain.is_test() }
+  not plain.is_test()
+    and found.release.label.starts_with("{plain.label}-")
+    and opens_with(plain.label, plain.numbers)
+}
+
 pub spec fn can_flag(word: Str) -> Bool {
   glossary.hints_at_test(word) or glossary.usual_stage(word) is not none
 }

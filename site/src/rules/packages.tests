@@ -38,6 +38,49 @@ test "a number that another download has too makes a release of its own" {
   expect catalog.default()?.release.label == "2024.09.1-394"
 }
 
+test "a hyphen and one number make a revision, and nothing else does" {
+  (marked, shown) = each(
+    ("v3.5-1", "3.5"),
+    ("3.5-0", "3.5"),
+    ("20240115-2", "20240115"),
+    ("2024-01-15-2", "2024-01-15"),
+    ("2024-01-15", "2024-01-15"),
+    ("3.5+1", "3.5+1"),
+    ("3.5-1.2", "3.5-1.2"),
+    ("3.5-1-2", "3.5-1-2"),
+    ("3.5-rc-1", "3.5-rc-1"),
+    ("3.5-rc1-1", "3.5-rc1-1"),
+  )
+  expect releases(catalog_for(["app_{marked}_amd64.deb"])) == [(shown, 1)]
+}
+
+test "another download's release may be spelled differently, but 7.1 isn't 7-1" {
+  other = each("3.5.0-1", "3.5+1")
+  expect releases(catalog_for(["app_3.5-1_amd64.deb", "app-{other}-win-x64.exe"])) == [("3.5-1", 2)]
+  expect releases(catalog_for(["app_7-1_amd64.deb", "app-7.1-win-x64.exe"]))
+    == [("7.1", 1), ("7", 1)]
+}
+
+test "a hold at a revision outlasts that package, unless it's at a release of its own" {
+  (older, default) = each(
+    ("app_1.9-12_amd64.deb", "1.9"),
+    ("app_1.9-12_amd64.deb app-1.9-11-win-x64.exe", "1.9-11"),
+    ("app-1.9-win-x64.exe", "2.0"),
+  )
+  catalog = catalog_for([older, "app-2.0-win-x64.exe"], held_at: "1.9-11")
+  expect catalog.default()?.release.label == default
+}
+
+test "a package has its release's list of checksums and its revision's, but no other's" {
+  lists: List<Text> = ["app-2.0.sha256", "app-2.0-9.sha256", "app-2.0-10.sha256"]
+  paths = each(
+    lists + ["app_2.0-10_amd64.deb"],
+    ["2.0-10", "2.0-10/app_amd64.deb"] + lists.map(name => "2.0-10/{name}"),
+  )
+  checks = catalog_for(paths).groups[0].downloads[0].checks
+  expect checks.map(check => check.path.trim_prefix("2.0-10/").text()) == [lists[0], lists[2]]
+}
+
 // From the oldest to the newest.
 table Number | text: Str {
   one_nine   | "1.9"
@@ -101,7 +144,15 @@ test "a revision makes a newer release only if a download that's no package has 
   })
 
   groups = catalog_of_builds(drawn, folder).groups
-  expect groups.map(it => (it.release.label, Set.of(it.downloads.map(file => file.path)))) == wanted
+  shown = groups.map(it => (it.release.label, Set.of(it.downloads.map(file => file.path))))
+
+  // No rule orders two nightlies of one number.
+  if is_nightly {
+    expect shown.sorted_by(it => it.0[..]) == wanted.sorted_by(it => it.0[..])
+  } else {
+    expect shown == wanted
+  }
+
   for group in groups { expect group.release.is_test() == is_nightly }
 }
 

@@ -7,17 +7,19 @@ import ./machine { Processor, System, Target }
 import ./matching { Captures, Name, Template }
 import ./meaning {
   can_flag, is_contradicted, is_meant_by, is_openable, is_plainly_test, is_read_by, is_safe_reading,
-  is_under_marks, meant_target, mentions,
+  is_under_marks, has_sound_revision, meant_target, mentions,
 }
 import ./names
 import ./pattern { Pattern }
 import ./problem { Problem }
-import ./release { Release }
+import ./release { Release, Revision }
 
 // What a pattern found in a name. A word is none if the pattern has no mark for it.
+// `revision` is the other way to read a release such as 3.5-1.
 pub data Found {
   pattern_id: Int,
   release: Release,
+  revision: Revision?,
   system_word: Text?,
   processor_word: Text?,
   edition: Text,
@@ -43,6 +45,7 @@ pub fn read_all(entries: [Entry], patterns: [Pattern], words: Glossary) -> List<
   claim every reading in result {
     if reading.outcome is :understood(found, target) {
       reading.entry.can_be_linked()
+        and has_sound_revision(found)
         and is_meant_by(reading.entry.path, found.release, target, patterns, words)
         and is_safe_reading(Name(reading.entry.path), found.release, target)
     }
@@ -56,6 +59,7 @@ pub fn read_all(entries: [Entry], patterns: [Pattern], words: Glossary) -> List<
 fn read_entry(entry: Entry, templates: [Template], words: Glossary) -> Outcome {
   claim if result is :understood(found, target) {
     entry.can_be_linked()
+      and has_sound_revision(found)
       and is_safe_reading(Name(entry.path), found.release, target)
       and any template in templates {
         is_read_by(template, Name(entry.path), found.release, target, words)
@@ -84,14 +88,19 @@ fn read_entry(entry: Entry, templates: [Template], words: Glossary) -> Outcome {
 }
 
 fn interpret(pattern_id: Int, captures: Captures, name: Name, words: Glossary) -> Found? {
-  claim if result is some(found) { is_under_marks(found, captures, name, words) }
+  claim if result is some(found) {
+    is_under_marks(found, captures, name, words) and has_sound_revision(found)
+  }
+
   claim if result is some(found) and is_plainly_test(name) { found.release.stage != :stable }
 
   marked = try Release.parse(try captures.get(:release), word => words.stage(word))
+  revision = if marked.is_test() { none } else { Revision.parse(marked.label) }
   flags = test_flags(name.words)
   Found {
     pattern_id,
     release: with_flags(marked, flags, words),
+    revision: revision.map(it => Revision { ..it, of: with_flags(it.of, flags, words) }),
     system_word: captures.get(:system)?.lower_ascii(),
     processor_word: captures.get(:processor)?.lower_ascii(),
     edition: captures.get(:edition) else "",
@@ -117,6 +126,7 @@ fn test_flags(path: [Text]) -> List<Text> {
 
 fn with_flags(marked: Release, flags: [Text], words: Glossary) -> Release {
   claim result.is_test() == (marked.is_test() or flags.any(flag => words.stage(flag) != :stable))
+  claim if not result.is_test() { result == marked }
 
   if marked.is_test() { return marked }
   word = flags.first_where(flag => words.stage(flag) != :stable) else return marked

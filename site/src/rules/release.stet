@@ -193,3 +193,28 @@ fn parse_suffix(text: Str) -> Suffix? {
 pub fn Release.flagged(self, word: Str, stage: Stage) -> Release {
   Release { label: "{@label} {word}", numbers: @numbers, stage, suffix: @suffix + [(word, 0)] }
 }
+
+pub type RevisionNumber = Int where it >= 0
+
+// The 1 of 3.5-1, and the release that it would be a revision of.
+pub data Revision { of: Release, number: RevisionNumber }
+
+// Reads a label that's numbers, a hyphen and one more number.
+pub fn Revision.parse(label: Str) -> Revision? {
+  claim if result is some(revision) {
+    revision.of.stage == :stable
+      and label.starts_with("{revision.of.label}-")
+      and opens_with(revision.of.label, revision.of.numbers)
+      and parsed_int(label.bytes[revision.of.label.size + 1..]) == revision.number
+  }
+
+  (stem, some(last)) = label.cut_last('-') else return none
+  (numbers, end) = try leading_numbers(stem)
+
+  // Three numbers with hyphens are a date, as in 2024-01-15.
+  if end < stem.size or label.count("-") == 2 { return none }
+  Revision {
+    of: Release { label: stem, numbers, stage: :stable, suffix: [] },
+    number: try RevisionNumber.of(try last.to_int()),
+  }
+}

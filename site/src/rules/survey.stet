@@ -1,7 +1,7 @@
 // Everything that follows from a listing and its marks, whatever the page's blocks are.
 import ./catalog { Catalog, has_file, is_stable_called }
 import ./checksums
-import ./download { Download, is_from }
+import ./download { Download, is_from, is_in_its_release }
 import ./glossary { Glossary }
 import ./listing { Entry, Listing, is_linkable }
 import ./matching { Name }
@@ -10,16 +10,18 @@ import ./pattern { Pattern }
 import ./reading { Reading }
 
 // `folder` is the listing's, and `readings` has one for each entry that isn't a checksum or a
-// signature.
+// signature. `held_at` is the project's hold, as the catalog spells it.
 pub type Survey {
   pub readonly folder: Text,
   pub readonly entries: List<Entry>,
   pub readonly readings: List<Reading>,
   pub readonly catalog: Catalog,
+  pub readonly held_at: Text,
 }
   claim every file: Download {
     if has_file(@catalog.groups, file) {
-      is_safe_reading(Name(file.path), file.release, file.target)
+      is_safe_reading(Name(file.path), file.marked, file.target)
+        and file.release.is_test() == file.marked.is_test()
     }
   }
   // No download, and none of its checks, has a path that would make a dead link.
@@ -34,7 +36,7 @@ pub fn Survey.new(listed: Listing, patterns: [Pattern], words: Glossary, held_at
   claim result.folder == listed.folder and result.entries == listed.entries
   claim every file: Download {
     if has_file(result.catalog.groups, file) {
-      is_meant_by(file.path, file.release, file.target, patterns, words)
+      is_meant_by(file.path, file.marked, file.target, patterns, words)
     }
   }
 
@@ -52,6 +54,14 @@ pub fn Survey.new(listed: Listing, patterns: [Pattern], words: Glossary, held_at
     }
   }
 
+  claim every file: Download {
+    if has_file(result.catalog.groups, file) {
+      any reading in result.readings {
+        is_from(file, reading) and is_in_its_release(file, reading, result.readings)
+      }
+    }
+  }
+
   entries = listed.entries
   readings =
     reading.read_all(entries.filter(entry => not checksums.is_check(entry.path)), patterns, words)
@@ -65,7 +75,9 @@ pub fn Survey.new(listed: Listing, patterns: [Pattern], words: Glossary, held_at
 
   prove every file in downloads { is_linkable(entries, file.path) }
 
-  Survey { folder: listed.folder, entries, catalog: Catalog(downloads, held_at: held_at), readings }
+  label = download.held_label(downloads, held_at)
+  catalog = Catalog(downloads, held_at: label)
+  Survey { folder: listed.folder, entries, readings, catalog, held_at: label }
 }
 
 // The names that no pattern matches.

@@ -74,7 +74,7 @@ view AddressField() {
 }
 
 view DefaultRelease() {
-  live held_at = editor.project.held_at
+  live held_at = editor.survey.held_at
   live stable = editor.survey.catalog.groups
     .filter(group => not group.release.is_test())
     .map(group => if group.is_called(@held_at) { @held_at } else { group.release.label })

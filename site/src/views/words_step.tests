@@ -1,5 +1,5 @@
-import test_tabs { css, open_tab }
-import ./helpers { go_to, offered, open_with, switch_to }
+import test_tabs { BrowserTab, css, open_tab }
+import ./helpers { go_to, offered, open_with, start_with, switch_to }
 
 with test_tabs
 
@@ -38,4 +38,34 @@ test "a strange letter after the release is a test until it's switched off" {
   go_to(tab, "Words")
   tab.click("w means a test release")
   expect offered(tab) == ["inkstone-1.1w-win-x64.exe"]
+}
+
+fn switch_off(word: Str, listing: Str) -> BrowserTab {
+  tab = start_with(listing)
+  go_to(tab, "Words")
+  tab.click("{word} means a test release")
+  expect not tab.is_checked("{word} means a test release")
+  tab
+}
+
+test "switching off a word in the product's name leaves its test build a test" {
+  tab = switch_off("dev", "Dev-Cpp-6.3-windows-x64.exe\nDev-Cpp-7.0-dev-windows-x64.exe")
+  for _ in 0..2 {
+    expect offered(tab) == ["Dev-Cpp-6.3-windows-x64.exe"] and tab.is_visible("All files for 6.3")
+    expect tab.texts(css(".dl-label")) == ["7.0-dev"] and tab.count(css(".dl-badge")) == 1
+    tab.reload()
+  }
+}
+
+test "a word that counts only beside a number can be switched off inside the mark" {
+  tab = switch_off("a", "app-1.1.1-windows-x64.exe\napp-1.1.1a-windows-x64.exe")
+  expect tab.is_visible("All files for 1.1.1a")
+}
+
+test "a weekly build is a test until that's switched off" {
+  tab = start_with("stable/app-1.9-windows-x64.exe\nweekly/app-2.0-windows-x64.exe")
+  expect tab.is_visible("All files for 1.9")
+  go_to(tab, "Words")
+  tab.click("weekly means a test release")
+  expect tab.is_visible("All files for 2.0")
 }

@@ -79,7 +79,13 @@ pub spec fn can_flag(word: Str) -> Bool {
 pub spec fn is_safe_reading(name: Name, release: Release, target: Target) -> Bool {
   opaque
 
-  is_openable(name.ending, target) and (release.stage != :stable or not is_plainly_test(name))
+  is_openable(name.ending, target)
+    and (release.stage != :stable or not (is_plainly_test(name) or is_called_a_test(release)))
+}
+
+// A stable release's label is its marked text, so this is a word inside the mark.
+pub spec fn is_called_a_test(release: Release) -> Bool {
+  any word: Text { has_word(release.label.lower_ascii(), word) and glossary.hints_at_test(word) }
 }
 
 pub spec fn is_plainly_test(name: Name) -> Bool {

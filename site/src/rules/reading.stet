@@ -6,8 +6,8 @@ import ./listing { Entry }
 import ./machine { Processor, System, Target }
 import ./matching { Captures, Name, Template }
 import ./meaning {
-  can_flag, is_contradicted, is_meant_by, is_openable, is_plainly_test, is_read_by, is_safe_reading,
-  is_under_marks, has_sound_revision, meant_target, mentions,
+  can_flag, is_called_a_test, is_contradicted, is_meant_by, is_openable, is_plainly_test,
+  is_read_by, is_safe_reading, is_under_marks, has_sound_revision, meant_target, mentions,
 }
 import ./names
 import ./pattern { Pattern }
@@ -93,6 +93,9 @@ fn interpret(pattern_id: Int, captures: Captures, name: Name, words: Glossary) -
   }
 
   claim if result is some(found) and is_plainly_test(name) { found.release.stage != :stable }
+  claim if result is some(found) and is_called_a_test(found.release) {
+    found.release.stage != :stable
+  }
 
   marked = try Release.parse(try captures.get(:release), word => words.stage(word))
   revision = if marked.is_test() { none } else { Revision.parse(marked.label) }

@@ -87,7 +87,7 @@ test "the folders in which mirrors keep test builds don't pass for stable" {
 test "no usual name for a test channel is stable, as a folder or after a release's number" {
   channels = """
     alpha alphas beta betas rc candidate candidates prerelease prereleases pre-releases preview
-    previews nightly nightlies daily dailies snapshot snapshots dev devel development trunk edge next
+    previews nightly nightlies daily dailies weekly weeklies snapshot snapshots dev devel development trunk edge next
     test testing staging unstable experimental canary 测试 内测 公测 预览 开发版 体验版 尝鲜版 候选版
     """
   for channel in channels.words() {
@@ -135,6 +135,31 @@ test "the author can say that a word is only part of the product's name" {
   expect verdict([guess_pattern(1, path)], path) == "6.3 dev, development, windows, x64"
   words = Glossary { stable_words: ["dev"] }
   expect verdict([guess_pattern(1, path)], path, words: words) == "6.3, stable, windows, x64"
+}
+
+test "a switch reaches a test word anywhere but in the Release mark" {
+  spellings = """
+    dev test testing pre preview previews snapshot snapshots daily dailies weekly weeklies nightlies
+    canary unstable experimental insider insiders ea eap prereleases nightlybuild
+    """
+  for word in spellings.words() {
+    words = Glossary { stable_words: [word] }
+    for mark in ["2.0-{word}", "2.0{word}1", "v2.0.{word.upper_ascii()}.3", "2.0-lts-{word}"] {
+      var pattern = Pattern {
+        ..Pattern.unmarked(1, "{mark}.exe"),
+        system: :windows,
+        processor: :x64,
+      }
+
+      pattern.mark(0, pattern.pieces.size - 1, :release)
+      found = read_all([Entry { path: "{mark}.exe" }], [pattern], words)[0].found()
+      expect (mark, found?.release.is_test()) == (mark, true)
+    }
+
+    path = "{word}/app-2.0-linux-x64.zip"
+    expect not verdict(full, path).contains(", stable,")
+    expect verdict(full, path, words: words) == "2.0, stable, linux, x64"
+  }
 }
 
 test "a later pattern takes a name that an earlier one is stuck on" {

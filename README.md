@@ -8,8 +8,7 @@ Each of these can put the wrong file or a dead link on the page, or lose work. T
 
 1. **Should an answer hold in a folder whose name means nothing to the builder?** Today "these are for Windows" also covers `handheld/app-1.0.zip`. Asking about each new folder would be safe, but would also ask about `old/` and `jammy/`.
 2. **Should a folder overrule a marked word?** Today `android/app-1.0-linux-arm64.zip` is offered to Linux, which is right for an SDK and wrong for a phone's build. It could be left unplaced.
-3. **Should a build with no known test word be trusted?** Today `weekly/app-2.0.exe` is stable, and `app-20240115.exe` outranks 2.0. So does a `plugin-9.0.exe` in the same listing, once it has a pattern. Holding the default avoids these, and Export could insist on that.
-4. **Should switching off a test word reach the release's own suffix?** Today switching off `dev` for Dev-Cpp makes `Dev-Cpp-7.0-dev` stable too. The switch could cover just the product's name.
+3. **Should a build with no known test word be trusted?** Today `app-20240115.exe` outranks 2.0. So does a `plugin-9.0.exe` in the same listing, once it has a pattern. Holding the default avoids these, and Export could insist on that.
 6. **Which edition goes on the button?** Today it's the first in the alphabet, so `debug` beats `desktop`. The author could pick.
 7. **Should a doubtful listing stop the export?** Today a pasted prompt above `find app`, rsync's row for a folder, or the output of a tool such as `tree` gives dead links that count as placed. Only trying Export's sample link shows it.
 8. **Should a replaced project outlast a reload?** Today Undo brings it back after **New** or **Open**, but not once the tab is reloaded or closed. The builder could keep it, or ask first.
@@ -57,7 +56,7 @@ The rule has these limits:
 |-|-|-|
 | Releases sort by their numbers. | A release's numbers are those that its marked text opens with, less a package's revision. Releases are grouped newest first, the first number that differs decides by its value, and 1.9 comes before 1.9.1. A test comes before the release that it leads to. Each understood file is in a group, and no other is. | The order of two tests of one release, and drawing the groups in order. |
 | A package's revision alone makes no release newer. | Once a revision has been found in a mark, a `.deb` or `.rpm` is in the release without it, just when no understood download with another ending has it too. Any other file keeps the release that was read. Leaving out a revision never makes a test stable, and a stable release is left with the numbers before the hyphen. | That each revision is found, that the button takes the higher one, and a hold at a revision. |
-| A test release is never the default. | If you hold the default at a stable release that's listed, it's that one, and otherwise it's the newest stable one. There's none only if no release is stable. A release is a test if its mark has a word that's neither known nor said to be stable. Whatever the marks and the answers, a file isn't stable if `alpha`, `beta`, `rc`, `nightly` or `prerelease` is a word of its path. No file of a test release is on a button. | Which other words hint at a test. A test release whose path has no word that we know will pass for stable, unless its Release mark covers the strange word. |
+| A test release is never the default. | If you hold the default at a stable release that's listed, it's that one, and otherwise it's the newest stable one. There's none only if no release is stable. A release is a test if its mark has a word that's neither known nor said to be stable. Whatever the marks and the answers, a file isn't stable if `alpha`, `beta`, `rc`, `nightly` or `prerelease` is a word of its path, or if its own mark has a word that hints at a test wherever it stands, as `dev`, `test` and `preview` do. No file of a test release is on a button. | Which words hint at a test, beyond those five. A test release whose path has no word that we know will pass for stable, unless its Release mark covers the strange word. |
 | A button never offers a file for the wrong machine. | A file's machine is what its marked words mean, or its pattern's answer where it has no mark. A file is stopped if its ending, its edition or a folder contradicts that, as set out below. Each visitor's button has the file that's recommended to them, and their card has no link but the recommended files and their checks. Each of those files is for their system and processor, or for any processor if theirs is hidden. Whatever the marks and the answers, no button has an ending that needs another system, as `.exe` does on Linux. A known machine does get a file, from the newest stable release that has one in a known format, counting down from the default. | What each usual word means, which files a pattern's answer reaches, the labels of the answers that a visitor picks from, and the exported script that recognizes the visitor. |
 | Every listed file is reachable or reported. | A file is reported as unplaced exactly when the page has no link to it. Each link is in a part of the page that's shown to some machine. With a new project's tables and archive, every understood file is linked, with the checksums that were paired with it. | Finding the files in the pasted text, that a name which fits a pattern is understood, and that a visitor can pick each machine and open each fold. |
 | A link leads to its file. | A folder is taken as the listed one only if it holds every entry. Each link is then the address and the file's path below that folder, encoded so that it decodes to that path. A relative path with no listed folder follows the address in the same way. The page links only to listed files, and never to a full path in a text listing that names no folder, or to a name that was cut short or garbled. | That the first line's folder is taken when it should be, telling that a name was cut short or garbled, which addresses are accepted, rooted links and whole addresses in a listing, and a setup step's `{url}`. |
@@ -75,6 +74,7 @@ The proofs stop at both ends. They begin once a path has been cut into its words
 - **A name that contradicts its pattern stays unplaced,** unless a later pattern reads it. That's so if its ending needs another system, or its edition names another machine. It's also so if a folder names another system and none is marked, or any word names another processor and none is marked. Source code is never stopped, and a file for another system is stopped only by its processor, since no button offers those.
 - **An answer keeps to files like the one that it was given about.** A word such as `arm`, `苹果` or `飞腾` hints at a machine without settling which, so a path that differs by one needs a pattern and an answer of its own. Likewise `64` alone means Intel's, unless the path hints at another processor, as `winarm64` does. `rules/hints.stet` has these words, and a folder with any other name takes the pattern's answer.
 - **A test word counts anywhere in a path,** as in `nightly/app-2.0.zip`, and even where it runs into Chinese, as in `RC版`. So does the `Mac` of `Mac版`, as a contradiction.
+- **Such a word's switch stops at the Release mark.** With `dev` switched off, `Dev-Cpp-6.3` is stable, and `Dev-Cpp-7.0-dev` is still a test. It covers all the rest of the path, including a folder called `dev/`. An unknown word, or one that counts only beside a number or as a folder, such as the `a` of `1.1.1a`, is switched inside the mark too.
 - **2.1 and 2.1.0 are one release,** and a hold at it lasts while any file has the spelling that it was held by.
 - **Checksums are paired by name,** since a listing has no contents. `x.zip.sha256` goes with `x.zip`, and `SHA256SUMS` with the files in its folder. `app-1.0-x64.sha256` goes with `app-1.0-x64.exe` alone, but `app-1.0.sha256` with the whole release. A signature is for one file, unless it signs a checksum file.
 - **One listing is one program.** Two programs' releases would be sorted together.

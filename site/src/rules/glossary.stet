@@ -36,7 +36,7 @@ pub table usual_processor(word: Str) -> Processor? {
 // Words that mark a test release wherever they stand in a path.
 table stage_flagged_by(word: Str) -> Stage? {
   "nightly" or "snapshot" or "snapshots" or "daily" => :development
-  "nightlies" or "dailies"                 => :development
+  "nightlies" or "dailies" or "weekly" or "weeklies" => :development
   "dev" or "canary" or "unstable" or "experimental" => :development
   "alpha" or "内测" or "内测版"            => :alpha
   "beta" or "test" or "testing" or "测试" or "测试版" => :beta
@@ -119,4 +119,11 @@ pub fn Glossary.stage(self, word: Str) -> Stage {
 
   if @stable_words.has(word) and not always_means_test(word) { return :stable }
   usual_stage(word) else :development
+}
+
+// The Release mark is no part of the product's name, so no answer reaches a test word there.
+pub fn Glossary.stage_in_mark(self, word: Str) -> Stage {
+  claim (result == :stable) == (not hints_at_test(word) and @stage(word) == :stable)
+
+  if hints_at_test(word) { stage_flagged_by(word) else :development } else { @stage(word) }
 }

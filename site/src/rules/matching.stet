@@ -154,7 +154,7 @@ fn can_stand_for(run: [Text], role: Role, example: Str, words: Glossary) -> Bool
   text = run.join("")
   match role {
     :release => (text == example or is_like_a_release(run, example))
-      and Release.parse(text, word => words.stage(word)) is not none
+      and Release.parse(text, word => words.stage_in_mark(word)) is not none
     :system | :processor => text == example or is_known(role, text, words) or is_new_word(run)
     :edition => true
   }

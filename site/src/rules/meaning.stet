@@ -47,10 +47,14 @@ pub spec fn is_under_marks(found: Found, captures: Captures, name: Name, words: 
     and found.edition == (captures.get(:edition) else "")
 }
 
-// A release has its mark's numbers. It's a test if a word in the mark isn't known to be stable, or
-// one anywhere in the path hints at a test, and it's never one without such a word.
+// A release has its mark's numbers. It's a test if a word in the mark hints at one or isn't known
+// to be stable, or one anywhere in the path hints at a test and isn't switched off. It's never one
+// without such a word.
 spec fn is_release_of(mark: Str, release: Release, name: Name, words: Glossary) -> Bool {
-  is_marked_test = any word: Text { has_word(mark, word) and words.stage(word) != :stable }
+  is_marked_test = any word: Text {
+    has_word(mark, word) and (glossary.hints_at_test(word) or words.stage(word) != :stable)
+  }
+
   doubtful = name.words.filter(word => words.stage(word) != :stable)
   opens_with(mark, release.numbers)
     and if release.stage == :stable {
@@ -85,7 +89,9 @@ pub spec fn is_safe_reading(name: Name, release: Release, target: Target) -> Boo
 
 // A stable release's label is its marked text, so this is a word inside the mark.
 pub spec fn is_called_a_test(release: Release) -> Bool {
-  any word: Text { has_word(release.label.lower_ascii(), word) and glossary.hints_at_test(word) }
+  any word: Text {
+    has_word(release.label.lower_ascii(), word) and glossary.hints_at_test(word)
+  }
 }
 
 pub spec fn is_plainly_test(name: Name) -> Bool {

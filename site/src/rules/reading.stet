@@ -97,7 +97,7 @@ fn interpret(pattern_id: Int, captures: Captures, name: Name, words: Glossary) -
     found.release.stage != :stable
   }
 
-  marked = try Release.parse(try captures.get(:release), word => words.stage(word))
+  marked = try Release.parse(try captures.get(:release), word => words.stage_in_mark(word))
   revision = if marked.is_test() { none } else { Revision.parse(marked.label) }
   flags = test_flags(name.words)
   Found {

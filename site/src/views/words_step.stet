@@ -1,5 +1,5 @@
 // The third step, where the author says what the marked words mean.
-import ../rules/glossary { always_means_test, usual_stage }
+import ../rules/glossary { always_means_test, hints_at_test, usual_stage }
 import ../rules/machine { Processor, System }
 import ../rules/release { Stage }
 import ../rules/word_counts { WordCount, count_words }
@@ -100,5 +100,10 @@ view StageSwitch(word: Str) {
       />
       "Means a test release"
     </label>
+    if hints_at_test(word) {
+      <small class="reach">
+        "Inside the Release mark, “{word}” always means a test. This switch covers only the rest of the path."
+      </small>
+    }
   }
 }

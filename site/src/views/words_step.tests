@@ -50,6 +50,9 @@ fn switch_off(word: Str, listing: Str) -> BrowserTab {
 
 test "switching off a word in the product's name leaves its test build a test" {
   tab = switch_off("dev", "Dev-Cpp-6.3-windows-x64.exe\nDev-Cpp-7.0-dev-windows-x64.exe")
+  expect tab.texts(css(".reach")) == [
+    "Inside the Release mark, “dev” always means a test. This switch covers only the rest of the path.",
+  ]
   for _ in 0..2 {
     expect offered(tab) == ["Dev-Cpp-6.3-windows-x64.exe"] and tab.is_visible("All files for 6.3")
     expect tab.texts(css(".dl-label")) == ["7.0-dev"] and tab.count(css(".dl-badge")) == 1
@@ -59,7 +62,7 @@ test "switching off a word in the product's name leaves its test build a test" {
 
 test "a word that counts only beside a number can be switched off inside the mark" {
   tab = switch_off("a", "app-1.1.1-windows-x64.exe\napp-1.1.1a-windows-x64.exe")
-  expect tab.is_visible("All files for 1.1.1a")
+  expect tab.is_visible("All files for 1.1.1a") and tab.count(css(".reach")) == 0
 }
 
 test "a weekly build is a test until that's switched off" {

@@ -68,3 +68,30 @@ test "an empty listing has nothing to report" {
   go_to(tab, "Files")
   expect tab.texts(css(".stats dd")) == ["0", "0", "0"] and tab.is_visible("Nothing is listed yet.")
 }
+
+test "the output of tree links nothing, and its files are reported with advice" {
+  drawn = """
+    .
+    └── 1.1
+        ├── app-1.1-linux-x64.tar.gz
+        └── app-1.1-windows-x64.exe
+
+    2 directories, 2 files
+    """
+  (fork, last) = each(("├──", "└──"), ("|--", "`--"))
+  tab = open_tab("/")
+  tab.click("Start my own")
+  tab.type("Directory listing", drawn.replace("├──", fork).replace("└──", last))
+  advice = "This line is part of a tree, so it doesn't give the file's path. List again from inside the folder, as by “find .”"
+  expect not tab.is_visible("Suggest patterns") and tab.texts(css(".listed-folder")) == [advice]
+  expect tab.count(css(".dl-sheet a")) == 0
+
+  go_to(tab, "Files")
+  expect tab.texts(css(".two-lines code"))
+    == ["{last} 1.1", "{fork} app-1.1-linux-x64.tar.gz", "{last} app-1.1-windows-x64.exe"]
+  expect tab.texts(css(".two-lines small")) == [advice, advice, advice]
+  expect tab.texts(css(".stats dd")) == ["3", "0", "3"]
+  go_to(tab, "Names")
+  tab.click("Mend {last} app-1.1-windows-x64.exe")
+  expect tab.is_visible("Directory listing")
+}

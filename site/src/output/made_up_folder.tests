@@ -47,7 +47,7 @@ pub fn Folder.paths(self) -> List<Text> {
   Subfolder.all.flat_map(place => @names_in(place).map(name => place.path + name))
 }
 
-fn Folder.names_in(self, place: Subfolder) -> List<Text> {
+pub fn Folder.names_in(self, place: Subfolder) -> List<Text> {
   FileName.all.filter(name => @files.has((place, name))).map(name => name.text.text())
 }
 

@@ -10,7 +10,7 @@ Each of these can put the wrong file or a dead link on the page, or lose work. T
 2. **Should a folder overrule a marked word?** Today `android/app-1.0-linux-arm64.zip` is offered to Linux, which is right for an SDK and wrong for a phone's build. It could be left unplaced.
 3. **Should a build with no known test word be trusted?** Today `app-20240115.exe` outranks 2.0. So does a `plugin-9.0.exe` in the same listing, once it has a pattern. Holding the default avoids these, and Export could insist on that.
 6. **Which edition goes on the button?** Today it's the first in the alphabet, so `debug` beats `desktop`. The author could pick.
-7. **Should a doubtful listing stop the export?** Today a pasted prompt above `find app`, rsync's row for a folder, or the output of a tool such as `tree` gives dead links that count as placed. Only trying Export's sample link shows it.
+7. **Should a doubtful listing stop the export?** Today a pasted prompt above `find app`, or rsync's row for a folder, gives dead links that count as placed. Only trying Export's sample link shows it.
 8. **Should a replaced project outlast a reload?** Today Undo brings it back after **New** or **Open**, but not once the tab is reloaded or closed. The builder could keep it, or ask first.
 
 ## Using it
@@ -31,12 +31,15 @@ If a text listing opens by naming a folder that holds all its other entries, as 
 
 If a text listing's paths start with `/` and no such line opens it, no block links those files. They're reported as unplaced, with advice to list again from inside the folder, as by `find .`.
 
+A line that's drawn with the branches of `tree`, in box characters or ASCII, is never linked, and gets no pattern. It's reported as unplaced, with the same advice. The tree's top line and its closing count are skipped.
+
 Paths from `find .`, plain `ls -lR` or rsync follow the address as they're listed. Links in pasted HTML and whole web addresses lead where they would in a browser, except that a `?` and what follows are dropped, and a `<base>` tag is ignored. One that can't be linked, such as an FTP address or a name that isn't UTF-8, is reported. Export shows one file's whole link, choosing one that doesn't start from the address if there is one. Try it, since the builder never asks the mirror.
 
 The rule has these limits:
 
 - **Only the first line can name the folder.** Any entry outside it, such as a pasted prompt, an error message or a whole web address, means that none is taken. So does rsync's row for a folder, or an `ls` that leaves out its first heading, as a Mac's does. A path such as `app/1.10/x.exe` then follows the address whole.
 - **`find *` in a folder that has only `1.10` looks just like `find 1.10`,** so the address has to be that of `1.10`. `find .` is never mistaken.
+- **A tree is known only by its branches.** `tree -i` draws none, nor does Windows's `tree /f` before the last folder's files, so those pass for plain names. The HTML of `tree -H` has real links, which are followed.
 - **Marks and test words see the whole path.** Under `/srv/nightly/app` every release is a test, though `find .` there wouldn't show it. So a release, a machine or a test word in the folder's own path can change which block has a file, or leave it unplaced, but not where its link leads.
 
 ## A package's revision
@@ -59,7 +62,7 @@ The rule has these limits:
 | A test release is never the default. | If you hold the default at a stable release that's listed, it's that one, and otherwise it's the newest stable one. There's none only if no release is stable. A release is a test if its mark has a word that's neither known nor said to be stable. Whatever the marks and the answers, a file isn't stable if `alpha`, `beta`, `rc`, `nightly` or `prerelease` is a word of its path, or if its own mark has a word that hints at a test wherever it stands, as `dev`, `test` and `preview` do. No file of a test release is on a button. | Which words hint at a test, beyond those five. A test release whose path has no word that we know will pass for stable, unless its Release mark covers the strange word. |
 | A button never offers a file for the wrong machine. | A file's machine is what its marked words mean, or its pattern's answer where it has no mark. A file is stopped if its ending, its edition or a folder contradicts that, as set out below. Each visitor's button has the file that's recommended to them, and their card has no link but the recommended files and their checks. Each of those files is for their system and processor, or for any processor if theirs is hidden. Whatever the marks and the answers, no button has an ending that needs another system, as `.exe` does on Linux. A known machine does get a file, from the newest stable release that has one in a known format, counting down from the default. | What each usual word means, which files a pattern's answer reaches, the labels of the answers that a visitor picks from, and the exported script that recognizes the visitor. |
 | Every listed file is reachable or reported. | A file is reported as unplaced exactly when the page has no link to it. Each link is in a part of the page that's shown to some machine. With a new project's tables and archive, every understood file is linked, with the checksums that were paired with it. | Finding the files in the pasted text, that a name which fits a pattern is understood, and that a visitor can pick each machine and open each fold. |
-| A link leads to its file. | A folder is taken as the listed one only if it holds every entry. Each link is then the address and the file's path below that folder, encoded so that it decodes to that path. A relative path with no listed folder follows the address in the same way. The page links only to listed files, and never to a full path in a text listing that names no folder, or to a name that was cut short or garbled. | That the first line's folder is taken when it should be, telling that a name was cut short or garbled, which addresses are accepted, rooted links and whole addresses in a listing, and a setup step's `{url}`. |
+| A link leads to its file. | A folder is taken as the listed one only if it holds every entry. Each link is then the address and the file's path below that folder, encoded so that it decodes to that path. A relative path with no listed folder follows the address in the same way. The page links only to listed files, and never to a full path in a text listing that names no folder, or to a tree's branch or a name that was cut short or garbled. | That the first line's folder is taken when it should be, telling that a line is a branch or that a name was cut short or garbled, which addresses are accepted, rooted links and whole addresses in a listing, and a setup step's `{url}`. |
 
 The proofs stop at both ends. They begin once a path has been cut into its words and its ending, and a pattern's marks have been laid over it. They end at the page's tree and at the address for each of its paths. So the cutting, the matching, the guessed marks, drawing the preview and writing the HTML are only tested. So are handing each step's result to the next in `state/editor.stet`, pairing files with checksums, the setup steps, saving and Undo. The proofs don't rule out a panic. One rule is checked on every call, and not proved: that a link is safe for a browser to follow.
 

@@ -50,7 +50,8 @@ pub proof fn a_button_does_no_harm(
   }
 }
 
-// So a file whose folder is unknown, or whose name was cut short or garbled, is never linked.
+// So a tree's branch is never linked, nor a file whose folder is unknown, or whose name was cut
+// short or garbled.
 pub proof fn no_link_is_a_guess(page: Node, project: Project, survey: Survey, path: Text) {
   require is_page_of(page, project, survey)
   require has_link(page, Sought { path })

@@ -25,6 +25,7 @@ pub fn find_unplaced(survey: Survey, page: Node) -> Map<Text, Problem> {
 }
 
 fn reason_for(entry: Entry, problems: Map<Text, Problem?>) -> Problem {
+  if entry.is_branch() { return :tree_branch }
   if entry.has_unknown_folder { return :unknown_folder }
   if entry.is_cut_short() { return :cut_short }
   if entry.has_odd_address() { return :odd_address }

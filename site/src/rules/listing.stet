@@ -4,6 +4,7 @@ import ./links
 import ./listing_lines { Item, Skip }
 import ./names
 import ./quoting
+import ./trees
 
 // An entry `has_unknown_folder` if its path starts from the top of a disk, and no line says how
 // much of that is the listed folder. Any link to it would be a guess.
@@ -23,8 +24,10 @@ pub fn Entry.has_odd_address(self) -> Bool {
   @path.has('\\') or @path.contains("\u{fffd}") or links.is_off_the_web(@path)
 }
 
+pub fn Entry.is_branch(self) -> Bool { trees.is_branch(@path) }
+
 pub fn Entry.can_be_linked(self) -> Bool {
-  not @has_unknown_folder and not @is_cut_short() and not @has_odd_address()
+  not @has_unknown_folder and not @is_cut_short() and not @has_odd_address() and not @is_branch()
 }
 
 // Whether the listing has this path, and a link to it wouldn't be a guess.
@@ -34,6 +37,7 @@ pub spec fn is_linkable(entries: [Entry], path: Str) -> Bool {
       and not entry.has_unknown_folder
       and not entry.is_cut_short()
       and not entry.has_odd_address()
+      and not entry.is_branch()
   }
 }
 
@@ -56,6 +60,12 @@ pub fn parse(text: Str) -> Listing {
   }
 
   folders = folders_of(items)
+  root_line: Int? = if lines is [first, next, ..] and trees.is_root(first.1, next.1) {
+    first.0
+  } else {
+    none
+  }
+
   var listing = Listing { folder }, seen = Set<Text>()
   for (line_number, item) in items {
     invariant listing.folder == folder
@@ -67,7 +77,8 @@ pub fn parse(text: Str) -> Listing {
     }
 
     match item {
-      :file(path, _) if folders.has("{path}/") => listing.skip(line_number, path, :folder)
+      :file(path, _) if folders.has("{path}/") or line_number == root_line =>
+        listing.skip(line_number, path, :folder)
       :file(path, _) if seen.has(path) => listing.skip(line_number, path, :repeat)
       :file(path, bytes) => {
         _ = seen.add(path)
@@ -98,11 +109,13 @@ fn Listing.skip(edit self, line_number: Int, text: Str, reason: Skip) {
   @skipped.push(Skipped { line_number, text, reason })
 }
 
-// Blank lines are left out.
+// Blank lines are left out. Two branches of a tree that look alike are still two files, so the
+// second is told apart by its number.
 fn numbered_lines(text: Str) -> List<(Int, Text)> {
-  var lines = List<(Int, Text)>()
+  var lines = List<(Int, Text)>(), branches = Set<Text>()
   for index, untrimmed in text.lines() {
-    line = untrimmed.replace("\u{a0}", " ").trim().text()
+    var line = untrimmed.replace("\u{a0}", " ").trim().text()
+    if trees.is_branch(line) and not branches.add(line) { line.add(" (line {index + 1})") }
     if not line.is_empty() { lines.push((index + 1, line)) }
   }
 
@@ -163,7 +176,8 @@ spec fn is_file_in(item: Item, folder: Str) -> Bool {
 
 // This is how `ls -R` begins each folder.
 fn heading_folder(line: Str) -> Text? {
-  names.as_folder(quoting.name_in(try line.strip_suffix(":")))
+  name = try line.strip_suffix(":")
+  if trees.is_branch(name) { none } else { names.as_folder(quoting.name_in(name)) }
 }
 
 fn html_items(lines: [(Int, Text)]) -> List<(Int, Item)> {

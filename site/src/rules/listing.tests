@@ -163,3 +163,34 @@ test "no name makes reading a row panic, or leaves a file with no path" (name: T
     each("", "*", "'", "$'\\", "-rw-r--r-- 1 ftp ftp 1 Jan  8 07:45 \\", "1 2 -rw-r--r-- 1 a b 3 ")
   for entry in parse(start + name).entries { expect entry.path != "" }
 }
+
+fn branches(text: Str) -> List<Text> {
+  parse(text).entries.filter(entry => entry.is_branch()).map(entry => entry.path)
+}
+
+test "a branch is one entry, whatever else its line looks like" {
+  line = each(
+    "├── 1.1/",
+    "├── notes:",
+    "└── latest.exe -> 1.1/a.exe",
+    "└── a.exe  08-Jan-2026 07:45  5000",
+    "[4.0K]  ├── a.exe",
+    "│  └─1.1",
+    "│      a.exe",
+    "|       a.exe",
+    "+---1.1",
+    `\---1.1`,
+  )
+  expect branches("{each("b.zip", "<a href='b.zip'>b</a>")}\n{line}\nc.zip") == [line]
+  expect files("b.zip\n{line}\nc.zip") == ["b.zip", line, "c.zip"]
+  expect branches("1.0:\n{line}") == ["1.0/{line}"]
+}
+
+test "dashes and bars in a name don't make it a branch" {
+  text = "a--1.0.zip\n--a.zip\n砚台──1.0.zip\nc++--1.0.zip\na | b.zip\n|a.zip"
+  expect branches(text) == [] and files(text).size == 6
+}
+
+test "the links in a tree's HTML have whole paths, and are followed" {
+  expect files("<a href='.'>.</a><br>\n└── <a href='./1.1/a.exe'>a.exe</a><br>") == ["1.1/a.exe"]
+}

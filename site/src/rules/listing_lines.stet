@@ -4,6 +4,7 @@ import ./links
 import ./names
 import ./quoting
 import ./sizes
+import ./trees
 
 pub table Skip | label: Str {
   folder       | "a folder"
@@ -65,6 +66,7 @@ pub fn from_find(line: Str, folder: Str) -> List<Item> {
 }
 
 pub fn from_text(line: Str) -> List<Item> {
+  if trees.is_branch(line) { return [:file(line, none)] }
   if is_heading(line.lower_ascii()) { return [:skipped(line, :heading)] }
   if (from_long_ls(line) else from_index_row(line)) is some(item) { return [item] }
 
@@ -115,8 +117,9 @@ fn quoted_columns(line: Str) -> List<Item>? {
 
 fn is_heading(line: Str) -> Bool {
   words = line.words().list()
-  is_like_one =
-    headings.any(start => line.starts_with(start)) or (words.has("name") and words.has("size"))
+  is_like_one = headings.any(start => line.starts_with(start))
+    or (words.has("name") and words.has("size"))
+    or trees.is_count(words)
   is_like_one and words.all(word => not names.is_known_ending(names.ending(word)))
 }
 
@@ -251,7 +254,8 @@ pub fn from_html(line: Str) -> List<Item> {
   if not items.is_empty() { return items }
 
   // Someone may have added a name by hand, below the HTML.
-  if not line.has('<') and line.words().any(word => is_like_a_name(word)) { return from_text(line) }
+  has_name = trees.is_branch(line) or line.words().any(word => is_like_a_name(word))
+  if has_name and not line.has('<') { return from_text(line) }
   [:skipped(line, :heading)]
 }
 

@@ -66,6 +66,7 @@ fn read_entry(entry: Entry, templates: [Template], words: Glossary) -> Outcome {
       }
   }
 
+  if entry.is_branch() { return :stuck(none, :tree_branch) }
   if entry.is_cut_short() { return :stuck(none, :cut_short) }
   if entry.has_odd_address() { return :stuck(none, :odd_address) }
   name = Name(entry.path)

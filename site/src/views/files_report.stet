@@ -99,7 +99,8 @@ view MendButton(path: Str, problem: Problem) {
 
 fn mend(path: Str, problem: Problem) {
   match problem {
-    :cut_short | :odd_address | :unknown_folder | :checks_nothing => workspace.jump_to(:listing)
+    :tree_branch | :cut_short | :odd_address | :unknown_folder | :checks_nothing =>
+      workspace.jump_to(:listing)
     :no_pattern | :conflict(_) => patterns.start_from(path)
     :no_system | :no_processor => {
       reading = editor.survey.readings.first_where(file => file.entry.path == path) else return

@@ -59,7 +59,9 @@ pub view ListingStep() {
 
 view ListedFolder() {
   if editor.listed.entries.is_empty() { return }
-  if editor.listed.folder != "" {
+  if editor.listed.entries.any(entry => entry.is_branch()) {
+    <p class="listed-folder nudge">{Problem.tree_branch.explain()}</p>
+  } else if editor.listed.folder != "" {
     <p class="listed-folder muted">
       "The listed folder is "
       <code>{editor.listed.folder}</code>

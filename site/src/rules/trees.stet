@@ -1,0 +1,25 @@
+// Recognizes what `tree` draws. A line has only the end of its file's path, so none can be linked.
+import ./names
+
+// The last two are Windows's.
+const forks: List<Text> = ["├─", "└─", "|--", "`--", "+--", `\--`]
+const trunks: List<Text> = ["│ ", "|  "]
+
+// An option may put a size before the fork, and a line below a heading of ls's has a folder there.
+pub fn is_branch(line: Str) -> Bool {
+  line.split('/').any(part => {
+    trunks.any(trunk => part.starts_with(trunk))
+      or part.words().any(word => forks.any(fork => word.starts_with(fork)))
+  })
+}
+
+// Whether the line is the folder that a tree hangs from, and not a download above some branches.
+pub fn is_root(line: Str, next: Str) -> Bool {
+  is_branch(next) and not is_branch(line) and not names.is_known_ending(names.ending(line))
+}
+
+// The closing line, such as "2 directories, 1 file".
+pub fn is_count(words: [Str]) -> Bool {
+  words.last_items(4) is [_, "directory," | "directories,", _, "file" | "files"]
+    or words is [_, "directory" | "directories"]
+}

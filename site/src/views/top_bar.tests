@@ -47,3 +47,36 @@ test "the disk images are offered to any computer, but not to a phone" {
   switch_to(tab, "Android")
   expect offered(tab) == []
 }
+
+const question = "Replace this project?"
+
+fn choose_new(tab: BrowserTab, choice: Str) {
+  tab.click("New")
+  tab.click(choice)
+}
+
+test "New asks before it replaces the author's work, which can be kept, saved or replaced" {
+  listing = "app-1.0-windows-x64.exe"
+  tab = open_tab("/")
+  tab.click("Start my own")
+  expect not tab.is_visible(question)
+  tab.type("Directory listing", listing)
+  choose_new(tab, "Blank page")
+  expect tab.is_visible(question)
+  tab.click("Cancel")
+  tab.reload()
+  expect tab.value("Directory listing") == listing
+
+  choose_new(tab, "Blank page")
+  tab.click("Save first")
+  expect tab.value("Directory listing") == "" and tab.downloads().size == 1
+  open_project(tab, tab.downloads()[0].text())
+  expect tab.value("Directory listing") == listing and not tab.is_visible(question)
+
+  choose_new(tab, "Blank page")
+  tab.click("Replace")
+  expect tab.value("Directory listing") == "" and tab.is_focused("Directory listing")
+  expect tab.downloads().size == 1
+  tab.click("Undo")
+  expect tab.value("Directory listing") == listing
+}

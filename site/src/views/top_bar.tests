@@ -1,5 +1,8 @@
+import json
 import test_tabs { BrowserTab, css, open_tab }
-import ./helpers { go_to, offered, switch_to }
+import ../rules/glossary { Glossary }
+import ../rules/project { Project }
+import ./helpers { go_to, offered, open_with, switch_to }
 
 with test_tabs
 
@@ -79,4 +82,87 @@ test "New asks before it replaces the author's work, which can be kept, saved or
   expect tab.downloads().size == 1
   tab.click("Undo")
   expect tab.value("Directory listing") == listing
+}
+
+type Way = blank_page | sample | open | start_my_own
+
+const other_project = Project { listing: "other-1.0.zip" }
+
+// Returns the project that's asked for.
+fn Way.ask(self, tab: BrowserTab) -> Project {
+  match self {
+    :blank_page => choose_new(tab, "Blank page")
+    :sample => choose_new(tab, "Sample: disk images, in Chinese")
+    :open => open_project(tab, json.encode(other_project))
+    :start_my_own => tab.click("Start my own")
+  }
+
+  match self {
+    :blank_page | :start_my_own => Project {}
+    :sample => samples.disk_images()
+    :open => other_project
+  }
+}
+
+fn load(tab: BrowserTab, project: Project) {
+  tab.store(:local, "project", json.encode(project))
+  tab.reload()
+}
+
+fn kept(tab: BrowserTab) -> Project? { Project.read(try tab.stored(:local, "project")) }
+
+test "no way of replacing a project loses work without the author's say" {
+  set_time_limit(2m)
+  tab = open_tab("/")
+  work = Project { ..samples.desktop_app(), title: "Mine" }
+  for way in Way.all {
+    load(tab, work)
+    _ = way.ask(tab)
+    expect tab.is_visible(question) and kept(tab) == work
+    tab.press("escape")
+    expect not tab.is_visible(question) and kept(tab) == work and tab.is_disabled("Undo")
+
+    next = way.ask(tab)
+    tab.click("Save first")
+    expect kept(tab) == next and Project.read(tab.downloads()[Int(way)].text()) == work
+  }
+}
+
+test "a change to any part of a project is asked about, and a blank or a sample isn't" {
+  set_time_limit(2m)
+  (blank, sample) = (Project {}, samples.desktop_app())
+  untouched = [blank, sample, samples.disk_images()]
+  changed = [
+    Project { ..blank, address: "/pub" },
+    Project { ..blank, listing: sample.listing },
+    Project { ..sample, patterns: [] },
+    Project { ..sample, glossary: Glossary { stable_words: ["dev"] } },
+    Project { ..sample, held_at: "2.9.0" },
+    Project { ..sample, blocks: sample.blocks.reversed() },
+    Project { ..sample, accent: :plum },
+  ]
+
+  tab = open_tab("/")
+  for project in untouched[..] + changed {
+    load(tab, project)
+    next = Way.open.ask(tab)
+    expect tab.is_visible(question) == changed.has(project)
+    expect kept(tab) == if changed.has(project) { project } else { next }
+  }
+}
+
+test "a file that can't be opened asks nothing, even of a project with work in it" {
+  tab = open_with("a.zip")
+  open_project(tab, "hello")
+  expect tab.is_visible("That isn't a project that this builder saved.")
+  expect not tab.is_visible(question) and kept(tab)?.listing == "a.zip"
+}
+
+test "what's saved first is what's replaced, though another tab changed it meanwhile" {
+  (first, second) = (open_with("a.zip"), open_tab("/"))
+  choose_new(first, "Blank page")
+  second.type("Directory listing", "b.zip")
+  first.click("Save first")
+  expect Project.read(first.downloads()[0].text())?.listing == "b.zip"
+  expect second.value("Directory listing") == ""
 }

@@ -11,7 +11,6 @@ Each of these can put the wrong file or a dead link on the page, or lose work. T
 3. **Should a build with no known test word be trusted?** Today `app-20240115.exe` outranks 2.0. So does a `plugin-9.0.exe` in the same listing, once it has a pattern. Holding the default avoids these, and Export could insist on that.
 6. **Which edition goes on the button?** Today it's the first in the alphabet, so `debug` beats `desktop`. The author could pick.
 7. **Should a doubtful listing stop the export?** Today a pasted prompt above `find app`, or rsync's row for a folder, gives dead links that count as placed. Only trying Export's sample link shows it.
-8. **Should a replaced project outlast a reload?** Today Undo brings it back after **New** or **Open**, but not once the tab is reloaded or closed. The builder could keep it, or ask first.
 
 ## Using it
 
@@ -24,6 +23,8 @@ It opens on a sample. Press **Start my own**, and go through the steps.
 5. **Details.** Name the page, and give the address of the listed folder.
 
 **Preview** has the visitor switch, **Every visitor** lists all the recommendations at once, and **Files** says what became of each file. Then press **Export**. Work is kept in the browser, and **Save** makes a file to hand to next year's students. When a release comes out, paste the new listing and export again.
+
+Before **New**, **Open** or **Start my own** replaces a project, the builder asks, unless it's blank or an untouched sample. **Save first** downloads it and then replaces it, and Cancel or Escape changes nothing. Undo brings a replaced project back, but only until the tab is reloaded or closed.
 
 ## Where links lead
 
@@ -64,7 +65,7 @@ The rule has these limits:
 | Every listed file is reachable or reported. | A file is reported as unplaced exactly when the page has no link to it. Each link is in a part of the page that's shown to some machine. With a new project's tables and archive, every understood file is linked, with the checksums that were paired with it. | Finding the files in the pasted text, that a name which fits a pattern is understood, and that a visitor can pick each machine and open each fold. |
 | A link leads to its file. | A folder is taken as the listed one only if it holds every entry. Each link is then the address and the file's path below that folder, encoded so that it decodes to that path. A relative path with no listed folder follows the address in the same way. The page links only to listed files, and never to a full path in a text listing that names no folder, or to a tree's branch or a name that was cut short or garbled. | That the first line's folder is taken when it should be, telling that a line is a branch or that a name was cut short or garbled, which addresses are accepted, rooted links and whole addresses in a listing, and a setup step's `{url}`. |
 
-The proofs stop at both ends. They begin once a path has been cut into its words and its ending, and a pattern's marks have been laid over it. They end at the page's tree and at the address for each of its paths. So the cutting, the matching, the guessed marks, drawing the preview and writing the HTML are only tested. So are handing each step's result to the next in `state/editor.stet`, pairing files with checksums, the setup steps, saving and Undo. The proofs don't rule out a panic. One rule is checked on every call, and not proved: that a link is safe for a browser to follow.
+The proofs stop at both ends. They begin once a path has been cut into its words and its ending, and a pattern's marks have been laid over it. They end at the page's tree and at the address for each of its paths. So the cutting, the matching, the guessed marks, drawing the preview and writing the HTML are only tested. So are handing each step's result to the next in `state/editor.stet`, pairing files with checksums, the setup steps, saving, asking before a project is replaced, and Undo. The proofs don't rule out a panic. One rule is checked on every call, and not proved: that a link is safe for a browser to follow.
 
 `output/promises.stet` states what holds of every page. `rules/meaning.stet` and `output/contents.stet` define what the claims mean by a name's reading and a block's links, and are kept apart from the code that they judge.
 

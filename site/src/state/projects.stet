@@ -1,4 +1,5 @@
-// Starting, opening and saving whole projects. Replacing one is a step that Undo can take back.
+// Starting, opening and saving whole projects. Undo can take back a replacement, but only until a
+// reload, so the author is asked before one that would lose any work.
 import json
 import widgets/toasts
 import ../rules/project { Project }
@@ -6,14 +7,29 @@ import ../samples/samples
 import ./editor
 import ./workspace
 
-const sample_listings = [samples.desktop_app().listing, samples.disk_images().listing]
+const sample_projects = [samples.desktop_app(), samples.disk_images()]
 
-pub live is_sample = sample_listings.has(editor.project.listing)
+pub live is_sample = sample_projects.any(sample => sample.listing == editor.project.listing)
+
+data Replacement { next: Project, notice: Text }
+
+// The one that's waiting for the author's answer.
+var proposed: Replacement? = none
+
+pub live is_asking = @proposed is not none
 
 pub fn start_blank() { replace_with(Project {}, "Started a blank page.") }
 
 pub fn replace_with(next: Project, notice: Str) {
   if next == editor.project { return }
+  @proposed = Replacement { next, notice }
+  if editor.project == Project {} or sample_projects.has(editor.project) { confirm_replacing() }
+}
+
+pub fn cancel_replacing() { @proposed = none }
+
+pub fn confirm_replacing() {
+  Replacement { next, notice } = @proposed.take() else return
   editor.change(project => project = next)
   workspace.jump_to(:listing, focus_on: "listing")
   toasts.show("{notice} Undo brings back the last one.")

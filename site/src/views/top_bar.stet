@@ -1,6 +1,7 @@
 // The bar along the top, with the commands that apply to the whole project.
 import icons { Icon }
 import uploads
+import widgets/dialog
 import widgets/menus
 import ../samples/samples
 import ../state/editor
@@ -57,6 +58,30 @@ pub view TopBar() {
     </button>
   </header>
   if @is_exporting { <ExportDialog on.close={@is_exporting = false}/> }
+  if projects.is_asking { <ReplaceDialog/> }
+}
+
+view ReplaceDialog() {
+  <dialog.AlertDialog aria-label="Replace this project?" on.close={projects.cancel_replacing()}>
+    <h2>"Replace this project?"</h2>
+    <p class="muted">
+      "Undo can bring it back only until this tab is reloaded or closed. “Save first” keeps it in a file, and then replaces it."
+    </p>
+    <footer class="row">
+      <button on.click={projects.cancel_replacing()}>"Cancel"</button>
+      <button class="danger end" on.click={projects.confirm_replacing()}>"Replace"</button>
+      <button
+        class="primary"
+        autofocus
+        on.click={
+          projects.save_file()
+          projects.confirm_replacing()
+        }
+      >
+        "Save first"
+      </button>
+    </footer>
+  </dialog.AlertDialog>
 }
 
 view NewMenu() {

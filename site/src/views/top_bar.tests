@@ -166,3 +166,11 @@ test "what's saved first is what's replaced, though another tab changed it meanw
   expect Project.read(first.downloads()[0].text())?.listing == "b.zip"
   expect second.value("Directory listing") == ""
 }
+
+test "Undo's keys don't change the project behind the question" {
+  tab = open_with("a.zip")
+  choose_new(tab, "Blank page")
+  tab.press("ctrl+z")
+  tab.click("Cancel")
+  expect tab.value("Directory listing") == "a.zip"
+}

@@ -16,7 +16,7 @@ pub type Problem =
 
 pub fn Problem.explain(self) -> Text {
   match self {
-    :tree_branch => "This line is part of a tree, so it doesn't give the file's path. List again from inside the folder, as by “find .”"
+    :tree_branch => "A line with the branches of “tree” doesn't give its file's path. List again from inside the folder, as by “find .”"
     :cut_short => "The index page cut this name short. Paste its HTML source instead."
     :odd_address => "No link can be made from this. It needs a UTF-8 path with / between its folders, or a plain http or https address."
     :unknown_folder => "A path that starts with / doesn't say which folder was listed. List again from inside the folder, as by “find .”"

@@ -82,7 +82,7 @@ test "the output of tree links nothing, and its files are reported with advice" 
   tab = open_tab("/")
   tab.click("Start my own")
   tab.type("Directory listing", drawn.replace("├──", fork).replace("└──", last))
-  advice = "This line is part of a tree, so it doesn't give the file's path. List again from inside the folder, as by “find .”"
+  advice = "A line with the branches of “tree” doesn't give its file's path. List again from inside the folder, as by “find .”"
   expect not tab.is_visible("Suggest patterns") and tab.texts(css(".listed-folder")) == [advice]
   expect tab.count(css(".dl-sheet a")) == 0
 

@@ -7,10 +7,13 @@ const trunks: List<Text> = ["│ ", "|  "]
 
 // An option may put a size before the fork, and a line below a heading of ls's has a folder there.
 pub fn is_branch(line: Str) -> Bool {
-  line.split('/').any(part => {
-    trunks.any(trunk => part.starts_with(trunk))
-      or part.words().any(word => forks.any(fork => word.starts_with(fork)))
-  })
+  trunks.any(trunk => stands_after(line, trunk, "/")) or forks.any(fork => stands_after(line, fork, "/ \t"))
+}
+
+// Whether the drawing opens the line, or follows one of these bytes.
+fn stands_after(line: Str, drawing: Str, bytes: [u8]) -> Bool {
+  (before, some(_)) = line.cut_text(drawing) else return false
+  bytes.has(before.bytes.last() else return true)
 }
 
 // Whether the line is the folder that a tree hangs from, and not a download above some branches.

@@ -88,6 +88,11 @@ fn releases_beyond_packages(readings: [Reading]) -> Set<WholeRelease> {
 
 // The label that a hold stands for. One at 3.5-1 is at 3.5, if that has taken in a package.
 pub fn held_label(downloads: [Download], held_at: Str) -> Text {
+  claim if result != held_at {
+    held_at.starts_with("{result}-")
+      and any file in downloads { file.revision is not none and file.release.label == result }
+  }
+
   if downloads.any(file => file.release.label == held_at) { return held_at }
   plain = (Revision.parse(held_at) else return held_at).of.label
   has_package = downloads.any(file => file.revision is not none and file.release.label == plain)

@@ -7,7 +7,8 @@ const trunks: List<Text> = ["│ ", "|  "]
 
 // An option may put a size before the fork, and a line below a heading of ls's has a folder there.
 pub fn is_branch(line: Str) -> Bool {
-  trunks.any(trunk => stands_after(line, trunk, "/")) or forks.any(fork => stands_after(line, fork, "/ \t"))
+  trunks.any(trunk => stands_after(line, trunk, "/"))
+    or forks.any(fork => stands_after(line, fork, "/ \t"))
 }
 
 // Whether the drawing opens the line, or follows one of these bytes.

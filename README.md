@@ -2,16 +2,6 @@
 
 Turns a mirror's directory listing into a download page on which a newcomer finds the right file. It runs in the browser with no server, and exports one HTML file, in English or Chinese, that loads nothing from anywhere. It's written in Stet, whose pages are experimental, and has only been tried in Chromium.
 
-## Questions for the owner
-
-Each of these can put the wrong file or a dead link on the page, or lose work. The brief doesn't settle them.
-
-1. **Should an answer hold in a folder whose name means nothing to the builder?** Today "these are for Windows" also covers `handheld/app-1.0.zip`. Asking about each new folder would be safe, but would also ask about `old/` and `jammy/`.
-2. **Should a folder overrule a marked word?** Today `android/app-1.0-linux-arm64.zip` is offered to Linux, which is right for an SDK and wrong for a phone's build. It could be left unplaced.
-3. **Should a build with no known test word be trusted?** Today `app-20240115.exe` outranks 2.0. So does a `plugin-9.0.exe` in the same listing, once it has a pattern. Holding the default avoids these, and Export could insist on that.
-6. **Which edition goes on the button?** Today it's the first in the alphabet, so `debug` beats `desktop`. The author could pick.
-7. **Should a doubtful listing stop the export?** Today a pasted prompt above `find app`, or rsync's row for a folder, gives dead links that count as placed. Only trying Export's sample link shows it.
-
 ## Using it
 
 It opens on a sample. Press **Start my own**, and go through the steps.
@@ -32,13 +22,13 @@ If a text listing opens by naming a folder that holds all its other entries, as 
 
 If a text listing's paths start with `/` and no such line opens it, no block links those files. They're reported as unplaced, with advice to list again from inside the folder, as by `find .`.
 
-A line that's drawn with the branches of `tree`, in box characters or ASCII, is never linked, and gets no pattern. It's reported as unplaced, with the same advice. The tree's top line and its closing count are skipped.
+A line that's drawn with the branches of `tree`, in box characters or ASCII, is never linked, and gets no pattern. It's reported as unplaced, with the same advice. The tree's closing count is skipped, and so is its top line if that opens the listing.
 
 Paths from `find .`, plain `ls -lR` or rsync follow the address as they're listed. Links in pasted HTML and whole web addresses lead where they would in a browser, except that a `?` and what follows are dropped, and a `<base>` tag is ignored. One that can't be linked, such as an FTP address or a name that isn't UTF-8, is reported. Export shows one file's whole link, choosing one that doesn't start from the address if there is one. Try it, since the builder never asks the mirror.
 
 The rule has these limits:
 
-- **Only the first line can name the folder.** Any entry outside it, such as a pasted prompt, an error message or a whole web address, means that none is taken. So does rsync's row for a folder, or an `ls` that leaves out its first heading, as a Mac's does. A path such as `app/1.10/x.exe` then follows the address whole.
+- **Only the first line can name the folder.** Any entry outside it, such as a pasted prompt, an error message or a whole web address, means that none is taken. So does rsync's row for a folder, or an `ls` that leaves out its first heading, as a Mac's does. A path such as `app/1.10/x.exe` then follows the address whole, and its link may be dead. That doesn't stop the export.
 - **`find *` in a folder that has only `1.10` looks just like `find 1.10`,** so the address has to be that of `1.10`. `find .` is never mistaken.
 - **A tree is known only by its branches.** `tree -i` draws none, nor does Windows's `tree /f` before the last folder's files, so those pass for plain names. The HTML of `tree -H` has real links, which are followed.
 - **Marks and test words see the whole path.** Under `/srv/nightly/app` every release is a test, though `find .` there wouldn't show it. So a release, a machine or a test word in the folder's own path can change which block has a file, or leave it unplaced, but not where its link leads.
@@ -51,7 +41,9 @@ Of two packages whose names differ just in the revision, the button takes the hi
 
 The rule has these limits:
 
-- **A release with a word in its mark keeps its revision,** as `2.0-rc1-1` does. So does one whose revision isn't a single number.
+- **A release with a word in its mark keeps its revision,** as `2.0-rc1-1` does. So does one with more than a single number after the hyphen, such as `3.5-1.2`.
+- **A revision of 32, 64 or 386 looks like a processor,** so such a name has to be marked by hand.
+- **A release of its own is newer than the plain one.** So beside an `.exe` of `3.5-1`, a lone `.deb` of `3.5-2` is in 3.5, and counts as older.
 - **`2024-01-15` is a date,** but a package's `2024-09` is revision 9 of 2024, unless another download has it too.
 
 ## The rules that it keeps
@@ -59,8 +51,8 @@ The rule has these limits:
 | Rule | Proved | Only tested |
 |-|-|-|
 | Releases sort by their numbers. | A release's numbers are those that its marked text opens with, less a package's revision. Releases are grouped newest first, the first number that differs decides by its value, and 1.9 comes before 1.9.1. A test comes before the release that it leads to. Each understood file is in a group, and no other is. | The order of two tests of one release, and drawing the groups in order. |
-| A package's revision alone makes no release newer. | Once a revision has been found in a mark, a `.deb` or `.rpm` is in the release without it, just when no understood download with another ending has it too. Any other file keeps the release that was read. Leaving out a revision never makes a test stable, and a stable release is left with the numbers before the hyphen. | That each revision is found, that the button takes the higher one, and a hold at a revision. |
-| A test release is never the default. | If you hold the default at a stable release that's listed, it's that one, and otherwise it's the newest stable one. There's none only if no release is stable. A release is a test if its mark has a word that's neither known nor said to be stable. Whatever the marks and the answers, a file isn't stable if `alpha`, `beta`, `rc`, `nightly` or `prerelease` is a word of its path, or if its own mark has a word that hints at a test wherever it stands, as `dev`, `test` and `preview` do. No file of a test release is on a button. | Which words hint at a test, beyond those five. A test release whose path has no word that we know will pass for stable, unless its Release mark covers the strange word. |
+| A package's revision alone makes no release newer. | Once a revision has been found in a mark, a `.deb` or `.rpm` is in the release without it, just when no understood download with another ending has it too. Any other file keeps the release that was read. Leaving out a revision never makes a test stable, and a stable release is left with the numbers before the hyphen. | That each revision is found, that the button takes the higher one, and that a hold at a revision follows its package. |
+| A test release is never the default. | If you hold the default at a stable release that's listed, it's that one. Otherwise it's the newest stable one, unless the hold is at a revision of a release that has taken in a package. There's none only if no release is stable. A release is a test if its mark has a word that's neither known nor said to be stable. Whatever the marks and the answers, a file isn't stable if `alpha`, `beta`, `rc`, `nightly` or `prerelease` is a word of its path, or if its own mark has a word that hints at a test wherever it stands, as `dev`, `test` and `preview` do. No file of a test release is on a button. | Which words hint at a test, beyond those five. |
 | A button never offers a file for the wrong machine. | A file's machine is what its marked words mean, or its pattern's answer where it has no mark. A file is stopped if its ending, its edition or a folder contradicts that, as set out below. Each visitor's button has the file that's recommended to them, and their card has no link but the recommended files and their checks. Each of those files is for their system and processor, or for any processor if theirs is hidden. Whatever the marks and the answers, no button has an ending that needs another system, as `.exe` does on Linux. A known machine does get a file, from the newest stable release that has one in a known format, counting down from the default. | What each usual word means, which files a pattern's answer reaches, the labels of the answers that a visitor picks from, and the exported script that recognizes the visitor. |
 | Every listed file is reachable or reported. | A file is reported as unplaced exactly when the page has no link to it. Each link is in a part of the page that's shown to some machine. With a new project's tables and archive, every understood file is linked, with the checksums that were paired with it. | Finding the files in the pasted text, that a name which fits a pattern is understood, and that a visitor can pick each machine and open each fold. |
 | A link leads to its file. | A folder is taken as the listed one only if it holds every entry. Each link is then the address and the file's path below that folder, encoded so that it decodes to that path. A relative path with no listed folder follows the address in the same way. The page links only to listed files, and never to a full path in a text listing that names no folder, or to a tree's branch or a name that was cut short or garbled. | That the first line's folder is taken when it should be, telling that a line is a branch or that a name was cut short or garbled, which addresses are accepted, rooted links and whole addresses in a listing, and a setup step's `{url}`. |
@@ -73,15 +65,17 @@ The proofs stop at both ends. They begin once a path has been cut into its words
 
 - **Emulation isn't a fit.** 64-bit Windows isn't offered a 32-bit build, nor Apple silicon an Intel one. Those are still in the tables.
 - **The page asks when it can't tell.** Safari, Firefox and any browser on plain HTTP hide the processor, so their visitors usually answer one question first. Linux distributions aren't told apart, so a `.deb` or an `.rpm` comes after an AppImage or an archive, and says what it is.
+- **Of two editions, the button takes the first in the alphabet,** so `debug` beats `desktop`. The other is listed below it.
 - **A name with no processor isn't taken to run on all of them.** It stays unplaced until you say.
 - **A machine that was dropped** gets its last stable release, with a note that says so.
-- **A name that contradicts its pattern stays unplaced,** unless a later pattern reads it. That's so if its ending needs another system, or its edition names another machine. It's also so if a folder names another system and none is marked, or any word names another processor and none is marked. Source code is never stopped, and a file for another system is stopped only by its processor, since no button offers those.
-- **An answer keeps to files like the one that it was given about.** A word such as `arm`, `苹果` or `飞腾` hints at a machine without settling which, so a path that differs by one needs a pattern and an answer of its own. Likewise `64` alone means Intel's, unless the path hints at another processor, as `winarm64` does. `rules/hints.stet` has these words, and a folder with any other name takes the pattern's answer.
+- **A name that contradicts its pattern stays unplaced,** unless a later pattern reads it. That's so if its ending needs another system, or its edition names another machine. It's also so if a folder names another system and none is marked, or any word names another processor and none is marked. Source code is never stopped, and a file for another system is stopped only by its processor, since no button offers those. A marked word outranks a folder, so `android/app-1.0-linux-arm64.zip` is offered to Linux, as an SDK should be.
+- **An answer keeps to files like the one that it was given about.** A word such as `arm`, `苹果` or `飞腾` hints at a machine without settling which, so a path that differs by one needs a pattern and an answer of its own. Likewise `64` alone means Intel's, unless the path hints at another processor, as `winarm64` does. `rules/hints.stet` has these words, and a folder with any other name, such as `handheld/`, takes the pattern's answer.
+- **A build with no known test word is trusted,** unless its Release mark covers the strange word. So is a date, and `app-20240115.exe` outranks 2.0. Holding the default is the remedy, and Export doesn't insist on it.
 - **A test word counts anywhere in a path,** as in `nightly/app-2.0.zip`, and even where it runs into Chinese, as in `RC版`. So does the `Mac` of `Mac版`, as a contradiction.
-- **Such a word's switch stops at the Release mark.** With `dev` switched off, `Dev-Cpp-6.3` is stable, and `Dev-Cpp-7.0-dev` is still a test. It covers all the rest of the path, including a folder called `dev/`. An unknown word, or one that counts only beside a number or as a folder, such as the `a` of `1.1.1a`, is switched inside the mark too.
+- **Such a word's switch stops at the Release mark.** With `dev` switched off, `Dev-Cpp-6.3` is stable, and `Dev-Cpp-7.0-dev` is still a test. The switch covers all the rest of the path, including a folder called `dev/`. An unknown word, or one that counts only beside a number or as a folder, such as the `a` of `1.1.1a`, is switched inside the mark too.
 - **2.1 and 2.1.0 are one release,** and a hold at it lasts while any file has the spelling that it was held by.
 - **Checksums are paired by name,** since a listing has no contents. `x.zip.sha256` goes with `x.zip`, and `SHA256SUMS` with the files in its folder. `app-1.0-x64.sha256` goes with `app-1.0-x64.exe` alone, but `app-1.0.sha256` with the whole release. A signature is for one file, unless it signs a checksum file.
-- **One listing is one program.** Two programs' releases would be sorted together.
+- **One listing is one program.** Two programs' releases would be sorted together, so `plugin-9.0.exe` can become the default.
 - **The exported page needs JavaScript for its buttons and setup steps.** Its tables work without.
 
 ## Working on it

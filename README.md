@@ -9,7 +9,7 @@ It opens on a sample. Press **Start my own**, and go through the steps.
 1. **Listing.** Paste the output of `find`, `ls -lR` or `rsync --list-only`, or an index page's text or HTML. `ls` may have English or Chinese dates, a terminal's quotes and the marks of `-F`.
 2. **Names.** Mark the release, system and processor in one name, and it reads all the names like it. **Suggest patterns** guesses the marks. Check them, since a guess can be wrong.
 3. **Words.** Say what any strange word means, such as `sw_64` or `kylin`.
-4. **Blocks.** Arrange button, table, archive and setup blocks.
+4. **Blocks.** Arrange button, table, archive and setup blocks. Below them, **Button choices** settle which file a button offers.
 5. **Details.** Name the page, and give the address of the listed folder.
 
 **Preview** has the visitor switch, **Every visitor** lists all the recommendations at once, and **Files** says what became of each file. Then press **Export**. Work is kept in the browser, and **Save** makes a file to hand to next year's students. When a release comes out, paste the new listing and export again.
@@ -46,6 +46,28 @@ The rule has these limits:
 - **A release of its own is newer than the plain one.** So beside an `.exe` of `3.5-1`, a lone `.deb` of `3.5-2` is in 3.5, and counts as older.
 - **`2024-01-15` is a date,** but a package's `2024-09` is revision 9 of 2024, unless another download has it too.
 
+## Button choices
+
+When several files fit a machine, the usual order puts installers before archives, and shorter names before longer ones. A project's button choices overrule that, for every later listing too. Each has a text, is either **Prefer** or **Tables only**, and is for every visitor or for one system's. Drag one by its handle to reorder it, or press Space there and use the arrows.
+
+**A choice matches** a file whose path below the listed folder contains its text. The case of A to Z and spaces around the text don't matter, there are no wildcards, and a blank text matches nothing. A match can't start or end between two of the letters A to Z, or between two digits. So `deb` doesn't match `debug`, nor `py31` `py312`, but `pdb` matches `node_pdb.zip`.
+
+**Prefer** only reorders the files on a visitor's card. Those that match the first Prefer for that visitor come first, the next Prefer breaks ties, and so on, and the usual order breaks the rest. The first file is on the button, and the setup steps speak of it. A Prefer never brings in a file of another release or machine, or one with an ending that buttons don't offer.
+
+**Tables only** keeps the files that it matches off those visitors' cards and out of their setup steps, and beats every Prefer. The files stay in the tables and archive with their checksums, and are unplaced if no block links them. A card is chosen as if they weren't there, though the default release stays the same. So a machine may get an older release or no button, and nobody is asked for their processor on account of such files alone.
+
+**The note about an older release** says that no file of the default is recommended, if that has one for the machine that's kept to the tables. A visitor whose processor is hidden may have any of their system's machines. If such a file is only in a release in between, the note says that the default has no build, and calls the older release the latest with a recommended one.
+
+**To see what they do,** open a choice's count of the understood files that it matches. **Every visitor** names the first of a visitor's Prefers that their button's file matches. **Files** names each choice that keeps a file to the tables. **Export** warns of each Prefer that matches no file on any card that it's for, and still works.
+
+Choices are saved with the project, are covered by Undo, and count as work when it's about to be replaced. A new listing and Suggest leave them alone.
+
+The rules have these limits:
+
+- **A checksum or a signature follows its file,** and isn't matched itself. So Tables only `md5` takes no MD5 link off a card.
+- **A choice for one system counts the files that it matches on every system,** but Files names it only for one that's built for that system's visitors.
+- **Where pasted links start with `/` or are whole addresses,** the address in Details says how much of them is the listed folder. One that doesn't start from there is matched whole.
+
 ## The rules that it keeps
 
 | Rule | Proved | Only tested |
@@ -65,7 +87,7 @@ The proofs stop at both ends. They begin once a path has been cut into its words
 
 - **Emulation isn't a fit.** 64-bit Windows isn't offered a 32-bit build, nor Apple silicon an Intel one. Those are still in the tables.
 - **The page asks when it can't tell.** Safari, Firefox and any browser on plain HTTP hide the processor, so their visitors usually answer one question first. Linux distributions aren't told apart, so a `.deb` or an `.rpm` comes after an AppImage or an archive, and says what it is.
-- **Of two editions, the button takes the first in the alphabet,** so `debug` beats `desktop`. The other is listed below it.
+- **Of two editions, the button takes the first in the alphabet,** so `debug` beats `desktop` unless a button choice says otherwise. The other is listed below it.
 - **A name with no processor isn't taken to run on all of them.** It stays unplaced until you say.
 - **A machine that was dropped** gets its last stable release, with a note that says so.
 - **A name that contradicts its pattern stays unplaced,** unless a later pattern reads it. That's so if its ending needs another system, or its edition names another machine. It's also so if a folder names another system and none is marked, or any word names another processor and none is marked. Source code is never stopped, and a file for another system is stopped only by its processor, since no button offers those. A marked word outranks a folder, so `android/app-1.0-linux-arm64.zip` is offered to Linux, as an SDK should be.

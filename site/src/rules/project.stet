@@ -1,5 +1,6 @@
 // All that the author has entered. It's what is saved, and what Undo brings back.
 import json { Json }
+import ./choices { Choice }
 import ./glossary { Glossary }
 import ./links { Base }
 import ./machine { System }
@@ -43,6 +44,7 @@ pub data Project {
     Block { id: 3, content: :file_table(:newer) },
     Block { id: 4, content: :archive(true) },
   ],
+  choices: List<Choice> = [],
 }
 
 pub Project is Json
@@ -54,6 +56,7 @@ pub fn Project.read(text: Str) -> Project? {
   project = try json.try_decode<Project>(text)
   has_own_ids = are_distinct(project.patterns.map(pattern => pattern.id))
     and are_distinct(project.blocks.map(block => block.id))
+    and are_distinct(project.choices.map(choice => choice.id))
   if has_own_ids { project } else { none }
 }
 

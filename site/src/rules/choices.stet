@@ -1,0 +1,52 @@
+// The author's say in which file a button offers, and which files each choice is about.
+import unicode
+import ./machine { Machine, System }
+
+pub table Effect | label: Str {
+  prefer         | "Prefer"
+  tables_only    | "Tables only"
+}
+
+// An `audience` of none is every visitor.
+pub data Choice { key id: Int, effect: Effect, text: Text = "", audience: System? = none }
+
+pub fn Choice.is_for(self, visitor: Machine) -> Bool {
+  @audience is none or @audience == visitor.system
+}
+
+// Whether the path has the text, as whole words and whole numbers. A Chinese keyboard's wide spaces
+// are trimmed too.
+pub fn has_text(path: Str, text: Str) -> Bool {
+  claim result == is_written_in(unicode.trim(text).lower_ascii(), path.lower_ascii())
+
+  (name, sought) = (path.lower_ascii(), unicode.trim(text).lower_ascii())
+  if sought.is_empty() { return false }
+  var from = 0
+  while name.bytes[from..].find_bytes(sought) is some(offset) {
+    start = from + offset
+    if is_edge(name, start) and is_edge(name, start + sought.size) { return true }
+    from = start + 1
+  }
+
+  false
+}
+
+fn is_edge(name: [u8], at: Int) -> Bool {
+  if at == 0 or at == name.size { return true }
+  (name[at - 1], name[at]) is not (('a'..='z', 'a'..='z') | ('0'..='9', '0'..='9'))
+}
+
+// Both are in lower case.
+spec fn is_written_in(text: [u8], path: [u8]) -> Bool {
+  text.size > 0 and any start in 0..=path.size - text.size {
+    path[start..start + text.size] == text
+      and not cuts_a_run(path, start)
+      and not cuts_a_run(path, start + text.size)
+  }
+}
+
+spec fn cuts_a_run(path: [u8], at: Int) -> Bool {
+  0 < at < path.size
+    and (('a' <= path[at - 1] <= 'z' and 'a' <= path[at] <= 'z')
+      or ('0' <= path[at - 1] <= '9' and '0' <= path[at] <= '9'))
+}

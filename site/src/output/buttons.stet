@@ -2,6 +2,7 @@
 // only has to pick a card, and never a file.
 import ../rules/advice { Offer, advise }
 import ../rules/catalog { Catalog }
+import ../rules/choices { Choices }
 import ../rules/download { Download }
 import ../rules/machine { Machine, System, machine_with, visitor_systems }
 import ../rules/project { Language, Project }
@@ -11,23 +12,24 @@ import ./node { Node, Sought, any_has_link, has_link, words }
 import ./phrases { say }
 import ./tables { check_links }
 
-pub fn button_block(project: Project, catalog: Catalog) -> List<Node> {
+pub fn button_block(project: Project, catalog: Catalog, choices: Choices) -> List<Node> {
   claim every sought: Sought {
-    any_has_link(result, sought) == is_on_a_card(catalog, sought)
+    any_has_link(result, sought) == is_on_a_card(catalog, choices, sought)
   }
 
   if catalog.groups.is_empty() { return [] }
-  cards = Machine.all.map(visitor => Node.only_for(visitor, [card(visitor, project, catalog)]))
+  cards =
+    Machine.all.map(visitor => Node.only_for(visitor, [card(visitor, project, catalog, choices)]))
   cards + [chooser(project.language)]
 }
 
-fn card(visitor: Machine, project: Project, catalog: Catalog) -> Node {
+fn card(visitor: Machine, project: Project, catalog: Catalog, choices: Choices) -> Node {
   claim every sought: Sought {
-    has_link(result, sought) == is_advised(catalog, visitor, sought)
+    has_link(result, sought) == is_advised(catalog, choices, visitor, sought)
   }
 
   language = project.language
-  var body: List<Node> = match advise(catalog, visitor) {
+  var body: List<Node> = match advise(catalog, choices, visitor) {
     :offer(offer) => offered(offer, project, catalog)
     :ask_system => [
       words(:p, "dl-question", say(language, :which_system)),

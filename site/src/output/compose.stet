@@ -34,7 +34,7 @@ fn masthead(project: Project) -> Node {
 // A block that has nothing to show is left off the page, heading and all.
 pub fn fill(block: Block, project: Project, survey: Survey) -> List<Node> {
   claim every sought: Sought {
-    any_has_link(result, sought) == is_in_block(block.content, survey, sought)
+    any_has_link(result, sought) == is_in_block(block.content, project, survey, sought)
   }
 
   language = project.language
@@ -51,7 +51,7 @@ pub fn fill(block: Block, project: Project, survey: Survey) -> List<Node> {
     :file_table(:unread) =>
       section(heading, tables.plain_table(survey.unread_with_checks(), survey.folder))
     :archive(has_tests) => section(heading, tables.archive(catalog, has_tests, language))
-    :button => section(heading, button_block(project, catalog))
+    :button => section(heading, button_block(project, catalog, project.choices_in(survey.folder)))
     :setup(steps) => Machine.all.filter_map(visitor => {
       shown = section(heading, setup_steps(steps, visitor, project, survey))
       if shown.is_empty() { none } else { Node.only_for(visitor, shown) }

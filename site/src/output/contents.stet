@@ -1,6 +1,7 @@
 // Which links each block has to have, for the claims about the page. None of this runs.
 import ../rules/advice { Offer, advise }
 import ../rules/catalog { Catalog, Group }
+import ../rules/choices { Choices }
 import ../rules/download { Download }
 import ../rules/machine { Machine }
 import ../rules/project { Content, Project }
@@ -11,14 +12,14 @@ import ./node { Node, Sought, has_link }
 pub spec fn is_page_of(page: Node, project: Project, survey: Survey) -> Bool {
   every sought: Sought {
     has_link(page, sought)
-      == any block in project.blocks { is_in_block(block.content, survey, sought) }
+      == any block in project.blocks { is_in_block(block.content, project, survey, sought) }
   }
 }
 
-pub spec fn is_in_block(content: Content, survey: Survey, sought: Sought) -> Bool {
+pub spec fn is_in_block(content: Content, project: Project, survey: Survey, sought: Sought) -> Bool {
   catalog = survey.catalog
   match content {
-    :button => is_on_a_card(catalog, sought)
+    :button => is_on_a_card(catalog, project.choices_in(survey.folder), sought)
     :file_table(:default) =>
       catalog.default_at is some(at) and is_in_table(catalog.groups[at], sought)
     :file_table(:newer) => is_in_tables(catalog.newer(), sought)
@@ -55,14 +56,14 @@ pub spec fn is_offered(offer: Offer, sought: Sought) -> Bool {
     or any file in offer.others { is_listed(file, sought) }
 }
 
-pub spec fn is_advised(catalog: Catalog, visitor: Machine, sought: Sought) -> Bool {
-  advise(catalog, visitor) is :offer(offer) and is_offered(offer, sought)
+pub spec fn is_advised(catalog: Catalog, choices: Choices, visitor: Machine, sought: Sought) -> Bool {
+  advise(catalog, choices, visitor) is :offer(offer) and is_offered(offer, sought)
 }
 
 // A visitor sees their own card, and nobody else's.
-pub spec fn is_on_a_card(catalog: Catalog, sought: Sought) -> Bool {
+pub spec fn is_on_a_card(catalog: Catalog, choices: Choices, sought: Sought) -> Bool {
   match sought.visitor {
-    some(visitor) => is_advised(catalog, visitor, sought)
-    none => any visitor in Machine.all { is_advised(catalog, visitor, sought) }
+    some(visitor) => is_advised(catalog, choices, visitor, sought)
+    none => any visitor in Machine.all { is_advised(catalog, choices, visitor, sought) }
   }
 }

@@ -28,7 +28,7 @@ pub proof fn a_button_has_the_advised_file(
   require is_page_of(page, project, survey)
   claim has_link(page, Sought { path, visitor, is_button: true })
     == (has_block(project, :button)
-      and advise(survey.catalog, visitor) is :offer(offer)
+      and advise(survey.catalog, project.choices_in(survey.folder), visitor) is :offer(offer)
       and offer.best.path == path)
 }
 
@@ -58,14 +58,14 @@ pub proof fn no_link_is_a_guess(page: Node, project: Project, survey: Survey, pa
   claim is_linkable(survey.entries, path)
 
   prove every block in project.blocks {
-    if is_in_block(block.content, survey, Sought { path }) { is_linkable(survey.entries, path) }
+    if is_in_block(block.content, project, survey, Sought { path }) { is_linkable(survey.entries, path) }
   } by {
-    no_block_guesses(block.content, survey, path)
+    no_block_guesses(block.content, project, survey, path)
   }
 }
 
-proof fn no_block_guesses(content: Content, survey: Survey, path: Text) {
-  require is_in_block(content, survey, Sought { path })
+proof fn no_block_guesses(content: Content, project: Project, survey: Survey, path: Text) {
+  require is_in_block(content, project, survey, Sought { path })
   claim is_linkable(survey.entries, path)
 
   prove every group in survey.catalog.groups {

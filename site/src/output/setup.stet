@@ -10,11 +10,8 @@ import ./node { Node, Sought, any_has_link, words }
 pub fn setup_steps(setup: Setup, visitor: Machine, project: Project, survey: Survey) -> List<Node> {
   claim every sought: Sought { not any_has_link(result, sought) }
 
-  offered: Download? = if advise(survey.catalog, visitor) is :offer(offer) {
-    offer.best
-  } else {
-    none
-  }
+  advice = advise(survey.catalog, project.choices_in(survey.folder), visitor)
+  offered: Download? = if advice is :offer(offer) { offer.best } else { none }
 
   items = steps_for(setup, visitor, offered, project.base(survey.folder)).map(step => {
     var parts: List<Node> = [:text(step.text)]

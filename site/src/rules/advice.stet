@@ -1,5 +1,6 @@
 // Chooses what a button shows to a visitor.
 import ./catalog { Catalog, Group, has_file }
+import ./choices { Choices }
 import ./download { Download }
 import ./machine { Machine, System, is_wrong_for }
 
@@ -9,7 +10,7 @@ pub data Offer { best: Download, others: List<Download>, is_older: Bool }
 
 pub type Advice = offer(Offer) | ask_system | ask_processor(System) | no_build | no_stable_release
 
-pub fn advise(catalog: Catalog, visitor: Machine) -> Advice {
+pub fn advise(catalog: Catalog, choices: Choices, visitor: Machine) -> Advice {
   // A button never offers a file for the wrong machine, or one from a test release.
   claim if result is :offer(offer) {
     is_harmless(offer.best, visitor) and every file in offer.others { is_harmless(file, visitor) }
@@ -45,7 +46,7 @@ pub fn advise(catalog: Catalog, visitor: Machine) -> Advice {
 
     group = catalog.groups[at]
     if group.release.is_test() { continue }
-    files = easiest_first(group.downloads, visitor)
+    files = best_first(group.downloads, choices, visitor)
     if files is [best, ..] {
       return :offer(Offer { best, others: files[1..], is_older: at != default_at })
     }
@@ -75,18 +76,25 @@ fn serves(group: Group, system: System) -> Bool {
   system.machines().any(visitor => group.downloads.any(file => suits(file, visitor)))
 }
 
-// Installers come before archives. A shorter name is usually the plain edition, and not "-debug".
-// Of two revisions of one package, the higher comes first.
-fn easiest_first(files: [Download], visitor: Machine) -> List<Download> {
+// Each Prefer puts its files first, as false sorts before true, and the usual order breaks the
+// rest.
+fn best_first(files: [Download], choices: Choices, visitor: Machine) -> List<Download> {
   claim every file in result { files.has(file) and suits(file, visitor) }
   claim if result.is_empty() {
     every file in files { not suits(file, visitor) }
   }
 
   files.filter(file => suits(file, visitor)).sorted_by(file => {
-    kind = (Int(file.format), file.target.processor == :universal, file.edition[..])
-    (kind, plain_size(file), -(file.revision else -1), file.name().size)
+    misses = choices.list.map(choice => not choices.favors(choice, file, visitor))
+    (misses, usual_rank(file))
   })
+}
+
+// Installers come before archives. A shorter name is usually the plain edition, and not "-debug".
+// Of two revisions of one package, the higher comes first.
+fn usual_rank(file: Download) -> ((Int, Bool, Str), Int, Int, Int) {
+  kind = (Int(file.format), file.target.processor == :universal, file.edition[..])
+  (kind, plain_size(file), -(file.revision else -1), file.name().size)
 }
 
 // A package's release is left out, so that revision 10 doesn't make a longer name than 9 does.

@@ -10,7 +10,8 @@ const files = """
   """
 
 fn offered(visitor: Machine, held_at: Str = "") -> Text {
-  :offer(offer) = advise(catalog_of(files, held_at: held_at), visitor) else return "nothing"
+  :offer(offer) =
+    advise(catalog_of(files, held_at: held_at), Choices {}, visitor) else return "nothing"
   paths = ([offer.best] + offer.others).map(file => file.path).join(" ")
   if offer.is_older { "older {paths}" } else { paths }
 }
@@ -28,15 +29,16 @@ test "a machine that was dropped gets its last stable release" {
 test "a machine with only a test build, or none, is told so" {
   expect advise(
     catalog_of(files),
+    Choices {},
     each(Machine.linux_riscv64, Machine.windows_arm64, Machine.ios, Machine.linux),
   ) == :no_build
 }
 
 test "a visitor whose machine is hidden is asked, unless a file suits them all" {
-  expect advise(catalog_of(files), :macos) == :ask_processor(:macos)
-  expect advise(catalog_of(files), :unknown) == :ask_system
+  expect advise(catalog_of(files), Choices {}, :macos) == :ask_processor(:macos)
+  expect advise(catalog_of(files), Choices {}, :unknown) == :ask_system
   expect offered(:android) == "app-2.10-android-all.apk"
 }
 
 expect offered(:windows_x64, held_at: "2.9") == "app-2.9-win-x64.exe"
-expect advise(catalog_of("app-1.0-rc1-win-x64.exe"), :windows_x64) == :no_stable_release
+expect advise(catalog_of("app-1.0-rc1-win-x64.exe"), Choices {}, :windows_x64) == :no_stable_release

@@ -1,6 +1,8 @@
 // The author's say in which file a button offers, and which files each choice is about.
 import unicode
+import ./download { Download }
 import ./machine { Machine, System }
+import ./names
 
 pub table Effect | label: Str {
   prefer         | "Prefer"
@@ -12,6 +14,18 @@ pub data Choice { key id: Int, effect: Effect, text: Text = "", audience: System
 
 pub fn Choice.is_for(self, visitor: Machine) -> Bool {
   @audience is none or @audience == visitor.system
+}
+
+// A project's choices in their order, with the listed folder as the files' paths spell it.
+pub data Choices { list: List<Choice> = [], folder: Text = "" }
+
+pub fn Choices.matches(self, choice: Choice, file: Download) -> Bool {
+  has_text(names.below(file.path, @folder), choice.text)
+}
+
+// Whether the choice is a Prefer for this visitor that matches the file.
+pub fn Choices.favors(self, choice: Choice, file: Download, visitor: Machine) -> Bool {
+  choice.effect == :prefer and choice.is_for(visitor) and @matches(choice, file)
 }
 
 // Whether the path has the text, as whole words and whole numbers. A Chinese keyboard's wide spaces

@@ -2,10 +2,12 @@ import ./project { Project }
 import ./survey { Survey }
 import ./catalog { Catalog }
 import ./checksums
+import ./choices { Choice }
 import ./download
 import ./glossary { Glossary }
 import ./guess { guess_pattern }
 import ./listing
+import ./machine { System }
 import ./reading
 import ./pattern { Pattern }
 import ./suggest { suggest }
@@ -36,5 +38,16 @@ pub fn survey_of(project: Project) -> Survey {
 pub fn suggested_for(listing_text: Str) -> Project {
   var project = Project { listing: listing_text }
   project.patterns = suggest(survey_of(project).unread(), 1, project.glossary)
+  project
+}
+
+pub fn prefer(text: Str, audience: System? = none) -> Choice {
+  Choice { id: 0, effect: :prefer, text, audience }
+}
+
+// A suggested project with these choices, each under an id of its own.
+pub fn choosing(listing_text: Str, choices: [Choice]) -> Project {
+  var project = suggested_for(listing_text)
+  for at, choice in choices { project.choices.push(Choice { ..choice, id: at + 1 }) }
   project
 }

@@ -1,6 +1,7 @@
 // The revision in a package's name, such as the 1 of app_2.0-1_amd64.deb.
 import ./advice { advise }
 import ./catalog { Catalog }
+import ./choices { Choices }
 import ./helpers { suggested_for, survey_of }
 import ./machine { Machine }
 import ./project { Project }
@@ -15,7 +16,7 @@ fn releases(catalog: Catalog) -> List<(Text, Int)> {
 }
 
 fn on_button(catalog: Catalog, visitor: Machine) -> Text? {
-  if advise(catalog, visitor) is :offer(offer) { offer.best.path } else { none }
+  if advise(catalog, Choices {}, visitor) is :offer(offer) { offer.best.path } else { none }
 }
 
 const rebuilt: List<Text> = [

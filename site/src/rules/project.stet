@@ -1,6 +1,6 @@
 // All that the author has entered. It's what is saved, and what Undo brings back.
 import json { Json }
-import ./choices { Choice }
+import ./choices { Choice, Choices }
 import ./glossary { Glossary }
 import ./links { Base }
 import ./machine { System }
@@ -70,6 +70,10 @@ pub fn Project.base(self, listed_folder: Str) -> Base {
   claim if Base.parse(@address) is some(base) { result.folder == base.folder }
 
   (Base.parse(@address) else Base.beside_the_files()).listed_as(listed_folder)
+}
+
+pub fn Project.choices_in(self, listed_folder: Str) -> Choices {
+  Choices { list: @choices, folder: listed_folder }
 }
 
 pub fn Project.next_pattern_id(self) -> Int {

@@ -33,6 +33,7 @@ pub live listed = listing.parse(@listing_text)
 pub live survey = Survey(@listed, @marks.0, @marks.1, @marks.2)
 pub live page = compose(@project, @survey)
 pub live base = @project.base(@listed.folder)
+pub live choices = @project.choices_in(@listed.folder)
 pub live unplaced = find_unplaced(@survey, @page)
 
 pub fn change(make_change: fn(edit Project), typed_in: Text? = none) {

@@ -30,7 +30,7 @@ fn name_of(visitor: Machine) -> Text {
 }
 
 fn row_for(visitor: Machine) -> VisitorRow {
-  advice = advise(editor.survey.catalog, visitor)
+  advice = advise(editor.survey.catalog, editor.choices, visitor)
   VisitorRow {
     visitor,
     verdict: verdict_on(advice).0,
@@ -57,7 +57,7 @@ pub view VisitorsReport() {
           "visitor" => <button class="link" on.click={workspace.visit_as(row.visitor)}>
             {name_of(row.visitor)}
           </button>
-          "verdict" => <span class="status {verdict_on(advise(editor.survey.catalog, row.visitor)).1}">
+          "verdict" => <span class="status {verdict_on(advise(editor.survey.catalog, editor.choices, row.visitor)).1}">
             {row.verdict}
           </span>
           else => <code>{row.file}</code>

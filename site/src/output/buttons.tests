@@ -1,7 +1,8 @@
 // What button choices do to the finished page.
-import ../rules/helpers { choosing, prefer, survey_of }
+import ../rules/helpers { choosing, prefer, survey_of, tables_only }
 import ../rules/project { Block, Setup }
 import ./compose { compose }
+import ./report { find_unplaced }
 
 // The text of each element or link of this class that the visitor can see.
 fn texts_in(nodes: [Node], wanted: Str, visitor: Machine) -> List<Text> {
@@ -77,6 +78,72 @@ test "a Prefer chooses between a universal file and a Mac's own" {
   project = choosing(macs, [prefer(text)])
   expect [Machine.macos_arm64, :macos_x64, :macos].map(visitor => on_card(project, visitor)[0])
     == builds.map(build => "app-2.0-macos-{build}.dmg")
+}
+
+test "a file that's kept to the tables leaves the card, and is unplaced if no table has it" {
+  var project = choosing(node_files, [prefer(".MSI"), tables_only("pdb")])
+  expect on_card(project, :windows_x64)
+    == ["node-v22.11.0-x64.msi", "node.exe", "node-v22.11.0-win-x64.zip"]
+  expect shown(project, "dl-name", :unknown).size == 4
+
+  project.blocks.retain(block => block.content is :button)
+  survey = survey_of(project)
+  expect find_unplaced(survey, compose(project, survey)).keys() == ["v22.11.0/win-x64/node_pdb.zip"]
+}
+
+test "a file takes its checksum off the card, and keeps it in the table" {
+  listing = "a-1.0-win-x64.exe\na-1.0-win-x64.exe.md5\na-1.0-win-x64.zip\na-1.0-win-x64.zip.sha256"
+  project = choosing(listing, [tables_only("exe"), tables_only("sha256")])
+  expect shown(project, "dl-check", :windows_x64) == ["SHA-256", "MD5", "SHA-256"]
+}
+
+const with_debug = """
+  app-2.0-windows-x64.exe app-2.0-windows-x86-debug.zip
+  app-1.9-windows-x86.exe app-2.0-linux-x64-debug.zip
+  """
+
+const no_button = "There's no recommended download for this machine."
+
+test "a Tables only that's blank, or is part of a word, changes nothing" {
+  (plain, project) =
+    (choosing(with_debug, []), choosing(with_debug, [tables_only(each("deb", ""))]))
+  expect compose(project, survey_of(project)) == compose(plain, survey_of(plain))
+}
+
+test "Tables only beats a Prefer, and leaves a machine an older release or no button" {
+  project = choosing(with_debug, [prefer("debug"), tables_only("debug")])
+  expect shown(project, "dl-heading", :unknown)[0] == "All files for 2.0"
+  expect shown(project, "dl-name", :unknown).count(name => name.contains("2.0")) == 3
+  expect on_card(project, :windows_x86) == ["app-1.9-windows-x86.exe"]
+  expect shown(project, "dl-question", each(Machine.linux_x64, Machine.linux)) == [no_button]
+}
+
+test "the default stays, though all its files are kept to the tables" {
+  project = choosing(with_debug, [tables_only("2.0")])
+  expect shown(project, "dl-heading", :unknown)[0] == "All files for 2.0"
+  expect shown(project, "dl-question", :windows_x64) == [no_button]
+}
+
+test "with no universal file on their card, a visitor is asked for their processor" {
+  expect shown(choosing(macs, [tables_only("universal")]), "dl-question", :macos)
+    == ["Which processor does it have?"]
+
+  (plain, project) =
+    (choosing(macs, []), choosing(macs, [tables_only("universal", audience: :windows)]))
+  expect compose(project, survey_of(project)) == compose(plain, survey_of(plain))
+}
+
+test "a choice doesn't see the listed folder's own path" {
+  listing = """
+    /srv/debug/app
+    /srv/debug/app/debug/app-1.0-windows-x64.exe
+    /srv/debug/app/app-1.0-windows-x64.zip
+    /srv/debug/app/app-1.0-windows-x64-便携版.zip
+    """
+  (plain, portable) = ("app-1.0-windows-x64.zip", "app-1.0-windows-x64-便携版.zip")
+  expect on_card(choosing(listing, [tables_only("debug")]), :windows_x64) == [plain, portable]
+  expect on_card(choosing(listing, [tables_only("debug"), prefer("便携")]), :windows_x64)
+    == [portable, plain]
 }
 
 const saved_before_choices = `{"title":"","tagline":"","mirror":"","address":"","language":"english","accent":"cinnabar","listing":"app-2.0-windows-x64.exe app-2.0-windows-x64.zip app-1.9-windows-x86.exe","patterns":[{"id":1,"pieces":[{"text":"app"},{"text":"-"},{"text":"2.0","role":"release"},{"text":"-"},{"text":"windows","role":"system"},{"text":"-"},{"text":"x64","role":"processor"}],"ending":"exe","system":"windows"}],"glossary":{"systems":{},"processors":{},"stable_words":[]},"held_at":"","blocks":[{"id":1,"content":"button","heading":""},{"id":2,"content":{"file_table":"default"},"heading":""},{"id":3,"content":{"file_table":"newer"},"heading":""},{"id":4,"content":{"archive":true},"heading":""}]}`

@@ -28,7 +28,7 @@ pub fn advise(catalog: Catalog, choices: Choices, visitor: Machine) -> Advice {
     any at in start..catalog.groups.size {
       catalog.groups[at].downloads.has(offer.best)
         and offer.is_older == (at != start)
-        and every newer in start..at { not has_build(catalog.groups[newer], visitor) }
+        and every newer in start..at { not has_build(catalog.groups[newer], choices, visitor) }
     }
   }
 
@@ -36,13 +36,15 @@ pub fn advise(catalog: Catalog, choices: Choices, visitor: Machine) -> Advice {
   claim if result is not :offer(_)
       and visitor.processor is not none
       and catalog.default_at is some(start) {
-    every at in start..catalog.groups.size { not has_build(catalog.groups[at], visitor) }
+    every at in start..catalog.groups.size { not has_build(catalog.groups[at], choices, visitor) }
   }
 
   default_at = catalog.default_at else return :no_stable_release
   system = visitor.system else return :ask_system
   for at in default_at..catalog.groups.size {
-    invariant every newer in default_at..at { not has_build(catalog.groups[newer], visitor) }
+    invariant every newer in default_at..at {
+      not has_build(catalog.groups[newer], choices, visitor)
+    }
 
     group = catalog.groups[at]
     if group.release.is_test() { continue }
@@ -52,7 +54,9 @@ pub fn advise(catalog: Catalog, choices: Choices, visitor: Machine) -> Advice {
     }
 
     // Asking is better than falling back to an old universal build.
-    if visitor.processor is none and serves(group, system) { return :ask_processor(system) }
+    if visitor.processor is none and serves(group, choices, system) {
+      return :ask_processor(system)
+    }
   }
 
   :no_build
@@ -62,29 +66,33 @@ spec fn is_harmless(file: Download, visitor: Machine) -> Bool {
   not is_wrong_for(file.target, visitor) and file.release.stage == :stable
 }
 
-spec fn has_build(group: Group, visitor: Machine) -> Bool {
+spec fn has_build(group: Group, choices: Choices, visitor: Machine) -> Bool {
   group.release.stage == :stable and any file in group.downloads {
-    file.format != :unknown and not is_wrong_for(file.target, visitor)
+    file.format != :unknown
+      and not is_wrong_for(file.target, visitor)
+      and not choices.keeps_to_tables(file, visitor)
   }
 }
 
-fn suits(file: Download, visitor: Machine) -> Bool {
-  file.format != :unknown and file.target.fits(visitor)
+fn suits(file: Download, choices: Choices, visitor: Machine) -> Bool {
+  file.format != :unknown
+    and file.target.fits(visitor)
+    and not choices.keeps_to_tables(file, visitor)
 }
 
-fn serves(group: Group, system: System) -> Bool {
-  system.machines().any(visitor => group.downloads.any(file => suits(file, visitor)))
+fn serves(group: Group, choices: Choices, system: System) -> Bool {
+  system.machines().any(visitor => group.downloads.any(file => suits(file, choices, visitor)))
 }
 
 // Each Prefer puts its files first, as false sorts before true, and the usual order breaks the
 // rest.
 fn best_first(files: [Download], choices: Choices, visitor: Machine) -> List<Download> {
-  claim every file in result { files.has(file) and suits(file, visitor) }
+  claim every file in result { files.has(file) and suits(file, choices, visitor) }
   claim if result.is_empty() {
-    every file in files { not suits(file, visitor) }
+    every file in files { not suits(file, choices, visitor) }
   }
 
-  files.filter(file => suits(file, visitor)).sorted_by(file => {
+  files.filter(file => suits(file, choices, visitor)).sorted_by(file => {
     misses = choices.list.map(choice => not choices.favors(choice, file, visitor))
     (misses, usual_rank(file))
   })

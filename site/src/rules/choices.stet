@@ -28,6 +28,10 @@ pub fn Choices.favors(self, choice: Choice, file: Download, visitor: Machine) ->
   choice.effect == :prefer and choice.is_for(visitor) and @matches(choice, file)
 }
 
+pub fn Choices.keeps_to_tables(self, file: Download, visitor: Machine) -> Bool {
+  @list.any(choice => choice.effect == :tables_only and choice.is_for(visitor) and @matches(choice, file))
+}
+
 // Whether the path has the text, as whole words and whole numbers. A Chinese keyboard's wide spaces
 // are trimmed too.
 pub fn has_text(path: Str, text: Str) -> Bool {

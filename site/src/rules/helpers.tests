@@ -45,6 +45,10 @@ pub fn prefer(text: Str, audience: System? = none) -> Choice {
   Choice { id: 0, effect: :prefer, text, audience }
 }
 
+pub fn tables_only(text: Str, audience: System? = none) -> Choice {
+  Choice { id: 0, effect: :tables_only, text, audience }
+}
+
 // A suggested project with these choices, each under an id of its own.
 pub fn choosing(listing_text: Str, choices: [Choice]) -> Project {
   var project = suggested_for(listing_text)

@@ -68,9 +68,8 @@ fn offered(offer: Offer, project: Project, catalog: Catalog) -> List<Node> {
   ]
 
   if offer.is_older and catalog.default() is some(default) {
-    nodes.push(
-      words(:p, "dl-note", say(language, :fell_back(default.release.label, file.release.label)))
-    )
+    note = say(language, :fell_back(default.release.label, file.release.label, offer.withheld))
+    nodes.push(words(:p, "dl-note", note))
   }
 
   if not offer.others.is_empty() {

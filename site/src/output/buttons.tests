@@ -146,6 +146,40 @@ test "a choice doesn't see the listed folder's own path" {
     == [portable, plain]
 }
 
+// In English, and then in Chinese.
+fn notes_on(listing: Str, visitor: Machine) -> List<Text> {
+  var project = choosing(listing, [tables_only("debug")])
+  project.blocks.retain(block => block.content is :button)
+  Language.all.flat_map(language => shown(Project { ..project, language }, "dl-note", visitor))
+}
+
+const none_recommended: List<Text> = [
+  "No file of 2.0 is recommended for this machine. 1.9 is the latest stable release before it that has a recommended one.",
+  "2.0 没有推荐用于此设备的文件，此前最近一个有推荐文件的稳定版是 1.9。",
+]
+
+test "the note doesn't say that there's no build, when the default's is kept to the tables" {
+  expect notes_on(with_debug, :windows_x86) == none_recommended
+  expect notes_on(with_debug, :windows_x64) == []
+}
+
+test "nor does it say so to a visitor whose hidden processor may be the one that it's for" {
+  listing = "app-2.0-macos-arm64-debug.dmg app-1.9-macos-universal.dmg"
+  expect notes_on(listing, each(Machine.macos, Machine.macos_arm64)) == none_recommended
+  expect notes_on(listing, :macos_x64)[0]
+    == "2.0 has no build for this machine. 1.9 is the latest stable release before it that has one."
+}
+
+test "the note doesn't call a release the latest with a build, when a later one's is kept back" {
+  ends = "app-2.0-windows-x64.exe app-1.8-windows-x86.exe"
+  expect notes_on("{ends} app-1.9-windows-x86-debug.exe", :windows_x86) == [
+    "2.0 has no build for this machine. 1.8 is the latest stable release before it that has a recommended one.",
+    "2.0 没有适用于此设备的文件，此前最近一个有推荐文件的稳定版是 1.8。",
+  ]
+  expect notes_on("{ends} app-1.9-rc1-windows-x86-debug.exe", :windows_x86)
+    == notes_on(ends, :windows_x86)
+}
+
 const saved_before_choices = `{"title":"","tagline":"","mirror":"","address":"","language":"english","accent":"cinnabar","listing":"app-2.0-windows-x64.exe app-2.0-windows-x64.zip app-1.9-windows-x86.exe","patterns":[{"id":1,"pieces":[{"text":"app"},{"text":"-"},{"text":"2.0","role":"release"},{"text":"-"},{"text":"windows","role":"system"},{"text":"-"},{"text":"x64","role":"processor"}],"ending":"exe","system":"windows"}],"glossary":{"systems":{},"processors":{},"stable_words":[]},"held_at":"","blocks":[{"id":1,"content":"button","heading":""},{"id":2,"content":{"file_table":"default"},"heading":""},{"id":3,"content":{"file_table":"newer"},"heading":""},{"id":4,"content":{"archive":true},"heading":""}]}`
 
 test "a project that was saved before there were choices has none, and the same page" {

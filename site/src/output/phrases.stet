@@ -1,4 +1,5 @@
 // All that the download page says, in each of its languages.
+import ../rules/advice { Withheld }
 import ../rules/checksums { Check }
 import ../rules/formats { Format }
 import ../rules/machine { Machine, Processor, System }
@@ -20,7 +21,7 @@ pub type Phrase =
   | verify
   | your_machine(Text)
   | download(Text)
-  | fell_back(missing: Text, found: Text)
+  | fell_back(missing: Text, found: Text, withheld: Withheld)
   | also_here
   | which_system
   | which_processor
@@ -51,9 +52,17 @@ pub fn say(language: Language, phrase: Phrase) -> Text {
     :verify => ("Verify", "校验")
     :your_machine(name) => ("For {name}", "适用于 {name}")
     :download(what) => ("Download {what}", "下载 {what}")
-    :fell_back(missing, found) => (
+    :fell_back(missing, found, :nowhere) => (
       "{missing} has no build for this machine. {found} is the latest stable release before it that has one.",
       "{missing} 没有适用于此设备的文件，此前最近的可用稳定版是 {found}。",
+    )
+    :fell_back(missing, found, :in_default) => (
+      "No file of {missing} is recommended for this machine. {found} is the latest stable release before it that has a recommended one.",
+      "{missing} 没有推荐用于此设备的文件，此前最近一个有推荐文件的稳定版是 {found}。",
+    )
+    :fell_back(missing, found, :in_between) => (
+      "{missing} has no build for this machine. {found} is the latest stable release before it that has a recommended one.",
+      "{missing} 没有适用于此设备的文件，此前最近一个有推荐文件的稳定版是 {found}。",
     )
     :also_here => ("Also for this machine", "同样适用于此设备")
     :which_system => ("Which system are you on?", "你使用的是哪种系统？")

@@ -4,9 +4,12 @@ import ./choices { Choices }
 import ./download { Download }
 import ./machine { Machine, System, is_wrong_for }
 
+// Where a file for this machine was passed over, since it's kept to the tables.
+pub type Withheld = nowhere | in_default | in_between
+
 // `others` are the same release's other files for this machine. An offer `is_older` if the default
-// release had none.
-pub data Offer { best: Download, others: List<Download>, is_older: Bool }
+// release had none, and `withheld` is about the releases that it skips.
+pub data Offer { best: Download, others: List<Download>, is_older: Bool, withheld: Withheld }
 
 pub type Advice = offer(Offer) | ask_system | ask_processor(System) | no_build | no_stable_release
 
@@ -50,7 +53,8 @@ pub fn advise(catalog: Catalog, choices: Choices, visitor: Machine) -> Advice {
     if group.release.is_test() { continue }
     files = best_first(group.downloads, choices, visitor)
     if files is [best, ..] {
-      return :offer(Offer { best, others: files[1..], is_older: at != default_at })
+      withheld = withheld_in(catalog.groups[default_at..at], choices, visitor)
+      return :offer(Offer { best, others: files[1..], is_older: at != default_at, withheld })
     }
 
     // Asking is better than falling back to an old universal build.
@@ -82,6 +86,22 @@ fn suits(file: Download, choices: Choices, visitor: Machine) -> Bool {
 
 fn serves(group: Group, choices: Choices, system: System) -> Bool {
   system.machines().any(visitor => group.downloads.any(file => suits(file, choices, visitor)))
+}
+
+// The skipped releases begin with the default.
+fn withheld_in(skipped: [Group], choices: Choices, visitor: Machine) -> Withheld {
+  match skipped.find_where(group => withholds(group, choices, visitor)) {
+    none => :nowhere
+    some(0) => :in_default
+    some(_) => :in_between
+  }
+}
+
+fn withholds(group: Group, choices: Choices, visitor: Machine) -> Bool {
+  not group.release.is_test()
+    and group.downloads.any(
+      file => file.target.may_fit(visitor) and choices.keeps_to_tables(file, visitor)
+    )
 }
 
 // Each Prefer puts its files first, as false sorts before true, and the usual order breaks the

@@ -82,6 +82,12 @@ pub fn Target.fits(self, machine: Machine) -> Bool {
   has_system and (@processor == :universal or machine.processor == @processor)
 }
 
+// A visitor whose processor is hidden may have any of their system's machines.
+pub fn Target.may_fit(self, visitor: Machine) -> Bool {
+  if visitor.processor is not none { return @fits(visitor) }
+  Machine.all.any(machine => machine.system == visitor.system and @fits(machine))
+}
+
 // The harm that a button must never do, listed from the visitor's side and apart from `fits`.
 pub spec fn is_wrong_for(target: Target, machine: Machine) -> Bool {
   is_phone = machine.system == System.android

@@ -12,6 +12,12 @@ pub table Effect | label: Str {
 // An `audience` of none is every visitor.
 pub data Choice { key id: Int, effect: Effect, text: Text = "", audience: System? = none }
 
+// What the builder calls it, as in: Prefer “msi” for Windows.
+pub fn Choice.name(self) -> Text {
+  name = "{@effect.label} “{unicode.trim(@text)}”"
+  if @audience is some(system) { "{name} for {system.label}" } else { name }
+}
+
 pub fn Choice.is_for(self, visitor: Machine) -> Bool {
   @audience is none or @audience == visitor.system
 }

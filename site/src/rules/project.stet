@@ -81,3 +81,5 @@ pub fn Project.next_pattern_id(self) -> Int {
 }
 
 pub fn Project.next_block_id(self) -> Int { (@blocks.map(block => block.id).max() else 0) + 1 }
+
+pub fn Project.next_choice_id(self) -> Int { (@choices.map(choice => choice.id).max() else 0) + 1 }

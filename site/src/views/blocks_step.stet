@@ -5,6 +5,7 @@ import ../output/compose
 import ../rules/machine { visitor_systems }
 import ../rules/project { Block, Content, Setup, TableOf }
 import ../state/editor
+import ./button_choices { ButtonChoices }
 
 const new_contents: List<Content> = [
   :button,
@@ -81,6 +82,7 @@ pub view BlocksStep() {
   >
     view row(block) { <BlockRow block={block}/> }
   </Sortable>
+  <ButtonChoices/>
 }
 
 view BlockRow(block: Block) {

@@ -23,3 +23,12 @@ pub fn switch_to(tab: BrowserTab, label: Str) { tab.click(css(".switch button", 
 
 // The files on the visitor's card, with the button's first.
 pub fn offered(tab: BrowserTab) -> List<Text> { tab.texts(css(".dl-card .dl-name")) }
+
+// Adds it below the others, from the Blocks step.
+pub fn add_choice(tab: BrowserTab, effect: Str, text: Str, audience: Str? = none) {
+  go_to(tab, "Blocks")
+  tab.click("Add {effect}")
+  number = tab.count(css(".choices > li"))
+  tab.type("Text of choice {number}", text)
+  if audience is some(system) { tab.type("Visitors of choice {number}", system) }
+}

@@ -1,5 +1,6 @@
 import json
 import test_tabs { BrowserTab, css, open_tab }
+import ../rules/choices { Choice }
 import ../rules/glossary { Glossary }
 import ../rules/project { Project }
 import ./helpers { go_to, offered, open_with, switch_to }
@@ -140,6 +141,7 @@ test "a change to any part of a project is asked about, and a blank or a sample 
     Project { ..sample, held_at: "2.9.0" },
     Project { ..sample, blocks: sample.blocks.reversed() },
     Project { ..sample, accent: :plum },
+    Project { ..sample, choices: [Choice { id: 1, effect: :prefer }] },
   ]
 
   tab = open_tab("/")

@@ -1,6 +1,6 @@
 // Chooses what a button shows to a visitor.
 import ./catalog { Catalog, Group, has_file }
-import ./choices { Choices }
+import ./choices { Choice, Choices }
 import ./download { Download }
 import ./machine { Machine, System, is_wrong_for }
 
@@ -10,6 +10,9 @@ pub type Withheld = nowhere | in_default | in_between
 // `others` are the same release's other files for this machine. An offer `is_older` if the default
 // release had none, and `withheld` is about the releases that it skips.
 pub data Offer { best: Download, others: List<Download>, is_older: Bool, withheld: Withheld }
+
+// All that are on the card, in order.
+pub fn Offer.files(self) -> List<Download> { [@best] + @others }
 
 pub type Advice = offer(Offer) | ask_system | ask_processor(System) | no_build | no_stable_release
 
@@ -64,6 +67,19 @@ pub fn advise(catalog: Catalog, choices: Choices, visitor: Machine) -> Advice {
   }
 
   :no_build
+}
+
+// The Prefers that match no file on any card that they're for.
+pub fn idle_prefers(catalog: Catalog, choices: Choices) -> List<Choice> {
+  var idle = choices.list.filter(choice => choice.effect == :prefer)
+  for visitor in Machine.all {
+    if idle.is_empty() { break }
+    :offer(offer) = advise(catalog, choices, visitor) else continue
+    files = offer.files()
+    idle.retain(choice => not files.any(file => choices.favors(choice, file, visitor)))
+  }
+
+  idle
 }
 
 spec fn is_harmless(file: Download, visitor: Machine) -> Bool {

@@ -1,4 +1,4 @@
-import ./helpers { catalog_of }
+import ./helpers { catalog_of, prefer, tables_only }
 
 const files = """
   app-3.0-beta-win-x64.exe app-3.0-beta-linux-riscv64.zip
@@ -42,3 +42,17 @@ test "a visitor whose machine is hidden is asked, unless a file suits them all" 
 
 expect offered(:windows_x64, held_at: "2.9") == "app-2.9-win-x64.exe"
 expect advise(catalog_of("app-1.0-rc1-win-x64.exe"), Choices {}, :windows_x64) == :no_stable_release
+
+test "a Prefer is idle unless a card that it's for has one of its files, on the button or below" {
+  busy = [prefer("exe"), prefer("zip", audience: :windows), prefer("2.9-mac")]
+  idle = [
+    prefer(""),
+    prefer("beta"),
+    prefer("pdb"),
+    prefer("2.8"),
+    prefer("dmg", audience: :windows),
+    prefer("all.apk"),
+  ]
+  list = busy[..] + idle + [tables_only("all.apk"), tables_only("nothing")]
+  expect idle_prefers(catalog_of(files), Choices { list }) == idle
+}

@@ -1,7 +1,7 @@
 // The author's say in which file a button offers, and which files each choice is about.
 import unicode
 import ./download { Download }
-import ./machine { Machine, System }
+import ./machine { Machine, System, machine_with }
 import ./names
 
 pub table Effect | label: Str {
@@ -34,8 +34,20 @@ pub fn Choices.favors(self, choice: Choice, file: Download, visitor: Machine) ->
   choice.effect == :prefer and choice.is_for(visitor) and @matches(choice, file)
 }
 
+pub fn Choices.first_favoring(self, file: Download, visitor: Machine) -> Choice? {
+  try @list.first_where(choice => @favors(choice, file, visitor))
+}
+
 pub fn Choices.keeps_to_tables(self, file: Download, visitor: Machine) -> Bool {
   @list.any(choice => choice.effect == :tables_only and choice.is_for(visitor) and @matches(choice, file))
+}
+
+// The choices that keep the file to the tables. One for Windows has no say over a Mac's file.
+pub fn Choices.keeping(self, file: Download) -> List<Choice> {
+  @list.filter(choice => {
+    has_say = choice.audience.map(system => file.target.may_fit(machine_with(system))) else true
+    choice.effect == :tables_only and has_say and @matches(choice, file)
+  })
 }
 
 // Whether the path has the text, as whole words and whole numbers. A Chinese keyboard's wide spaces

@@ -4,6 +4,7 @@ import extra/code_view
 import widgets/dialog
 import widgets/toasts
 import ../output/standalone { standalone_page }
+import ../rules/advice { idle_prefers }
 import ../rules/checksums
 import ../rules/links { Base }
 import ../samples/samples
@@ -41,6 +42,12 @@ pub view ExportDialog(on.close) {
         on.inspect={
           workspace.show(:files)
           on.close()
+        }
+      />
+      <ChoiceFindings
+        on.inspect={
+          on.close()
+          workspace.jump_to(:blocks, focus_on: "choice-{value}")
         }
       />
       <AddressFinding
@@ -96,6 +103,17 @@ view PlacementFinding(on.inspect) {
       <button class="small" on.click={on.inspect()}>"See which"</button>
     }
   </Finding>
+}
+
+view ChoiceFindings(on.inspect: Int) {
+  for choice in idle_prefers(editor.survey.catalog, editor.choices) {
+    <Finding is_good={false}>
+      <span>"{choice.name()} matches no file on any card that it's for."</span>
+      <button class="small" aria-label="Edit {choice.name()}" on.click={on.inspect(choice.id)}>
+        "Edit it"
+      </button>
+    </Finding>
+  }
 }
 
 view AddressFinding(is_invalid: Bool, has_stray_link: Bool, on.mend) {

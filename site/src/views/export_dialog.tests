@@ -1,5 +1,5 @@
-import test_tabs { css, open_tab }
-import ./helpers { go_to, open_with, start_with }
+import test_tabs { BrowserTab, css, open_tab }
+import ./helpers { add_choice, go_to, offered, open_project, open_with, start_with }
 
 with test_tabs
 
@@ -88,4 +88,50 @@ test "what the export says of the links is true of the page, for every mix of th
       tab.click("Cancel")
     }
   }
+}
+
+fn miniconda(python: Str, release: Str) -> Text {
+  "Miniconda3-{python}_{release}-Windows-x86_64.exe"
+}
+
+// Exports the page, and returns the warnings that came before.
+fn export_warnings(tab: BrowserTab) -> List<Text> {
+  tab.click("Export")
+  warnings = tab.texts(css("dialog .warning + span"))
+  tab.click("Download index.html")
+  warnings
+}
+
+test "a Prefer holds for later listings, and the export warns whenever it's idle" {
+  set_time_limit(2m)
+  var listing = [miniconda("py39", "24.9.2-0"), miniconda("py312", "24.9.2-0")].join("\n")
+  tab = start_with(listing)
+  add_choice(tab, "Prefer", "py31")
+  expect tab.is_visible("Matches 0 files") and offered(tab)[0] == miniconda("py39", "24.9.2-0")
+  expect export_warnings(tab) == ["Prefer “py31” matches no file on any card that it's for."]
+  expect tab.downloads().map(file => file.name) == ["index.html"]
+
+  tab.type("Text of choice 1", "py312")
+  expect tab.is_visible("Matches 1 file") and offered(tab)[0] == miniconda("py312", "24.9.2-0")
+  go_to(tab, "Every visitor")
+  expect tab.texts(css("td small")) == ["Prefer “py312”"] and export_warnings(tab) == []
+
+  tab.click("Save")
+  later = open_tab("/", browser: "laptop")
+  open_project(later, tab.downloads()[2].text())
+  listing.add("\n{miniconda("py39", "25.1.1-0")}\n{miniconda("py312", "25.1.1-0")}")
+  later.type("Directory listing", listing)
+  expect offered(later)[0] == miniconda("py312", "25.1.1-0")
+  later.type("Directory listing", "{listing}\n{miniconda("py39", "25.3.1-0")}")
+  expect offered(later) == [miniconda("py39", "25.3.1-0")]
+  expect export_warnings(later) == ["Prefer “py312” matches no file on any card that it's for."]
+}
+
+test "the export's warning leads to its choice" {
+  tab = open_tab("/")
+  add_choice(tab, "Prefer", "msi")
+  go_to(tab, "Listing")
+  tab.click("Export")
+  tab.click("Edit Prefer “msi”")
+  expect tab.is_focused("Text of choice 1")
 }

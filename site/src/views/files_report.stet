@@ -10,17 +10,32 @@ import ../state/patterns
 import ../state/workspace
 import ./blocks_step
 
-pub data FileRow { path: Text, status: Text, note: Text }
+pub data FileRow { path: Text, status: Text, note: Text, kept_by: Text? }
 pub FileRow is fields.Fields
 
 // The unplaced files come first.
 fn file_rows() -> List<FileRow> {
-  notes = placed_notes()
+  (notes, kept) = (placed_notes(), kept_notes())
   entries = editor.survey.entries.sorted_by(entry => not editor.unplaced.has(entry.path))
-  entries.map(entry => match editor.unplaced.get(entry.path) {
-    some(problem) => FileRow { path: entry.path, status: "Unplaced", note: problem.explain() }
-    none => FileRow { path: entry.path, status: "On the page", note: notes.get(entry.path) else "" }
+  entries.map(entry => {
+    (path, kept_by) = (entry.path, kept.get(entry.path))
+    match editor.unplaced.get(path) {
+      some(problem) => FileRow { path, status: "Unplaced", note: problem.explain(), kept_by }
+      none => FileRow { path, status: "On the page", note: notes.get(path) else "", kept_by }
+    }
   })
+}
+
+fn kept_notes() -> Map<Text, Text> {
+  var notes = Map<Text, Text>()
+  for file in editor.survey.catalog.groups.flat_map(group => group.downloads) {
+    names = editor.choices.keeping(file).map(choice => choice.name())
+    if not names.is_empty() {
+      notes[file.path] = "Kept to the tables by {names.join(" and ")}."
+    }
+  }
+
+  notes
 }
 
 fn placed_notes() -> Map<Text, Text> {
@@ -47,7 +62,7 @@ fn describe(file: Download) -> Text {
 
 pub view FilesReport() {
   live columns = [
-    column("path", "File", cell_class: "wrap", also_shows: ["note"]),
+    column("path", "File", cell_class: "wrap", also_shows: ["note", "kept_by"]),
     column("status", "Status", filter: true, width: 130),
     data_table.actions_column("Mend", width: 100),
   ]
@@ -65,7 +80,11 @@ pub view FilesReport() {
       view cell(row, field) {
         problem = editor.unplaced.get(row.path)
         match field {
-          "path" => <div class="two-lines"><code>{row.path}</code><small>{row.note}</small></div>
+          "path" => <div class="two-lines">
+            <code>{row.path}</code>
+            <small>{row.note}</small>
+            if row.kept_by is some(note) { <small>{note}</small> }
+          </div>
           "status" => <span
             class="status"
             class.success={problem is none}

@@ -1,5 +1,5 @@
 import test_tabs { css, open_tab }
-import ./helpers { go_to, open_with, start_with }
+import ./helpers { add_choice, go_to, open_with, start_with }
 
 with test_tabs
 
@@ -94,4 +94,19 @@ test "the output of tree links nothing, and its files are reported with advice" 
   go_to(tab, "Names")
   tab.click("Mend {last} app-1.1-windows-x64.exe")
   expect tab.is_visible("Directory listing")
+}
+
+test "a file that's kept to the tables says by which choices, placed or not" {
+  tab = start_with("app-1.0-windows-x64.exe app-1.0-windows-x64.zip app-1.0-linux-x64.zip")
+  add_choice(tab, "Prefer", "exe")
+  add_choice(tab, "Tables only", "zip", audience: "Windows")
+  add_choice(tab, "Tables only", "windows-x64.zip")
+  go_to(tab, "Files")
+  (windows, linux) = ("1.0 · Windows · Intel / AMD 64-bit", "1.0 · Linux · Intel / AMD 64-bit")
+  kept = "Kept to the tables by Tables only “zip” for Windows and Tables only “windows-x64.zip”."
+  expect tab.texts(css(".two-lines small")) == [windows, windows, kept, linux]
+
+  tab.click("Remove Table: The default release")
+  expect tab.texts(css(".two-lines code"))[0] == "app-1.0-windows-x64.zip"
+  expect tab.texts(css(".two-lines small")) == ["No block shows it.", kept, windows, linux]
 }

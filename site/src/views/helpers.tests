@@ -17,6 +17,11 @@ pub fn start_with(listing: Str, address: Str = "https://mirror.example/app/") ->
   tab
 }
 
+pub fn open_project(tab: BrowserTab, contents: Str) {
+  tab.add_file("project.json", "application/json", contents.bytes)
+  tab.type(css("header input[type=file]"), "project.json")
+}
+
 pub fn go_to(tab: BrowserTab, label: Str) { tab.click(css("[role=tab] span", text: label)) }
 
 pub fn switch_to(tab: BrowserTab, label: Str) { tab.click(css(".switch button", text: label)) }

@@ -3,14 +3,9 @@ import test_tabs { BrowserTab, css, open_tab }
 import ../rules/choices { Choice }
 import ../rules/glossary { Glossary }
 import ../rules/project { Project }
-import ./helpers { go_to, offered, open_with, switch_to }
+import ./helpers { go_to, offered, open_project, open_with, switch_to }
 
 with test_tabs
-
-fn open_project(tab: BrowserTab, contents: Str) {
-  tab.add_file("project.json", "application/json", contents.bytes)
-  tab.type(css("header input[type=file]"), "project.json")
-}
 
 test "a page is built from blank, and Undo leads back to the sample" {
   tab = open_tab("/")

@@ -7,7 +7,7 @@ import ../rules/machine { Machine }
 import ../state/editor
 import ../state/workspace
 
-pub data VisitorRow { visitor: Machine, verdict: Text, file: Text }
+pub data VisitorRow { visitor: Machine, verdict: Text, file: Text, prefer: Text? }
 pub VisitorRow is fields.Fields
 
 // Returns the words, and the class that colors them.
@@ -35,6 +35,11 @@ fn row_for(visitor: Machine) -> VisitorRow {
     visitor,
     verdict: verdict_on(advice).0,
     file: if advice is :offer(offer) { offer.best.name() } else { "" },
+    prefer: if advice is :offer(offer) {
+      editor.choices.first_favoring(offer.best, visitor)?.name()
+    } else {
+      none
+    },
   }
 }
 
@@ -42,7 +47,7 @@ pub view VisitorsReport() {
   live columns = [
     column("visitor", "Visitor"),
     column("verdict", "Gets"),
-    column("file", "File", cell_class: "wrap"),
+    column("file", "File", cell_class: "wrap", also_shows: ["prefer"]),
   ]
   live rows = Machine.all.map(visitor => row_for(visitor))
   live table = data_table.table(@rows, row => row.visitor.name, @columns)
@@ -60,7 +65,10 @@ pub view VisitorsReport() {
           "verdict" => <span class="status {verdict_on(advise(editor.survey.catalog, editor.choices, row.visitor)).1}">
             {row.verdict}
           </span>
-          else => <code>{row.file}</code>
+          else => <div class="two-lines">
+            <code>{row.file}</code>
+            if row.prefer is some(name) { <small>{name}</small> }
+          </div>
         }
       }
     </data_table.Table>

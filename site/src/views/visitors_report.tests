@@ -1,5 +1,5 @@
 import test_tabs { css, open_tab }
-import ./helpers { go_to, offered }
+import ./helpers { add_choice, go_to, offered, start_with }
 
 with test_tabs
 
@@ -17,4 +17,18 @@ test "every visitor's file is listed, and is the one that their preview offers" 
 
   tab.click("Linux · ARM 64-bit")
   expect offered(tab) == [files[6]]
+}
+
+test "each button's file is shown with the first of its visitor's Prefers that it matches" {
+  tab = start_with("app-1.0-windows-x64.zip app-1.0-macos-x64.dmg app-1.0-linux-x64.zip")
+  add_choice(tab, "Tables only", "dmg", audience: "Linux")
+  add_choice(tab, "Prefer", "msi")
+  add_choice(tab, "Prefer", "x64", audience: "Linux")
+  add_choice(tab, "Prefer", " zip ")
+  go_to(tab, "Every visitor")
+  expect tab.texts(css("td code, td small")).filter(text => text != "") == [
+    "app-1.0-windows-x64.zip", "Prefer “zip”",
+    "app-1.0-macos-x64.dmg",
+    "app-1.0-linux-x64.zip", "Prefer “x64” for Linux",
+  ]
 }

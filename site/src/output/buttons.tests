@@ -146,6 +146,16 @@ test "a choice doesn't see the listed folder's own path" {
     == [portable, plain]
 }
 
+test "nor does it see the folder's address, in a pasted link that starts with that" {
+  start = each("", "/my%20debug/", "https://debug.example/my%20debug/")
+  links = ["debug/app-1.0-windows-x64.exe", "app-1.0-windows-x64.zip"].map(
+    path => "<a href='{start}{path}'>app</a>"
+  )
+  var project = choosing(links.join("\n"), [tables_only("debug")])
+  project.address = each("https://debug.example/my debug", "https://debug.example/my%20debug/")
+  expect on_card(project, :windows_x64) == ["app-1.0-windows-x64.zip"]
+}
+
 // In English, and then in Chinese.
 fn notes_on(listing: Str, visitor: Machine) -> List<Text> {
   var project = choosing(listing, [tables_only("debug")])

@@ -22,11 +22,12 @@ pub fn Choice.is_for(self, visitor: Machine) -> Bool {
   @audience is none or @audience == visitor.system
 }
 
-// A project's choices in their order, with the listed folder as the files' paths spell it.
-pub data Choices { list: List<Choice> = [], folder: Text = "" }
+// A project's choices in their order, with each way that a file's path may spell the listed folder.
+pub data Choices { list: List<Choice> = [], folders: List<Text> = [] }
 
 pub fn Choices.matches(self, choice: Choice, file: Download) -> Bool {
-  has_text(names.below(file.path, @folder), choice.text)
+  folder = @folders.first_where(spelling => file.path.starts_with(spelling)) else ""
+  has_text(names.below(file.path, folder), choice.text)
 }
 
 // Whether the choice is a Prefer for this visitor that matches the file.

@@ -27,6 +27,13 @@ pub fn Base.parse(address: Str) -> Base? {
 
 pub fn Base.listed_as(self, listed: Str) -> Base { Base { ..self, listed } }
 
+// How a listed path may spell the folder. Pasted links name none, but may have its address, whole
+// or from the top of the site.
+pub fn Base.spellings(self) -> List<Text> {
+  if @listed != "" { return [@listed] }
+  [@folder[..], @folder[origin_of(@folder).size..]].filter_map(address => address.percent_decode())
+}
+
 // As in a browser, a path outside the listed folder may also be a whole address, or start from the
 // top of the site.
 pub fn Base.link_to(self, listed_path: Str) -> Href {

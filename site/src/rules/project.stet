@@ -73,7 +73,7 @@ pub fn Project.base(self, listed_folder: Str) -> Base {
 }
 
 pub fn Project.choices_in(self, listed_folder: Str) -> Choices {
-  Choices { list: @choices, folder: listed_folder }
+  Choices { list: @choices, folders: @base(listed_folder).spellings() }
 }
 
 pub fn Project.next_pattern_id(self) -> Int {

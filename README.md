@@ -60,7 +60,7 @@ When several files fit a machine, the usual order puts installers before archive
 
 **To see what they do,** open a choice's count of the understood files that it matches. **Every visitor** names the first of a visitor's Prefers that their button's file matches. **Files** names each choice that keeps a file to the tables. **Export** warns of each Prefer that matches no file on any card that it's for, and still works.
 
-Choices are saved with the project, are covered by Undo, and count as work when it's about to be replaced. A new listing and Suggest leave them alone.
+Choices are saved with the project, are covered by Undo, and count as work when it's about to be replaced. A new listing and Suggest leave them alone. The sample of disk images, under **New**, has one of each kind.
 
 The rules have these limits:
 

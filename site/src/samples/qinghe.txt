@@ -2,6 +2,8 @@
 -rw-r--r--  2,493,513,728 2024/09/27 09:15:00 24.09/qinghe-24.09-server-x86_64.iso
 -rw-r--r--            198 2024/09/27 09:20:00 24.09/SHA256SUMS
 -rw-r--r--            833 2024/09/27 09:20:00 24.09/SHA256SUMS.gpg
+-rw-r--r--    612,368,384 2026/03/30 09:15:00 26.03/qinghe-26.03-base-x86_64.iso
+-rw-r--r--  5,905,580,032 2026/03/30 09:15:00 26.03/qinghe-26.03-debug-x86_64.iso
 -rw-r--r--  1,682,964,480 2026/03/30 09:15:00 26.03/qinghe-26.03-desktop-x86_64.iso
 -rw-r--r--  4,324,327,424 2026/03/30 09:15:00 26.03/qinghe-26.03-desktop-aarch64.iso
 -rw-r--r--  2,690,646,016 2026/03/30 09:15:00 26.03/qinghe-26.03-desktop-loongarch64.iso

@@ -1,4 +1,5 @@
 // Two finished projects to learn from. The programs and their mirror are made up.
+import ../rules/choices { Choice }
 import ../rules/guess { guess_pattern }
 import ../rules/pattern { Pattern }
 import ../rules/project { Block, Project, Setup }
@@ -41,6 +42,7 @@ pub fn desktop_app() -> Project {
   }
 }
 
+// Without its choices, a newcomer would get the base image, with the debug one below it.
 pub fn disk_images() -> Project {
   steps = """
     校验下载的镜像，结果应与 SHA256SUMS 中的对应行一致。
@@ -63,6 +65,10 @@ pub fn disk_images() -> Project {
       Block { id: 3, content: :file_table(:default) },
       Block { id: 4, content: :file_table(:newer) },
       Block { id: 5, content: :archive(true) },
+    ],
+    choices: [
+      Choice { id: 1, effect: :prefer, text: "desktop" },
+      Choice { id: 2, effect: :tables_only, text: "debug" },
     ],
   }
 }

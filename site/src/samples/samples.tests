@@ -1,3 +1,4 @@
+import ../rules/advice { advise }
 import ../rules/helpers { survey_of }
 
 test "the desktop app's files are grouped and paired" {
@@ -12,4 +13,16 @@ test "the disk images in the testing folder aren't the default" {
   catalog = survey_of(disk_images()).catalog
   expect catalog.groups.map(group => group.release.label) == ["27.03 testing", "26.03", "24.09"]
   expect catalog.default_at == 1
+}
+
+fn editions_offered(project: Project) -> List<Text> {
+  survey = survey_of(project)
+  advice = advise(survey.catalog, project.choices_in(survey.folder), :linux_x64)
+  if advice is :offer(offer) { offer.files().map(file => file.edition) } else { [] }
+}
+
+test "the disk images show a choice of each kind at work" {
+  expect editions_offered(disk_images()) == ["desktop", "base", "server"]
+  expect editions_offered(Project { ..disk_images(), choices: [] })
+    == ["base", "debug", "desktop", "server"]
 }

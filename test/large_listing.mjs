@@ -32,6 +32,14 @@ async function pasteAndExport(tab, lines) {
   await timed("Suggesting", () => tab.click("Suggest patterns"));
   await timed("Switching the visitor", () => tab.click("macOS"));
   assert.deepEqual(await tab.texts(".dl-chosen .dl-name"), ["tool-v25.19.0-darwin-arm64.tar.gz"]);
+  // This one matches every file of every release, so no card has a release to stop at.
+  await tab.click("4Blocks");
+  await tab.click("Tables only");
+  await timed("Keeping all to the tables", () => type(".choices input", "tool"));
+  assert.deepEqual(await tab.texts(".matches summary"), ["Matches 5,000 files"]);
+  assert.deepEqual(await tab.texts(".dl-card a"), []);
+  await timed("Keeping one line to the tables", () => type(".choices input", "v25"));
+  assert.deepEqual(await tab.texts(".dl-chosen .dl-name"), ["tool-v24.19.0-darwin-arm64.tar.gz"]);
   await tab.click("5Details");
   await timed("Typing a title", () => type(".steps input", "Tool"));
   await timed("Exporting", tab.exportPage);

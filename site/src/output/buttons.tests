@@ -1,7 +1,9 @@
 // What button choices do to the finished page.
+import ../rules/choices { Choice }
 import ../rules/helpers { choosing, prefer, survey_of, tables_only }
 import ../rules/project { Block, Setup }
 import ./compose { compose }
+import ./made_up_choices { Card, Item, Note, Wish, modeled_card }
 import ./report { find_unplaced }
 
 // The text of each element or link of this class that the visitor can see.
@@ -202,4 +204,48 @@ test "a project that was saved before there were choices has none, and the same 
   expect shown(project, "dl-note", :windows_x86) == [
     "2.0 has no build for this machine. 1.9 is the latest stable release before it that has one.",
   ]
+}
+
+fn card_on(page: Node, visitor: Machine) -> Card {
+  note = texts_in([page], "dl-note", visitor)
+    .first()
+    .map(text => if text.starts_with("No file of") {
+      Note.none_recommended
+    } else if text.ends_with("a recommended one.") {
+      Note.none_recommended_between
+    } else {
+      Note.no_build
+    })
+
+  is_question = texts_in([page], "dl-question", visitor).has("Which processor does it have?")
+  Card { names: texts_in([page], "dl-name", visitor), note, is_question }
+}
+
+test "whatever the choices, each card is the model's, and the tables are as with none" (
+  items: [Item; 16],
+  wishes: [Wish; 4],
+) {
+  set_time_limit(2m)
+  plain = choosing(items.map(item => item.name()).join("\n"), [])
+  survey = survey_of(plain)
+  expect survey.readings.all(file => file.problem() is none)
+
+  choices = wishes.map(wish => Choice {
+    id: 0,
+    effect: wish.effect,
+    text: wish.phrasing.text,
+    audience: wish.audience?.system,
+  })
+
+  blocks = [plain.blocks[0], Block { id: 5, content: :setup(Setup { steps: "$ run \{file}" }) }]
+  page = compose(Project { ..plain, choices, blocks }, survey)
+  for visitor in Machine.all {
+    card = modeled_card(items, wishes, visitor)
+    expect (visitor, card_on(page, visitor)) == (visitor, card)
+    expect texts_in([page], "dl-command", visitor).first()
+      == card.names.first().map(name => "run {name}")
+  }
+
+  tables = Project { ..plain, blocks: plain.blocks[1..] }
+  expect compose(Project { ..tables, choices }, survey) == compose(tables, survey)
 }

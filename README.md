@@ -75,7 +75,9 @@ The rules have these limits:
 | Releases sort by their numbers. | A release's numbers are those that its marked text opens with, less a package's revision. Releases are grouped newest first, the first number that differs decides by its value, and 1.9 comes before 1.9.1. A test comes before the release that it leads to. Each understood file is in a group, and no other is. | The order of two tests of one release, and drawing the groups in order. |
 | A package's revision alone makes no release newer. | Once a revision has been found in a mark, a `.deb` or `.rpm` is in the release without it, just when no understood download with another ending has it too. Any other file keeps the release that was read. Leaving out a revision never makes a test stable, and a stable release is left with the numbers before the hyphen. | That each revision is found, that the button takes the higher one, and that a hold at a revision follows its package. |
 | A test release is never the default. | If you hold the default at a stable release that's listed, it's that one. Otherwise it's the newest stable one, unless the hold is at a revision of a release that has taken in a package. There's none only if no release is stable. A release is a test if its mark has a word that's neither known nor said to be stable. Whatever the marks and the answers, a file isn't stable if `alpha`, `beta`, `rc`, `nightly` or `prerelease` is a word of its path, or if its own mark has a word that hints at a test wherever it stands, as `dev`, `test` and `preview` do. No file of a test release is on a button. | Which words hint at a test, beyond those five. |
-| A button never offers a file for the wrong machine. | A file's machine is what its marked words mean, or its pattern's answer where it has no mark. A file is stopped if its ending, its edition or a folder contradicts that, as set out below. Each visitor's button has the file that's recommended to them, and their card has no link but the recommended files and their checks. Each of those files is for their system and processor, or for any processor if theirs is hidden. Whatever the marks and the answers, no button has an ending that needs another system, as `.exe` does on Linux. A known machine does get a file, from the newest stable release that has one in a known format, counting down from the default. | What each usual word means, which files a pattern's answer reaches, the labels of the answers that a visitor picks from, and the exported script that recognizes the visitor. |
+| A button never offers a file for the wrong machine. | A file's machine is what its marked words mean, or its pattern's answer where it has no mark. A file is stopped if its ending, its edition or a folder contradicts that, as set out below. Each visitor's button has the file that's recommended to them, and their card has no link but the recommended files and their checks. Each of those files is for their system and processor, or for any processor if theirs is hidden. Whatever the marks and the answers, no button has an ending that needs another system, as `.exe` does on Linux. A known machine does get a file, from the newest stable release that has one in a known format that isn't kept to the tables, counting down from the default. | What each usual word means, which files a pattern's answer reaches, the labels of the answers that a visitor picks from, and the exported script that recognizes the visitor. |
+| A file that's kept to the tables for a visitor is never on their card. | No card links to a download that a Tables only for its visitor matches. A path has a choice's text just when the rule above says so, given the text trimmed and both in lower case. A visitor is asked for their processor only if some answer leads to a file. A card that falls back records whether a file for that machine was kept to the tables in the default, in between or nowhere. The other rules here hold whatever the choices are. | Cutting the listed folder off a path, leaving those files out of the setup steps, and the note's words. |
+| A Prefer only reorders a card. | A card has all of its release's files that fit the machine, have a known format and aren't kept to the tables, and no others. Of any two, the first Prefer for that visitor that tells them apart puts its file first, and if none does, the usual order holds. The first is on the button. | The usual order itself, drawing the rest in order, each choice's count, and what Every visitor, Files and Export say of the choices. |
 | Every listed file is reachable or reported. | A file is reported as unplaced exactly when the page has no link to it. Each link is in a part of the page that's shown to some machine. With a new project's tables and archive, every understood file is linked, with the checksums that were paired with it. | Finding the files in the pasted text, that a name which fits a pattern is understood, and that a visitor can pick each machine and open each fold. |
 | A link leads to its file. | A folder is taken as the listed one only if it holds every entry. Each link is then the address and the file's path below that folder, encoded so that it decodes to that path. A relative path with no listed folder follows the address in the same way. The page links only to listed files, and never to a full path in a text listing that names no folder, or to a tree's branch or a name that was cut short or garbled. | That the first line's folder is taken when it should be, telling that a line is a branch or that a name was cut short or garbled, which addresses are accepted, rooted links and whole addresses in a listing, and a setup step's `{url}`. |
 
@@ -107,7 +109,7 @@ The proofs stop at both ends. They begin once a path has been cut into its words
     stet test --thorough --scripts      # needs Chromium
     stet release                        # writes the site to site/dist
 
-In site/src, `rules/` reads the listing and chooses the files, `output/` makes the page, `state/` holds the project, and `views/` is the builder's own screen. The page is one tree, in `output/node.stet`, which the preview draws, the export writes and the report reads. The scripts in test/ export from the built site, visit the result as 31 different browsers, and run a listing of 10,000 files.
+In site/src, `rules/` reads the listing and chooses the files, `output/` makes the page, `state/` holds the project, and `views/` is the builder's own screen. The page is one tree, in `output/node.stet`, which the preview draws, the export writes and the report reads. The scripts in test/ export from the built site, visit the result as 31 different browsers, and run a listing of 10,000 files. `output/made_up_choices.tests` has a slow model of the button choices, with which every card is compared.
 
 These parts of Stet might have fitted, and were left out:
 

@@ -16,7 +16,12 @@ pub spec fn is_page_of(page: Node, project: Project, survey: Survey) -> Bool {
   }
 }
 
-pub spec fn is_in_block(content: Content, project: Project, survey: Survey, sought: Sought) -> Bool {
+pub spec fn is_in_block(
+  content: Content,
+  project: Project,
+  survey: Survey,
+  sought: Sought,
+) -> Bool {
   catalog = survey.catalog
   match content {
     :button => is_on_a_card(catalog, project.choices_in(survey.folder), sought)
@@ -56,7 +61,12 @@ pub spec fn is_offered(offer: Offer, sought: Sought) -> Bool {
     or any file in offer.others { is_listed(file, sought) }
 }
 
-pub spec fn is_advised(catalog: Catalog, choices: Choices, visitor: Machine, sought: Sought) -> Bool {
+pub spec fn is_advised(
+  catalog: Catalog,
+  choices: Choices,
+  visitor: Machine,
+  sought: Sought,
+) -> Bool {
   advise(catalog, choices, visitor) is :offer(offer) and is_offered(offer, sought)
 }
 

@@ -12,40 +12,40 @@ pub table Era | text: Str | is_stable: Bool {
 }
 
 // In the usual order. Buttons don't offer the last one's ending.
-pub table Flavor | text: Str | runs_on: Str {
-  installer | "windows-x64.exe" | "windows_x64"
-  debug | "windows-x64-debug.exe" | "windows_x64"
-  zip | "windows-x64.zip" | "windows_x64"
-  lite | "windows-x64-Lite.zip" | "windows_x64"
-  old_zip | "windows-x86.zip" | "windows_x86"
-  mac_arm | "macos-arm64.dmg" | "macos_arm64"
-  mac | "macos-universal.dmg" | "macos_arm64 macos_x64 macos"
-  linux | "linux-x64.zip" | "linux_x64"
-  debian | "linux-x64.deb" | "linux_x64"
-  symbols | "windows-x64.pdb" | "windows_x64"
+pub table Flavor | text: Str               | runs_on: Str {
+  installer      | "windows-x64.exe"       | "windows_x64"
+  debug          | "windows-x64-debug.exe" | "windows_x64"
+  zip            | "windows-x64.zip"       | "windows_x64"
+  lite           | "windows-x64-Lite.zip"  | "windows_x64"
+  old_zip        | "windows-x86.zip"       | "windows_x86"
+  mac_arm        | "macos-arm64.dmg"       | "macos_arm64"
+  mac            | "macos-universal.dmg"   | "macos_arm64 macos_x64 macos"
+  linux          | "linux-x64.zip"         | "linux_x64"
+  debian         | "linux-x64.deb"         | "linux_x64"
+  symbols        | "windows-x64.pdb"       | "windows_x64"
 }
 
 pub table Phrasing | text: Str {
-  blank | " "
-  zip | ".ZIP"
-  exe | "exe "
-  deb | "deb"
-  debug | "debug"
-  lite | "lite"
-  intel | "x64"
-  part_of_intel | "x6"
-  arm | "arm"
-  universal | "universal"
-  newest | "2.0"
-  middle | "1.9"
-  candidate | "rc1"
-  symbols | "pdb"
+  blank            | " "
+  zip              | ".ZIP"
+  exe              | "exe "
+  deb              | "deb"
+  debug            | "debug"
+  lite             | "lite"
+  intel            | "x64"
+  part_of_intel    | "x6"
+  arm              | "arm"
+  universal        | "universal"
+  newest           | "2.0"
+  middle           | "1.9"
+  candidate        | "rc1"
+  symbols          | "pdb"
 }
 
 pub table Audience | system: System {
-  windows | :windows
-  macos | :macos
-  linux | :linux
+  windows          | :windows
+  macos            | :macos
+  linux            | :linux
 }
 
 pub data Item { era: Era, flavor: Flavor }

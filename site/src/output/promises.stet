@@ -2,6 +2,7 @@
 // worded from the visitor's side, and follow from the claims of the steps that make the page.
 import ../rules/advice { advise }
 import ../rules/catalog { has_file }
+import ../rules/choices { is_kept }
 import ../rules/download { Download }
 import ../rules/formats { can_open }
 import ../rules/links { Base, leads_to, path_below }
@@ -11,7 +12,7 @@ import ../rules/matching { Name }
 import ../rules/meaning { is_plainly_test }
 import ../rules/project { Content, Project }
 import ../rules/survey { Survey }
-import ./contents { is_in_block, is_in_table, is_page_of }
+import ./contents { is_check_of, is_in_block, is_in_table, is_page_of }
 import ./node { Node, Sought, has_link }
 
 spec fn has_block(project: Project, content: Content) -> Bool {
@@ -42,11 +43,30 @@ pub proof fn a_button_does_no_harm(
   require is_page_of(page, project, survey)
   require has_link(page, Sought { path, visitor, is_button: true })
   claim can_open(visitor, Name(path).ending) and not is_plainly_test(Name(path))
+  claim not is_kept(project.choices_in(survey.folder), path, visitor)
   claim any file: Download {
     has_file(survey.catalog.groups, file)
       and file.path == path
       and file.release.stage == :stable
       and not is_wrong_for(file.target, visitor)
+  }
+}
+
+// A choice is about downloads, so all that's let off is a checksum or a signature of one that
+// stays.
+pub proof fn a_kept_file_is_on_no_card(
+  project: Project,
+  survey: Survey,
+  visitor: Machine,
+  path: Text,
+) {
+  require is_in_block(:button, project, survey, Sought { path, visitor })
+
+  spec choices = project.choices_in(survey.folder)
+  claim not is_kept(choices, path, visitor) or any file: Download {
+    has_file(survey.catalog.groups, file)
+      and not is_kept(choices, file.path, visitor)
+      and is_check_of(file, Sought { path })
   }
 }
 
@@ -58,7 +78,9 @@ pub proof fn no_link_is_a_guess(page: Node, project: Project, survey: Survey, pa
   claim is_linkable(survey.entries, path)
 
   prove every block in project.blocks {
-    if is_in_block(block.content, project, survey, Sought { path }) { is_linkable(survey.entries, path) }
+    if is_in_block(block.content, project, survey, Sought { path }) {
+      is_linkable(survey.entries, path)
+    }
   } by {
     no_block_guesses(block.content, project, survey, path)
   }

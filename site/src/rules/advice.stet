@@ -1,6 +1,6 @@
 // Chooses what a button shows to a visitor.
 import ./catalog { Catalog, Group, has_file }
-import ./choices { Choice, Choices }
+import ./choices { Choice, Choices, bears_on, is_kept }
 import ./download { Download }
 import ./machine { Machine, System, is_wrong_for }
 
@@ -22,6 +22,11 @@ pub fn advise(catalog: Catalog, choices: Choices, visitor: Machine) -> Advice {
     is_harmless(offer.best, visitor) and every file in offer.others { is_harmless(file, visitor) }
   }
 
+  // A file that's kept to the tables for a visitor is never on their card.
+  claim if result is :offer(offer) {
+    every file in offer.files() { not is_kept(choices, file.path, visitor) }
+  }
+
   // It offers only the catalog's files, and nothing while there's no default.
   claim if result is :offer(offer) {
     catalog.default_at is not none
@@ -29,12 +34,26 @@ pub fn advise(catalog: Catalog, choices: Choices, visitor: Machine) -> Advice {
       and every file in offer.others { has_file(catalog.groups, file) }
   }
 
-  // It offers the newest release that it can, from the default down.
+  // It offers the newest release that it can, from the default down, and all of its files that it
+  // can. No Prefer has a part in that.
   claim if result is :offer(offer) and catalog.default_at is some(start) {
     any at in start..catalog.groups.size {
       catalog.groups[at].downloads.has(offer.best)
+        and has_all_builds(offer.files(), catalog.groups[at].downloads, choices, visitor)
         and offer.is_older == (at != start)
+        and is_true_of(offer.withheld, catalog.groups[start..at], choices, visitor)
         and every newer in start..at { not has_build(catalog.groups[newer], choices, visitor) }
+    }
+  }
+
+  // The Prefers only say in which order.
+  claim if result is :offer(offer) { follows_prefers(offer.files(), choices, visitor) }
+
+  // A visitor is only asked for their processor if some answer leads to a file.
+  claim if result is :ask_processor(system) and catalog.default_at is some(start) {
+    any machine in Machine.all {
+      machine.system == system
+        and any at in start..catalog.groups.size { has_build(catalog.groups[at], choices, machine) }
     }
   }
 
@@ -87,10 +106,63 @@ spec fn is_harmless(file: Download, visitor: Machine) -> Bool {
 }
 
 spec fn has_build(group: Group, choices: Choices, visitor: Machine) -> Bool {
+  group.release.stage == :stable
+    and any file in group.downloads { is_build(file, choices, visitor) }
+}
+
+spec fn is_build(file: Download, choices: Choices, visitor: Machine) -> Bool {
+  file.format != :unknown
+    and not is_wrong_for(file.target, visitor)
+    and not is_kept(choices, file.path, visitor)
+}
+
+spec fn has_all_builds(
+  card: [Download],
+  files: [Download],
+  choices: Choices,
+  visitor: Machine,
+) -> Bool {
+  (every file in card { files.has(file) and is_build(file, choices, visitor) })
+    and every file in files {
+      if is_build(file, choices, visitor) { card.has(file) }
+    }
+}
+
+spec fn follows_prefers(card: [Download], choices: Choices, visitor: Machine) -> Bool {
+  every later in 0..card.size {
+    every earlier in 0..later { may_precede(card[earlier], card[later], choices, visitor) }
+  }
+}
+
+// The first Prefer that tells two files apart decides. If none does, the usual order holds.
+spec fn may_precede(first: Download, second: Download, choices: Choices, visitor: Machine) -> Bool {
+  match choices.list.first_where(
+    choice => bears_on(choices, choice, :prefer, first.path, visitor)
+      != bears_on(choices, choice, :prefer, second.path, visitor)
+  ) {
+    some(choice) => bears_on(choices, choice, :prefer, first.path, visitor)
+    none => usual_rank(first) <= usual_rank(second)
+  }
+}
+
+// Whether the note that goes with `withheld` is true of the releases that were skipped.
+spec fn is_true_of(
+  withheld: Withheld,
+  skipped: [Group],
+  choices: Choices,
+  visitor: Machine,
+) -> Bool {
+  (withheld == :in_default) == (skipped.size > 0 and has_kept_file(skipped[0], choices, visitor))
+    and (withheld == :nowhere)
+      == every group in skipped { not has_kept_file(group, choices, visitor) }
+}
+
+spec fn has_kept_file(group: Group, choices: Choices, visitor: Machine) -> Bool {
   group.release.stage == :stable and any file in group.downloads {
-    file.format != :unknown
-      and not is_wrong_for(file.target, visitor)
-      and not choices.keeps_to_tables(file, visitor)
+    is_kept(choices, file.path, visitor) and any machine in Machine.all {
+      (machine == visitor or (visitor.processor is none and machine.system == visitor.system))
+        and not is_wrong_for(file.target, machine)
+    }
   }
 }
 
@@ -106,6 +178,8 @@ fn serves(group: Group, choices: Choices, system: System) -> Bool {
 
 // The skipped releases begin with the default.
 fn withheld_in(skipped: [Group], choices: Choices, visitor: Machine) -> Withheld {
+  claim is_true_of(result, skipped, choices, visitor)
+
   match skipped.find_where(group => withholds(group, choices, visitor)) {
     none => :nowhere
     some(0) => :in_default
@@ -114,29 +188,59 @@ fn withheld_in(skipped: [Group], choices: Choices, visitor: Machine) -> Withheld
 }
 
 fn withholds(group: Group, choices: Choices, visitor: Machine) -> Bool {
+  claim result == has_kept_file(group, choices, visitor)
+
   not group.release.is_test()
     and group.downloads.any(
       file => file.target.may_fit(visitor) and choices.keeps_to_tables(file, visitor)
     )
 }
 
-// Each Prefer puts its files first, as false sorts before true, and the usual order breaks the
-// rest.
 fn best_first(files: [Download], choices: Choices, visitor: Machine) -> List<Download> {
-  claim every file in result { files.has(file) and suits(file, choices, visitor) }
-  claim if result.is_empty() {
-    every file in files { not suits(file, choices, visitor) }
+  claim has_all_builds(result, files, choices, visitor)
+  claim follows_prefers(result, choices, visitor)
+
+  suited = files.filter(file => suits(file, choices, visitor))
+  prove is_strict_weak_order(
+    suited,
+    (a, b) => rank(a, choices, visitor) < rank(b, choices, visitor),
+  )
+  card = suited.sorted_by(file => rank(file, choices, visitor))
+  prove every later in 0..card.size {
+    every earlier in 0..later {
+      not (rank(card[later], choices, visitor) < rank(card[earlier], choices, visitor))
+    }
   }
 
-  files.filter(file => suits(file, choices, visitor)).sorted_by(file => {
-    misses = choices.list.map(choice => not choices.favors(choice, file, visitor))
-    (misses, usual_rank(file))
-  })
+  prove every later in 0..card.size {
+    every earlier in 0..later { may_precede(card[earlier], card[later], choices, visitor) }
+  } by {
+    the_first_miss_decides(card[earlier], card[later], choices, visitor)
+  }
+
+  card
 }
+
+// False sorts before true, so each Prefer puts its files first.
+fn rank(file: Download, choices: Choices, visitor: Machine) -> (List<Bool>, UsualRank) {
+  (choices.list.map(choice => not choices.favors(choice, file, visitor)), usual_rank(file))
+}
+
+proof fn the_first_miss_decides(
+  first: Download,
+  second: Download,
+  choices: Choices,
+  visitor: Machine,
+) {
+  require not (rank(second, choices, visitor) < rank(first, choices, visitor))
+  claim may_precede(first, second, choices, visitor)
+}
+
+type UsualRank = ((Int, Bool, Str), Int, Int, Int)
 
 // Installers come before archives. A shorter name is usually the plain edition, and not "-debug".
 // Of two revisions of one package, the higher comes first.
-fn usual_rank(file: Download) -> ((Int, Bool, Str), Int, Int, Int) {
+fn usual_rank(file: Download) -> UsualRank {
   kind = (Int(file.format), file.target.processor == :universal, file.edition[..])
   (kind, plain_size(file), -(file.revision else -1), file.name().size)
 }

@@ -25,14 +25,14 @@ pub fn Choice.is_for(self, visitor: Machine) -> Bool {
 // A project's choices in their order, with each way that a file's path may spell the listed folder.
 pub data Choices { list: List<Choice> = [], folders: List<Text> = [] }
 
-pub fn Choices.matches(self, choice: Choice, file: Download) -> Bool {
-  folder = @folders.first_where(spelling => file.path.starts_with(spelling)) else ""
-  has_text(names.below(file.path, folder), choice.text)
+pub fn Choices.matches(self, choice: Choice, path: Str) -> Bool {
+  folder = @folders.first_where(spelling => path.starts_with(spelling)) else ""
+  has_text(names.below(path, folder), choice.text)
 }
 
 // Whether the choice is a Prefer for this visitor that matches the file.
 pub fn Choices.favors(self, choice: Choice, file: Download, visitor: Machine) -> Bool {
-  choice.effect == :prefer and choice.is_for(visitor) and @matches(choice, file)
+  choice.effect == :prefer and choice.is_for(visitor) and @matches(choice, file.path)
 }
 
 pub fn Choices.first_favoring(self, file: Download, visitor: Machine) -> Choice? {
@@ -40,14 +40,20 @@ pub fn Choices.first_favoring(self, file: Download, visitor: Machine) -> Choice?
 }
 
 pub fn Choices.keeps_to_tables(self, file: Download, visitor: Machine) -> Bool {
-  @list.any(choice => choice.effect == :tables_only and choice.is_for(visitor) and @matches(choice, file))
+  claim result == is_kept(self, file.path, visitor)
+
+  @list.any(
+    choice => choice.effect == :tables_only
+      and choice.is_for(visitor)
+      and @matches(choice, file.path)
+  )
 }
 
 // The choices that keep the file to the tables. One for Windows has no say over a Mac's file.
 pub fn Choices.keeping(self, file: Download) -> List<Choice> {
   @list.filter(choice => {
     has_say = choice.audience.map(system => file.target.may_fit(machine_with(system))) else true
-    choice.effect == :tables_only and has_say and @matches(choice, file)
+    choice.effect == :tables_only and has_say and @matches(choice, file.path)
   })
 }
 
@@ -60,6 +66,9 @@ pub fn has_text(path: Str, text: Str) -> Bool {
   if sought.is_empty() { return false }
   var from = 0
   while name.bytes[from..].find_bytes(sought) is some(offset) {
+    invariant 0 <= from <= name.size
+    invariant every earlier in 0..from { not is_written_at(sought, name, earlier) }
+
     start = from + offset
     if is_edge(name, start) and is_edge(name, start + sought.size) { return true }
     from = start + 1
@@ -73,13 +82,31 @@ fn is_edge(name: [u8], at: Int) -> Bool {
   (name[at - 1], name[at]) is not (('a'..='z', 'a'..='z') | ('0'..='9', '0'..='9'))
 }
 
+// What the claims mean by a choice that has this effect on a visitor's file.
+pub spec fn bears_on(
+  choices: Choices,
+  choice: Choice,
+  effect: Effect,
+  path: Str,
+  visitor: Machine,
+) -> Bool {
+  is_for_others = choice.audience is some(system) and visitor.system != system
+  choice.effect == effect and not is_for_others and choices.matches(choice, path)
+}
+
+pub spec fn is_kept(choices: Choices, path: Str, visitor: Machine) -> Bool {
+  any choice in choices.list { bears_on(choices, choice, :tables_only, path, visitor) }
+}
+
 // Both are in lower case.
 spec fn is_written_in(text: [u8], path: [u8]) -> Bool {
-  text.size > 0 and any start in 0..=path.size - text.size {
-    path[start..start + text.size] == text
-      and not cuts_a_run(path, start)
-      and not cuts_a_run(path, start + text.size)
-  }
+  text.size > 0 and any start in 0..path.size { is_written_at(text, path, start) }
+}
+
+spec fn is_written_at(text: [u8], path: [u8], start: Int) -> Bool {
+  appears_at(path, text, start)
+    and not cuts_a_run(path, start)
+    and not cuts_a_run(path, start + text.size)
 }
 
 spec fn cuts_a_run(path: [u8], at: Int) -> Bool {

@@ -73,6 +73,8 @@ pub fn Project.base(self, listed_folder: Str) -> Base {
 }
 
 pub fn Project.choices_in(self, listed_folder: Str) -> Choices {
+  claim result.list == @choices
+
   Choices { list: @choices, folders: @base(listed_folder).spellings() }
 }
 

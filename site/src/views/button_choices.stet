@@ -27,7 +27,7 @@ fn change(id: Int, make_change: fn(edit Choice), typed_in: Text? = none) {
 
 fn paths_matching(choice: Choice) -> List<Text> {
   editor.survey.catalog.groups.flat_map(group => {
-    group.downloads.filter(file => editor.choices.matches(choice, file)).map(file => file.path)
+    group.downloads.filter(file => editor.choices.matches(choice, file.path)).map(file => file.path)
   })
 }
 

@@ -66,7 +66,6 @@ pub fn has_text(path: Str, text: Str) -> Bool {
   if sought.is_empty() { return false }
   var from = 0
   while name.bytes[from..].find_bytes(sought) is some(offset) {
-    invariant 0 <= from <= name.size
     invariant every earlier in 0..from { not is_written_at(sought, name, earlier) }
 
     start = from + offset

@@ -10,7 +10,7 @@ It opens on a sample. Press **Start my own**, and go through the steps.
 2. **Names.** Mark the release, system and processor in one name, and it reads all the names like it. **Suggest patterns** guesses the marks. Check them, since a guess can be wrong.
 3. **Words.** Say what any strange word means, such as `sw_64` or `kylin`.
 4. **Blocks.** Arrange button, table, archive and setup blocks. Below them, **Button choices** settle which file a button offers.
-5. **Details.** Name the page, and give the address of the listed folder.
+5. **Details.** Name the page, give the address of the listed folder, and say how the default release is chosen.
 
 **Preview** has the visitor switch, **Every visitor** lists all the recommendations at once, and **Files** says what became of each file. Then press **Export**. Work is kept in the browser, and **Save** makes a file to hand to next year's students. When a release comes out, paste the new listing and export again.
 
@@ -32,6 +32,23 @@ The rule has these limits:
 - **`find *` in a folder that has only `1.10` looks just like `find 1.10`,** so the address has to be that of `1.10`. `find .` is never mistaken.
 - **A tree is known only by its branches.** `tree -i` draws none, nor does Windows's `tree /f` before the last folder's files, so those pass for plain names. The HTML of `tree -H` has real links, which are followed.
 - **Marks and test words see the whole path.** Under `/srv/nightly/app` every release is a test, though `find .` there wouldn't show it. So a release, a machine or a test word in the folder's own path can change which block has a file, or leave it unplaced, but not where its link leads.
+
+## Following a series
+
+The default is the newest stable release, unless **Default release** in Details holds it at one release or has it **follow a series**. Type the series' numbers, such as `22` or `3.12`, and the default is its latest stable release, in this listing and every later one. Buttons, setup steps, tables and the archive work from that default as they do from a held one. Details and Export name the series and the release that it gives.
+
+**A release is in the series** if its numbers begin with those, compared by value, and a number that it lacks counts as 0. So 3.12 and 3.12.7 are in `3.12`, but 3.1 and 3.120 aren't. `22.4` is `22.04`, and `3.0` has 3 but not 3.1. Spaces around the text and a leading `v` or `V` don't matter.
+
+**If the series has no stable release,** or the text isn't numbers with dots between them, the default is the newest stable release, as with no hold. Details says why, and Export warns but still works. The text is kept for the next listing.
+
+A project follows a series, has a hold or does neither, and choosing one drops the other. The series is saved with the project, is covered by Undo, and counts as work when it's about to be replaced, even while it's blank. A new listing and Suggest leave it alone.
+
+The rule has these limits:
+
+- **A test release is still never the default.** So `24` gives none while it has only 24.0.0-rc1.
+- **A machine that the default has no file for may get a release of an older series,** with the usual note, but never one that's newer than the default.
+- **A package's revision isn't one of a release's numbers,** so a `.deb` of `3.5-1` is in `3.5`, and not in `3.5.1`.
+- **A project that was edited by hand to have both a hold and a series isn't opened.**
 
 ## A package's revision
 

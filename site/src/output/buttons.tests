@@ -1,6 +1,6 @@
-// What button choices do to the finished page.
+// What button choices and a series do to the finished page.
 import ../rules/choices { Choice }
-import ../rules/helpers { choosing, prefer, survey_of, tables_only }
+import ../rules/helpers { choosing, following, prefer, survey_of, tables_only }
 import ../rules/project { Block, Setup }
 import ./compose { compose }
 import ./made_up_choices { Card, Item, Note, Wish, modeled_card }
@@ -248,4 +248,24 @@ test "whatever the choices, each card is the model's, and the tables are as with
 
   tables = Project { ..plain, blocks: plain.blocks[1..] }
   expect compose(Project { ..tables, choices }, survey) == compose(tables, survey)
+}
+
+test "a machine that a series has no file for gets an older release, and never a newer one" {
+  project = following(
+    "22",
+    "app-23.1.0-windows-arm64.exe app-22.11.0-windows-x64.exe app-20.18.0-windows-x86.exe",
+  )
+  expect on_card(project, :windows_x64) == ["app-22.11.0-windows-x64.exe"]
+  expect on_card(project, :windows_x86) == ["app-20.18.0-windows-x86.exe"]
+  expect shown(project, "dl-note", :windows_x86) == [
+    "22.11.0 has no build for this machine. 20.18.0 is the latest stable release before it that has one.",
+  ]
+  expect on_card(project, :windows_arm64) == []
+}
+
+test "a package's revision is no part of its series, and the button takes the higher one" {
+  listing = "app_3.5-1_amd64.deb app_3.5-2_amd64.deb app_3.6-1_amd64.deb"
+  expect shown(following("3.5", listing), "dl-action", :linux_x64) == ["Download 3.5"]
+  expect on_card(following("3.5", listing), :linux_x64)[0] == "app_3.5-2_amd64.deb"
+  expect on_card(following("3.5.1", listing), :linux_x64) == ["app_3.6-1_amd64.deb"]
 }

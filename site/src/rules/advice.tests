@@ -1,3 +1,4 @@
+import ./catalog { DefaultRule }
 import ./helpers { catalog_of, prefer, tables_only }
 
 const files = """
@@ -9,9 +10,8 @@ const files = """
   app-2.8-win-x86.exe
   """
 
-fn offered(visitor: Machine, held_at: Str = "") -> Text {
-  :offer(offer) =
-    advise(catalog_of(files, held_at: held_at), Choices {}, visitor) else return "nothing"
+fn offered(visitor: Machine, rule: DefaultRule = :newest) -> Text {
+  :offer(offer) = advise(catalog_of(files, rule: rule), Choices {}, visitor) else return "nothing"
   paths = ([offer.best] + offer.others).map(file => file.path).join(" ")
   if offer.is_older { "older {paths}" } else { paths }
 }
@@ -40,7 +40,7 @@ test "a visitor whose machine is hidden is asked, unless a file suits them all" 
   expect offered(:android) == "app-2.10-android-all.apk"
 }
 
-expect offered(:windows_x64, held_at: "2.9") == "app-2.9-win-x64.exe"
+expect offered(:windows_x64, rule: :hold("2.9")) == "app-2.9-win-x64.exe"
 expect advise(catalog_of("app-1.0-rc1-win-x64.exe"), Choices {}, :windows_x64) == :no_stable_release
 
 test "a Prefer is idle unless a card that it's for has one of its files, on the button or below" {

@@ -1,6 +1,10 @@
 // Groups the downloads by release, and picks the release that the page recommends.
 import ./download { Download }
 import ./release { Release }
+import ./series { Series, is_in_series }
+
+// How the author wants the default chosen: a hold has a release's label, and a series is as typed.
+pub type DefaultRule = newest | hold(Text) | series(Text)
 
 pub data Group { release: Release, downloads: List<Download> }
 
@@ -31,25 +35,52 @@ spec fn holds_own_files(groups: [Group]) -> Bool {
   }
 }
 
-// The default is the newest stable release, unless `held_at` is the label of another stable one.
-pub fn Catalog.new(downloads: [Download], held_at: Str = "") -> Catalog {
+// The default is the newest stable release that the rule asks for, or of all if there's none such.
+pub fn Catalog.new(downloads: [Download], rule: DefaultRule) -> Catalog {
   claim every file: Download { has_file(result.groups, file) == downloads.has(file) }
 
-  spec is_held = any file in downloads { is_stable_called(file, held_at) }
-  claim if is_held {
-    result.default_at is some(at)
-      and any file in result.groups[at].downloads { is_stable_called(file, held_at) }
-  }
-
-  claim if not is_held and result.default_at is some(at) {
-    every newer in result.groups[..at] { newer.release.stage != :stable }
-  }
+  claim is_chosen_by(result, rule)
 
   var groups = List<Group>()
   for file in downloads { place(edit groups, file) }
 
-  held = groups.find_where(group => not group.release.is_test() and group.is_called(held_at))
-  Catalog { default_at: held else groups.find_where(group => not group.release.is_test()), groups }
+  asked_for: Size? = match rule {
+    :newest => none
+    :hold(label) => newest_stable(groups, group => group.is_called(label))
+    :series(text) => if Series.parse(text) is some(series) {
+      newest_stable(groups, group => series.has(group.release))
+    } else {
+      none
+    }
+  }
+
+  Catalog { default_at: asked_for else newest_stable(groups, _ => true), groups }
+}
+
+fn newest_stable(groups: [Group], is_wanted: fn(Group) -> Bool) -> Size? {
+  groups.find_where(group => not group.release.is_test() and is_wanted(group))
+}
+
+// If the rule asks for any file, the default has one, and no newer release does. Otherwise no newer
+// release is stable.
+pub spec fn is_chosen_by(catalog: Catalog, rule: DefaultRule) -> Bool {
+  at = catalog.default_at else return true
+  if any group in catalog.groups { has_asked_for(group, rule) } {
+    has_asked_for(catalog.groups[at], rule)
+      and every newer in catalog.groups[..at] { not has_asked_for(newer, rule) }
+  } else {
+    every newer in catalog.groups[..at] { newer.release.stage != :stable }
+  }
+}
+
+spec fn has_asked_for(group: Group, rule: DefaultRule) -> Bool {
+  any file in group.downloads {
+    match rule {
+      :newest => false
+      :hold(label) => is_stable_called(file, label)
+      :series(text) => file.release.stage == :stable and is_in_series(file.release, text)
+    }
+  }
 }
 
 pub spec fn is_stable_called(file: Download, label: Str) -> Bool {

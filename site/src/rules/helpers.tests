@@ -1,6 +1,6 @@
 import ./project { Project }
 import ./survey { Survey }
-import ./catalog { Catalog }
+import ./catalog { Catalog, DefaultRule }
 import ./checksums
 import ./choices { Choice }
 import ./download
@@ -23,15 +23,15 @@ pub fn sketch(pattern: Pattern) -> Text {
 }
 
 // Reads names such as app-1.0-linux-x64.zip.
-pub fn catalog_of(text: Str, held_at: Str = "") -> Catalog {
+pub fn catalog_of(text: Str, rule: DefaultRule = :newest) -> Catalog {
   patterns = [guess_pattern(1, "app-1.0-linux-x64.zip")]
   readings = reading.read_all(listing.parse(text).entries, patterns, Glossary {})
   if readings.any(file => file.problem() is not none) { panic("a name has the wrong shape") }
-  Catalog(download.downloads_from(readings, checksums.Index([])), held_at: held_at)
+  Catalog(download.downloads_from(readings, checksums.Index([])), rule)
 }
 
 pub fn survey_of(project: Project) -> Survey {
-  Survey(listing.parse(project.listing), project.patterns, project.glossary, project.held_at)
+  Survey(listing.parse(project.listing), project.patterns, project.glossary, project.default_rule())
 }
 
 // A blank project with this listing, once Suggest has been pressed.
@@ -39,6 +39,15 @@ pub fn suggested_for(listing_text: Str) -> Project {
   var project = Project { listing: listing_text }
   project.patterns = suggest(survey_of(project).unread(), 1, project.glossary)
   project
+}
+
+// A listing with one file for each of these releases.
+pub fn listing_of(releases: Str) -> Text {
+  releases.words().list().map(release => "app-{release}-windows-x64.exe").join("\n")
+}
+
+pub fn following(series: Str, listing_text: Str) -> Project {
+  Project { ..suggested_for(listing_text), series }
 }
 
 pub fn prefer(text: Str, audience: System? = none) -> Choice {

@@ -1,5 +1,6 @@
 // All that the author has entered. It's what is saved, and what Undo brings back.
 import json { Json }
+import ./catalog { DefaultRule }
 import ./choices { Choice, Choices }
 import ./glossary { Glossary }
 import ./links { Base }
@@ -25,8 +26,8 @@ pub type Content = button | file_table(TableOf) | archive(has_tests: Bool) | set
 // A blank heading stands for the usual one, in the page's language.
 pub data Block { key id: Int, content: Content, heading: Text = "" }
 
-// `address` is the folder that the listing is of, and `held_at` is blank for the newest stable
-// release.
+// `address` is the folder that the listing is of. `held_at` and `series` are how the default's rule
+// is saved, and at most one of them is set.
 pub data Project {
   title: Text = "",
   tagline: Text = "",
@@ -38,6 +39,7 @@ pub data Project {
   patterns: List<Pattern> = [],
   glossary: Glossary = Glossary {},
   held_at: Text = "",
+  series: Text? = none,
   blocks: List<Block> = [
     Block { id: 1, content: :button },
     Block { id: 2, content: :file_table(:default) },
@@ -57,12 +59,27 @@ pub fn Project.read(text: Str) -> Project? {
   has_own_ids = are_distinct(project.patterns.map(pattern => pattern.id))
     and are_distinct(project.blocks.map(block => block.id))
     and are_distinct(project.choices.map(choice => choice.id))
-  if has_own_ids { project } else { none }
+  has_one_rule = project.held_at == "" or project.series is none
+  if has_own_ids and has_one_rule { project } else { none }
 }
 
 data HasListing is Json { listing: Text }
 
 fn are_distinct(ids: [Int]) -> Bool { Set.of(ids).size == ids.size }
+
+pub fn Project.default_rule(self) -> DefaultRule {
+  if @series is some(text) { return :series(text) }
+  if @held_at == "" { :newest } else { :hold(@held_at) }
+}
+
+// Choosing a hold drops the series, and choosing a series drops the hold.
+pub fn Project.choose_default(edit self, rule: DefaultRule) {
+  claim @held_at == "" or @series is none
+  claim @default_rule() == if rule == :hold("") { DefaultRule.newest } else { rule }
+
+  @held_at = if rule is :hold(label) { label } else { "" }
+  @series = if rule is :series(text) { text } else { none }
+}
 
 // A mistyped address is flagged and stops the export. Meanwhile the preview does without it.
 pub fn Project.base(self, listed_folder: Str) -> Base {

@@ -1,5 +1,5 @@
 // Everything that follows from a listing and its marks, whatever the page's blocks are.
-import ./catalog { Catalog, has_file, is_stable_called }
+import ./catalog { Catalog, DefaultRule, has_file, is_chosen_by, is_stable_called }
 import ./checksums
 import ./download { Download, is_from, is_in_its_release }
 import ./glossary { Glossary }
@@ -10,14 +10,15 @@ import ./pattern { Pattern }
 import ./reading { Reading }
 
 // `folder` is the listing's, and `readings` has one for each entry that isn't a checksum or a
-// signature. `held_at` is the project's hold, as the catalog spells it.
+// signature. `default_rule` is the project's, with a hold spelled as the catalog spells it.
 pub type Survey {
   pub readonly folder: Text,
   pub readonly entries: List<Entry>,
   pub readonly readings: List<Reading>,
   pub readonly catalog: Catalog,
-  pub readonly held_at: Text,
+  pub readonly default_rule: DefaultRule,
 }
+  claim is_chosen_by(@catalog, @default_rule)
   claim every file: Download {
     if has_file(@catalog.groups, file) {
       is_safe_reading(Name(file.path), file.marked, file.target)
@@ -32,7 +33,12 @@ pub type Survey {
     }
   }
 
-pub fn Survey.new(listed: Listing, patterns: [Pattern], words: Glossary, held_at: Str) -> Survey {
+pub fn Survey.new(
+  listed: Listing,
+  patterns: [Pattern],
+  words: Glossary,
+  rule: DefaultRule,
+) -> Survey {
   claim result.folder == listed.folder and result.entries == listed.entries
   claim every file: Download {
     if has_file(result.catalog.groups, file) {
@@ -41,10 +47,15 @@ pub fn Survey.new(listed: Listing, patterns: [Pattern], words: Glossary, held_at
   }
 
   claim every file: Download {
-    if has_file(result.catalog.groups, file) and is_stable_called(file, held_at) {
+    if rule is :hold(held_at)
+        and has_file(result.catalog.groups, file)
+        and is_stable_called(file, held_at) {
       result.catalog.default_at is some(at) and result.catalog.groups[at].is_called(held_at)
     }
   }
+
+  // No listing changes which series is followed, or turns a hold into one.
+  claim if rule is :hold(_) { result.default_rule is :hold(_) } else { result.default_rule == rule }
 
   claim every reading in result.readings {
     if reading.outcome is :understood(_, _) {
@@ -75,9 +86,14 @@ pub fn Survey.new(listed: Listing, patterns: [Pattern], words: Glossary, held_at
 
   prove every file in downloads { is_linkable(entries, file.path) }
 
-  label = download.held_label(downloads, held_at)
-  catalog = Catalog(downloads, held_at: label)
-  Survey { folder: listed.folder, entries, readings, catalog, held_at: label }
+  default_rule: DefaultRule = if rule is :hold(held_at) {
+    :hold(download.held_label(downloads, held_at))
+  } else {
+    rule
+  }
+
+  catalog = Catalog(downloads, default_rule)
+  Survey { folder: listed.folder, entries, readings, catalog, default_rule }
 }
 
 // The names that no pattern matches.

@@ -27,7 +27,7 @@ pub live can_redo = @history.can_redo()
 // These stand between the project and the survey, so that typing a title doesn't read every name
 // again.
 live listing_text = @project.listing
-live marks = (@project.patterns, @project.glossary, @project.held_at)
+live marks = (@project.patterns, @project.glossary, @project.default_rule())
 
 pub live listed = listing.parse(@listing_text)
 pub live survey = Survey(@listed, @marks.0, @marks.1, @marks.2)

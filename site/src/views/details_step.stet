@@ -74,7 +74,7 @@ view AddressField() {
 }
 
 view DefaultRelease() {
-  live held_at = editor.survey.held_at
+  live held_at: Text = if editor.survey.default_rule is :hold(label) { label } else { "" }
   live stable = editor.survey.catalog.groups
     .filter(group => not group.release.is_test())
     .map(group => if group.is_called(@held_at) { @held_at } else { group.release.label })
@@ -84,7 +84,7 @@ view DefaultRelease() {
     <select
       aria-label="Default release"
       value={@held_at}
-      on.change={editor.change(it => it.held_at = value)}
+      on.change={editor.change(it => it.choose_default(:hold(value)))}
     >
       <option value="">"The newest stable one"</option>
       for at, label in @stable key at { <option value={label}>"Hold at {label}"</option> }

@@ -33,7 +33,8 @@ test "a saved project opens in someone else's browser, with its answers" {
 test "a file that isn't a project changes nothing" {
   tab = open_tab("/")
   twins = `{"listing":"","blocks":[{"id":1,"content":"button"},{"id":1,"content":"button"}]}`
-  open_project(tab, each("hello", `{"name":"a package"}`, twins))
+  two_rules = `{"listing":"","held_at":"22.11.0","series":"22"}`
+  open_project(tab, each("hello", `{"name":"a package"}`, twins, two_rules))
   expect tab.is_visible("That isn't a project that this builder saved.") and tab.is_disabled("Undo")
 }
 
@@ -134,6 +135,8 @@ test "a change to any part of a project is asked about, and a blank or a sample 
     Project { ..sample, patterns: [] },
     Project { ..sample, glossary: Glossary { stable_words: ["dev"] } },
     Project { ..sample, held_at: "2.9.0" },
+    Project { ..sample, series: "2.9" },
+    Project { ..blank, series: "" },
     Project { ..sample, blocks: sample.blocks.reversed() },
     Project { ..sample, accent: :plum },
     Project { ..sample, choices: [Choice { id: 1, effect: :prefer }] },

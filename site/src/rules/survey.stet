@@ -8,6 +8,8 @@ import ./matching { Name }
 import ./meaning { is_meant_by, is_safe_reading }
 import ./pattern { Pattern }
 import ./reading { Reading }
+import ./release { Release }
+import ./series { Series, is_in_series, is_series }
 
 // `folder` is the listing's, and `readings` has one for each entry that isn't a checksum or a
 // signature. `default_rule` is the project's, with a hold spelled as the catalog spells it.
@@ -94,6 +96,35 @@ pub fn Survey.new(
 
   catalog = Catalog(downloads, default_rule)
   Survey { folder: listed.folder, entries, readings, catalog, default_rule }
+}
+
+// What comes of following a series.
+pub type Standing = gives(Release) | no_stable_release | not_numbers
+
+// This is none unless a series is followed.
+pub fn Survey.series_standing(self) -> Standing? {
+  claim (result is none) == (@default_rule is not :series(_))
+
+  // The author is only told that all is well if the default is a release of the series.
+  claim if @default_rule is :series(text) and result is some(:gives(release)) {
+    @catalog.default_at is some(at)
+      and @catalog.groups[at].release == release
+      and is_in_series(release, text)
+  }
+
+  // They're only warned if the series has no stable release, and the reason is the true one.
+  claim if @default_rule is :series(text) and result is not some(:gives(_)) {
+    (result is some(:not_numbers)) == not is_series(text) and every file: Download {
+      if has_file(@catalog.groups, file) and file.release.stage == :stable {
+        not is_in_series(file.release, text)
+      }
+    }
+  }
+
+  :series(text) = @default_rule else return none
+  series = Series.parse(text) else return :not_numbers
+  default = @catalog.default() else return :no_stable_release
+  if series.has(default.release) { :gives(default.release) } else { :no_stable_release }
 }
 
 // The names that no pattern matches.

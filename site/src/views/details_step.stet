@@ -1,6 +1,9 @@
 // The last step: the page's words, its colors, and where its files are.
+import unicode
+import ../rules/catalog { DefaultRule }
 import ../rules/links { Base }
 import ../rules/project { Accent, Language }
+import ../rules/survey { Standing }
 import ../state/editor
 
 pub view DetailsStep() {
@@ -31,6 +34,7 @@ pub view DetailsStep() {
   </label>
   <AddressField/>
   <DefaultRelease/>
+  <SeriesField/>
   <label>
     "Page's language"
     <select value={editor.project.language} on.change={editor.change(it => it.language = value)}>
@@ -73,6 +77,17 @@ view AddressField() {
   </label>
 }
 
+// The other options' values are blank or a release's label, which starts with a digit.
+const series_option = "series"
+
+fn rule_for(option: Str) -> DefaultRule {
+  match option {
+    "" => :newest
+    details_step.series_option => :series(editor.project.series else "")
+    else => :hold(option)
+  }
+}
+
 view DefaultRelease() {
   live held_at: Text = if editor.survey.default_rule is :hold(label) { label } else { "" }
   live stable = editor.survey.catalog.groups
@@ -83,10 +98,11 @@ view DefaultRelease() {
     "Default release"
     <select
       aria-label="Default release"
-      value={@held_at}
-      on.change={editor.change(it => it.choose_default(:hold(value)))}
+      value={if editor.project.series is none { @held_at } else { series_option }}
+      on.change={editor.change(it => it.choose_default(rule_for(value)))}
     >
       <option value="">"The newest stable one"</option>
+      <option value={series_option}>"Follow a series"</option>
       for at, label in @stable key at { <option value={label}>"Hold at {label}"</option> }
       if @held_at != "" and not @stable.has(@held_at) {
         <option value={@held_at}>"The newest stable one, since {@held_at} has gone"</option>
@@ -94,4 +110,40 @@ view DefaultRelease() {
     </select>
     <small>"A test release is never the default."</small>
   </label>
+}
+
+view SeriesField() {
+  text = editor.project.series else return
+  standing = editor.survey.series_standing() else return
+
+  <label>
+    "Series"
+    <input
+      id="series"
+      aria-label="Series"
+      aria-describedby="series-note"
+      placeholder="such as 22 or 3.12"
+      spellcheck="false"
+      autocapitalize="off"
+      value={text}
+      on.input={editor.change(it => it.choose_default(:series(value)), typed_in: "series")}
+    />
+    <small id="series-note" class.warning={standing is not :gives(_)}>
+      {series_note(standing)}
+    </small>
+  </label>
+}
+
+// Names the series and the release that it gives, or says why it gives none.
+pub fn series_note(standing: Standing) -> Text {
+  series = unicode.trim(editor.project.series else "")
+  trouble = match standing {
+    :gives(release) => return "The default follows series “{series}”, which gives {release.label}."
+    :no_stable_release => "Series “{series}” has no stable release"
+    :not_numbers if series.is_empty() => "The series is blank"
+    :not_numbers => "Series “{series}” isn't numbers with dots between them"
+  }
+
+  default = editor.survey.catalog.default() else return "{trouble}, and there's no default."
+  "{trouble}, so the default is the newest stable release, {default.release.label}."
 }

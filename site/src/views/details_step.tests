@@ -37,7 +37,7 @@ test "a hold outlasts a new file that spells its release another way" {
   expect offered(tab) == ["inkstone-2.9.0-win-x64.exe"]
   go_to(tab, "Details")
   expect tab.texts(css("[aria-label='Default release'] option"))
-    == ["The newest stable one", "Hold at 3.0", "Hold at 2.9.0"]
+    == ["The newest stable one", "Follow a series", "Hold at 3.0", "Hold at 2.9.0"]
 }
 
 test "each line of the masthead has its own field, and the page takes its color" {

@@ -37,3 +37,9 @@ pub fn add_choice(tab: BrowserTab, effect: Str, text: Str, audience: Str? = none
   tab.type("Text of choice {number}", text)
   if audience is some(system) { tab.type("Visitors of choice {number}", system) }
 }
+
+pub fn follow(tab: BrowserTab, series: Str) {
+  go_to(tab, "Details")
+  tab.type("Default release", "Follow a series")
+  tab.type("Series", series)
+}

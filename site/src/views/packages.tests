@@ -39,5 +39,5 @@ test "a project that was saved with a hold at a revision opens held at its relea
   go_to(tab, "Details")
   expect tab.value("Default release") == "1.9"
   expect tab.texts(css("[aria-label='Default release'] option"))
-    == ["The newest stable one", "Hold at 2.0", "Hold at 1.9"]
+    == ["The newest stable one", "Follow a series", "Hold at 2.0", "Hold at 1.9"]
 }

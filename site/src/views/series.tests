@@ -1,0 +1,99 @@
+// Following a series, from the author's side.
+import test_tabs { BrowserTab, css, open_tab }
+import ../rules/helpers as rule_helpers { listing_of }
+import ./helpers { follow, go_to, offered, open_project, start_with }
+
+with test_tabs
+
+const node_releases = "20.18.0 22.9.0 22.11.0 23.1.0"
+
+fn note(tab: BrowserTab) -> Text { tab.texts(css("#series-note")).join("") }
+
+// Pastes the listing, and goes back to Details.
+fn relist(tab: BrowserTab, releases: Str) {
+  go_to(tab, "Listing")
+  tab.type("Directory listing", listing_of(releases))
+  go_to(tab, "Details")
+}
+
+test "the default is the latest release of the series, in this listing and the next" {
+  tab = start_with(listing_of(node_releases))
+  follow(tab, "22")
+  expect note(tab) == "The default follows series “22”, which gives 22.11.0."
+  expect offered(tab) == ["app-22.11.0-windows-x64.exe"] and tab.count(css(".dl-note")) == 0
+  expect tab.texts(css(".dl-heading, .dl-label"))
+    == ["All files for 22.11.0", "Newer releases", "23.1.0", "Older releases", "22.9.0", "20.18.0"]
+
+  relist(tab, "{node_releases} 22.12.0 23.2.0")
+  expect note(tab) == "The default follows series “22”, which gives 22.12.0."
+  expect offered(tab) == ["app-22.12.0-windows-x64.exe"]
+}
+
+test "Details says why a series gives no default, and keeps its text for the next listing" {
+  tab = start_with(listing_of(node_releases))
+  for (series, trouble) in [
+    ("lts", "Series “lts” isn't numbers with dots between them"),
+    ("22.", "Series “22.” isn't numbers with dots between them"),
+    ("", "The series is blank"),
+    ("21", "Series “21” has no stable release"),
+  ] {
+    follow(tab, series)
+    expect note(tab) == "{trouble}, so the default is the newest stable release, 23.1.0."
+    expect offered(tab) == ["app-23.1.0-windows-x64.exe"]
+  }
+
+  relist(tab, "")
+  expect note(tab) == "Series “21” has no stable release, and there's no default."
+  relist(tab, "{node_releases} 21.7.3")
+  expect tab.value("Series") == "21" and offered(tab) == ["app-21.7.3-windows-x64.exe"]
+}
+
+test "a hold and a series each drop the other, and Undo brings it back" {
+  tab = start_with(listing_of("3 3.1 4"))
+  follow(tab, "3")
+  expect offered(tab) == ["app-3.1-windows-x64.exe"]
+  tab.type("Series", "3.0")
+  expect offered(tab) == ["app-3-windows-x64.exe"]
+  tab.type("Default release", "Hold at 3")
+  expect offered(tab) == ["app-3-windows-x64.exe"] and not tab.is_visible("Series")
+  tab.click("Undo")
+  expect tab.value("Default release") == "series" and tab.value("Series") == "3.0"
+
+  tab.click("Redo")
+  tab.type("Default release", "Follow a series")
+  expect tab.value("Series") == "" and offered(tab) == ["app-4-windows-x64.exe"]
+  tab.type("Series", "3")
+  tab.type("Default release", "The newest stable one")
+  expect offered(tab) == ["app-4-windows-x64.exe"] and not tab.is_visible("Series")
+}
+
+test "a series is kept over a reload, is saved, and counts as work" {
+  tab = open_tab("/")
+  tab.click("Start my own")
+  follow(tab, "22")
+  tab.reload()
+  go_to(tab, "Details")
+  expect tab.value("Series") == "22"
+  tab.click("Save")
+  tab.click("New")
+  tab.click("Blank page")
+  expect tab.is_visible("Replace this project?")
+
+  other = open_tab("/", browser: "laptop")
+  open_project(other, tab.downloads()[0].text())
+  other.type("Directory listing", listing_of(node_releases))
+  other.click("Suggest patterns")
+  go_to(other, "Details")
+  expect other.value("Series") == "22" and offered(other) == ["app-22.11.0-windows-x64.exe"]
+}
+
+const saved_before_series = `{"title":"","tagline":"","mirror":"","address":"","language":"english","accent":"cinnabar","listing":"app-22.11.0-windows-x64.exe app-23.1.0-windows-x64.exe","patterns":[{"id":1,"pieces":[{"text":"app"},{"text":"-"},{"text":"22.11.0","role":"release"},{"text":"-"},{"text":"windows","role":"system"},{"text":"-"},{"text":"x64","role":"processor"}],"ending":"exe","system":"windows"}],"glossary":{"systems":{},"processors":{},"stable_words":[]},"held_at":"22.11.0","blocks":[{"id":1,"content":"button","heading":""},{"id":2,"content":{"file_table":"default"},"heading":""},{"id":3,"content":{"file_table":"newer"},"heading":""},{"id":4,"content":{"archive":true},"heading":""}],"choices":[]}`
+
+test "a hold that was saved before there were series still means one release" {
+  tab = open_tab("/")
+  open_project(tab, saved_before_series)
+  expect offered(tab) == ["app-22.11.0-windows-x64.exe"]
+  relist(tab, "22.11.0 22.12.0 23.1.0")
+  expect offered(tab) == ["app-22.11.0-windows-x64.exe"]
+  expect tab.value("Default release") == "22.11.0" and not tab.is_visible("Series")
+}

@@ -10,6 +10,7 @@ import ../rules/links { Base }
 import ../samples/samples
 import ../state/editor
 import ../state/workspace
+import ./details_step { series_note }
 
 // Each placed file's link, with the checksums and signatures last.
 fn page_links() -> List<Text> {
@@ -38,6 +39,12 @@ pub view ExportDialog(on.close) {
     <p class="muted">"It's one file, which loads nothing from any other site."</p>
     <ul>
       <ReleaseFinding/>
+      <SeriesFinding
+        on.mend={
+          on.close()
+          workspace.jump_to(:details, focus_on: "series")
+        }
+      />
       <PlacementFinding
         on.inspect={
           workspace.show(:files)
@@ -87,6 +94,18 @@ view ReleaseFinding() {
       <span>"There's no stable release, so no button offers a file."</span>
     </Finding>
   }
+}
+
+view SeriesFinding(on.mend) {
+  standing = editor.survey.series_standing() else return
+  is_good = standing is :gives(_)
+
+  <Finding is_good={is_good}>
+    <span>{series_note(standing)}</span>
+    if not is_good {
+      <button class="small" aria-label="Edit the series" on.click={on.mend()}>"Edit it"</button>
+    }
+  </Finding>
 }
 
 view PlacementFinding(on.inspect) {

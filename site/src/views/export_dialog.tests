@@ -1,5 +1,7 @@
 import test_tabs { BrowserTab, css, open_tab }
-import ./helpers { add_choice, go_to, offered, open_project, open_with, start_with }
+import ./helpers {
+  add_choice, export_warnings, go_to, offered, open_project, open_with, start_with,
+}
 
 with test_tabs
 
@@ -92,14 +94,6 @@ test "what the export says of the links is true of the page, for every mix of th
 
 fn miniconda(python: Str, release: Str) -> Text {
   "Miniconda3-{python}_{release}-Windows-x86_64.exe"
-}
-
-// Exports the page, and returns the warnings that came before.
-fn export_warnings(tab: BrowserTab) -> List<Text> {
-  tab.click("Export")
-  warnings = tab.texts(css("dialog .warning + span"))
-  tab.click("Download index.html")
-  warnings
 }
 
 test "a Prefer holds for later listings, and the export warns whenever it's idle" {

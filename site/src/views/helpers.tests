@@ -43,3 +43,11 @@ pub fn follow(tab: BrowserTab, series: Str) {
   tab.type("Default release", "Follow a series")
   tab.type("Series", series)
 }
+
+// Exports the page, and returns the warnings that came before.
+pub fn export_warnings(tab: BrowserTab) -> List<Text> {
+  tab.click("Export")
+  warnings = tab.texts(css("dialog .warning + span"))
+  tab.click("Download index.html")
+  warnings
+}

@@ -1,7 +1,7 @@
 // Following a series, from the author's side.
 import test_tabs { BrowserTab, css, open_tab }
 import ../rules/helpers as rule_helpers { listing_of }
-import ./helpers { follow, go_to, offered, open_project, start_with }
+import ./helpers { export_warnings, follow, go_to, offered, open_project, start_with }
 
 with test_tabs
 
@@ -46,6 +46,46 @@ test "Details says why a series gives no default, and keeps its text for the nex
   expect note(tab) == "Series “21” has no stable release, and there's no default."
   relist(tab, "{node_releases} 21.7.3")
   expect tab.value("Series") == "21" and offered(tab) == ["app-21.7.3-windows-x64.exe"]
+}
+
+test "the export names the series and its release, and a setup step follows it" {
+  tab = start_with(listing_of(node_releases))
+  follow(tab, "22")
+  go_to(tab, "Blocks")
+  tab.click("Add Setup")
+  tab.type("One step on each line", "Install \{release}")
+  tab.click("Export")
+  expect tab.texts(css("dialog .success + span"))[..2]
+    == ["The default release is 22.11.0.", "The default follows series “22”, which gives 22.11.0."]
+  tab.click("Cancel")
+
+  relist(tab, "{node_releases} 22.12.0 23.2.0")
+  expect tab.texts(css(".dl-steps li")) == ["Install 22.12.0"]
+  expect export_warnings(tab) == [] and tab.downloads()[0].text().contains("Install 22.12.0")
+}
+
+test "the export warns while the series gives no default, and still works" {
+  set_time_limit(2m)
+  tab = start_with(listing_of(node_releases))
+  for at, series in ["lts", "22.", "", "21"] {
+    follow(tab, series)
+    expect export_warnings(tab) == [note(tab)]
+    expect tab.downloads()[at].text().contains("Download 23.1.0")
+  }
+
+  relist(tab, "{node_releases} 21.7.3")
+  expect export_warnings(tab) == [] and tab.downloads()[4].text().contains("Download 21.7.3")
+}
+
+test "the export's warning leads to the series" {
+  tab = start_with("app_3.5-1_amd64.deb app_3.5-2_amd64.deb app_3.6-1_amd64.deb")
+  follow(tab, "3.5.1")
+  go_to(tab, "Listing")
+  tab.click("Export")
+  expect tab.texts(css("dialog .warning + span"))
+    == ["Series “3.5.1” has no stable release, so the default is the newest stable release, 3.6."]
+  tab.click("Edit the series")
+  expect tab.is_focused("Series")
 }
 
 test "a hold and a series each drop the other, and Undo brings it back" {

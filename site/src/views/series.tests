@@ -88,6 +88,13 @@ test "the export's warning leads to the series" {
   expect tab.is_focused("Series")
 }
 
+test "a long text is wrapped on a phone" {
+  tab = open_tab("/")
+  tab.resize(390, 800)
+  follow(tab, "9".repeat(80))
+  expect not tab.overflows_horizontally(css("[role=tabpanel]:has(#series)"))
+}
+
 test "a hold and a series each drop the other, and Undo brings it back" {
   tab = start_with(listing_of("3 3.1 4"))
   follow(tab, "3")

@@ -21,11 +21,11 @@ async function pasteAndExport(tab, lines) {
     await tab.run(() => new Promise((resolve) => requestAnimationFrame(() => setTimeout(resolve))));
     console.log(`${what}: ${Date.now() - start} ms`);
   }
-  const type = (selector, text) => tab.run((selector, text) => {
+  const type = (selector, text, event = "input") => tab.run((selector, text, event) => {
     const field = document.querySelector(selector);
     field.value = text;
-    field.dispatchEvent(new InputEvent("input", { bubbles: true }));
-  }, selector, text);
+    field.dispatchEvent(new InputEvent(event, { bubbles: true }));
+  }, selector, text, event);
 
   await tab.visit("/index.html");
   await timed("Pasting", () => type("textarea", lines.join("\n")));
@@ -42,6 +42,14 @@ async function pasteAndExport(tab, lines) {
   assert.deepEqual(await tab.texts(".dl-chosen .dl-name"), ["tool-v24.19.0-darwin-arm64.tar.gz"]);
   await tab.click("5Details");
   await timed("Typing a title", () => type(".steps input", "Tool"));
+  const rule = "[aria-label='Default release']";
+  await timed("Holding the default", () => type(rule, "9.9.0", "change"));
+  await timed("Choosing to follow a series", () => type(rule, "series", "change"));
+  for (const [series, latest] of [["2", "2.19.0"], ["22", "22.19.0"], ["22.1", "22.1.0"]]) {
+    await timed(`Following ${series}`, () => type("#series", series));
+    assert.deepEqual(await tab.texts(".dl-chosen .dl-name"), [`tool-v${latest}-darwin-arm64.tar.gz`]);
+  }
+  await timed("Following the newest series", () => type("#series", "25"));
   await timed("Exporting", tab.exportPage);
 
   await tab.visit("/downloads/index.html");

@@ -11,6 +11,27 @@ pub table Number | text: Str {
   ten            | "10.0"
 }
 
+// What an author might type as a series, and the numbers that are in it.
+pub table Followed | text: Str | members: Str {
+  one | "1" | "1.2 1.9 1.10 1.10.1"
+  one_one | "1.1" | ""
+  one_nine | " V1.09 " | "1.9"
+  one_ten | "1.10" | "1.10 1.10.1"
+  one_ten_zero | "1.10.0" | "1.10"
+  nine | "9.0.0" | "9.0"
+  unfinished | "1." | ""
+  blank | "" | ""
+}
+
+pub type Pin = hold(Number) | series(Followed)
+
+pub fn Pin.allows(self, number: Number) -> Bool {
+  match self {
+    :hold(held) => number == held
+    :series(series) => series.members.words().any(member => member == number.text)
+  }
+}
+
 pub table Trial | folder: Str | suffix: Str {
   candidate     | ""          | "-RC1"
   beta          | ""          | "-beta.2"

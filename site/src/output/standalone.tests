@@ -5,7 +5,7 @@ import ../rules/project { Block, Content, Language, Setup }
 import ../samples/samples
 import ./compose { compose }
 import ./made_up_folder { Folder, FolderName, Parent, Tool, project_for }
-import ./made_up_releases { Build, Number, Printer }
+import ./made_up_releases { Build, Number, Pin, Printer }
 import ./report { find_unplaced }
 
 fn exported(project: Project) -> Text {
@@ -153,14 +153,19 @@ fn shown_to(visitor: Machine, html: Str) -> Text {
 test "each visitor is offered the newest stable build that runs on their machine" (
   builds: [Build; 12],
   printer: Printer,
-  held: Number?,
+  pin: Pin?,
 ) {
   set_time_limit(2m)
   project = project_of(builds, printer, [:button, :setup(Setup { steps: "$ curl -O \{url}" })])
-  html = exported(Project { ..project, held_at: held?.text else "" })
+  html = exported(match pin {
+    none => project
+    some(:hold(number)) => Project { ..project, held_at: number.text }
+    some(:series(series)) => Project { ..project, series: series.text }
+  })
 
   stable = builds.filter(build => build.trial is none and build.can_be_placed())
-  top = stable.first_where(build => build.number == held)?.number else Number.ten
+  allowed = stable.filter(build => pin?.allows(build.number) == true)
+  top = allowed.max_by(build => Int(build.number))?.number else Number.ten
   for visitor in Machine.all {
     usable = stable.filter(build => build.runs_on(visitor) and Int(build.number) <= Int(top))
     newest = usable.max_by(build => Int(build.number))?.number

@@ -91,7 +91,8 @@ The rules have these limits:
 |-|-|-|
 | Releases sort by their numbers. | A release's numbers are those that its marked text opens with, less a package's revision. Releases are grouped newest first, the first number that differs decides by its value, and 1.9 comes before 1.9.1. A test comes before the release that it leads to. Each understood file is in a group, and no other is. | The order of two tests of one release, and drawing the groups in order. |
 | A package's revision alone makes no release newer. | Once a revision has been found in a mark, a `.deb` or `.rpm` is in the release without it, just when no understood download with another ending has it too. Any other file keeps the release that was read. Leaving out a revision never makes a test stable, and a stable release is left with the numbers before the hyphen. | That each revision is found, that the button takes the higher one, and that a hold at a revision follows its package. |
-| A test release is never the default. | If you hold the default at a stable release that's listed, it's that one. Otherwise it's the newest stable one, unless the hold is at a revision of a release that has taken in a package. There's none only if no release is stable. A release is a test if its mark has a word that's neither known nor said to be stable. Whatever the marks and the answers, a file isn't stable if `alpha`, `beta`, `rc`, `nightly` or `prerelease` is a word of its path, or if its own mark has a word that hints at a test wherever it stands, as `dev`, `test` and `preview` do. No file of a test release is on a button. | Which words hint at a test, beyond those five. |
+| A test release is never the default. | If you hold the default at a stable release that's listed, it's that one. If you follow a series that has a stable release, it's the newest of those. Otherwise it's the newest stable one, unless the hold is at a revision of a release that has taken in a package. There's none only if no release is stable. A release is a test if its mark has a word that's neither known nor said to be stable. Whatever the marks and the answers, a file isn't stable if `alpha`, `beta`, `rc`, `nightly` or `prerelease` is a word of its path, or if its own mark has a word that hints at a test wherever it stands, as `dev`, `test` and `preview` do. No file of a test release is on a button. | Which words hint at a test, beyond those five. |
+| While the default follows a series, it's a release of that series, or Export warns. | Once its spaces are trimmed, a text is a series, and a release is in it, just when the rules above say so. The verdict that Details and Export are given names a release only if that's the default and is in the series. Otherwise the series has no stable release, and the verdict says truly whether the text is numbers. Whatever the listing, the series that's followed is the one that was asked for. Choosing a hold or a series drops the other. | Drawing that verdict as a note or a warning, and that pasting a listing leaves the project's series alone. |
 | A button never offers a file for the wrong machine. | A file's machine is what its marked words mean, or its pattern's answer where it has no mark. A file is stopped if its ending, its edition or a folder contradicts that, as set out below. Each visitor's button has the file that's recommended to them, and their card has no link but the recommended files and their checks. Each of those files is for their system and processor, or for any processor if theirs is hidden. Whatever the marks and the answers, no button has an ending that needs another system, as `.exe` does on Linux. A known machine does get a file, from the newest stable release that has one in a known format that isn't kept to the tables, counting down from the default. | What each usual word means, which files a pattern's answer reaches, the labels of the answers that a visitor picks from, and the exported script that recognizes the visitor. |
 | A file that's kept to the tables for a visitor is never on their card. | No card links to a download that a Tables only for its visitor matches. A path has a choice's text just when the rule above says so, given the text trimmed and both in lower case. A visitor is asked for their processor only if some answer leads to a file. A card that falls back records whether a file for that machine was kept to the tables in the default, in between or nowhere. The other rules here hold whatever the choices are. | Cutting the listed folder off a path, leaving those files out of the setup steps, and the note's words. |
 | A Prefer only reorders a card. | A card has all of its release's files that fit the machine, have a known format and aren't kept to the tables, and no others. Of any two, the first Prefer for that visitor that tells them apart puts its file first, and if none does, the usual order holds. The first is on the button. | The usual order itself, drawing the rest in order, each choice's count, and what Every visitor, Files and Export say of the choices. |

@@ -13,14 +13,14 @@ pub table Number | text: Str {
 
 // What an author might type as a series, and the numbers that are in it.
 pub table Followed | text: Str | members: Str {
-  one | "1" | "1.2 1.9 1.10 1.10.1"
-  one_one | "1.1" | ""
-  one_nine | " V1.09 " | "1.9"
-  one_ten | "1.10" | "1.10 1.10.1"
-  one_ten_zero | "1.10.0" | "1.10"
-  nine | "9.0.0" | "9.0"
-  unfinished | "1." | ""
-  blank | "" | ""
+  one              | "1"       | "1.2 1.9 1.10 1.10.1"
+  one_one          | "1.1"     | ""
+  one_nine         | " V1.09 " | "1.9"
+  one_ten          | "1.10"    | "1.10 1.10.1"
+  one_ten_zero     | "1.10.0"  | "1.10"
+  nine             | "9.0.0"   | "9.0"
+  unfinished       | "1."      | ""
+  blank            | ""        | ""
 }
 
 pub type Pin = hold(Number) | series(Followed)

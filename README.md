@@ -87,19 +87,23 @@ The rules have these limits:
 
 ## The rules that it keeps
 
+**The proofs are about each file as the builder has read it.** Reading is only tested: finding the files in the pasted text, cutting a name into its words and its ending, guessing the marks, and laying them over other names. So a name that's misread can put a test release, another machine's file or a dead link on a button, with every proof still true. REVIEWS.md has such names. Look through **Every visitor** and **Files** before you export.
+
 | Rule | Proved | Only tested |
 |-|-|-|
-| Releases sort by their numbers. | A release's numbers are those that its marked text opens with, less a package's revision. Releases are grouped newest first, the first number that differs decides by its value, and 1.9 comes before 1.9.1. A test comes before the release that it leads to. Each understood file is in a group, and no other is. | The order of two tests of one release, and drawing the groups in order. |
-| A package's revision alone makes no release newer. | Once a revision has been found in a mark, a `.deb` or `.rpm` is in the release without it, just when no understood download with another ending has it too. Any other file keeps the release that was read. Leaving out a revision never makes a test stable, and a stable release is left with the numbers before the hyphen. | That each revision is found, that the button takes the higher one, and that a hold at a revision follows its package. |
-| A test release is never the default. | If you hold the default at a stable release that's listed, it's that one. If you follow a series that has a stable release, it's the newest of those. Otherwise it's the newest stable one, unless the hold is at a revision of a release that has taken in a package. There's none only if no release is stable. A release is a test if its mark has a word that's neither known nor said to be stable. Whatever the marks and the answers, a file isn't stable if `alpha`, `beta`, `rc`, `nightly` or `prerelease` is a word of its path, or if its own mark has a word that hints at a test wherever it stands, as `dev`, `test` and `preview` do. No file of a test release is on a button. | Which words hint at a test, beyond those five. |
-| While the default follows a series, it's a release of that series, or Export warns. | Once its spaces are trimmed, a text is a series, and a release is in it, just when the rules above say so. The verdict that Details and Export are given names a release only if that's the default and is in the series. Otherwise the series has no stable release, and the verdict says truly whether the text is numbers. Whatever the listing, the series that's followed is the one that was asked for. Choosing a hold or a series drops the other. | Drawing that verdict as a note or a warning, and that pasting a listing leaves the project's series alone. |
-| A button never offers a file for the wrong machine. | A file's machine is what its marked words mean, or its pattern's answer where it has no mark. A file is stopped if its ending, its edition or a folder contradicts that, as set out below. Each visitor's button has the file that's recommended to them, and their card has no link but the recommended files and their checks. Each of those files is for their system and processor, or for any processor if theirs is hidden. Whatever the marks and the answers, no button has an ending that needs another system, as `.exe` does on Linux. A known machine does get a file, from the newest stable release that has one in a known format that isn't kept to the tables, counting down from the default. | What each usual word means, which files a pattern's answer reaches, the labels of the answers that a visitor picks from, and the exported script that recognizes the visitor. |
-| A file that's kept to the tables for a visitor is never on their card. | No card links to a download that a Tables only for its visitor matches. A path has a choice's text just when the rule above says so, given the text trimmed and both in lower case. A visitor is asked for their processor only if some answer leads to a file. A card that falls back records whether a file for that machine was kept to the tables in the default, in between or nowhere. The other rules here hold whatever the choices are. | Cutting the listed folder off a path, leaving those files out of the setup steps, and the note's words. |
-| A Prefer only reorders a card. | A card has all of its release's files that fit the machine, have a known format and aren't kept to the tables, and no others. Of any two, the first Prefer for that visitor that tells them apart puts its file first, and if none does, the usual order holds. The first is on the button. | The usual order itself, drawing the rest in order, each choice's count, and what Every visitor, Files and Export say of the choices. |
-| Every listed file is reachable or reported. | A file is reported as unplaced exactly when the page has no link to it. Each link is in a part of the page that's shown to some machine. With a new project's tables and archive, every understood file is linked, with the checksums that were paired with it. | Finding the files in the pasted text, that a name which fits a pattern is understood, and that a visitor can pick each machine and open each fold. |
-| A link leads to its file. | A folder is taken as the listed one only if it holds every entry. Each link is then the address and the file's path below that folder, encoded so that it decodes to that path. A relative path with no listed folder follows the address in the same way. The page links only to listed files, and never to a full path in a text listing that names no folder, or to a tree's branch or a name that was cut short or garbled. | That the first line's folder is taken when it should be, telling that a line is a branch or that a name was cut short or garbled, which addresses are accepted, rooted links and whole addresses in a listing, and a setup step's `{url}`. |
+| Releases sort by their numbers. | A release's numbers are those that its mark opens with, less a package's revision. The first number that differs decides, by its value. 1.9 is older than 1.9.1, and a test is older than the stable release with the same numbers. Each understood file is in a release, and no other is. | The order of releases with the same numbers, such as `rc1` and `rc2`, or builds `-380` and `-394`. |
+| A package's revision alone makes no release newer. | Once its revision has been found, a `.deb` or `.rpm` is in the release without it, unless an understood download with another ending has that revision too. No other file changes release. Leaving out a revision never makes a test stable, and a stable release keeps the numbers before the hyphen. | Finding each revision, that the button takes the higher one, and that a hold at a revision follows its package. |
+| A test release is never the default. | The default is stable, and there is one if any release is stable. It's the held release if that's listed and stable, or the newest stable one in the series that's followed. With no hold, and no series that gives one, it's the newest stable release. No file of a test release is on a button. A file is a test if `alpha`, `beta`, `rc`, `nightly` or `prerelease` is a word of its path, whatever you answer. So is one whose Release mark has a word that always hints at a test, or that's neither known nor said to be stable. | Which other words mean a test, such as `dev`, `preview` and the `a` of `3.14.0a1`. Going back to the newest stable release when a held one has gone. |
+| While the default follows a series, it's a release of that series, or Export warns. | Which texts are a series, and which releases are in one, are as set out above. Details and Export are told that all is well only if the default is in the series. Otherwise the series has no stable release, and they're given the true reason. The series that's followed is the one in the project, whatever the listing. Choosing a hold or a series drops the other. | Showing the note and the warning, and that pasting a listing leaves the project's series alone. |
+| A button never offers a file for the wrong machine. | A file's machine is what its marked words mean, or its pattern's answer where it has no mark. It's stopped if its name contradicts that, as set out below. A card links only to files for the visitor's system and processor, and to their checksums and signatures. If the processor is hidden, those are files for any processor. Whatever you mark or answer, no button has an ending that needs another system, as `.exe` does on Linux. A visitor whose processor is known gets the default, or else the newest stable release before it that has a file to offer them. | What each usual word means, and which files a pattern's answer reaches. Which endings a button offers. That a visitor whose processor is hidden gets a file or a question whenever one would help. The exported script that recognizes the visitor. |
+| A file that's kept to the tables for a visitor is never on their card. | No card links to a download that a Tables only for its visitor matches. A path has a choice's text just when the rule above says so. A visitor is asked for their processor only if some answer leads to a file. A card with an older release knows whether it passed over a kept file, and whether that was the default's. The other rules here hold whatever the choices are. | Cutting the listed folder off a path before it's matched, and leaving kept files out of the setup steps. |
+| A Prefer only reorders a card. | A card has all of its release's files that fit the machine, have an ending that buttons offer and aren't kept to the tables, and no others. Of any two, the first Prefer for that visitor that tells them apart puts its file first, and if none does, the usual order holds. The first is on the button. | The usual order itself, each choice's count, and what Every visitor, Files and Export say of the choices. |
+| Every listed file is reachable or reported. | A file that was found in the listing is reported as unplaced exactly when the page has no link to it. Each link is in a part of the page that's shown to some machine. With a new project's tables and archive, every understood file is linked, with the checksums that were paired with it. | That no file is skipped as a heading or a folder. Skipped lines are shown in the Listing step, and don't count as unplaced. That a visitor can pick each machine and open each fold. |
+| A link leads to its file. | A folder is taken as the listed one only if it holds every entry. Each link is then the address and the file's path below that folder, encoded so that it decodes to that path. A relative path with no listed folder follows the address in the same way. The page links only to paths that were found in the listing. It never links a full path in a text listing that names no folder, or one that was seen to be a tree's branch, cut short or garbled. | That the first line's folder is taken when it should be, and spotting a branch or a damaged name. Which addresses are accepted, rooted links and whole addresses in a listing, and a setup step's `{url}`. |
 
-The proofs stop at both ends. They begin once a path has been cut into its words and its ending, and a pattern's marks have been laid over it. They end at the page's tree and at the address for each of its paths. So the cutting, the matching, the guessed marks, drawing the preview and writing the HTML are only tested. So are handing each step's result to the next in `state/editor.stet`, pairing files with checksums, the setup steps, saving, asking before a project is replaced, and Undo. The proofs don't rule out a panic. One rule is checked on every call, and not proved: that a link is safe for a browser to follow.
+**On the page, the proofs cover which files are linked, for whom, and which is on the button.** All of the page's words are only tested, including releases, machines, sizes and the note about an older release. So are the order of its rows and releases, drawing the preview and writing the HTML.
+
+Pairing files with checksums, the setup steps, saving, asking before a project is replaced, and Undo are only tested too. So is handing each step's result to the next, in `state/editor.stet`. The proofs don't rule out a panic. One rule is checked on every call, and not proved: that a link is safe for a browser to follow.
 
 `output/promises.stet` states what holds of every page. `rules/meaning.stet` and `output/contents.stet` define what the claims mean by a name's reading and a block's links, and are kept apart from the code that they judge.
 

@@ -102,6 +102,54 @@ test "no usual name for a test channel is stable, as a folder or after a release
   }
 }
 
+// A word goes between `before` and `after`.
+table Place   | before: Str      | after: Str {
+  top         | ""               | "/app-2.0.msi"
+  folder      | "2.0/"           | "/core.msi"
+  in_folder   | "2.0/build_"     | "-msi/core.msi"
+  bracketed   | "2.0/安装包（"   | "）/core.msi"
+  before_mark | "app-"           | "-2.0.msi"
+  after_mark  | "app-2.0-setup-" | ".msi"
+  last        | "app-2.0-setup." | ""
+}
+
+const machine_words = """
+  win win32 win64 windows macos darwin linux android freebsd amd64 x64 x86 x86_64 x86-64 i686 arm64
+  aarch64 arm64-v8a armv7 armv7l armhf ppc64le s390x universal 64bit 64-bit 龙芯 kylin
+  """
+
+// Whether it's read as a test by its own guessed pattern, and the words that Words offers to
+// switch.
+fn stage_of(path: Str, stable_words: [Text]) -> (Bool, List<Text>) {
+  var words = Glossary { stable_words }
+  words.systems["kylin"] = :linux
+  found = read_all([Entry { path }], [guess_pattern(1, path)], words)[0].found()
+    else panic("its own pattern reads {path}")
+  (found.release.is_test(), found.stage_words)
+}
+
+test "a machine's word, a or b and a number are a test anywhere, with that letter's switch" (
+  place: Place,
+  is_beta: Bool,
+  is_capital: Bool,
+  number: u8,
+) {
+  (letter, other) = if is_beta { ("b", "a") } else { ("a", "b") }
+  for machine in machine_words.words() {
+    word = "{machine}{letter}{number}"
+    path = "{place.before}{if is_capital { word.upper_ascii() } else { word }}{place.after}"
+    expect (path, stage_of(path, [other])) == (path, (true, [letter]))
+    expect (path, stage_of(path, [letter])) == (path, (false, [letter]))
+  }
+}
+
+test "a word that has only some of that is stable" (place: Place) {
+  for word in "amd64a amd64c1 amd64a1c amd64ab1 3f64a1 3f64a1c xamd64a1 amd64-a1 arm64-v8a".words() {
+    path = "{place.before}{word}{place.after}"
+    expect (path, stage_of(path, [])) == (path, (false, []))
+  }
+}
+
 test "another processor's width isn't taken for Intel's" {
   var words = Glossary {}
   words.systems["winarm"] = :windows

@@ -33,6 +33,12 @@ The rule has these limits:
 - **A tree is known only by its branches.** `tree -i` draws none, nor does Windows's `tree /f` before the last folder's files, so those pass for plain names. The HTML of `tree -H` has real links, which are followed.
 - **Marks and test words see the whole path.** Under `/srv/nightly/app` every release is a test, though `find .` there wouldn't show it. So a release, a machine or a test word in the folder's own path can change which block has a file, or leave it unplaced, but not where its link leads.
 
+## How a name is read
+
+A name can't always settle what it means, so these rules are simple, and each has its limits.
+
+**A machine's word, then `a` or `b`, then a number means a test,** as in `amd64a1/` or `win32b2`, if that's a whole word anywhere in the path. The machine's word is a usual one, or one that you've answered for. The letter has the same switch in Words as it has in `3.14.0a1`. `arm64-v8a` and `3f64a1c` aren't such words, nor are `linux64b1` and `amd64-a1`. But a short hash that happens to be `64a1` is one.
+
 ## Following a series
 
 The default is the newest stable release, unless **Default release** in Details holds it at one release or has it **follow a series**. Type the series' numbers, such as `22` or `3.12`, and the default is its latest stable release, in this listing and every later one. Buttons, setup steps, tables and the archive work from that default as they do from a held one. Details and Export name the series and the release that it gives.

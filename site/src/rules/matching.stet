@@ -18,6 +18,10 @@ pub fn Name.new(path: Str) -> Name {
   Name { words: pieces.map(piece => piece.lower_ascii()), pieces, ending }
 }
 
+pub fn Name.test_letters(self, words: Glossary) -> List<Text> {
+  hints.test_letters(@words.join(""), words)
+}
+
 // The text under each mark, as the name spells it.
 pub type Captures = Map<Role, Text>
 

@@ -48,19 +48,22 @@ pub spec fn is_under_marks(found: Found, captures: Captures, name: Name, words: 
 }
 
 // A release has its mark's numbers. It's a test if a word in the mark hints at one or isn't known
-// to be stable, or one anywhere in the path hints at a test and isn't switched off. It's never one
-// without such a word.
+// to be stable. So it is if one anywhere in the path hints at a test, or is the a of an amd64a1, and
+// isn't switched off. It's never one without such a word.
 spec fn is_release_of(mark: Str, release: Release, name: Name, words: Glossary) -> Bool {
   is_marked_test = any word: Text {
     has_word(mark, word) and (glossary.hints_at_test(word) or words.stage(word) != :stable)
   }
 
   doubtful = name.words.filter(word => words.stage(word) != :stable)
+  has_test_letter = any letter in name.test_letters(words) { words.stage(letter) != :stable }
   opens_with(mark, release.numbers)
     and if release.stage == :stable {
-      not is_marked_test and every word in doubtful { not glossary.hints_at_test(word) }
+      not is_marked_test
+        and not has_test_letter
+        and every word in doubtful { not glossary.hints_at_test(word) }
     } else {
-      is_marked_test or any word in doubtful { can_flag(word) }
+      is_marked_test or has_test_letter or any word in doubtful { can_flag(word) }
     }
 }
 

@@ -100,7 +100,7 @@ fn interpret(pattern_id: Int, captures: Captures, name: Name, words: Glossary) -
 
   marked = try Release.parse(try captures.get(:release), word => words.stage_in_mark(word))
   revision = if marked.is_test() { none } else { Revision.parse(marked.label) }
-  flags = test_flags(name.words)
+  flags = test_flags(name.words) + name.test_letters(words)
   Found {
     pattern_id,
     release: with_flags(marked, flags, words),

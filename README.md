@@ -39,6 +39,12 @@ A name can't always settle what it means, so these rules are simple, and each ha
 
 **A machine's word, then `a` or `b`, then a number means a test,** as in `amd64a1/` or `win32b2`, if that's a whole word anywhere in the path. The machine's word is a usual one, or one that you've answered for. The letter has the same switch in Words as it has in `3.14.0a1`. `arm64-v8a` and `3f64a1c` aren't such words, nor are `linux64b1` and `amd64-a1`. But a short hash that happens to be `64a1` is one.
 
+**A pattern reads its own name just as it's marked.** In other names, an edition that was marked without a number never takes one that could start the release. So with `java` marked, `java-2025-03` is release 2025-03. A number could start the release if it opens a word, as in `1.9` or `v2`, and the pattern has only separators between the edition and the release. That of `gtk3` can't, unless the two marks touch, and an edition of just `3d` is a word.
+
+- **`qt-5-2.0` is then edition `qt` of release 5-2.0,** and `qt-5-lite-2.0` needs a pattern of its own. Mark the edition in a name where it has a number.
+- **An edition that was marked with a number takes all that it can.** With `cuda-11.8` marked, `cuda-12.1-1.9` is release 1.9, but `cuda-12.1-1.9-3` is release 3. Rub out the Edition mark, and give each edition a pattern.
+- **The first pattern that understands a name reads it,** even if it's a later pattern's own. Correct or remove the first.
+
 ## Following a series
 
 The default is the newest stable release, unless **Default release** in Details holds it at one release or has it **follow a series**. Type the series' numbers, such as `22` or `3.12`, and the default is its latest stable release, in this listing and every later one. Buttons, setup steps, tables and the archive work from that default as they do from a held one. Details and Export name the series and the release that it gives.

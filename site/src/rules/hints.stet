@@ -49,8 +49,8 @@ pub fn beyond_intel(path: [Text]) -> List<Text> {
   of_processor(path).filter(word => usual_processor(word) is not some(:x64 | :x86 | :universal))
 }
 
-// The a of each word such as amd64a1, and the b of each such as win32b2. It works on the text, since
-// the letter is no piece of its own in linuxb2.
+// The a of each word such as amd64a1, and the b of each such as win32b2. It works on the text,
+// since the letter is no piece of its own in linuxb2.
 pub fn test_letters(path: Str, words: Glossary) -> List<Text> {
   var letters = List<Text>()
   for at, letter in path.bytes {

@@ -27,11 +27,15 @@ pub type Captures = Map<Role, Text>
 
 type Step = literal(Text) | mark(Role, example: Text)
 
-// A pattern that's ready to match. `depth` counts the folders that it reaches up through.
+// A pattern that's ready to match. `depth` counts the folders that it reaches up through, and
+// `own_words` are the example's from there on. If an edition with no number leads straight into the
+// release, `edition_joint` has the separators between them.
 pub type Template {
   pub readonly pattern: Pattern,
   steps: List<Step>,
   depth: Int,
+  own_words: List<Text>,
+  edition_joint: Text?,
   system_hints: List<Text>,
   processor_hints: List<Text>,
 }
@@ -55,12 +59,22 @@ pub fn Template.new(pattern: Pattern) -> Template {
     pattern,
     depth: steps.count(step => step is :literal("/")),
     steps,
+    own_words: example_words[start..],
+    edition_joint: edition_joint(pattern),
     system_hints: hints.of_system(example_words),
     processor_hints: hints.of_processor(example_words),
   }
 }
 
-// If the name fits in several ways, this picks the one with the fewest strange words.
+fn edition_joint(pattern: Pattern) -> Text? {
+  if pattern.marked_text(:edition).bytes.any(byte => byte.is_digit()) { return none }
+  ((_, last), (first, _)) = (try pattern.run_of(:edition), try pattern.run_of(:release))
+  if first < last or not pattern.is_gap(last + 1, first) { return none }
+  pattern.pieces[last + 1..first].map(piece => piece.text).join("")
+}
+
+// The pattern's own name is read as it's marked. If another fits in several ways, this picks the
+// one with the fewest strange words.
 pub fn Template.captures(self, name: Name, words: Glossary) -> Captures? {
   if not @pattern.has_mark(:release) { return none }
   var start = name.words.size + 1
@@ -69,9 +83,43 @@ pub fn Template.captures(self, name: Name, words: Glossary) -> Captures? {
     start = (name.words[..start - 1].find_last("/") else -1) + 1
   }
 
-  ways = ways_to_match(@steps, name, start, words)
+  ways: List<Captures> = if name.words[start..] == @own_words {
+    [try @as_marked(name.pieces[start..], words)]
+  } else {
+    ways_to_match(@steps, name, start, words).filter(way => not @cuts_release(way))
+  }
+
+  try ways
     .filter(way => @answers_apply(name, way) and @width_applies(name, way))
-  try ways.min_by(way => count_strange(way, words))
+    .min_by(way => count_strange(way, words))
+}
+
+// The pieces are the example's last ones, as a name spells them. It's none if no release is marked.
+fn Template.as_marked(self, pieces: [Text], words: Glossary) -> Captures? {
+  var way: Captures = Map()
+  for at, piece in @pattern.pieces.last_items(pieces.size) {
+    if piece.role is some(role) { way.get_or_insert(role, "").add(pieces[at]) }
+  }
+
+  _ = try Release.parse(try way.get(:release), word => words.stage_in_mark(word))
+  way
+}
+
+// The mark on the "java" of java-2024-12 mustn't take the "java-2025" of java-2025-03. A number
+// that's part of a word, as in "gtk3", could start the release only if the two marks touch.
+fn Template.cuts_release(self, way: Captures) -> Bool {
+  joint = @edition_joint else return false
+  edition = names.pieces(way.get(:edition)?.lower_ascii() else "")
+
+  // An edition such as "3d" is a word.
+  if edition is [first, _] and first.size == 1 and names.starts_with_digit(first) { return false }
+  for at, piece in edition {
+    if not names.is_number(piece) { continue }
+    before = edition[..at].last_where(earlier => earlier != "v")
+    if joint == "" or names.is_separator(before else return true) { return true }
+  }
+
+  false
 }
 
 // An answer such as "these are for any processor" was given about one kind of file. It mustn't

@@ -48,8 +48,8 @@ pub spec fn is_under_marks(found: Found, captures: Captures, name: Name, words: 
 }
 
 // A release has its mark's numbers. It's a test if a word in the mark hints at one or isn't known
-// to be stable. So it is if one anywhere in the path hints at a test, or is the a of an amd64a1, and
-// isn't switched off. It's never one without such a word.
+// to be stable. So it is if one anywhere in the path hints at a test, or is the a of an amd64a1,
+// and isn't switched off. It's never one without such a word.
 spec fn is_release_of(mark: Str, release: Release, name: Name, words: Glossary) -> Bool {
   is_marked_test = any word: Text {
     has_word(mark, word) and (glossary.hints_at_test(word) or words.stage(word) != :stable)

@@ -66,6 +66,11 @@ pub fn is_separator(piece: Str) -> Bool {
 
 pub fn starts_with_digit(piece: Str) -> Bool { piece.get(0) is some('0'..='9') }
 
+// Unlike "64bit", which is one piece too.
+pub fn is_number(piece: Str) -> Bool {
+  starts_with_digit(piece) and piece.bytes.all(byte => byte is '0'..='9' | '.')
+}
+
 pub fn is_dotted_number(piece: Str) -> Bool { starts_with_digit(piece) and piece.has('.') }
 
 // Whether the piece comes just after one, as the "b" of 2.0b1 and of 2.0-b1 does.

@@ -43,7 +43,7 @@ pub fn Pattern.marked_text(self, role: Role) -> Text {
 }
 
 // A mark is always one unbroken run. This returns its first and last pieces.
-fn Pattern.run_of(self, role: Role) -> (Int, Int)? {
+pub fn Pattern.run_of(self, role: Role) -> (Int, Int)? {
   first = try @pieces.find_where(piece => piece.role == role)
   (first, try @pieces.find_last_where(piece => piece.role == role))
 }
@@ -62,7 +62,7 @@ pub fn Pattern.toggle(edit self, at: Int, role: Role) {
   }
 }
 
-fn Pattern.is_gap(self, from: Int, to: Int) -> Bool {
+pub fn Pattern.is_gap(self, from: Int, to: Int) -> Bool {
   @pieces[from..to].all(piece => piece.text != "/" and names.is_separator(piece.text))
 }
 

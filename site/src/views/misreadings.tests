@@ -1,6 +1,6 @@
 // Listings that are easy to misread, from pasting to the page.
-import test_tabs { BrowserTab, css }
-import ./helpers { export_warnings, follow, go_to, offered, start_with }
+import test_tabs { BrowserTab, css, open_tab }
+import ./helpers { export_warnings, follow, go_to, offered, open_project, start_with }
 
 with test_tabs
 
@@ -86,4 +86,61 @@ test "an edition that was marked with a number takes one in other names" {
   mark(tab, "Edition", ["cuda", "11.8"])
   expect card_of(tab, linux) == ["app-cuda-11.8-2.0-linux-x64.tar.gz"]
   expect tab.texts(css(".dl-action, .dl-label")) == ["Download 2.0", "1.9"]
+}
+
+const firefox: List<Text> = ["firefox-131.0-linux-x86_64.tar.bz2", "firefox-131.0-linux-x86_64.deb"]
+
+test "a .tar.bz2 is an archive, or source code if it names no machine" {
+  tab = start_with("{firefox.join("\n")}\nfirefox-131.0.tar.bz2")
+  expect card_of(tab, linux) == firefox
+  expect tab.texts(css(".dl-facts")) == ["Archive to unpack"]
+  expect tab.texts(css(".dl-row .dl-system")) == ["Linux", "Linux", "Source code"]
+}
+
+// This was saved while "bz" and "2" were pieces of the name.
+const saved_firefox = `{"title":"","tagline":"","mirror":"","address":"","language":"english","accent":"cinnabar","listing":"firefox-131.0-linux-x86_64.tar.bz2\nfirefox-131.0-linux-x86_64.deb","patterns":[{"id":1,"pieces":[{"text":"firefox"},{"text":"-"},{"text":"131.0","role":"release"},{"text":"-"},{"text":"linux","role":"system"},{"text":"-"},{"text":"x86_64","role":"processor"},{"text":"."},{"text":"tar"},{"text":"."},{"text":"bz"},{"text":"2"}],"ending":""},{"id":2,"pieces":[{"text":"firefox"},{"text":"-"},{"text":"131.0","role":"release"},{"text":"-"},{"text":"linux","role":"system"},{"text":"-"},{"text":"x86_64","role":"processor"}],"ending":"deb","system":"linux"}],"glossary":{"systems":{},"processors":{},"stable_words":[]},"held_at":"","blocks":[{"id":1,"content":"button","heading":""},{"id":2,"content":{"file_table":"default"},"heading":""},{"id":3,"content":{"file_table":"newer"},"heading":""},{"id":4,"content":{"archive":true},"heading":""}],"choices":[]}`
+
+test "a project that was saved earlier gives the same card, from a file or from the browser" {
+  tab = open_tab("/")
+  if each(false, true) {
+    open_project(tab, saved_firefox)
+  } else {
+    tab.store(:local, "project", saved_firefox)
+    tab.reload()
+  }
+
+  expect card_of(tab, linux) == firefox
+  expect tab.texts(css(".dl-facts")) == ["Archive to unpack"]
+  go_to(tab, "Names")
+  expect tab.texts(css("#pattern-1 .status")) == ["Reads 2 files"]
+}
+
+test "a .sha384 is a checksum, and other endings with digits stay in the tables" {
+  tab = start_with("""
+    app-1.0-windows-x64.zip
+    app-1.0-windows-x64.zip.sha384
+    app-1.0-windows-x64.zip.001
+    app-1.0-linux-x64.qcow2
+    app-linux-arm64-1.0
+    """)
+  expect card_of(tab, windows) == ["app-1.0-windows-x64.zip"]
+  expect tab.texts(css(".dl-card .dl-check")) == ["SHA-384"]
+  expect card_of(tab, linux) == []
+  expect card_of(tab, "Linux · ARM 64-bit") == ["app-linux-arm64-1.0"]
+  expect tab.texts(css(".dl-action, .dl-facts")) == ["Download 1.0", "Program"]
+  expect tab.texts(css(".dl-row .dl-name")) == [
+    "app-1.0-windows-x64.zip", "app-1.0-windows-x64.zip.001", "app-1.0-linux-x64.qcow2",
+    "app-linux-arm64-1.0",
+  ]
+}
+
+// How many files are listed, on the page and unplaced.
+fn counts(tab: BrowserTab) -> List<Text> {
+  go_to(tab, "Files")
+  tab.texts(css(".stats dd"))
+}
+
+test "three names on a line are three files, though the last is a checksum" {
+  line = "app-1.0-windows-x64.exe app-1.0-linux-x64.AppImage app-1.0-windows-x64.exe.sha256"
+  expect counts(start_with(line)) == ["3", "3", "0"]
 }

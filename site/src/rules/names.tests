@@ -22,3 +22,14 @@ test "a number, a machine or a stage isn't an ending" {
 }
 
 expect (folder("a/b/c.zip"), file_name("a/b/c.zip"), folder("c.zip")) == ("a/b/", "c.zip", "")
+
+test "nor is one that has digits" {
+  lasts = """
+    x64 X86 amd64 i686 win64 linux32 64 64bit armv6 sparc64 osx10 ubuntu22 amd64a1 linuxb2 rc1 beta2
+    dev0 RC1x a1 b2 m3 sp1 post1 v2 1 20240115
+    """
+  for last in lasts.words() { expect ending("app-1.2-setup-x.{last}") == "" }
+  for path in "app-1.001 app-1.2rc1 app-1.1.1w app-2.0-rc.1 app-x64.1.2 a.zip.x64 a.zip.rc1".words() {
+    expect (path, ending(path)) == (path, "")
+  }
+}

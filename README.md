@@ -45,6 +45,13 @@ A name can't always settle what it means, so these rules are simple, and each ha
 - **An edition that was marked with a number takes all that it can.** With `cuda-11.8` marked, `cuda-12.1-1.9` is release 1.9, but `cuda-12.1-1.9-3` is release 3. Rub out the Edition mark, and give each edition a pattern.
 - **The first pattern that understands a name reads it,** even if it's a later pattern's own. Correct or remove the first.
 
+**An ending may have digits, unless it speaks of a machine or a release,** as `.x64`, `.armv6`, `.rc1`, `.v2` and the `.0` of `1.0` do. So a `.tar.bz2` is an archive, and a `.sha384` a checksum. One that buttons don't offer, such as `.qcow2`, stays in the tables, and only a name with no ending is a "Program". What could be a release's is still an ending if it has at most three characters and follows an ending, as in `.zip.001` and `.so.1`. So is a part's number from `.000` to `.099`, unless it goes on from a number.
+
+- **A program whose name ends in a strange word with a digit,** such as `.ia64` or `.build5`, is on no button.
+- **A file that ends like a release or a machine,** such as `.so.1.2` or `.zip.386`, is still a "Program". Tables only keeps it off the button.
+
+**A saved pattern is cut afresh when its project is opened,** and keeps its marks and answers. One that has a mark on a strange ending, as on `.ia64`, goes on reading such endings as part of the name. Marks aren't guessed again, so remove a pattern that was guessed wrongly, and press Suggest.
+
 ## Following a series
 
 The default is the newest stable release, unless **Default release** in Details holds it at one release or has it **follow a series**. Type the series' numbers, such as `22` or `3.12`, and the default is its latest stable release, in this listing and every later one. Buttons, setup steps, tables and the archive work from that default as they do from a held one. Details and Export name the series and the release that it gives.

@@ -5,6 +5,7 @@ import ./release { Release }
 
 pub table Method | label: Str {
   sha256         | "SHA-256"
+  sha384         | "SHA-384"
   sha512         | "SHA-512"
   sha1           | "SHA-1"
   md5            | "MD5"
@@ -17,6 +18,7 @@ pub data Check { path: Text, method: Method, is_shared: Bool }
 
 table method_of_ending(ending: Str) -> Method? {
   "sha256" or "sha256sum" => :sha256
+  "sha384" or "sha384sum" => :sha384
   "sha512" or "sha512sum" => :sha512
   "sha1" or "sha1sum"     => :sha1
   "md5" or "md5sum"       => :md5
@@ -25,8 +27,8 @@ table method_of_ending(ending: Str) -> Method? {
 }
 
 const list_names: List<(Text, Method)> = [
-  ("sha256sum", :sha256), ("shasums256", :sha256), ("sha512sum", :sha512), ("sha1sum", :sha1),
-  ("md5sum", :md5), ("checksum", :checksum),
+  ("sha256sum", :sha256), ("shasums256", :sha256), ("sha384sum", :sha384), ("shasums384", :sha384),
+  ("sha512sum", :sha512), ("sha1sum", :sha1), ("md5sum", :md5), ("checksum", :checksum),
 ]
 
 pub fn is_check(path: Str) -> Bool { identify(path) is not none }

@@ -18,6 +18,13 @@ pub fn Name.new(path: Str) -> Name {
   Name { words: pieces.map(piece => piece.lower_ascii()), pieces, ending }
 }
 
+// The same with any strange ending that has a digit, such as .ia64, taken for a part of the name.
+fn Name.uncut(self) -> Name {
+  if names.is_known_ending(@ending) or not names.has_digit(@ending) { return self }
+  pieces = names.pieces("{@pieces.join("")}.{@ending}")
+  Name { words: pieces.map(piece => piece.lower_ascii()), pieces, ending: "" }
+}
+
 pub fn Name.test_letters(self, words: Glossary) -> List<Text> {
   hints.test_letters(@words.join(""), words)
 }
@@ -36,6 +43,7 @@ pub type Template {
   depth: Int,
   own_words: List<Text>,
   edition_joint: Text?,
+  has_marked_ending: Bool,
   system_hints: List<Text>,
   processor_hints: List<Text>,
 }
@@ -61,21 +69,26 @@ pub fn Template.new(pattern: Pattern) -> Template {
     steps,
     own_words: example_words[start..],
     edition_joint: edition_joint(pattern),
+    has_marked_ending: pattern.ending != names.ending(pattern.example()),
     system_hints: hints.of_system(example_words),
     processor_hints: hints.of_processor(example_words),
   }
 }
 
 fn edition_joint(pattern: Pattern) -> Text? {
-  if pattern.marked_text(:edition).bytes.any(byte => byte.is_digit()) { return none }
+  if names.has_digit(pattern.marked_text(:edition)) { return none }
   ((_, last), (first, _)) = (try pattern.run_of(:edition), try pattern.run_of(:release))
   if first < last or not pattern.is_gap(last + 1, first) { return none }
   pattern.pieces[last + 1..first].map(piece => piece.text).join("")
 }
 
+pub fn Template.captures(self, name: Name, words: Glossary) -> Captures? {
+  if @has_marked_ending { @captures_in(name.uncut(), words) } else { @captures_in(name, words) }
+}
+
 // The pattern's own name is read as it's marked. If another fits in several ways, this picks the
 // one with the fewest strange words.
-pub fn Template.captures(self, name: Name, words: Glossary) -> Captures? {
+fn Template.captures_in(self, name: Name, words: Glossary) -> Captures? {
   if not @pattern.has_mark(:release) { return none }
   var start = name.words.size + 1
   for _ in 0..=@depth {

@@ -1,6 +1,7 @@
 // Takes a file's path apart, into the pieces that a person can mark.
 import ./formats
-import ./glossary
+import ./glossary { Glossary }
+import ./hints
 
 const digits = ascii_set("0123456789")
 const slashes = ascii_set("/")
@@ -28,7 +29,7 @@ pub fn below(path: Str, top: Str) -> Str {
 // Returns the path without its ending, and the ending in lower case, such as "tar.gz" or "".
 pub fn cut_ending(path: Str) -> (Str, Text) {
   (before, some(last)) = path.cut_last('.') else return (path, "")
-  if not is_ending(last.lower_ascii()) { return (path, "") }
+  if not is_ending_after(before, last.lower_ascii()) { return (path, "") }
 
   var stem = before
   while stem.cut_last('.') is (shorter, some(inner)) and is_known_ending(inner.lower_ascii()) {
@@ -42,10 +43,38 @@ pub fn ending(path: Str) -> Text { cut_ending(path).1 }
 
 pub fn is_known_ending(text: Str) -> Bool { text != "" and formats.format_of(text) != :unknown }
 
-fn is_ending(text: Str) -> Bool {
-  is_word = text != "" and text.bytes.all(c => c is 'a'..='z')
-  has_meaning = glossary.is_machine_word(text) or glossary.usual_stage(text) is not none
-  is_known_ending(text) or (is_word and not has_meaning)
+// What could be a release's last part is an ending only if it's short and follows one, as in
+// app.so.1 and app.zip.b2, or if it numbers a part of a split file, as in app.001.
+fn is_ending_after(before: Str, text: Str) -> Bool {
+  if not can_be_ending(text) { return false }
+  if not can_end_release(text) { return true }
+  if text.size > 3 { return false }
+
+  inner = (before.cut_last('.').1 else "").lower_ascii()
+  is_part = text.size == 3 and text.starts_with("0") and is_number(text)
+  (can_be_ending(inner) and not can_end_release(inner))
+    or (is_part and not is_number(pieces(before).last() else ""))
+}
+
+// It's letters and digits that speak of no machine and no test.
+fn can_be_ending(text: Str) -> Bool {
+  if is_known_ending(text) { return true }
+  is_word = text != "" and text.bytes.all(c => c is 'a'..='z' | '0'..='9')
+  if not is_word or glossary.is_machine_word(text) { return false }
+  if not has_digit(text) { return glossary.usual_stage(text) is none }
+
+  parts = pieces(text)
+  hints.of_system(parts).is_empty()
+    and hints.of_processor(parts).is_empty()
+    and hints.test_letters(text, Glossary {}).is_empty()
+    and not parts.any(part => glossary.hints_at_test(part))
+}
+
+// Such as the 0 of 2.0, the 1w of 1.1.1w, v2 or sp1.
+fn can_end_release(text: Str) -> Bool {
+  if starts_with_digit(text) { return not is_known_ending(text) }
+  word = text.trim_end_chars(digits)
+  word != text and (word == "v" or glossary.usual_stage(word) is not none)
 }
 
 // Cuts text into words, dotted numbers and single separators. A word such as x86_64 stays whole.
@@ -65,6 +94,8 @@ pub fn is_separator(piece: Str) -> Bool {
 }
 
 pub fn starts_with_digit(piece: Str) -> Bool { piece.get(0) is some('0'..='9') }
+
+pub fn has_digit(text: Str) -> Bool { text.bytes.find_in(digits) is not none }
 
 // Unlike "64bit", which is one piece too.
 pub fn is_number(piece: Str) -> Bool {

@@ -60,7 +60,8 @@ pub fn Project.read(text: Str) -> Project? {
     and are_distinct(project.blocks.map(block => block.id))
     and are_distinct(project.choices.map(choice => choice.id))
   has_one_rule = project.held_at == "" or project.series is none
-  if has_own_ids and has_one_rule { project } else { none }
+  if not (has_own_ids and has_one_rule) { return none }
+  Project { ..project, patterns: project.patterns.map(pattern => pattern.cut_afresh()) }
 }
 
 data HasListing is Json { listing: Text }

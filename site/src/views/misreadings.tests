@@ -144,3 +144,12 @@ test "three names on a line are three files, though the last is a checksum" {
   line = "app-1.0-windows-x64.exe app-1.0-linux-x64.AppImage app-1.0-windows-x64.exe.sha256"
   expect counts(start_with(line)) == ["3", "3", "0"]
 }
+
+test "Android's build for 32-bit ARM isn't on Linux's card" {
+  tab = start_with("""
+    app-1.0-armv7-linux-androideabi.tar.gz
+    app-1.0-armv7-unknown-linux-gnueabihf.tar.gz
+    """)
+  expect card_of(tab, "Linux · ARM 32-bit") == ["app-1.0-armv7-unknown-linux-gnueabihf.tar.gz"]
+  expect counts(tab) == ["2", "1", "1"]
+}

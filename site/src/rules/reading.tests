@@ -259,3 +259,34 @@ test "so does one that was saved with a mark on what's now a strange ending" {
   expect verdict(ported, "app-2.1.ia64", words: words) == "2.1, stable, linux, other"
   expect verdict(ported, "app-2.1.amd64") == "2.1, stable, linux, x64"
 }
+
+// Each has the word in another place, where it's a mark, a clue or neither.
+table Triple    | path: Str {
+  gnu           | "app-1.0-armv7-linux-gnu.tar.gz"
+  plain         | "app-1.0-armv7-linux.tar.gz"
+  unnamed       | "app-1.0-armv7.tar.gz"
+  triple        | "app-1.0-armv7-linux-android.tar.gz"
+  vendor        | "app-1.0-armv7-unknown-linux-android.tar.gz"
+  alone         | "app-1.0-armv7-android.tar.gz"
+  folder        | "android/app-1.0-armv7.tar.gz"
+  triple_folder | "armv7-linux-android/app-1.0.tar.gz"
+  last          | "app-1.0-armv7.android"
+  leveled       | "app-1.0-armv7-linux-android21.tar.gz"
+}
+
+// The pattern is guessed from the example, and may have its last word marked as an edition.
+fn verdict_on(path: Str, example: Str, has_edition: Bool) -> Text {
+  var pattern = Pattern { ..guess_pattern(1, example), system: :linux, processor: :arm32 }
+  if has_edition { pattern.toggle(pattern.pieces.size - 1, :edition) }
+  verdict([pattern], path)
+}
+
+test "androideabi counts wherever android does" (example: Triple, has_edition: Bool) {
+  for file in Triple.all {
+    expect (file, verdict_on(with_abi(file.path), with_abi(example.path), has_edition))
+      == (file, with_abi(verdict_on(file.path, example.path, has_edition)))
+  }
+}
+
+// The system's own name in a verdict has a comma after it.
+fn with_abi(text: Str) -> Text { text.replace("android", "androideabi").replace("eabi,", ",") }

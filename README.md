@@ -50,6 +50,8 @@ A name can't always settle what it means, so these rules are simple, and each ha
 - **A program whose name ends in a strange word with a digit,** such as `.ia64` or `.build5`, is on no button.
 - **A file that ends like a release or a machine,** such as `.so.1.2` or `.zip.386`, is still a "Program". Tables only keeps it off the button.
 
+**`androideabi` counts wherever `android` does.** Suggest marks no system in `armv7-linux-androideabi`, which names two, so it's unplaced until you answer. If you mark just its `linux`, it's Linux's.
+
 **A saved pattern is cut afresh when its project is opened,** and keeps its marks and answers. One that has a mark on a strange ending, as on `.ia64`, goes on reading such endings as part of the name. Marks aren't guessed again, so remove a pattern that was guessed wrongly, and press Suggest.
 
 ## Following a series

@@ -8,6 +8,7 @@ pub table usual_system(word: Str) -> System? {
   "macos" or "mac" or "macosx" or "osx" or "darwin" => :macos
   "linux"                                     => :linux
   "android" or "linux-android"                => :android
+  "androideabi" or "linux-androideabi"        => :android
   "ios"                                       => :ios
   "harmonyos" or "ohos" or "鸿蒙"             => :harmony
   "freebsd" or "openbsd" or "netbsd" or "aix" => :other

@@ -21,7 +21,7 @@ test "each usual word means its own system" {
     (System.windows, "windows win win32 win64"),
     (System.macos, "macos mac macosx osx darwin"),
     (System.linux, "linux"),
-    (System.android, "android linux-android"),
+    (System.android, "android linux-android androideabi linux-androideabi"),
     (System.ios, "ios"),
     (System.harmony, "harmonyos ohos 鸿蒙"),
     (System.other, "freebsd openbsd netbsd aix solaris sunos illumos"),

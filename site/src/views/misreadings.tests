@@ -153,3 +153,28 @@ test "Android's build for 32-bit ARM isn't on Linux's card" {
   expect card_of(tab, "Linux · ARM 32-bit") == ["app-1.0-armv7-unknown-linux-gnueabihf.tar.gz"]
   expect counts(tab) == ["2", "1", "1"]
 }
+
+test "a link in a comment is no file, and one is found however its href is written" {
+  tab = start_with("""
+    <a href="app-1.0-windows-x64.exe">1.0</a> <a Href = "app-2.0-windows-x64.exe">2.0</a>
+    <!-- withdrawn
+    <a href="app-3.0-windows-x64.exe">3.0</a>
+    --> <a href="app-2.0-linux-x64.tar.gz">2.0</a>
+    """)
+  for (visitor, file) in [(windows, "windows-x64.exe"), (linux, "linux-x64.tar.gz")] {
+    expect card_of(tab, visitor) == ["app-2.0-{file}"] and tab.count(css(".dl-note")) == 0
+  }
+
+  expect tab.texts(css(".dl-heading, .dl-label")) == ["All files for 2.0", "Older releases", "1.0"]
+  expect counts(tab) == ["3", "3", "0"]
+  expect skipped_lines(tab) == [
+    "Line 2 is a comment: <!-- withdrawn",
+    `Line 3 is a comment: <a href="app-3.0-windows-x64.exe">3.0</a>`,
+  ]
+}
+
+fn skipped_lines(tab: BrowserTab) -> List<Text> {
+  go_to(tab, "Listing")
+  tab.click(css(".steps summary"))
+  tab.texts(css(".skipped li"))
+}

@@ -1,5 +1,5 @@
 // Prints files as each tool does, and expects to read back just those files.
-import ./listing
+import ./listing { Entry }
 
 table Name | text: Str           | quoted: Str {
   plain    | "app-1.0.zip"       | "app-1.0.zip"
@@ -80,4 +80,48 @@ test "the files that are read are the files that were listed" (
   for entry in entries {
     expect entry.bytes == if tool is :find | :short_ls(_) { none } else { Int(size) }
   }
+}
+
+// What's before and after a link's address.
+table Anchor | start: Str                      | end: Str {
+  usual      | `<a href="`                     | `">`
+  capitals   | "<A HREF='"                     | "'>"
+  mixed      | "<a Href="                      | ">"
+  spaced     | `<a href = "`                   | `">`
+  tabbed     | "<a\thReF\t=\t"                 | "\tclass=file>"
+  wrapped    | "<a\r\nhref\n=\n\n'"            | "'\n>"
+  crowded    | `<a class="file"href ="`        | `">`
+  titled     | `<a title="<link> <!--" href="` | `">`
+  padded     | "<a href=' \n"                  | " '>"
+}
+
+// What's around a link, and whether a browser shows it there.
+table Setting         | before: Str                           | after: Str | is_shown: Bool {
+  bare                | ""                                    | ""         | true
+  own_line            | "\n"                                  | "\n"       | true
+  after_comment       | "<!-- new\n-->"                       | ""         | true
+  after_empty_comment | "<!-->"                               | ""         | true
+  after_odd_comment   | "<!-- -- --!>"                        | ""         | true
+  after_script        | "<script>link.href = '<!--'</script>" | ""         | true
+  after_stylesheet    | "<LINK\nHref = 'look.css'>"           | ""         | true
+  comment             | "<!--"                                | "-->"      | false
+  long_comment        | "<!-- <b>\n\nold.exe\n"               | "\n-->"    | false
+}
+
+test "the files in HTML are the links that a browser shows, with their sizes" (
+  links: [(Anchor, Setting); 4],
+  count: u8,
+  has_open_comment: Bool,
+) {
+  var page = "", shown = List<Entry>()
+  for at, (anchor, setting) in links[..1 + count % 4] {
+    path = "app-{at}.zip"
+    old_size = if setting.is_shown { "<!-- <b>9K</b> -->" } else { "" }
+    link = "{anchor.start}{path}{anchor.end}app</a> {old_size} {at + 1}K"
+    page.add("{setting.before}{link} {setting.after}")
+    if setting.is_shown { shown.push(Entry { path, bytes: (at + 1) * 1024 }) }
+  }
+
+  if has_open_comment { page.add("<!-- <a href='late.zip'>late</a>") }
+  expect (page, listing.parse(page).entries) == (page, shown)
 }

@@ -24,13 +24,14 @@ If a text listing's paths start with `/` and no such line opens it, no block lin
 
 A line that's drawn with the branches of `tree`, in box characters or ASCII, is never linked, and gets no pattern. It's reported as unplaced, with the same advice. The tree's closing count is skipped, and so is its top line if that opens the listing.
 
-Paths from `find .`, plain `ls -lR` or rsync follow the address as they're listed. Links in pasted HTML and whole web addresses lead where they would in a browser, except that a `?` and what follows are dropped, and a `<base>` tag is ignored. One that can't be linked, such as an FTP address or a name that isn't UTF-8, is reported. Export shows one file's whole link, choosing one that doesn't start from the address if there is one. Try it, since the builder never asks the mirror.
+Paths from `find .`, plain `ls -lR` or rsync follow the address as they're listed. Links in pasted HTML and whole web addresses lead where they would in a browser, except that a `?` and what follows are dropped, and a `<base>` tag is ignored. One that can't be linked, such as an FTP address or a name that isn't UTF-8, is reported. Nothing in an HTML comment is a file, even if the comment spans lines or is never closed. The case of `href`, and spaces around its `=`, don't matter. Export shows one file's whole link, choosing one that doesn't start from the address if there is one. Try it, since the builder never asks the mirror.
 
 The rule has these limits:
 
 - **Only the first line can name the folder.** Any entry outside it, such as a pasted prompt, an error message or a whole web address, means that none is taken. So does rsync's row for a folder, or an `ls` that leaves out its first heading, as a Mac's does. A path such as `app/1.10/x.exe` then follows the address whole, and its link may be dead. That doesn't stop the export.
 - **`find *` in a folder that has only `1.10` looks just like `find 1.10`,** so the address has to be that of `1.10`. `find .` is never mistaken.
 - **A tree is known only by its branches.** `tree -i` draws none, nor does Windows's `tree /f` before the last folder's files, so those pass for plain names. The HTML of `tree -H` has real links, which are followed.
+- **A comment is the only way of hiding a link that's known.** One that's hidden by a style is still a file, and so is a plain `href=` in a script. Text with no `href` at all isn't taken for HTML.
 - **Marks and test words see the whole path.** Under `/srv/nightly/app` every release is a test, though `find .` there wouldn't show it. So a release, a machine or a test word in the folder's own path can change which block has a file, or leave it unplaced, but not where its link leads.
 
 ## How a name is read

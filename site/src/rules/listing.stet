@@ -3,6 +3,7 @@
 import ./links
 import ./listing_lines { Item, Skip }
 import ./names
+import ./pasted_html
 import ./quoting
 import ./trees
 
@@ -48,11 +49,11 @@ pub fn parse(text: Str) -> Listing {
   }
 
   lines = numbered_lines(text)
-  is_html = text.lower_ascii().contains(" href=")
+  is_html = pasted_html.is_html(text)
   is_rsync = lines.any(((_, line)) => listing_lines.is_rsync_row(line))
   folder = if is_html or is_rsync { "" } else { opening_folder(lines) else "" }
   items = if is_html {
-    html_items(lines)
+    html_items(lines, text)
   } else if is_rsync {
     rsync_items(lines)
   } else {
@@ -102,7 +103,7 @@ pub spec fn knows_its_folder(listing: Listing, text: Str) -> Bool {
 
 // Whether it's a text listing that doesn't open with its folder.
 pub spec fn is_folderless(text: Str, listing: Listing) -> Bool {
-  listing.folder == "" and not text.lower_ascii().contains(" href=")
+  listing.folder == "" and not pasted_html.is_html(text)
 }
 
 fn Listing.skip(edit self, line_number: Int, text: Str, reason: Skip) {
@@ -180,8 +181,18 @@ fn heading_folder(line: Str) -> Text? {
   if trees.is_branch(name) { none } else { names.as_folder(quoting.name_in(name)) }
 }
 
-fn html_items(lines: [(Int, Text)]) -> List<(Int, Item)> {
-  lines.flat_map(((number, line)) => listing_lines.from_html(line).map(item => (number, item)))
+// A line that gives nothing is skipped, and is shown as it was pasted.
+fn html_items(lines: [(Int, Text)], text: Str) -> List<(Int, Item)> {
+  tidy_lines = Map.of(numbered_lines(pasted_html.tidied(text)), line => line)
+  lines.flat_map(((number, pasted)) => {
+    line = tidy_lines.get(number) else panic("tidying leaves no line blank")
+    var items = listing_lines.from_html(line)
+    if items.is_empty() {
+      items.push(:skipped(pasted, if pasted_html.is_comment(line) { :comment } else { :heading }))
+    }
+
+    items.map(item => (number, item))
+  })
 }
 
 // Each row has its whole path, so a line that ends in a colon is only the server's greeting.

@@ -158,6 +158,29 @@ test "every line gives a file or is listed as skipped" (lines: List<Text>) {
     >= text.lines().count(line => not line.is_blank())
 }
 
+const scraps: List<Text> = [
+  "<a",
+  " href",
+  "=",
+  "'",
+  ">",
+  "<!--",
+  "-->",
+  "</>",
+  "<script>",
+  "\n",
+  "\r",
+  "\u{feff}",
+  "砚.zip",
+]
+
+test "so does every line of HTML, however broken" (picks: List<u8>) {
+  text = picks.map(pick => scraps[Int(pick) % scraps.size].text()).join("") + "\n<a href=a.zip>"
+  listing = parse(text)
+  expect listing.entries.size + listing.skipped.size
+    >= text.lines().count(line => not line.is_blank())
+}
+
 test "no name makes reading a row panic, or leaves a file with no path" (name: Text) {
   start =
     each("", "*", "'", "$'\\", "-rw-r--r-- 1 ftp ftp 1 Jan  8 07:45 \\", "1 2 -rw-r--r-- 1 a b 3 ")

@@ -9,6 +9,7 @@ import ./trees
 pub table Skip | label: Str {
   folder       | "a folder"
   heading      | "a heading"
+  comment      | "a comment"
   repeat       | "listed twice"
 }
 
@@ -242,7 +243,8 @@ fn is_date(word: Str) -> Bool {
   parts.size == 3 and parts.all(part => part.parse_digits(10) is not none or is_month(part))
 }
 
-// The names come from the links, which are whole even where the page shows them cut short.
+// Reads a line of tidied HTML. The names come from the links, which are whole even where the page
+// shows them cut short.
 pub fn from_html(line: Str) -> List<Item> {
   parts = line.replace("HREF=", "href=").split_text("href=").map(part => part.text())
   var items = List<Item>()
@@ -255,8 +257,7 @@ pub fn from_html(line: Str) -> List<Item> {
 
   // Someone may have added a name by hand, below the HTML.
   has_name = trees.is_branch(line) or line.words().any(word => is_like_a_name(word))
-  if has_name and not line.has('<') { return from_text(line) }
-  [:skipped(line, :heading)]
+  if has_name and not line.has('<') { from_text(line) } else { [] }
 }
 
 // The text begins just after "href=".

@@ -178,3 +178,18 @@ fn skipped_lines(tab: BrowserTab) -> List<Text> {
   tab.click(css(".steps summary"))
   tab.texts(css(".skipped li"))
 }
+
+test "a processor stays whole before a dot and a digit" {
+  (arm, intel) = ("VSCodium.arm64.1.95.3.24321.dmg", "VSCodium.x64.1.95.3.24321.dmg")
+  tab = start_with("{arm}\n{intel}")
+  go_to(tab, "Names")
+  expect tab.texts(css("#pattern-1 .marked button")) == ["arm64", "1.95.3.24321"]
+  expect tab.is_visible("All files for 1.95.3.24321")
+  expect card_of(tab, "macOS · Apple silicon") == [arm] and card_of(tab, "macOS · Intel") == [intel]
+}
+
+test "a release that starts with 64 isn't a processor" {
+  tab = start_with("firefox-64.0-linux-x86_64.tar.gz")
+  expect card_of(tab, linux) == ["firefox-64.0-linux-x86_64.tar.gz"]
+  expect tab.texts(css(".dl-action")) == ["Download 64.0"]
+}

@@ -33,3 +33,26 @@ test "nor is one that has digits" {
     expect (path, ending(path)) == (path, "")
   }
 }
+
+test "a processor's word that begins with a letter is one piece, whatever number follows its dot" (
+  numbers: [u8; 3],
+  count: u8,
+  is_capital: Bool,
+) {
+  spellings = """
+    x64 x86_64 x86-64 amd64 intel intel64 arm64 aarch64 arm64-v8a arm_64 arm-64 aarch_64 x86 i386 i586
+    i686 ia32 arm32 armhf armv7 armv7l armeabi-v7a loong64 loongarch64 riscv64 universal universal2
+    noarch ppc64 ppc64le ppc64el s390x mips64 mips64el mips64le armel
+    """
+  release = numbers[..1 + count % 3].map(number => "{number}").join(".")
+  for spelling in spellings.words() {
+    word = if is_capital { spelling.upper_ascii() } else { spelling.text() }
+    for joint in [".", "-", "/"] {
+      expect shown("app{joint}{word}.{release}") == "app|{joint}|{word}|.|{release}"
+    }
+  }
+
+  for width in ["32", "64", "386"] {
+    expect shown("app-{width}.{release}") == "app|-|{width}.{release}"
+  }
+}

@@ -51,6 +51,8 @@ A name can't always settle what it means, so these rules are simple, and each ha
 - **A program whose name ends in a strange word with a digit,** such as `.ia64` or `.build5`, is on no button.
 - **A file that ends like a release or a machine,** such as `.so.1.2` or `.zip.386`, is still a "Program". Tables only keeps it off the button.
 
+**A usual word for a processor stays whole before a dot and a digit,** if it begins with a letter. So `arm64.1.95` is `arm64` and release 1.95, and `firefox-64.0` is release 64.0. But `x86-64.0` is `x86-64` and release 0, even if it's release 64.0 for x86, and Tables only has to keep that file off the button. `win64` names a system, so `win64.1.95` is still cut before its 64, and can't be marked.
+
 **`androideabi` counts wherever `android` does.** Suggest marks no system in `armv7-linux-androideabi`, which names two, so it's unplaced until you answer. If you mark just its `linux`, it's Linux's.
 
 **A saved pattern is cut afresh when its project is opened,** and keeps its marks and answers. One that has a mark on a strange ending, as on `.ia64`, goes on reading such endings as part of the name. Marks aren't guessed again, so remove a pattern that was guessed wrongly, and press Suggest.

@@ -130,7 +130,10 @@ fn processor_word_end(text: Str, start: Int) -> Int? {
   var longest: Int? = none, end = start
   for _ in 0..longest_word {
     if end == text.size { break }
-    end = piece_end(text, end)
+
+    // The 64 of arm64.1.95 doesn't go on past its dot, but that of 64.0 does.
+    is_word_number = is_letter(text[start]) and digits.has(text[end])
+    end = if is_word_number { text.bytes.skip(end, digits) } else { piece_end(text, end) }
     if glossary.usual_processor(text[start..end].lower_ascii()) is not none { longest = end }
   }
 

@@ -248,6 +248,13 @@ test "a pattern that was saved with its ending in pieces still reads its files" 
   expect verdict(patterns, "app-{each("1.0", "1.1")}-server.{ending}").ends_with("linux, arm64")
 }
 
+test "so does one that was saved with its processor cut in two, whose mark now covers it all" {
+  unmarked = reopened("app|.|arm|64.1.95=release", ending: "zip", processor: :arm64)
+  expect verdict(unmarked, "app.arm64.1.96.zip") == "1.96, stable, linux, arm64"
+  marked_half = reopened("app|-|1.0=release|-|x86=processor|_|64.2", ending: "zip")
+  expect verdict(marked_half, "app-1.0-x86_64.2.zip") == "1.0, stable, linux, x64"
+}
+
 test "so does one that was saved with a mark on what's now a strange ending" {
   revised = reopened("app|-|2.0=release|.=release|r=release|17=release", processor: :x64)
   expect verdict(revised, "app-2.0.r17") == "2.0.r17, development, linux, x64"

@@ -193,3 +193,20 @@ test "a release that starts with 64 isn't a processor" {
   expect card_of(tab, linux) == ["firefox-64.0-linux-x86_64.tar.gz"]
   expect tab.texts(css(".dl-action")) == ["Download 64.0"]
 }
+
+test "a link to a listed folder is skipped, and any other link is a file" {
+  tab = start_with("""
+    .:
+    total 8
+    drwxr-xr-x 2 m m 4096 Jan  8  2024 1.0
+    lrwxrwxrwx 1 m m    3 Jan  8  2024 latest -> 1.0
+    lrwxrwxrwx 1 m m   27 Jan  8  2024 setup.exe -> 1.0/app-1.0-windows-x64.exe
+
+    ./1.0:
+    total 8
+    -rw-r--r-- 1 m m 12345678 Jan  8  2024 app-1.0-windows-x64.exe
+    """)
+  expect counts(tab) == ["2", "1", "1"]
+  expect tab.texts(css(".two-lines code")) == ["setup.exe", "1.0/app-1.0-windows-x64.exe"]
+  expect skipped_lines(tab).has("Line 4 is a folder: latest")
+}

@@ -125,3 +125,83 @@ test "the files in HTML are the links that a browser shows, with their sizes" (
   if has_open_comment { page.add("<!-- <a href='late.zip'>late</a>") }
   expect (page, listing.parse(page).entries) == (page, shown)
 }
+
+// A link may be at the top of this tree or in its folder 1.0, and these say where it's a folder.
+//   1.0/app.zip   1.0/old/app.zip   1.0/empty/   My App/app.zip   stable -> 1.0
+table Target | text: Str     | from_top: Bool | from_inside: Bool {
+  release    | "1.0"         | true           | false
+  slashed    | "./1.0/"      | true           | false
+  nested     | "1.0//old"    | true           | false
+  sibling    | "old"         | false          | true
+  empty      | "empty"       | false          | true
+  spaced     | "My App"      | true           | false
+  around     | "../My App"   | false          | true
+  here       | "."           | true           | true
+  above      | ".."          | false          | true
+  outside    | "../../1.0"   | false          | false
+  rooted     | "/1.0"        | false          | false
+  file       | "1.0/app.zip" | false          | false
+  missing    | "2.0"         | false          | false
+  link       | "stable"      | false          | false
+}
+
+// `ls -lR` may have been given the folder's name, and `find -ls` and rsync print whole paths.
+type Lister = ls | named_ls | full_ls | find_ls | rsync
+
+// Each row is a mode, a folder, a name and what follows the name.
+fn Lister.print(self, rows: [(Str, Str, Str, Str)]) -> Text {
+  top = match self {
+    :named_ls => "app"
+    :full_ls => "/srv/app"
+    else => "."
+  }
+
+  var lines = List<Text>(), heading: Str? = none
+  for (mode, folder, name, rest) in rows.sorted_by(row => row.1) {
+    if self is :ls | :named_ls | :full_ls and folder != heading {
+      lines.push("{"{top}/{folder}".trim_suffix("/")}:")
+      heading = folder
+    }
+
+    lines.push(match self {
+      :find_ls =>
+        " 9977  4 {mode} 1 m m 3 Jan  8 07:45 ./{folder}{name}{rest}".replace("My ", `My\ `)
+      :rsync => "{mode} 3 2026/11/02 09:15:00 {folder}{name}{rest}"
+      else => "{mode} 1 m m 3 Jan  8  2024 {name}{rest}".replace("-> My App", "-> 'My App'")
+    })
+  }
+
+  lines.join("\n")
+}
+
+test "a link is skipped as a folder just when it leads to a listed one" (
+  lister: Lister,
+  target: Target,
+  is_inside: Bool,
+) {
+  (file, folder, link) = ("-rw-r--r--", "drwxr-xr-x", "lrwxrwxrwx")
+  arrow = " -> {target.text}"
+  text = lister.print([
+    (link, if is_inside { "1.0/" } else { "" }, "latest", arrow),
+    (link, "", "stable", " -> 1.0"),
+    (folder, "", "1.0", ""),
+    (folder, "1.0/", "empty", ""),
+    (file, "1.0/", "app.zip", ""),
+    (file, "1.0/old/", "app.zip", ""),
+    (file, "My App/", "app.zip", ""),
+  ])
+  read = listing.parse(text)
+  is_folder = if is_inside { target.from_inside } else { target.from_top }
+  is_skipped = read.skipped.any(line => line.text.ends_with("latest") and line.reason == :folder)
+  expect (text, is_skipped) == (text, is_folder)
+  expect read.entries.count(entry => entry.path.ends_with("latest"))
+    == if is_folder { 0 } else { 1 }
+  expect read.entries.count(entry => not entry.path.ends_with("latest")) == 3
+}
+
+test "a link with a full path leads to a folder that's listed by its full path" {
+  link = "lrwxrwxrwx 1 m m 3 Jan  8  2024"
+  text = "/srv/app:\n{link} latest -> /srv/app/1.0\n{link} up -> /srv\n/srv/app/1.0:\napp.zip"
+  expect listing.parse(text).entries.map(entry => entry.path)
+    == ["/srv/app/up", "/srv/app/1.0/app.zip"]
+}

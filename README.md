@@ -24,6 +24,8 @@ If a text listing's paths start with `/` and no such line opens it, no block lin
 
 A line that's drawn with the branches of `tree`, in box characters or ASCII, is never linked, and gets no pattern. It's reported as unplaced, with the same advice. The tree's closing count is skipped, and so is its top line if that opens the listing.
 
+A symbolic link, such as `latest -> 1.0` in `ls -lR`, is skipped as a folder if its target, taken from the link's own folder, is a folder in the listing. Any other is a file, even one that leads to a folder outside the listing, or through a second link.
+
 Paths from `find .`, plain `ls -lR` or rsync follow the address as they're listed. Links in pasted HTML and whole web addresses lead where they would in a browser, except that a `?` and what follows are dropped, and a `<base>` tag is ignored. One that can't be linked, such as an FTP address or a name that isn't UTF-8, is reported. Nothing in an HTML comment is a file, even if the comment spans lines or is never closed. The case of `href`, and spaces around its `=`, don't matter. Export shows one file's whole link, choosing one that doesn't start from the address if there is one. Try it, since the builder never asks the mirror.
 
 The rule has these limits:

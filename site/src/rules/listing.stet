@@ -61,6 +61,7 @@ pub fn parse(text: Str) -> Listing {
   }
 
   folders = folders_of(items)
+  link_ends = listed_folders(items, folders, folder)
   root_line: Int? = if lines is [first, next, ..] and trees.is_root(first.1, next.1) {
     first.0
   } else {
@@ -78,14 +79,17 @@ pub fn parse(text: Str) -> Listing {
     }
 
     match item {
-      :file(path, _) if folders.has("{path}/") or line_number == root_line =>
+      :file(path, _, _) if folders.has("{path}/") or line_number == root_line =>
         listing.skip(line_number, path, :folder)
-      :file(path, _) if seen.has(path) => listing.skip(line_number, path, :repeat)
-      :file(path, bytes) => {
+      :file(path, _, some(target)) if link_ends.has(end_of_link(path, target)) =>
+        listing.skip(line_number, path, :folder)
+      :file(path, _, _) if seen.has(path) => listing.skip(line_number, path, :repeat)
+      :file(path, bytes, _) => {
         _ = seen.add(path)
         has_unknown_folder = not is_html and folder == "" and path.starts_with("/")
         listing.entries.push(Entry { path, bytes, has_unknown_folder })
       }
+      :folder(_, printed) => listing.skip(line_number, printed, :folder)
       :skipped(words, reason) => listing.skip(line_number, words, reason)
     }
   }
@@ -172,7 +176,7 @@ spec fn has_heading(lines: [(Int, Text)]) -> Bool {
 
 // An item that isn't a file passes.
 spec fn is_file_in(item: Item, folder: Str) -> Bool {
-  if item is :file(path, _) { path.starts_with(folder) } else { true }
+  if item is :file(path, _, _) { path.starts_with(folder) } else { true }
 }
 
 // This is how `ls -R` begins each folder.
@@ -210,7 +214,7 @@ fn text_items(lines: [(Int, Text)], folder: Str) -> List<(Int, Item)> {
 
     if heading_folder(line) is some(named) {
       heading = named
-      items.push((number, :skipped(line, :folder)))
+      items.push((number, :folder(named, line)))
     } else if heading == "" and starts_in(line, folder) {
       for item in listing_lines.from_find(line, folder) { items.push((number, item)) }
     } else {
@@ -229,10 +233,22 @@ fn starts_in(line: Str, folder: Str) -> Bool {
 fn folders_of(items: [(Int, Item)]) -> Set<Text> {
   var folders = Set<Text>()
   for (_, item) in items {
-    :file(path, _) = item else continue
+    :file(path, _, _) = item else continue
     var folder = names.folder(path)
     while folder != "" and folders.add(folder) { folder = names.folder(folder.trim_suffix("/")) }
   }
 
   folders
+}
+
+// The listed folder, and each one in it that's named or has a file, as `names.resolved` spells
+// them.
+fn listed_folders(items: [(Int, Item)], with_files: Set<Text>, top: Str) -> Set<Text> {
+  named = items.filter_map(((_, item)) => if item is :folder(path, _) { path } else { none })
+  inside = (named + with_files.keys()).filter(path => path.starts_with(top))
+  Set.of((inside + [top.text()]).map(path => names.resolved(path)))
+}
+
+fn end_of_link(path: Str, target: Str) -> Text {
+  names.resolved(if target.starts_with("/") { target.text() } else { names.folder(path) + target })
 }

@@ -13,7 +13,11 @@ pub table Skip | label: Str {
   repeat       | "listed twice"
 }
 
-pub type Item = file(path: Text, bytes: Int?) | skipped(Text, Skip)
+// A file has a `target` if it's a symbolic link.
+pub type Item =
+  | file(path: Text, bytes: Int?, target: Text?)
+  | folder(path: Text, printed: Text)
+  | skipped(Text, Skip)
 
 const blanks = ascii_set(" \t")
 const permission_bytes = ascii_set("-rwxsStT")
@@ -24,11 +28,15 @@ const headings: List<Text> = [
 ]
 
 pub fn Item.inside(self, folder: Str) -> Item {
-  if self is :file(path, bytes) { :file(folder + path, bytes) } else { self }
+  match self {
+    :file(path, bytes, target) => :file(folder + path, bytes, target)
+    :folder(path, printed) => :folder(folder + path, printed)
+    :skipped(_, _) => self
+  }
 }
 
 pub fn Item.is_outside(self, folder: Str) -> Bool {
-  self is :file(path, _) | :skipped(path, :folder) and not path.starts_with(folder)
+  self is :file(path, _, _) | :folder(path, _) and not path.starts_with(folder)
 }
 
 // A text listing's name is as it's spelled, unless it's a whole address.
@@ -55,19 +63,19 @@ fn decoded(encoded: Str) -> Text {
 }
 
 fn at_path(name: Str, bytes: Int?) -> Item {
-  if name.ends_with("/") or name is "." | ".." { return :skipped(name, :folder) }
-  :file(names.without_dot(name), bytes)
+  if name.ends_with("/") or name is "." | ".." { return :folder(name, name) }
+  :file(names.without_dot(name), bytes, none)
 }
 
 // Reads a line that starts with the folder just as if `find .` had printed it, so that the words in
 // the folder's name can't be taken for a heading or for several files.
 pub fn from_find(line: Str, folder: Str) -> List<Item> {
-  if line.ends_with("/") or names.as_folder(line) == folder { return [:skipped(line, :folder)] }
+  if line.ends_with("/") or names.as_folder(line) == folder { return [:folder(line, line)] }
   from_text("./{names.below(names.without_dot(line), folder)}").map(item => item.inside(folder))
 }
 
 pub fn from_text(line: Str) -> List<Item> {
-  if trees.is_branch(line) { return [:file(line, none)] }
+  if trees.is_branch(line) { return [:file(line, none, none)] }
   if is_heading(line.lower_ascii()) { return [:skipped(line, :heading)] }
   if (from_long_ls(line) else from_index_row(line)) is some(item) { return [item] }
 
@@ -146,10 +154,17 @@ fn from_long_ls(line: Str) -> Item? {
   (date_at, name_at) = try find_timestamp(words)
   name = try row.words_n(name_at + 1).get(name_at)
   match words[0][0] {
-    'd' => :skipped(quoting.name_in(name), :folder)
-    'l' => named(quoting.name_in(name.cut_text(" -> ").0))
+    'd' => :folder(quoting.name_in(name), quoting.name_in(name))
+    'l' => symbolic_link(name)
     else => named(quoting.name_in(name), sizes.parse(words[date_at - 1]))
   }
+}
+
+// Reads "latest -> 1.0".
+fn symbolic_link(printed: Str) -> Item {
+  (name, target) = printed.cut_text(" -> ")
+  item = named(quoting.name_in(name))
+  if item is :file(path, bytes, _) { :file(path, bytes, target.map(quoting.name_in)) } else { item }
 }
 
 fn is_mode(word: Str) -> Bool {

@@ -20,6 +20,21 @@ pub fn without_dot(path: Str) -> Str { path.strip_prefix(".//") else path.trim_p
 // Spells a folder's name as `folder` does.
 pub fn as_folder(name: Str) -> Text { without_dot("{name.trim_end_chars(slashes)}/") }
 
+// Gives a folder one spelling, with no "." or doubled slash. A ".." above the top is kept.
+pub fn resolved(path: Str) -> Text {
+  var steps = List<Text>()
+  for step in path.split('/') {
+    if step is "" | "." { continue }
+    if step == ".." and steps.last() is not (none | some("..")) {
+      _ = steps.pop()
+    } else {
+      steps.push(step)
+    }
+  }
+
+  (if path.starts_with("/") { "/" } else { "" }) + steps.join("/")
+}
+
 // A path that isn't in the folder stays whole.
 pub fn below(path: Str, top: Str) -> Str {
   if top == "" { return path }

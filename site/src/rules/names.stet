@@ -62,14 +62,21 @@ pub fn is_known_ending(text: Str) -> Bool { text != "" and formats.format_of(tex
 // app.so.1 and app.zip.b2, or if it numbers a part of a split file, as in app.001.
 fn is_ending_after(before: Str, text: Str) -> Bool {
   if not can_be_ending(text) { return false }
+  if not has_digit(text) { return true }
+
+  // A stage goes on from a dotted number whatever follows it, as in 2.0.git1a2b.
+  is_stage = glossary.usual_stage(pieces(text)[0]) is not none
+  if is_stage and is_dotted_number(last_piece(before)) { return false }
   if not can_end_release(text) { return true }
   if text.size > 3 { return false }
 
   inner = (before.cut_last('.').1 else "").lower_ascii()
   is_part = text.size == 3 and text.starts_with("0") and is_number(text)
   (can_be_ending(inner) and not can_end_release(inner))
-    or (is_part and not is_number(pieces(before).last() else ""))
+    or (is_part and not is_number(last_piece(before)))
 }
+
+fn last_piece(text: Str) -> Text { pieces(text).last() else "" }
 
 // It's letters and digits that speak of no machine and no test.
 fn can_be_ending(text: Str) -> Bool {

@@ -14,6 +14,8 @@ test "an ending takes in the formats that it wraps" {
   expect cut_ending("app-1.2.TAR.gz") == ("app-1.2", "tar.gz")
   expect cut_ending("os-24.04.iso.torrent") == ("os-24.04", "iso.torrent")
   expect cut_ending("app-1.2.7z") == ("app-1.2", "7z")
+  expect cut_ending("app-1.2.7z.001") == ("app-1.2", "7z.001")
+  expect cut_ending("app-1.2.tar.bz2.b2") == ("app-1.2.tar.bz2", "b2")
 }
 
 test "a number, a machine or a stage isn't an ending" {
@@ -29,7 +31,7 @@ test "nor is one that has digits" {
     dev0 RC1x a1 b2 m3 sp1 post1 v2 1 20240115
     """
   for last in lasts.words() { expect ending("app-1.2-setup-x.{last}") == "" }
-  for path in "app-1.001 app-1.2rc1 app-1.1.1w app-2.0-rc.1 app-x64.1.2 a.zip.x64 a.zip.rc1".words() {
+  for path in "app-1.001 app-v1.001 app-1.2rc1 app-1.1.1w app-2.0-rc.1 app-x64.1.2 a.zip.x64 a.zip.rc1".words() {
     expect (path, ending(path)) == (path, "")
   }
 }

@@ -68,6 +68,11 @@ test "a test word counts wherever it is, marked or not" {
   expect verdict([careless], "app-2.0rc1-win-x64.zip") == "2.0 rc, candidate, windows, x64"
 }
 
+test "a test's suffix isn't taken for an ending, whatever follows its number" {
+  path = "app-linux-x64-2.0.{each("git1a2b3c", "b1g77", "M2x", "cr1")}"
+  expect stage_of(path, []).0
+}
+
 test "a test word counts where it runs into Chinese" {
   expect verdict(full, "RC版/app-2.0-linux-x64.zip") == "2.0 rc版, development, linux, x64"
   expect verdict(full, "2.0（RC1）/app-2.0-linux-x64.zip") == "2.0 （rc, development, linux, x64"

@@ -144,6 +144,7 @@ fn opening_folder(lines: [(Int, Text)]) -> Text? {
   var is_under_heading = false
   for at, (_, line) in lines {
     invariant is_under_heading == has_heading(lines[..at])
+    invariant every earlier in 0..at { holds_line(folder, lines, earlier) }
 
     if heading_folder(line) is some(named) {
       if not named.starts_with(folder) { return none }

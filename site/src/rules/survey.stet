@@ -27,6 +27,10 @@ pub type Survey {
         and file.release.is_test() == file.marked.is_test()
     }
   }
+  // No checksum or signature is a download, so none is on a button.
+  claim every file: Download {
+    if has_file(@catalog.groups, file) { not checksums.is_check(file.path) }
+  }
   // No download, and none of its checks, has a path that would make a dead link.
   claim every file: Download {
     if has_file(@catalog.groups, file) {

@@ -51,7 +51,7 @@ A name can't always settle what it means, so these rules are simple, and each ha
 **An ending may have digits, unless it speaks of a machine or a release,** as `.x64`, `.armv6`, `.rc1`, `.v2` and the `.0` of `1.0` do. So a `.tar.bz2` is an archive, and a `.sha384` a checksum. One that buttons don't offer, such as `.qcow2`, stays in the tables, and only a name with no ending is a "Program". What could be a release's is still an ending if it has at most three characters and follows an ending, as in `.zip.001` and `.so.1`. So is a part's number from `.000` to `.099`, unless it goes on from a number.
 
 - **A program whose name ends in a strange word with a digit,** such as `.ia64` or `.build5`, is on no button.
-- **A file that ends like a release or a machine,** such as `.so.1.2` or `.zip.386`, is still a "Program". Tables only keeps it off the button.
+- **A file that ends like a release or a machine,** such as `.so.1.2` or `.zip.386`, is still a "Program". So is one with a hyphen there, such as `.sha3-256`. Tables only keeps it off the button.
 
 **A usual word for a processor stays whole before a dot and a digit,** if it begins with a letter. So `arm64.1.95` is `arm64` and release 1.95, and `firefox-64.0` is release 64.0. But `x86-64.0` is `x86-64` and release 0, even if it's release 64.0 for x86, and Tables only has to keep that file off the button. `win64` names a system, so `win64.1.95` is still cut before its 64, and can't be marked.
 
@@ -113,18 +113,19 @@ The rules have these limits:
 
 ## The rules that it keeps
 
-**The proofs are about each file as the builder has read it.** Reading is only tested: finding the files in the pasted text, cutting a name into its words and its ending, guessing the marks, and laying them over other names. So a name that's misread can put a test release, another machine's file or a dead link on a button, with every proof still true. REVIEWS.md has such names. Look through **Every visitor** and **Files** before you export.
+**The proofs are about each file as the builder has read it.** Reading is only tested: finding the files in the pasted text, cutting a name into its words and its ending, guessing the marks, and laying them over names, a pattern's own among them. So a name that's misread can put a test release, another machine's file or a dead link on a button, with every proof still true. The limits above and the known faults below have such names. Look through **Every visitor** and **Files** before you export.
 
 | Rule | Proved | Only tested |
 |-|-|-|
 | Releases sort by their numbers. | A release's numbers are those that its mark opens with, less a package's revision. The first number that differs decides, by its value. 1.9 is older than 1.9.1, and a test is older than the stable release with the same numbers. Each understood file is in a release, and no other is. | The order of releases with the same numbers, such as `rc1` and `rc2`, or builds `-380` and `-394`. |
 | A package's revision alone makes no release newer. | Once its revision has been found, a `.deb` or `.rpm` is in the release without it, unless an understood download with another ending has that revision too. No other file changes release. Leaving out a revision never makes a test stable, and a stable release keeps the numbers before the hyphen. | Finding each revision, that the button takes the higher one, and that a hold at a revision follows its package. |
-| A test release is never the default. | The default is stable, and there is one if any release is stable. It's the held release if that's listed and stable, or the newest stable one in the series that's followed. With no hold, and no series that gives one, it's the newest stable release. No file of a test release is on a button. A file is a test if `alpha`, `beta`, `rc`, `nightly` or `prerelease` is a word of its path, whatever you answer. So is one whose Release mark has a word that always hints at a test, or that's neither known nor said to be stable. | Which other words mean a test, such as `dev`, `preview` and the `a` of `3.14.0a1`. Going back to the newest stable release when a held one has gone. |
+| A test release is never the default. | The default is stable, and there is one if any release is stable. It's the held release if that's listed and stable, or the newest stable one in the series that's followed. With no hold, and no series that gives one, it's the newest stable release. No file of a test release is on a button. A file is a test if `alpha`, `beta`, `rc`, `nightly` or `prerelease` is a word of its path, whatever you answer. So is one whose Release mark has a word that always hints at a test, or that's neither known nor said to be stable. | Which other words mean a test, such as `dev`, `preview` and the `a` of `3.14.0a1` or `amd64a1`. Going back to the newest stable release when a held one has gone. |
 | While the default follows a series, it's a release of that series, or Export warns. | Which texts are a series, and which releases are in one, are as set out above. Details and Export are told that all is well only if the default is in the series. Otherwise the series has no stable release, and they're given the true reason. The series that's followed is the one in the project, whatever the listing. Choosing a hold or a series drops the other. | Showing the note and the warning, and that pasting a listing leaves the project's series alone. |
 | A button never offers a file for the wrong machine. | A file's machine is what its marked words mean, or its pattern's answer where it has no mark. It's stopped if its name contradicts that, as set out below. A card links only to files for the visitor's system and processor, and to their checksums and signatures. If the processor is hidden, those are files for any processor. Whatever you mark or answer, no button has an ending that needs another system, as `.exe` does on Linux. A visitor whose processor is known gets the default, or else the newest stable release before it that has a file to offer them. | What each usual word means, and which files a pattern's answer reaches. Which endings a button offers. That a visitor whose processor is hidden gets a file or a question whenever one would help. The exported script that recognizes the visitor. |
+| A button never offers a checksum. | No file that's known for a checksum or a signature is a download, and a card's downloads all have an ending that buttons offer, or none. | Which names are a checksum's, and finding a name's ending. |
 | A file that's kept to the tables for a visitor is never on their card. | No card links to a download that a Tables only for its visitor matches. A path has a choice's text just when the rule above says so. A visitor is asked for their processor only if some answer leads to a file. A card with an older release knows whether it passed over a kept file, and whether that was the default's. The other rules here hold whatever the choices are. | Cutting the listed folder off a path before it's matched, and leaving kept files out of the setup steps. |
 | A Prefer only reorders a card. | A card has all of its release's files that fit the machine, have an ending that buttons offer and aren't kept to the tables, and no others. Of any two, the first Prefer for that visitor that tells them apart puts its file first, and if none does, the usual order holds. The first is on the button. | The usual order itself, each choice's count, and what Every visitor, Files and Export say of the choices. |
-| Every listed file is reachable or reported. | A file that was found in the listing is reported as unplaced exactly when the page has no link to it. Each link is in a part of the page that's shown to some machine. With a new project's tables and archive, every understood file is linked, with the checksums that were paired with it. | That no file is skipped as a heading or a folder. Skipped lines are shown in the Listing step, and don't count as unplaced. That a visitor can pick each machine and open each fold. |
+| Every listed file is reachable or reported. | A file that was found in the listing is reported as unplaced exactly when the page has no link to it. Each link is in a part of the page that's shown to some machine. With a new project's tables and archive, every understood file is linked, with the checksums that were paired with it. | That no file is skipped as a heading, a folder or a comment, and that every link that a browser would show in pasted HTML is found. Skipped lines are shown in the Listing step, and don't count as unplaced. That a visitor can pick each machine and open each fold. |
 | A link leads to its file. | A folder is taken as the listed one only if it holds every entry. Each link is then the address and the file's path below that folder, encoded so that it decodes to that path. A relative path with no listed folder follows the address in the same way. The page links only to paths that were found in the listing. It never links a full path in a text listing that names no folder, or one that was seen to be a tree's branch, cut short or garbled. | That the first line's folder is taken when it should be, and spotting a branch or a damaged name. Which addresses are accepted, rooted links and whole addresses in a listing, and a setup step's `{url}`. |
 
 **On the page, the proofs cover which files are linked, for whom, and which is on the button.** All of the page's words are only tested, including releases, machines, sizes and the note about an older release. So are the order of its rows and releases, drawing the preview and writing the HTML.
@@ -132,6 +133,26 @@ The rules have these limits:
 Pairing files with checksums, the setup steps, saving, asking before a project is replaced, and Undo are only tested too. So is handing each step's result to the next, in `state/editor.stet`. The proofs don't rule out a panic. One rule is checked on every call, and not proved: that a link is safe for a browser to follow.
 
 `output/promises.stet` states what holds of every page. `rules/meaning.stet` and `output/contents.stet` define what the claims mean by a name's reading and a block's links, and are kept apart from the code that they judge.
+
+## Known faults
+
+These can mislead a visitor, and Export may not warn of them. REVIEWS.md has an example of each.
+
+| What happens | Remedy |
+|-|-|
+| `21+37` outranks `21.0.5+11`, and `2.0-release` outranks `2.0-patch1` or `2.0-sp1`. | Hold the default. |
+| A word or a system's version after the numbers, as in `2.0-release` or `2.0_24.04`, makes a newer release than 2.0. | Hold the default, though those files stay in a release of their own. |
+| Suggest may take the wrong one of two numbers, as in `Fedora-Server-40-1.14`, and takes Alpine's `.apk` for Android's. | Correct the marks, and keep the `.apk` to the tables. |
+| In an index page's text, a name such as `Paint.NET 5.1.2-x64.exe` is cut in two, and IIS's sizes run into the names, so links are dead. A checksum or a `.rar` whose name starts like a heading, as `Total Commander` does, is skipped. | Paste the page's HTML, or list with `find .`. |
+| In IIS's HTML, each file has the next one's size. | List with `ls -lR` or `find .`. |
+| Two index pages pasted together, `find app -type f`, `tree -i` and `ls -lgo` give dead links. | List with `find .`. |
+| A server's footer, such as `Apache/2.4.58 (Win64)`, a half-synced file in `.~tmp~/`, or an empty folder from `find` can pass for a release's file. | Delete the line. |
+| A `.patch` or a library's `.a` is offered as a "Program", and a `-doc` package for any processor can be the button. | Tables only. |
+| If the default has only a file that buttons don't offer, such as a `.rar` or a `.qcow2`, the note says that it has no build. | Tables only for that ending corrects the note. |
+| In one folder, `1_1_0` also gets the checksum list of `1_0_0`, and `2024-02-01` that of `2024-01-02`. A signature named without an ending goes to every file with that stem. | Delete the line, or give each release a folder and each signature its file's whole name. |
+| Files with the same name in different folders have rows that read alike. | None, though a Prefer chooses the button's. |
+| In a setup step, a shell's `${release}` is filled in, and `"{file}"` may get a second pair of quotes. `curl -O {url}` may save under another name than `{file}`. A step with `{verify}` is dropped whole if the file has no such checksum. | Write `$release`, a bare `{file}` and `curl -o {file} {url}`, and give `{verify}` a step of its own. |
+| A hold whose release has gone falls back to the newest, and a series can leave a machine with an old release or none. | Read Details and Every visitor after each new listing. |
 
 ## Where the brief was silent
 

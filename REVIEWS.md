@@ -1,5 +1,7 @@
 # Reviews
 
+Each review is of the commit that it names. README.md lists the faults that remain, under Known faults. The owner has answered every question below: the behavior stands.
+
 ## 2027-01-08, at 8181478
 
 I built the site, drove it in Chromium, and read the cards in the pages that it exported. I tried listings named like those of Node, Python, Go, Firefox, LibreOffice, Ubuntu, the JDKs and others, index pages as text and HTML, odd series texts, a series with choices, revisions and setup steps, and the limits that README.md names. I also tried Undo and Redo across holds, series and listings, a reload, two tabs, and opening a project that was cut short or edited.

@@ -61,7 +61,7 @@ pub fn parse(text: Str) -> Listing {
   }
 
   folders = folders_of(items)
-  link_ends = listed_folders(items, folders, folder)
+  all_folders = listed_folders(items, folders, folder)
   root_line: Int? = if lines is [first, next, ..] and trees.is_root(first.1, next.1) {
     first.0
   } else {
@@ -81,7 +81,7 @@ pub fn parse(text: Str) -> Listing {
     match item {
       :file(path, _, _) if folders.has("{path}/") or line_number == root_line =>
         listing.skip(line_number, path, :folder)
-      :file(path, _, some(target)) if link_ends.has(end_of_link(path, target)) =>
+      :file(path, _, some(target)) if all_folders.has(end_of_link(path, target)) =>
         listing.skip(line_number, path, :folder)
       :file(path, _, _) if seen.has(path) => listing.skip(line_number, path, :repeat)
       :file(path, bytes, _) => {

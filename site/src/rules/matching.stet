@@ -36,7 +36,8 @@ type Step = literal(Text) | mark(Role, example: Text)
 
 // A pattern that's ready to match. `depth` counts the folders that it reaches up through, and
 // `own_words` are the example's from there on. If an edition with no number leads straight into the
-// release, `edition_joint` has the separators between them.
+// release, `edition_joint` has the separators between them. Only a pattern that was saved by older
+// rules `has_marked_ending`.
 pub type Template {
   pub readonly pattern: Pattern,
   steps: List<Step>,

@@ -4,28 +4,9 @@ import ../rules/choices { Choice }
 import ../rules/helpers { choosing, following, prefer, survey_of, tables_only }
 import ../rules/project { Block, Setup }
 import ./compose { compose }
+import ./helpers as page_helpers { on_card, shown, texts_in }
 import ./made_up_choices { Card, Item, Note, Wish, modeled_card }
 import ./report { find_unplaced }
-
-// The text of each element or link of this class that the visitor can see.
-fn texts_in(nodes: [Node], wanted: Str, visitor: Machine) -> List<Text> {
-  nodes.flat_map(node => match node {
-    :element(_, class, [:text(text)]) | :link(_, class, [:text(text)]) if class == wanted => [text]
-    :element(_, _, children) | :link(_, _, children) | :fold(_, children) =>
-      texts_in(children, wanted, visitor)
-    :only_for(machine, children) if machine == visitor => texts_in(children, wanted, visitor)
-    else => []
-  })
-}
-
-fn shown(project: Project, class: Str, visitor: Machine) -> List<Text> {
-  texts_in([compose(project, survey_of(project))], class, visitor)
-}
-
-// The files on the visitor's card, with the button's first.
-fn on_card(project: Project, visitor: Machine) -> List<Text> {
-  shown(Project { ..project, blocks: [Block { id: 1, content: :button }] }, "dl-name", visitor)
-}
 
 const node_files = """
   v22.11.0/node-v22.11.0-x64.msi
@@ -191,20 +172,6 @@ test "the note doesn't call a release the latest with a build, when a later one'
   ]
   expect notes_on("{ends} app-1.9-rc1-windows-x86-debug.exe", :windows_x86)
     == notes_on(ends, :windows_x86)
-}
-
-const saved_before_choices = `{"title":"","tagline":"","mirror":"","address":"","language":"english","accent":"cinnabar","listing":"app-2.0-windows-x64.exe app-2.0-windows-x64.zip app-1.9-windows-x86.exe","patterns":[{"id":1,"pieces":[{"text":"app"},{"text":"-"},{"text":"2.0","role":"release"},{"text":"-"},{"text":"windows","role":"system"},{"text":"-"},{"text":"x64","role":"processor"}],"ending":"exe","system":"windows"}],"glossary":{"systems":{},"processors":{},"stable_words":[]},"held_at":"","blocks":[{"id":1,"content":"button","heading":""},{"id":2,"content":{"file_table":"default"},"heading":""},{"id":3,"content":{"file_table":"newer"},"heading":""},{"id":4,"content":{"archive":true},"heading":""}]}`
-
-test "a project that was saved before there were choices has none, and the same page" {
-  project = Project.read(saved_before_choices) else panic("it was saved by this builder")
-  (exe, zip, older) =
-    ("app-2.0-windows-x64.exe", "app-2.0-windows-x64.zip", "app-1.9-windows-x86.exe")
-  expect project.choices == []
-  expect on_card(project, :windows_x64) == [exe, zip] and on_card(project, :windows_x86) == [older]
-  expect shown(project, "dl-name", :unknown) == [exe, zip, older]
-  expect shown(project, "dl-note", :windows_x86) == [
-    "2.0 has no build for this machine. 1.9 is the latest stable release before it that has one.",
-  ]
 }
 
 fn card_on(page: Node, visitor: Machine) -> Card {

@@ -1,5 +1,9 @@
 import test_tabs { BrowserTab, css, open_tab }
 
+// Two of the visitors, as Every visitor names them.
+pub const windows = "Windows · Intel / AMD 64-bit"
+pub const linux = "Linux · Intel / AMD 64-bit"
+
 pub fn open_with(listing: Str) -> BrowserTab {
   tab = open_tab("/")
   tab.type("Directory listing", listing)
@@ -50,4 +54,22 @@ pub fn export_warnings(tab: BrowserTab) -> List<Text> {
   warnings = tab.texts(css("dialog .warning + span"))
   tab.click("Download index.html")
   warnings
+}
+
+// The files on this visitor's card, with the button's first.
+pub fn card_of(tab: BrowserTab, visitor: Str) -> List<Text> {
+  go_to(tab, "Every visitor")
+  tab.click(visitor)
+  offered(tab)
+}
+
+// How many files are listed, on the page and unplaced.
+pub fn counts(tab: BrowserTab) -> List<Text> {
+  go_to(tab, "Files")
+  tab.texts(css(".stats dd"))
+}
+
+pub fn paste(tab: BrowserTab, listing: Str) {
+  go_to(tab, "Listing")
+  tab.type("Directory listing", listing)
 }

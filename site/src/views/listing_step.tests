@@ -1,5 +1,5 @@
 import test_tabs { BrowserTab, css }
-import ./helpers { go_to, open_with, start_with }
+import ./helpers { card_of, counts, go_to, linux, open_with, start_with, windows }
 
 with test_tabs
 
@@ -83,4 +83,51 @@ test "the step says which folder it took, if any" {
   expect tab.texts(note) == [Problem.unknown_folder.explain()]
   tab.type("Directory listing", "")
   expect tab.count(note) == 0
+}
+
+test "three names on a line are three files, though the last is a checksum" {
+  line = "app-1.0-windows-x64.exe app-1.0-linux-x64.AppImage app-1.0-windows-x64.exe.sha256"
+  expect counts(start_with(line)) == ["3", "3", "0"]
+}
+
+fn skipped_lines(tab: BrowserTab) -> List<Text> {
+  go_to(tab, "Listing")
+  tab.click(css(".steps summary"))
+  tab.texts(css(".skipped li"))
+}
+
+test "a link in a comment is no file, and one is found however its href is written" {
+  tab = start_with("""
+    <a href="app-1.0-windows-x64.exe">1.0</a> <a Href = "app-2.0-windows-x64.exe">2.0</a>
+    <!-- withdrawn
+    <a href="app-3.0-windows-x64.exe">3.0</a>
+    --> <a href="app-2.0-linux-x64.tar.gz">2.0</a>
+    """)
+  for (visitor, file) in [(windows, "windows-x64.exe"), (linux, "linux-x64.tar.gz")] {
+    expect card_of(tab, visitor) == ["app-2.0-{file}"] and tab.count(css(".dl-note")) == 0
+  }
+
+  expect tab.texts(css(".dl-heading, .dl-label")) == ["All files for 2.0", "Older releases", "1.0"]
+  expect counts(tab) == ["3", "3", "0"]
+  expect skipped_lines(tab) == [
+    "Line 2 is a comment: <!-- withdrawn",
+    `Line 3 is a comment: <a href="app-3.0-windows-x64.exe">3.0</a>`,
+  ]
+}
+
+test "a link to a listed folder is skipped, and any other link is a file" {
+  tab = start_with("""
+    .:
+    total 8
+    drwxr-xr-x 2 m m 4096 Jan  8  2024 1.0
+    lrwxrwxrwx 1 m m    3 Jan  8  2024 latest -> 1.0
+    lrwxrwxrwx 1 m m   27 Jan  8  2024 setup.exe -> 1.0/app-1.0-windows-x64.exe
+
+    ./1.0:
+    total 8
+    -rw-r--r-- 1 m m 12345678 Jan  8  2024 app-1.0-windows-x64.exe
+    """)
+  expect counts(tab) == ["2", "1", "1"]
+  expect tab.texts(css(".two-lines code")) == ["setup.exe", "1.0/app-1.0-windows-x64.exe"]
+  expect skipped_lines(tab).has("Line 4 is a folder: latest")
 }

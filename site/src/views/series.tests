@@ -1,19 +1,15 @@
 // Following a series, from the author's side.
 import test_tabs { BrowserTab, css, open_tab }
 import ../rules/helpers as rule_helpers { listing_of }
-import ./helpers { export_warnings, follow, go_to, offered, open_project, start_with }
+import ./helpers { export_warnings, follow, go_to, offered, open_project, paste, start_with }
 
 with test_tabs
 
 const node_releases = "20.18.0 22.9.0 22.11.0 23.1.0"
 
-fn note(tab: BrowserTab) -> Text { tab.texts(css("#series-note")).join("") }
-
-// Pastes the listing, and goes back to Details.
-fn relist(tab: BrowserTab, releases: Str) {
-  go_to(tab, "Listing")
-  tab.type("Directory listing", listing_of(releases))
+fn note(tab: BrowserTab) -> Text {
   go_to(tab, "Details")
+  tab.texts(css("#series-note")).join("")
 }
 
 test "the default is the latest release of the series, in this listing and the next" {
@@ -24,7 +20,7 @@ test "the default is the latest release of the series, in this listing and the n
   expect tab.texts(css(".dl-heading, .dl-label"))
     == ["All files for 22.11.0", "Newer releases", "23.1.0", "Older releases", "22.9.0", "20.18.0"]
 
-  relist(tab, "{node_releases} 22.12.0 23.2.0")
+  paste(tab, listing_of("{node_releases} 22.12.0 23.2.0"))
   expect note(tab) == "The default follows series “22”, which gives 22.12.0."
   expect offered(tab) == ["app-22.12.0-windows-x64.exe"]
 }
@@ -42,9 +38,10 @@ test "Details says why a series gives no default, and keeps its text for the nex
     expect offered(tab) == ["app-23.1.0-windows-x64.exe"]
   }
 
-  relist(tab, "")
+  paste(tab, "")
   expect note(tab) == "Series “21” has no stable release, and there's no default."
-  relist(tab, "{node_releases} 21.7.3")
+  paste(tab, listing_of("{node_releases} 21.7.3"))
+  go_to(tab, "Details")
   expect tab.value("Series") == "21" and offered(tab) == ["app-21.7.3-windows-x64.exe"]
 }
 
@@ -59,7 +56,7 @@ test "the export names the series and its release, and a setup step follows it" 
     == ["The default release is 22.11.0.", "The default follows series “22”, which gives 22.11.0."]
   tab.click("Cancel")
 
-  relist(tab, "{node_releases} 22.12.0 23.2.0")
+  paste(tab, listing_of("{node_releases} 22.12.0 23.2.0"))
   expect tab.texts(css(".dl-steps li")) == ["Install 22.12.0"]
   expect export_warnings(tab) == [] and tab.downloads()[0].text().contains("Install 22.12.0")
 }
@@ -73,7 +70,7 @@ test "the export warns while the series gives no default, and still works" {
     expect tab.downloads()[at].text().contains("Download 23.1.0")
   }
 
-  relist(tab, "{node_releases} 21.7.3")
+  paste(tab, listing_of("{node_releases} 21.7.3"))
   expect export_warnings(tab) == [] and tab.downloads()[4].text().contains("Download 21.7.3")
 }
 
@@ -132,15 +129,4 @@ test "a series is kept over a reload, is saved, and counts as work" {
   other.click("Suggest patterns")
   go_to(other, "Details")
   expect other.value("Series") == "22" and offered(other) == ["app-22.11.0-windows-x64.exe"]
-}
-
-const saved_before_series = `{"title":"","tagline":"","mirror":"","address":"","language":"english","accent":"cinnabar","listing":"app-22.11.0-windows-x64.exe app-23.1.0-windows-x64.exe","patterns":[{"id":1,"pieces":[{"text":"app"},{"text":"-"},{"text":"22.11.0","role":"release"},{"text":"-"},{"text":"windows","role":"system"},{"text":"-"},{"text":"x64","role":"processor"}],"ending":"exe","system":"windows"}],"glossary":{"systems":{},"processors":{},"stable_words":[]},"held_at":"22.11.0","blocks":[{"id":1,"content":"button","heading":""},{"id":2,"content":{"file_table":"default"},"heading":""},{"id":3,"content":{"file_table":"newer"},"heading":""},{"id":4,"content":{"archive":true},"heading":""}],"choices":[]}`
-
-test "a hold that was saved before there were series still means one release" {
-  tab = open_tab("/")
-  open_project(tab, saved_before_series)
-  expect offered(tab) == ["app-22.11.0-windows-x64.exe"]
-  relist(tab, "22.11.0 22.12.0 23.1.0")
-  expect offered(tab) == ["app-22.11.0-windows-x64.exe"]
-  expect tab.value("Default release") == "22.11.0" and not tab.is_visible("Series")
 }

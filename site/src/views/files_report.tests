@@ -1,5 +1,5 @@
 import test_tabs { css, open_tab }
-import ./helpers { add_choice, go_to, open_with, start_with }
+import ./helpers { add_choice, counts, go_to, open_with, start_with }
 
 with test_tabs
 
@@ -109,4 +109,20 @@ test "a file that's kept to the tables says by which choices, placed or not" {
   tab.click("Remove Table: The default release")
   expect tab.texts(css(".two-lines code"))[0] == "app-1.0-windows-x64.zip"
   expect tab.texts(css(".two-lines small")) == ["No block shows it.", kept, windows, linux]
+}
+
+test "a path with several faults is reported for the one to mend first" {
+  listing: List<Text> = [
+    "app-1.0-windows-x64.exe",
+    "/srv/app/app-1.0-linux-x64.ta..>",
+    `/srv/app/1.0\app-1.0-macos-x64.dmg`,
+    "/srv/app/README",
+    `1.0\app-1.0-linux-arm64.ta..>`,
+  ]
+  tab = start_with(listing.join("\n"))
+  expect counts(tab) == ["5", "1", "4"]
+  expect tab.texts(css(".two-lines code")) == listing[1..] + listing[..1]
+  rooted = Problem.unknown_folder.explain()
+  expect tab.texts(css(".two-lines small"))[..4]
+    == [rooted, rooted, rooted, Problem.cut_short.explain()]
 }

@@ -115,6 +115,26 @@ test "a link in a comment is no file, and one is found however its href is writt
   ]
 }
 
+test "a link that a style hides is a file, and so is an href in a script, but not a stylesheet" {
+  tab = start_with("""
+    <a href="app-1.0-windows-x64.exe">1.0</a>
+    <a style="display:none" href="app-1.0-linux-x64.tar.gz">x</a>
+    <script>location.href='app-1.0-macos-arm64.dmg'; a.HREF=app-1.0-macos-x64.dmg </script>
+    <link rel="stylesheet" href="look.css">
+    """)
+  for (visitor, build) in [
+    (windows, "windows-x64.exe"),
+    (linux, "linux-x64.tar.gz"),
+    ("macOS · Apple silicon", "macos-arm64.dmg"),
+    ("macOS · Intel", "macos-x64.dmg"),
+  ] {
+    expect card_of(tab, visitor) == ["app-1.0-{build}"]
+  }
+
+  expect counts(tab) == ["4", "4", "0"]
+  expect skipped_lines(tab) == [`Line 4 is a heading: <link rel="stylesheet" href="look.css">`]
+}
+
 test "a link to a listed folder is skipped, and any other link is a file" {
   tab = start_with("""
     .:
@@ -130,4 +150,24 @@ test "a link to a listed folder is skipped, and any other link is a file" {
   expect counts(tab) == ["2", "1", "1"]
   expect tab.texts(css(".two-lines code")) == ["setup.exe", "1.0/app-1.0-windows-x64.exe"]
   expect skipped_lines(tab).has("Line 4 is a folder: latest")
+}
+
+test "a link to an empty folder is skipped, and one to a file keeps its own name and has no size" {
+  tab = start_with("""
+    .:
+    drwxr-xr-x 2 m m 4096 Jan  8  2024 1.0
+    drwxr-xr-x 2 m m 4096 Jan  8  2024 2.0
+    lrwxrwxrwx 1 m m 3 Jan  8  2024 next -> 2.0
+    lrwxrwxrwx 1 m m 3 Jan  8  2024 latest -> next
+    lrwxrwxrwx 1 m m 3 Jan  8  2024 app-1.0-linux-x64.tar.gz -> ../pool/a.tar.gz
+    ./1.0:
+    -rw-r--r-- 1 m m 1536 Jan  8  2024 app-1.0-windows-x64.exe
+    ./2.0:
+    """)
+  expect tab.texts(css(".dl-facts")) == ["Installer · 1.5 KB"]
+  expect card_of(tab, linux) == ["app-1.0-linux-x64.tar.gz"]
+  expect link_of(tab, ".dl-button") == "https://mirror.example/app/app-1.0-linux-x64.tar.gz"
+  expect tab.texts(css(".dl-facts")) == ["Archive to unpack"]
+  expect counts(tab) == ["3", "2", "1"] and tab.texts(css(".two-lines code"))[0] == "latest"
+  expect skipped_lines(tab).has("Line 4 is a folder: next")
 }

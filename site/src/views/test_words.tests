@@ -35,3 +35,16 @@ test "the letters of a processor's name or of a commit's don't make a test" {
   expect card_of(tab, "Android · ARM 64-bit") == ["app-1.0-android-arm64-v8a.apk"]
   expect card_of(tab, linux) == ["app-1.0-linux-x64-3f64a1c.tar.gz"]
 }
+
+test "64a1 is a test as a whole word, but linux64b1 isn't" {
+  tab = start_with("""
+    2.0/app-2.0-windows-x64.exe
+    2.1/linux64b1/app-2.1-linux-x64.tar.gz
+    2.2/64a1/app-2.2-windows-x64.exe
+    """)
+  expect tab.is_visible("All files for 2.1") and tab.texts(css(".dl-label")) == ["2.2 a", "2.0"]
+  expect tab.count(css(".dl-badge")) == 1
+  expect card_of(tab, linux) == ["app-2.1-linux-x64.tar.gz"]
+  expect card_of(tab, windows) == ["app-2.0-windows-x64.exe"]
+  expect tab.has_text(css(".dl-note"), "2.1 has no build for this machine.")
+}

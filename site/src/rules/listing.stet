@@ -48,12 +48,12 @@ pub fn parse(text: Str) -> Listing {
     every earlier in 0..later { result.entries[earlier].path != result.entries[later].path }
   }
 
-  lines = numbered_lines(text)
+  lines = listing_lines.numbered(text)
   is_html = pasted_html.is_html(text)
   is_rsync = lines.any(((_, line)) => listing_lines.is_rsync_row(line))
   folder = if is_html or is_rsync { "" } else { opening_folder(lines) else "" }
   items = if is_html {
-    html_items(lines, text)
+    pasted_html.items(text)
   } else if is_rsync {
     rsync_items(lines)
   } else {
@@ -114,19 +114,6 @@ fn Listing.skip(edit self, line_number: Int, text: Str, reason: Skip) {
   @skipped.push(Skipped { line_number, text, reason })
 }
 
-// Blank lines are left out. Two branches of a tree that look alike are still two files, so the
-// second is told apart by its number.
-fn numbered_lines(text: Str) -> List<(Int, Text)> {
-  var lines = List<(Int, Text)>(), branches = Set<Text>()
-  for index, untrimmed in text.lines() {
-    var line = untrimmed.replace("\u{a0}", " ").trim().text()
-    if trees.is_branch(line) and not branches.add(line) { line.add(" (line {index + 1})") }
-    if not line.is_empty() { lines.push((index + 1, line)) }
-  }
-
-  lines
-}
-
 // The folder that the first line names, as `find` and `ls -R` do, if it holds all the other
 // entries.
 fn opening_folder(lines: [(Int, Text)]) -> Text? {
@@ -184,20 +171,6 @@ spec fn is_file_in(item: Item, folder: Str) -> Bool {
 fn heading_folder(line: Str) -> Text? {
   name = try line.strip_suffix(":")
   if trees.is_branch(name) { none } else { names.as_folder(quoting.name_in(name)) }
-}
-
-// A line that gives nothing is skipped, and is shown as it was pasted.
-fn html_items(lines: [(Int, Text)], text: Str) -> List<(Int, Item)> {
-  tidy_lines = Map.of(numbered_lines(pasted_html.tidied(text)), line => line)
-  lines.flat_map(((number, pasted)) => {
-    line = tidy_lines.get(number) else panic("tidying leaves no line blank")
-    var items = listing_lines.from_html(line)
-    if items.is_empty() {
-      items.push(:skipped(pasted, if pasted_html.is_comment(line) { :comment } else { :heading }))
-    }
-
-    items.map(item => (number, item))
-  })
 }
 
 // Each row has its whole path, so a line that ends in a colon is only the server's greeting.

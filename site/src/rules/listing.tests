@@ -99,6 +99,12 @@ test "an index page's HTML gives whole names" {
   expect files("<a href='100%-free.zip'>a</a>") == ["100%-free.zip"]
 }
 
+test "an href that's no tag's attribute is a file, however it's quoted" {
+  address = each(`"a&amp;b.zip"`, "'a&amp;b.zip'", "a&amp;b.zip ", `"a&amp;b.zip  `)
+  start = each("<script>link.href=", "<script>link.HREF=", "ass=file href=")
+  expect files("{start}{address}") == ["a&b.zip"]
+}
+
 test "find's folders and repeated names are skipped, and said to be" {
   listing = parse(".\n./a\n./a/b\n./a/b/c.zip\na/b/c.zip")
   expect listing.entries == [Entry { path: "a/b/c.zip" }]
@@ -113,6 +119,7 @@ test "no file is lost beside a folder, or among HTML" {
   expect files("a.zip  2024-01-15  b.zip") == ["a.zip", "2024-01-15", "b.zip"]
   expect files("KEYS  a.zip  2024-01-15") == ["KEYS", "a.zip", "2024-01-15"]
   expect files("a.zip old/") == ["a.zip"]
+  expect files("\u{feff}a.zip\n<a href='b.zip'>b</a>") == ["a.zip", "b.zip"]
   expect files("<link href='x.css'>\n<a\n  href='a.zip'>a</a>\nb.zip") == ["a.zip", "b.zip"]
 }
 

@@ -1,5 +1,4 @@
-// Reads one line of a listing: from ls, rsync or find, or from an index page or its HTML.
-import html
+// Reads one line of a listing: from ls, rsync or find, or from an index page's text.
 import ./links
 import ./names
 import ./quoting
@@ -27,6 +26,21 @@ const headings: List<Text> = [
   "index of ", "total ", "总用量 ", "总计 ", "parent directory", "[parentdir]",
 ]
 
+// The lines that aren't blank, each with its number.
+pub fn numbered(text: Str) -> List<(Int, Text)> {
+  var lines = List<(Int, Text)>(), branches = Set<Text>()
+  for index, untrimmed in text.lines() {
+    var line = with_plain_spaces(untrimmed).trim().text()
+    line.add(trees.note_if_repeated(line, index + 1, edit branches))
+    if not line.is_empty() { lines.push((index + 1, line)) }
+  }
+
+  lines
+}
+
+// Index pages and `tree` pad with no-break spaces.
+pub fn with_plain_spaces(text: Str) -> Text { text.replace("\u{a0}", " ") }
+
 pub fn Item.inside(self, folder: Str) -> Item {
   match self {
     :file(path, bytes, target) => :file(folder + path, bytes, target)
@@ -44,7 +58,7 @@ fn named(name: Str, bytes: Int? = none) -> Item {
   if links.scheme_of(name) is none { at_path(name, bytes) } else { at_address(name, bytes) }
 }
 
-fn at_address(address: Str, bytes: Int?) -> Item {
+pub fn at_address(address: Str, bytes: Int?) -> Item {
   // What's left is empty for a link that sorts the index.
   encoded = address.cut_in(ascii_set("?#")).0
   if encoded == "" { return :skipped(address, :heading) }
@@ -132,7 +146,7 @@ fn is_heading(line: Str) -> Bool {
   is_like_one and words.all(word => not names.is_known_ending(names.ending(word)))
 }
 
-fn is_like_a_name(word: Str) -> Bool { word.ends_with("/") or names.ending(word) != "" }
+pub fn is_like_a_name(word: Str) -> Bool { word.ends_with("/") or names.ending(word) != "" }
 
 // One space may be part of a name, as in "Firefox Setup 128.0.exe", unless each word has an ending.
 fn names_in(cell: Str) -> List<Item> {
@@ -240,7 +254,7 @@ fn without_icon(line: Str) -> Str {
   if is_icon { rest.trim() } else { line }
 }
 
-fn first_size(words: [Str]) -> Int? {
+pub fn first_size(words: [Str]) -> Int? {
   for at, word in words {
     with_unit = "{word} {words.get(at + 1) else ""}"
     if (sizes.parse(with_unit) else sizes.parse(word)) is some(bytes) { return bytes }
@@ -256,38 +270,4 @@ fn is_month(word: Str) -> Bool {
 fn is_date(word: Str) -> Bool {
   parts = word.split_in(ascii_set("-/"))
   parts.size == 3 and parts.all(part => part.parse_digits(10) is not none or is_month(part))
-}
-
-// Reads a line of tidied HTML. The names come from the links, which are whole even where the page
-// shows them cut short.
-pub fn from_html(line: Str) -> List<Item> {
-  parts = line.replace("HREF=", "href=").split_text("href=").map(part => part.text())
-  var items = List<Item>()
-  for at in 1..parts.size {
-    is_stylesheet = (parts[at - 1].cut_last('<').1 else "").starts_with("link")
-    if not is_stylesheet { items.push(from_anchor(parts[at])) }
-  }
-
-  if not items.is_empty() { return items }
-
-  // Someone may have added a name by hand, below the HTML.
-  has_name = trees.is_branch(line) or line.words().any(word => is_like_a_name(word))
-  if has_name and not line.has('<') { from_text(line) } else { [] }
-}
-
-// The text begins just after "href=".
-fn from_anchor(value: Str) -> Item {
-  address = html.unescape(match value.get(0) {
-    some('"') => value[1..].cut('"').0
-    some('\'') => value[1..].cut('\'').0
-    else => value.cut_in(ascii_set(" >")).0
-  })
-
-  details = without_tags(value.cut_text("</").1 else "")
-  at_address(address, first_size(details.words().list()))
-}
-
-// The markup begins inside a tag.
-fn without_tags(markup: Str) -> Text {
-  markup.split('<').list().map(part => (part.cut('>').1 else "").text()).join(" ")
 }

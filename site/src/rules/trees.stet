@@ -17,6 +17,11 @@ fn stands_after(line: Str, drawing: Str, bytes: [u8]) -> Bool {
   bytes.has(before.bytes.last() else return true)
 }
 
+// Two branches that look alike are still two files, so the second is told apart by this note.
+pub fn note_if_repeated(line: Str, line_number: Int, edit branches: Set<Text>) -> Text {
+  if is_branch(line) and not branches.add(line) { " (line {line_number})" } else { "" }
+}
+
 // Whether the line is the folder that a tree hangs from, and not a download above some branches.
 pub fn is_root(line: Str, next: Str) -> Bool {
   is_branch(next) and not is_branch(line) and not names.is_known_ending(names.ending(line))

@@ -12,11 +12,14 @@ pub table Skip | label: Str {
   repeat       | "listed twice"
 }
 
-// A file has a `target` if it's a symbolic link.
 pub type Item =
-  | file(path: Text, bytes: Int?, target: Text?)
+  | file(path: Text, bytes: Int?)
+  | symbolic_link(path: Text, target: Text)
   | folder(path: Text, printed: Text)
   | skipped(Text, Skip)
+
+// An item, with the number of its line.
+pub type Row = (Int, Item)
 
 const blanks = ascii_set(" \t")
 const permission_bytes = ascii_set("-rwxsStT")
@@ -43,14 +46,21 @@ pub fn with_plain_spaces(text: Str) -> Text { text.replace("\u{a0}", " ") }
 
 pub fn Item.inside(self, folder: Str) -> Item {
   match self {
-    :file(path, bytes, target) => :file(folder + path, bytes, target)
+    :file(path, bytes) => :file(folder + path, bytes)
+    :symbolic_link(path, target) => :symbolic_link(folder + path, target)
     :folder(path, printed) => :folder(folder + path, printed)
     :skipped(_, _) => self
   }
 }
 
 pub fn Item.is_outside(self, folder: Str) -> Bool {
-  self is :file(path, _, _) | :folder(path, _) and not path.starts_with(folder)
+  self is :file(path, _) | :symbolic_link(path, _) | :folder(path, _)
+    and not path.starts_with(folder)
+}
+
+// A symbolic link counts as a file, and any other item passes.
+pub spec fn is_file_in(item: Item, folder: Str) -> Bool {
+  if item is :file(path, _) | :symbolic_link(path, _) { path.starts_with(folder) } else { true }
 }
 
 // A text listing's name is as it's spelled, unless it's a whole address.
@@ -78,7 +88,7 @@ fn decoded(encoded: Str) -> Text {
 
 fn at_path(name: Str, bytes: Int?) -> Item {
   if name.ends_with("/") or name is "." | ".." { return :folder(name, name) }
-  :file(names.without_dot(name), bytes, none)
+  :file(names.without_dot(name), bytes)
 }
 
 // Reads a line that starts with the folder just as if `find .` had printed it, so that the words in
@@ -89,7 +99,7 @@ pub fn from_find(line: Str, folder: Str) -> List<Item> {
 }
 
 pub fn from_text(line: Str) -> List<Item> {
-  if trees.is_branch(line) { return [:file(line, none, none)] }
+  if trees.is_branch(line) { return [:file(line, none)] }
   if is_heading(line.lower_ascii()) { return [:skipped(line, :heading)] }
   if (from_long_ls(line) else from_index_row(line)) is some(item) { return [item] }
 
@@ -178,7 +188,8 @@ fn from_long_ls(line: Str) -> Item? {
 fn symbolic_link(printed: Str) -> Item {
   (name, target) = printed.cut_text(" -> ")
   item = named(quoting.name_in(name))
-  if item is :file(path, bytes, _) { :file(path, bytes, target.map(quoting.name_in)) } else { item }
+  (:file(path, _), some(end)) = (item, target) else return item
+  :symbolic_link(path, quoting.name_in(end))
 }
 
 fn is_mode(word: Str) -> Bool {

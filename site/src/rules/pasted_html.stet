@@ -3,7 +3,7 @@
 // span lines.
 import html { Tag }
 import html/editing
-import ./listing_lines { Item }
+import ./listing_lines { Item, Row }
 import ./trees
 
 const spaces = ascii_set(" \t\r\n\u{c}")
@@ -22,8 +22,7 @@ data Stretch { address: Text = "", markup: Text = "" }
 // The first stretch of a line comes before any link, so it has no address.
 type Line = List<Stretch>
 
-// Each item comes with its line's number.
-pub fn items(text: Str) -> List<(Int, Item)> {
+pub fn rows(text: Str) -> List<Row> {
   lines = cut_at_links(text)
   listing_lines.numbered(text).flat_map(((number, pasted)) => {
     links = links_on(lines[number - 1])

@@ -2,7 +2,7 @@
 import ../rules/catalog { Catalog, Group }
 import ../rules/download { Download }
 import ../rules/listing { Entry }
-import ../rules/names
+import ../rules/paths
 import ../rules/project { Language }
 import ../rules/sizes
 import ./contents { is_check_of, is_in_tables, is_in_table }
@@ -56,7 +56,7 @@ pub fn plain_table(entries: [Entry], listed_folder: Str) -> List<Node> {
 
   if entries.is_empty() { return [] }
   rows = entries.map(entry => {
-    label = names.below(entry.path, listed_folder)
+    label = paths.below(entry.path, listed_folder)
     name = Node.element(:td, "dl-file", [:link(entry.path, "dl-name", [:text(label)])])
     Node.element(:tr, "dl-row", [
       name,

@@ -1,6 +1,8 @@
 // Pairs downloads with the files that check them. A listing has only names, so this goes by those.
+import ./endings
 import ./glossary
-import ./names
+import ./paths
+import ./pieces
 import ./release { Release }
 
 pub table Method | label: Str {
@@ -52,10 +54,10 @@ fn by_ending(path: Str) -> (Method, Text)? {
 }
 
 fn by_list_name(path: Str) -> (Method, Text)? {
-  name = names.file_name(path).lower_ascii().trim_suffix(".txt").text()
-  if names.is_known_ending(names.ending(name)) { return none }
+  name = paths.file_name(path).lower_ascii().trim_suffix(".txt").text()
+  if endings.is_known(endings.of(name)) { return none }
   (word, method) = try list_names.first_where(((word, _)) => name.contains(word))
-  (method, names.folder(path) + name.replace("{word}s", "").replace(word, ""))
+  (method, paths.folder(path) + name.replace("{word}s", "").replace(word, ""))
 }
 
 // `words` are the others in its name, such as "app" and "1.2" for app_1.2_checksums.txt.
@@ -77,18 +79,18 @@ pub spec fn Index.has(self, path: Text) -> Bool {
     }
 }
 
-pub fn Index.new(paths: [Text], listed_folder: Str = "") -> Index {
+pub fn Index.new(listed_paths: [Text], listed_folder: Str = "") -> Index {
   claim every path: Text {
-    if result.has(path) { paths.has(path) }
+    if result.has(path) { listed_paths.has(path) }
   }
 
-  listed = Set.of(paths)
+  listed = Set.of(listed_paths)
   by_stem =
-    paths.filter(path => not is_check(path)).group_by(path => names.cut_ending(path).0.text())
+    listed_paths.filter(path => not is_check(path)).group_by(path => endings.cut(path).0.text())
   var index = Index { listed_folder }
-  for path in paths {
+  for path in listed_paths {
     invariant every indexed: Text {
-      if index.has(indexed) { paths.has(indexed) }
+      if index.has(indexed) { listed_paths.has(indexed) }
     }
 
     (method, subject) = identify(path) else continue
@@ -98,11 +100,11 @@ pub fn Index.new(paths: [Text], listed_folder: Str = "") -> Index {
       index.add_own(by_stem.get(subject) else [], Check { path, method, is_shared: false })
     } else if by_stem.get(subject) is some(files) and names_a_machine(subject) {
       index.add_own(files, Check { path, method, is_shared: files.size > 1 })
-    } else if names.ending(subject) == "" {
-      words = words_in(names.file_name(subject))
+    } else if endings.of(subject) == "" {
+      words = words_in(paths.file_name(subject))
       check = Check { path, method, is_shared: true }
-      has_release = words.any(word => names.starts_with_digit(word))
-      index.shared.get_or_insert(names.folder(path), [])
+      has_release = words.any(word => pieces.starts_with_digit(word))
+      index.shared.get_or_insert(paths.folder(path), [])
         .push(SharedList { check, words, has_release })
     }
   }
@@ -126,7 +128,7 @@ fn is_lone_signature(path: Str) -> Bool {
 // Beside app-1.0.tar.gz, app-1.0.sha256 may still list the whole release. That's not so for one
 // that has a single build's name, as app-1.0-x64.sha256 does.
 fn names_a_machine(subject: Str) -> Bool {
-  words_in(names.file_name(subject)).any(word => glossary.is_machine_word(word))
+  words_in(paths.file_name(subject)).any(word => glossary.is_machine_word(word))
 }
 
 // A file's own checks come first.
@@ -134,10 +136,10 @@ pub fn Index.checks_for(self, path: Str, release: Release, revision: Int? = none
   claim every check in result { @has(check.path) }
 
   var checks: List<Check> = @own.get(path) else []
-  if @shared.get(names.folder(path)) is some(lists) {
+  if @shared.get(paths.folder(path)) is some(lists) {
     // Where the listed folder is kept says nothing of a file, unless its release was read there.
     in_release = words_in(release.label)
-    var in_path = words_in(names.below(path, @listed_folder)) + in_release
+    var in_path = words_in(paths.below(path, @listed_folder)) + in_release
     if revision is some(number) { in_path.push("{number}") }
     for list in lists {
       invariant every check in checks { @has(check.path) }
@@ -156,5 +158,5 @@ fn SharedList.covers(self, in_path: [Text], in_release: [Text]) -> Bool {
 }
 
 fn words_in(text: Str) -> List<Text> {
-  names.pieces(text.lower_ascii()).filter(piece => not names.is_separator(piece))
+  pieces.cut(text.lower_ascii()).filter(piece => not pieces.is_separator(piece))
 }

@@ -2,7 +2,7 @@
 import unicode
 import ./download { Download }
 import ./machine { Machine, System, machine_with }
-import ./names
+import ./paths
 
 pub table Effect | label: Str {
   prefer         | "Prefer"
@@ -27,7 +27,7 @@ pub data Choices { list: List<Choice> = [], folders: List<Text> = [] }
 
 pub fn Choices.matches(self, choice: Choice, path: Str) -> Bool {
   folder = @folders.first_where(spelling => path.starts_with(spelling)) else ""
-  has_text(names.below(path, folder), choice.text)
+  has_text(paths.below(path, folder), choice.text)
 }
 
 // Whether the choice is a Prefer for this visitor that matches the file.

@@ -1,8 +1,9 @@
 // A file whose name has been understood, with all that the page says about it.
 import ./checksums { Check }
+import ./endings
 import ./formats { Format }
 import ./machine { Target }
-import ./names
+import ./paths
 import ./reading { Found, Reading }
 import ./release { Rank, Release, Revision, RevisionNumber }
 
@@ -22,7 +23,7 @@ pub data Download {
   checks: List<Check> = [],
 }
 
-pub fn Download.name(self) -> Str { names.file_name(@path) }
+pub fn Download.name(self) -> Str { paths.file_name(@path) }
 
 pub fn downloads_from(readings: [Reading], index: checksums.Index) -> List<Download> {
   // There's a download for each name that was understood and no other, and it says what was read.
@@ -46,7 +47,7 @@ pub fn downloads_from(readings: [Reading], index: checksums.Index) -> List<Downl
   readings.filter_map(reading => {
     :understood(found, target) = reading.outcome else return none
     path = reading.entry.path
-    format = formats.format_of(names.ending(path))
+    format = formats.format_of(endings.of(path))
     stands_alone = format.is_package() and not shared.has(whole_release(found))
     revision: Revision? = if stands_alone { found.revision } else { none }
     release = revision?.of else found.release
@@ -79,7 +80,7 @@ fn releases_beyond_packages(readings: [Reading]) -> Set<WholeRelease> {
   var releases = Set<WholeRelease>()
   for reading in readings {
     :understood(found, _) = reading.outcome else continue
-    format = formats.format_of(names.ending(reading.entry.path))
+    format = formats.format_of(endings.of(reading.entry.path))
     if not format.is_package() { _ = releases.add(whole_release(found)) }
   }
 
@@ -102,13 +103,13 @@ pub fn held_label(downloads: [Download], held_at: Str) -> Text {
 pub spec fn is_from(file: Download, reading: Reading) -> Bool {
   reading.outcome is :understood(found, target)
     and (file.path, file.marked, file.target) == (reading.entry.path, found.release, target)
-    and file.format == formats.format_of(names.ending(file.path))
+    and file.format == formats.format_of(endings.of(file.path))
 }
 
 // A .deb or .rpm is in the release without its revision, unless some other download has that too.
 pub spec fn is_in_its_release(file: Download, reading: Reading, readings: [Reading]) -> Bool {
   :understood(found, _) = reading.outcome else return false
-  if names.ending(reading.entry.path) is "deb" | "rpm"
+  if endings.of(reading.entry.path) is "deb" | "rpm"
       and found.revision is some(revision)
       and not is_beyond_packages(whole_release(found), readings) {
     file.release == revision.of and file.revision == revision.number
@@ -119,7 +120,7 @@ pub spec fn is_in_its_release(file: Download, reading: Reading, readings: [Readi
 
 spec fn is_beyond_packages(whole: WholeRelease, readings: [Reading]) -> Bool {
   any reading in readings {
-    names.ending(reading.entry.path) is not ("deb" | "rpm")
+    endings.of(reading.entry.path) is not ("deb" | "rpm")
       and reading.outcome is :understood(found, _)
       and whole_release(found) == whole
   }

@@ -1,6 +1,6 @@
 // Finds the folders that a listing prints just as it prints files, and has them skipped.
 import ./listing_lines { Item, Row, is_file_in }
-import ./names
+import ./paths
 import ./trees
 
 // `top` is the listed folder. A tree's top goes last, since a row that has been skipped no longer
@@ -26,7 +26,7 @@ fn skip_links_to_folders(edit rows: List<Row>, top: Str) {
   if not rows.any(((_, item)) => item is :symbolic_link(_, _)) { return }
   named = rows.filter_map(((_, item)) => if item is :folder(path, _) { path } else { none })
   inside = (named + holders_of_files(rows).keys()).filter(path => path.starts_with(top))
-  listed = Set.of((inside + [top.text()]).map(path => names.resolved(path)))
+  listed = Set.of((inside + [top.text()]).map(path => paths.resolved(path)))
   skip_where(edit rows, ((_, item), path) => {
     item is :symbolic_link(_, target) and listed.has(end_of_link(path, target))
   })
@@ -55,13 +55,13 @@ fn holders_of_files(rows: [Row]) -> Set<Text> {
   var holders = Set<Text>()
   for (_, item) in rows {
     :file(path, _) | :symbolic_link(path, _) = item else continue
-    var folder = names.folder(path)
-    while folder != "" and holders.add(folder) { folder = names.folder(folder.trim_suffix("/")) }
+    var folder = paths.folder(path)
+    while folder != "" and holders.add(folder) { folder = paths.folder(folder.trim_suffix("/")) }
   }
 
   holders
 }
 
 fn end_of_link(path: Str, target: Str) -> Text {
-  names.resolved(if target.starts_with("/") { target.text() } else { names.folder(path) + target })
+  paths.resolved(if target.starts_with("/") { target.text() } else { paths.folder(path) + target })
 }

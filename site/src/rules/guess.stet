@@ -3,8 +3,8 @@
 import ./formats
 import ./glossary
 import ./hints
-import ./names
 import ./pattern { Pattern }
+import ./pieces
 
 pub fn guess_pattern(id: Int, path: Str) -> Pattern {
   var pattern = Pattern.unmarked(id, path)
@@ -24,9 +24,9 @@ fn mark_release(edit pattern: Pattern) {
   var last = number_at
   for at in number_at + 1..words.size {
     word = words[at]
-    if names.is_separator(word) and word != "/" { continue }
-    is_number = names.starts_with_digit(word) and not glossary.is_machine_word(word)
-    is_count = names.starts_with_digit(word) and glossary.usual_stage(words[last]) is not none
+    if pieces.is_separator(word) and word != "/" { continue }
+    is_number = pieces.starts_with_digit(word) and not glossary.is_machine_word(word)
+    is_count = pieces.starts_with_digit(word) and glossary.usual_stage(words[last]) is not none
     is_letter = at == last + 1 and word.size == 1 and word != "/"
     if not (is_number or is_count or is_letter or glossary.usual_stage(word) is not none) { break }
     last = at
@@ -39,13 +39,13 @@ fn mark_release(edit pattern: Pattern) {
 fn find_release(words: [Text]) -> Int? {
   name_at = (words.find_last("/") else -1) + 1
   name = words[name_at..]
-  if name.find_where(word => names.is_dotted_number(word)) is some(at) { return name_at + at }
-  if words.find_last_where(word => names.is_dotted_number(word)) is some(at) { return at }
+  if name.find_where(word => pieces.is_dotted_number(word)) is some(at) { return name_at + at }
+  if words.find_last_where(word => pieces.is_dotted_number(word)) is some(at) { return at }
 
   // The 3 of Miniconda3-latest isn't a release.
   if name.has("latest") { return none }
   name_at + try name.find_where(
-    word => names.starts_with_digit(word) and not glossary.is_machine_word(word)
+    word => pieces.starts_with_digit(word) and not glossary.is_machine_word(word)
   )
 }
 
@@ -58,7 +58,7 @@ fn mark_system(edit pattern: Pattern) {
     return
   }
 
-  names_processor = words.any(word => is_processor(word) and not names.starts_with_digit(word))
+  names_processor = words.any(word => is_processor(word) and not pieces.starts_with_digit(word))
   takes_width = names_processor and words[at] == "win" and words.get(at + 1) is some("32" | "64")
   pattern.mark(at, if takes_width { at + 1 } else { at }, :system)
 }
@@ -80,7 +80,7 @@ fn mark_processor(edit pattern: Pattern) {
 // means.
 fn mark_width(edit pattern: Pattern, at: Int) {
   words = unmarked_words(pattern)
-  before = words[..at].find_last_where(word => not names.is_separator(word)) else return
+  before = words[..at].find_last_where(word => not pieces.is_separator(word)) else return
   is_joined = before == at - 1 or words[before + 1..at] == ["_"]
   if is_joined and not hints.beyond_intel(words[before..=at]).is_empty() {
     pattern.mark(before, at, :processor)

@@ -1,7 +1,7 @@
 // Finds the words of a path that speak of a machine. Many don't settle which, as "arm" and "苹果"
 // don't, so they have no usual meaning, but they still set a file apart from one without them.
 import ./glossary { Glossary, usual_processor, usual_system }
-import ./names
+import ./pieces
 
 const digits = ascii_set("0123456789")
 
@@ -42,7 +42,7 @@ pub fn of_processor(path: [Text]) -> List<Text> {
 
 // A word such as 64 or 32bit, which means Intel's only while no other processor is in sight.
 pub fn is_bare_width(word: Str) -> Bool {
-  names.starts_with_digit(word) and usual_processor(word) is not none
+  pieces.starts_with_digit(word) and usual_processor(word) is not none
 }
 
 pub fn beyond_intel(path: [Text]) -> List<Text> {
@@ -85,7 +85,7 @@ fn with_numbers(path: [Text]) -> List<Text> {
   var found = List<Text>()
   for at, word in path {
     has_number = is_word(word) and path.get(at + 1)?.parse_digits(10) is not none
-    is_milestone = word == "m" and names.follows_dotted_number(path, at)
+    is_milestone = word == "m" and pieces.follows_dotted_number(path, at)
     if has_number and not is_milestone { found.push(word + path[at + 1]) }
   }
 
@@ -93,5 +93,5 @@ fn with_numbers(path: [Text]) -> List<Text> {
 }
 
 fn is_word(piece: Str) -> Bool {
-  not names.is_separator(piece) and not names.starts_with_digit(piece)
+  not pieces.is_separator(piece) and not pieces.starts_with_digit(piece)
 }

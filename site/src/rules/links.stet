@@ -1,5 +1,5 @@
 // Turns a listed path into the address that the page links to.
-import ./names
+import ./paths
 
 const path_bytes =
   ascii_set_where(c => c is 'a'..='z' | 'A'..='Z' | '0'..='9' | '-' | '.' | '_' | '~' | '/')
@@ -39,7 +39,7 @@ pub fn Base.spellings(self) -> List<Text> {
 pub fn Base.link_to(self, listed_path: Str) -> Href {
   claim if path_below(listed_path, @listed) is some(below) { leads_to(result, @folder, below) }
 
-  path = names.below(listed_path, @listed)
+  path = paths.below(listed_path, @listed)
   origin = if path == listed_path { origin_of(path) } else { "" }
   encoded = path[origin.size..].percent_encode(keep: path_bytes)
   address = if origin != "" or path.starts_with("/") {

@@ -1,6 +1,8 @@
 // Reads one line of a listing: from ls, rsync or find, or from an index page's text.
+import ./endings
 import ./links
-import ./names
+import ./paths
+import ./pieces
 import ./quoting
 import ./sizes
 import ./trees
@@ -88,14 +90,14 @@ fn decoded(encoded: Str) -> Text {
 
 fn at_path(name: Str, bytes: Int?) -> Item {
   if name.ends_with("/") or name is "." | ".." { return :folder(name, name) }
-  :file(names.without_dot(name), bytes)
+  :file(paths.without_dot(name), bytes)
 }
 
 // Reads a line that starts with the folder just as if `find .` had printed it, so that the words in
 // the folder's name can't be taken for a heading or for several files.
 pub fn from_find(line: Str, folder: Str) -> List<Item> {
-  if line.ends_with("/") or names.as_folder(line) == folder { return [:folder(line, line)] }
-  from_text("./{names.below(names.without_dot(line), folder)}").map(item => item.inside(folder))
+  if line.ends_with("/") or paths.as_folder(line) == folder { return [:folder(line, line)] }
+  from_text("./{paths.below(paths.without_dot(line), folder)}").map(item => item.inside(folder))
 }
 
 pub fn from_text(line: Str) -> List<Item> {
@@ -153,10 +155,10 @@ fn is_heading(line: Str) -> Bool {
   is_like_one = headings.any(start => line.starts_with(start))
     or (words.has("name") and words.has("size"))
     or trees.is_count(words)
-  is_like_one and words.all(word => not names.is_known_ending(names.ending(word)))
+  is_like_one and words.all(word => not endings.is_known(endings.of(word)))
 }
 
-pub fn is_like_a_name(word: Str) -> Bool { word.ends_with("/") or names.ending(word) != "" }
+pub fn is_like_a_name(word: Str) -> Bool { word.ends_with("/") or endings.of(word) != "" }
 
 // One space may be part of a name, as in "Firefox Setup 128.0.exe", unless each word has an ending.
 fn names_in(cell: Str) -> List<Item> {
@@ -236,7 +238,7 @@ fn timestamp_size(words: [Str]) -> Int? {
 
 fn is_day(word: Str) -> Bool { word.parse_digits(10) is some(1..=31) }
 
-fn is_chinese_day(word: Str) -> Bool { names.starts_with_digit(word) and word.ends_with("日") }
+fn is_chinese_day(word: Str) -> Bool { pieces.starts_with_digit(word) and word.ends_with("日") }
 
 // Reads a row of an index page, which has the name first, and its size before or after the date.
 fn from_index_row(line: Str) -> Item? {

@@ -1,9 +1,10 @@
 // Lays a pattern over other names, to find the text that stands where its marks do.
+import ./endings
 import ./formats
 import ./glossary { Glossary }
 import ./hints
-import ./names
 import ./pattern { Pattern, Role }
+import ./pieces
 import ./release { Release }
 
 // No mark stretches over more pieces than this, which keeps the search short for a very long name.
@@ -13,15 +14,15 @@ const widest_mark = 16
 pub data Name { pieces: List<Text>, words: List<Text>, ending: Text }
 
 pub fn Name.new(path: Str) -> Name {
-  (stem, ending) = names.cut_ending(path)
-  pieces = names.pieces(stem)
+  (stem, ending) = endings.cut(path)
+  pieces = pieces.cut(stem)
   Name { words: pieces.map(piece => piece.lower_ascii()), pieces, ending }
 }
 
 // The same with any strange ending that has a digit, such as .ia64, taken for a part of the name.
 fn Name.uncut(self) -> Name {
-  if names.is_known_ending(@ending) or not names.has_digit(@ending) { return self }
-  pieces = names.pieces("{@pieces.join("")}.{@ending}")
+  if endings.is_known(@ending) or not pieces.has_digit(@ending) { return self }
+  pieces = pieces.cut("{@pieces.join("")}.{@ending}")
   Name { words: pieces.map(piece => piece.lower_ascii()), pieces, ending: "" }
 }
 
@@ -70,14 +71,14 @@ pub fn Template.new(pattern: Pattern) -> Template {
     steps,
     own_words: example_words[start..],
     edition_joint: edition_joint(pattern),
-    has_marked_ending: pattern.ending != names.ending(pattern.example()),
+    has_marked_ending: pattern.ending != endings.of(pattern.example()),
     system_hints: hints.of_system(example_words),
     processor_hints: hints.of_processor(example_words),
   }
 }
 
 fn edition_joint(pattern: Pattern) -> Text? {
-  if names.has_digit(pattern.marked_text(:edition)) { return none }
+  if pieces.has_digit(pattern.marked_text(:edition)) { return none }
   ((_, last), (first, _)) = (try pattern.run_of(:edition), try pattern.run_of(:release))
   if first < last or not pattern.is_gap(last + 1, first) { return none }
   pattern.pieces[last + 1..first].map(piece => piece.text).join("")
@@ -123,14 +124,14 @@ fn Template.as_marked(self, pieces: [Text], words: Glossary) -> Captures? {
 // that's part of a word, as in "gtk3", could start the release only if the two marks touch.
 fn Template.cuts_release(self, way: Captures) -> Bool {
   joint = @edition_joint else return false
-  edition = names.pieces(way.get(:edition)?.lower_ascii() else "")
+  edition = pieces.cut(way.get(:edition)?.lower_ascii() else "")
 
   // An edition such as "3d" is a word.
-  if edition is [first, _] and first.size == 1 and names.starts_with_digit(first) { return false }
+  if edition is [first, _] and first.size == 1 and pieces.starts_with_digit(first) { return false }
   for at, piece in edition {
-    if not names.is_number(piece) { continue }
+    if not pieces.is_number(piece) { continue }
     before = edition[..at].last_where(earlier => earlier != "v")
-    if joint == "" or names.is_separator(before else return true) { return true }
+    if joint == "" or pieces.is_separator(before else return true) { return true }
   }
 
   false
@@ -154,7 +155,7 @@ fn Template.system_applies(self, name: Name, way: Captures) -> Bool {
   // The processor's mark mustn't swallow a system, since nothing would look for one there.
   processor = way.get(:processor)?.lower_ascii() else ""
   hides_system = processor != @pattern.marked_text(:processor)
-    and not hints.of_system(names.pieces(processor)).is_empty()
+    and not hints.of_system(pieces.cut(processor)).is_empty()
   not hides_system and are_alike(@system_hints, hints.of_system(name.words))
 }
 
@@ -213,7 +214,7 @@ fn ways_to_match(steps: [Step], name: Name, start: Int, words: Glossary) -> List
 }
 
 fn can_stand_for(run: [Text], role: Role, example: Str, words: Glossary) -> Bool {
-  if run.has("/") or names.is_separator(run[0]) or names.is_separator(run[run.size - 1]) {
+  if run.has("/") or pieces.is_separator(run[0]) or pieces.is_separator(run[run.size - 1]) {
     return false
   }
 
@@ -229,13 +230,13 @@ fn can_stand_for(run: [Text], role: Role, example: Str, words: Glossary) -> Bool
 // This stops the release in app-1.0.zip from swallowing the rest of app-1.0-linux-32.zip.
 fn is_like_a_release(run: [Text], example: Str) -> Bool {
   for at in 1..run.size {
-    if not names.is_separator(run[at - 1]) and run[at].size == 1 { continue }
+    if not pieces.is_separator(run[at - 1]) and run[at].size == 1 { continue }
     word = run[at]
-    is_allowed = if names.starts_with_digit(word) {
-      is_count = not names.is_separator(run[at - 1]) or run[at - 1] == "."
+    is_allowed = if pieces.starts_with_digit(word) {
+      is_count = not pieces.is_separator(run[at - 1]) or run[at - 1] == "."
       is_count or not glossary.is_machine_word(word)
     } else {
-      glossary.usual_stage(word) is not none or names.pieces(example).has(word)
+      glossary.usual_stage(word) is not none or pieces.cut(example).has(word)
     }
 
     if not is_allowed { return false }
@@ -248,6 +249,6 @@ fn is_like_a_release(run: [Text], example: Str) -> Bool {
 fn is_new_word(run: [Text]) -> Bool {
   is_taken = glossary.is_machine_word(run[0]) or glossary.usual_stage(run[0]) is not none
   not is_taken
-    and not names.starts_with_digit(run[0])
-    and run.all(piece => piece == "_" or not names.is_separator(piece))
+    and not pieces.starts_with_digit(run[0])
+    and run.all(piece => piece == "_" or not pieces.is_separator(piece))
 }

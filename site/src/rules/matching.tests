@@ -85,12 +85,12 @@ test "a pattern reads its own name just as it's marked" (
 
   // Each number is tried as the release, with each length that the pen could give it.
   for first, piece in copy pattern.pieces {
-    if not names.starts_with_digit(piece.text) { continue }
+    if not pieces.starts_with_digit(piece.text) { continue }
     var marked = copy pattern
     for at in first..min(first + 1 + Int(release_at) % 20, marked.pieces.size) {
       text = marked.pieces[at].text
       if text == "/" { break }
-      if not names.is_separator(text) and marked.pieces[at].role != Role.release {
+      if not pieces.is_separator(text) and marked.pieces[at].role != Role.release {
         marked.toggle(at, :release)
       }
     }
@@ -108,7 +108,7 @@ test "a pattern reads its own name just as it's marked" (
 // The edition and the release, as read by a pattern with these marks and this between them.
 fn edition_and_release(edition: Str, joint: Str, path: Str) -> (Text, Text)? {
   var pattern = guess_pattern(1, "app-{edition}{joint}2.0-linux-x64.zip")
-  pattern.mark(2, 1 + names.pieces(edition).size, :edition)
+  pattern.mark(2, 1 + pieces.cut(edition).size, :edition)
   captures = try Template(pattern).captures(Name("app-{path}-linux-x64.zip"), Glossary {})
   (try captures.get(:edition), try captures.get(:release))
 }

@@ -4,8 +4,8 @@ import ./formats { can_open }
 import ./glossary { Glossary }
 import ./machine { Machine, Processor, System, Target, is_wrong_for }
 import ./matching { Captures, Name, Template }
-import ./names
 import ./pattern { Pattern }
+import ./pieces
 import ./reading { Found }
 import ./release { Release, has_word, opens_with, without_v }
 
@@ -117,7 +117,7 @@ pub spec fn meant_target(pattern: Pattern, found: Found, words: Glossary) -> Tar
 // The edition is always a clue. The folders are clues to a system that isn't marked, and the whole
 // path to a processor that isn't.
 pub spec fn is_contradicted(target: Target, found: Found, name: Name, words: Glossary) -> Bool {
-  edition = names.pieces(found.edition.lower_ascii())
+  edition = pieces.cut(found.edition.lower_ascii())
   folders = name.words[..name.words.find_last("/") else 0]
   has_other_system = formats.system_needed_by(name.ending) is some(needed)
       and needed != target.system

@@ -1,8 +1,9 @@
 // A pattern is one file's name, with marks on the pieces that give its release, system and
 // processor.
 import json { Json }
+import ./endings
 import ./machine { Processor, System }
-import ./names
+import ./pieces
 
 // An edition is any other part that varies, such as "desktop" or "portable".
 pub table Role | label: Str {
@@ -26,11 +27,11 @@ pub data Pattern {
 pub Pattern is Json
 
 pub fn Pattern.unmarked(id: Int, path: Str) -> Pattern {
-  (stem, ending) = names.cut_ending(path)
+  (stem, ending) = endings.cut(path)
   Pattern { id, pieces: unmarked_pieces(stem), ending }
 }
 
-fn unmarked_pieces(name: Str) -> List<Piece> { names.pieces(name).map(text => Piece { text }) }
+fn unmarked_pieces(name: Str) -> List<Piece> { pieces.cut(name).map(text => Piece { text }) }
 
 pub fn Pattern.example(self) -> Text {
   stem = @pieces.map(piece => piece.text).join("")
@@ -42,9 +43,9 @@ pub fn Pattern.example(self) -> Text {
 pub fn Pattern.cut_afresh(self) -> Pattern {
   roles = @pieces.flat_map(piece => List.filled(piece.text.size, piece.role))
   example = @example()
-  (stem, ending) = names.cut_ending(example)
+  (stem, ending) = endings.cut(example)
   has_marked_ending = roles[min(stem.size, roles.size)..].any(role => role is not none)
-  var fresh = if has_marked_ending and not names.is_known_ending(ending) {
+  var fresh = if has_marked_ending and not endings.is_known(ending) {
     Pattern { ..self, pieces: unmarked_pieces(example), ending: "" }
   } else {
     Pattern { ..self, pieces: unmarked_pieces(stem), ending }
@@ -91,7 +92,7 @@ pub fn Pattern.toggle(edit self, at: Int, role: Role) {
 }
 
 pub fn Pattern.is_gap(self, from: Int, to: Int) -> Bool {
-  @pieces[from..to].all(piece => piece.text != "/" and names.is_separator(piece.text))
+  @pieces[from..to].all(piece => piece.text != "/" and pieces.is_separator(piece.text))
 }
 
 // Rubbing out the middle of a run takes the rest of it too.
@@ -103,8 +104,8 @@ fn Pattern.rub_out(edit self, at: Int, role: Role) {
 // Puts the role's mark on these pieces alone, less any separators at their ends.
 pub fn Pattern.mark(edit self, from: Int, through: Int, role: Role) {
   var first = from, last = through
-  while first <= last and names.is_separator(@pieces[first].text) { first += 1 }
-  while first <= last and names.is_separator(@pieces[last].text) { last -= 1 }
+  while first <= last and pieces.is_separator(@pieces[first].text) { first += 1 }
+  while first <= last and pieces.is_separator(@pieces[last].text) { last -= 1 }
   for at, edit piece in @pieces {
     if first <= at <= last { piece.role = role } else if piece.role == role { piece.role = none }
   }

@@ -9,8 +9,8 @@ import ./meaning {
   can_flag, is_called_a_test, is_contradicted, is_meant_by, is_openable, is_plainly_test,
   is_read_by, is_safe_reading, is_under_marks, has_sound_revision, meant_target, mentions,
 }
-import ./names
 import ./pattern { Pattern }
+import ./pieces
 import ./problem { Problem }
 import ./release { Release, Revision }
 
@@ -119,7 +119,7 @@ fn test_flags(path: [Text]) -> List<Text> {
 
   var flags = List<Text>()
   for at, word in path {
-    follows_number = names.follows_dotted_number(path, at)
+    follows_number = pieces.follows_dotted_number(path, at)
     is_suffix = follows_number and glossary.usual_stage(word) is some(stage) and stage != :stable
     is_channel = glossary.is_test_channel(word) and path.get(at + 1) == "/"
     if is_suffix or is_channel or glossary.hints_at_test(word) { flags.push(word) }
@@ -175,7 +175,7 @@ fn other_system(system: System, found: Found, name: Name, words: Glossary) -> Te
     return ".{name.ending}"
   }
 
-  var clues = names.pieces(found.edition.lower_ascii())
+  var clues = pieces.cut(found.edition.lower_ascii())
   if found.system_word is none { clues.extend(name.words[..name.words.find_last("/") else 0]) }
   try with_inner_words(clues)
     .first_where(word => words.system(word) is some(named) and named != system)
@@ -185,7 +185,7 @@ fn other_processor(processor: Processor, found: Found, name: Name, words: Glossa
   clues = if found.processor_word is none {
     name.words
   } else {
-    names.pieces(found.edition.lower_ascii())
+    pieces.cut(found.edition.lower_ascii())
   }
 
   try with_inner_words(clues).first_where(

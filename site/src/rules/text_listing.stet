@@ -1,6 +1,6 @@
 // Reads the lines of a text listing together, to find the folder that each one's files are in.
 import ./listing_lines { Row, is_file_in }
-import ./names
+import ./paths
 import ./quoting
 import ./trees
 
@@ -10,7 +10,7 @@ pub fn opening_folder(lines: [(Int, Text)]) -> Text? {
   claim if result is some(folder) { folder != "" and holds_all(folder, lines) }
 
   (_, first) = try lines.first()
-  folder = heading_folder(first) else names.as_folder(first)
+  folder = heading_folder(first) else paths.as_folder(first)
   is_folder = first.ends_with(":") or lines[1..].any(((_, line)) => line.contains(folder))
   if not is_folder or folder == "" or first.contains("://") { return none }
 
@@ -55,7 +55,7 @@ spec fn has_heading(lines: [(Int, Text)]) -> Bool {
 // This is how `ls -R` begins each folder.
 fn heading_folder(line: Str) -> Text? {
   name = try line.strip_suffix(":")
-  if trees.is_branch(name) { none } else { names.as_folder(quoting.name_in(name)) }
+  if trees.is_branch(name) { none } else { paths.as_folder(quoting.name_in(name)) }
 }
 
 // Each row has its whole path, so a line that ends in a colon is only the server's greeting.
@@ -85,5 +85,5 @@ pub fn rows(lines: [(Int, Text)], folder: Str) -> List<Row> {
 }
 
 fn starts_in(line: Str, folder: Str) -> Bool {
-  folder != "" and names.as_folder(line).starts_with(folder)
+  folder != "" and paths.as_folder(line).starts_with(folder)
 }

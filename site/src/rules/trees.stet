@@ -1,5 +1,5 @@
 // Recognizes what `tree` draws. A line has only the end of its file's path, so none can be linked.
-import ./names
+import ./endings
 
 // The last two are Windows's.
 const forks: List<Text> = ["├─", "└─", "|--", "`--", "+--", `\--`]
@@ -24,7 +24,7 @@ pub fn note_if_repeated(line: Str, line_number: Int, edit branches: Set<Text>) -
 
 // Whether the line is the folder that a tree hangs from, and not a download above some branches.
 pub fn is_root(line: Str, next: Str) -> Bool {
-  is_branch(next) and not is_branch(line) and not names.is_known_ending(names.ending(line))
+  is_branch(next) and not is_branch(line) and not endings.is_known(endings.of(line))
 }
 
 // The closing line, such as "2 directories, 1 file".

@@ -1,8 +1,8 @@
 // One pattern: its name in pieces to click, the questions that it leaves open, and what it reads.
 import icons { Icon }
 import ../rules/machine { System }
-import ../rules/names
 import ../rules/pattern { Pattern, Role }
+import ../rules/pieces
 import ../rules/problem { Problem }
 import ../state/editor
 import ../state/patterns
@@ -32,7 +32,7 @@ view Pieces(pattern: Pattern, pen: Role) {
       mark = piece.role else pen
       starts_mark = piece.role is not none and pattern.pieces.get(at - 1)?.role != piece.role
       <span class="slot role-{mark.name}" class.marked={piece.role is not none}>
-        if names.is_separator(piece.text) {
+        if pieces.is_separator(piece.text) {
           <span class="piece">{piece.text}</span>
         } else {
           <button

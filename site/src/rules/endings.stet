@@ -3,6 +3,7 @@ import ./formats
 import ./glossary { Glossary }
 import ./hints
 import ./pieces
+import ./test_words
 
 const digits = ascii_set("0123456789")
 
@@ -49,7 +50,7 @@ fn speaks_of_machine_or_stage(word: Str) -> Bool {
   parts = pieces.cut(word)
   not hints.of_system(parts).is_empty()
     or not hints.of_processor(parts).is_empty()
-    or not hints.test_letters(word, Glossary {}).is_empty()
+    or not test_words.letters(word, Glossary {}).is_empty()
     or parts.any(part => glossary.hints_at_test(part))
 }
 

@@ -34,65 +34,70 @@ pub table usual_processor(word: Str) -> Processor? {
   else                                         => none
 }
 
-// Words that mark a test release wherever they stand in a path.
-table stage_flagged_by(word: Str) -> Stage? {
-  "nightly" or "snapshot" or "snapshots" or "daily" => :development
-  "nightlies" or "dailies" or "weekly" or "weeklies" => :development
-  "dev" or "canary" or "unstable" or "experimental" => :development
-  "alpha" or "内测" or "内测版"            => :alpha
-  "beta" or "test" or "testing" or "测试" or "测试版" => :beta
-  "pre" or "prerelease" or "preview" or "预览版" => :preview
-  "prereleases"                            => :preview
-  "insider" or "insiders" or "ea" or "eap" => :preview
-  "rc"                                     => :candidate
-  else                                     => none
+pub fn is_machine_word(word: Str) -> Bool {
+  usual_system(word) is not none or usual_processor(word) is not none
 }
 
-const telling_words: List<Text> = [
+// Where a word for a stage counts. Each has all the places of those before it.
+// - `by_number`: in the Release mark, or just after a dotted number, as the "b" of 3.0b2 is.
+// - `as_folder`: also as a folder's name. Elsewhere it may be a product's, as in SDL2-devel.
+// - `anywhere`: anywhere in the path. The author can switch it off outside the Release mark, as for
+//   the "dev" of Dev-Cpp.
+// - `always`: anywhere in the path, whatever the author says.
+type Reach = by_number | as_folder | anywhere | always
+
+table stage_word(word: Str) -> (Reach, Stage)? {
+  "nightly"                                 => (:always, :development)
+  "alpha"                                   => (:always, :alpha)
+  "beta"                                    => (:always, :beta)
+  "prerelease"                              => (:always, :preview)
+  "rc"                                      => (:always, :candidate)
+  "snapshot" or "snapshots" or "daily" or "dailies" => (:anywhere, :development)
+  "nightlies" or "weekly" or "weeklies"     => (:anywhere, :development)
+  "dev" or "canary" or "unstable" or "experimental" => (:anywhere, :development)
+  "内测" or "内测版"                        => (:anywhere, :alpha)
+  "test" or "testing" or "测试" or "测试版" => (:anywhere, :beta)
+  "pre" or "prereleases" or "preview" or "预览版" => (:anywhere, :preview)
+  "insider" or "insiders" or "ea" or "eap"  => (:anywhere, :preview)
+  "next" or "edge" or "trunk" or "staging"  => (:as_folder, :development)
+  "devel" or "development"                  => (:as_folder, :development)
+  "candidate" or "candidates"               => (:as_folder, :candidate)
+  "git" or "svn"                            => (:by_number, :development)
+  "a" or "m" or "milestone"                 => (:by_number, :alpha)
+  "b"                                       => (:by_number, :beta)
+  "cr"                                      => (:by_number, :candidate)
+  "lts" or "esr" or "stable" or "final" or "ga" => (:by_number, :stable)
+  "release" or "post" or "patch" or "sp" or "p" or "u" => (:by_number, :stable)
+  else                                      => none
+}
+
+// A word that has one of these inside it counts `anywhere` too. That's for names such as "AppBeta",
+// and since Chinese has no spaces.
+const telling_parts: List<Text> = [
   "alpha", "beta", "nightly", "snapshot", "preview", "测试", "内测", "公测", "预览", "开发版",
   "体验版", "尝鲜", "候选",
 ]
 
-// It also looks inside a word, for names such as "AppBeta", and since Chinese has no spaces.
+pub fn usual_stage(word: Str) -> Stage? { stage_word(word)?.1 }
+
+pub fn always_means_test(word: Str) -> Bool { stage_word(word) is some((:always, _)) }
+
+pub fn is_test_channel(word: Str) -> Bool { stage_word(word) is some((:as_folder, _)) }
+
+// Whether the word marks a test wherever it stands.
 pub fn hints_at_test(word: Str) -> Bool {
-  stage_flagged_by(word) is not none
-    or telling_words.any(part => word.contains(part))
-    or latin_inside(word).any(inner => stage_flagged_by(inner) is not none)
+  counts_anywhere(word)
+    or telling_parts.any(part => word.contains(part))
+    or latin_inside(word).any(inner => counts_anywhere(inner))
 }
+
+fn counts_anywhere(word: Str) -> Bool { stage_word(word) is some((:anywhere | :always, _)) }
 
 // The words that run into Chinese characters or punctuation, as in "rc版" or "（mac）".
 pub fn latin_inside(word: Str) -> List<Text> {
   if word.bytes.all(byte => byte < 0x80) { return [] }
   spaced = word.bytes.map(byte => if byte < 0x80 { byte } else { ' ' }).utf8_lossy()
   spaced.words().list().map(inner => inner.text())
-}
-
-// Words that mark a test release as a folder's name, but may be part of a product's, as in
-// SDL2-devel.
-pub fn is_test_channel(word: Str) -> Bool {
-  word is "edge" | "next" | "devel" | "development" | "trunk" | "staging" | "candidate"
-    | "candidates"
-}
-
-// These also count words such as the "b" of 3.0b2, which mean nothing away from a number.
-pub table usual_stage(word: Str) -> Stage? {
-  "git" or "svn" or "next" or "edge"  => :development
-  "devel" or "development" or "trunk" or "staging" => :development
-  "cr" or "candidate" or "candidates" => :candidate
-  "a" or "m" or "milestone"           => :alpha
-  "b"                                 => :beta
-  "lts" or "esr" or "stable" or "final" or "ga" => :stable
-  "release" or "post" or "patch" or "sp" or "p" or "u" => :stable
-  else                                => stage_flagged_by(word)
-}
-
-// No answer of the author's can make these stable, as one can the "dev" in Dev-Cpp.
-pub fn always_means_test(word: Str) -> Bool {
-  word is "alpha" | "beta" | "rc" | "nightly" | "prerelease"
-}
-
-pub fn is_machine_word(word: Str) -> Bool {
-  usual_system(word) is not none or usual_processor(word) is not none
 }
 
 // The author's own answers, which come before the usual meanings.
@@ -126,5 +131,5 @@ pub fn Glossary.stage(self, word: Str) -> Stage {
 pub fn Glossary.stage_in_mark(self, word: Str) -> Stage {
   claim (result == :stable) == (not hints_at_test(word) and @stage(word) == :stable)
 
-  if hints_at_test(word) { stage_flagged_by(word) else :development } else { @stage(word) }
+  if hints_at_test(word) { usual_stage(word) else :development } else { @stage(word) }
 }

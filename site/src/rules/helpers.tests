@@ -6,10 +6,10 @@ import ./choices { Choice }
 import ./download
 import ./glossary { Glossary }
 import ./guess { guess_pattern }
-import ./listing
+import ./listing { Entry }
 import ./machine { System }
 import ./reading
-import ./pattern { Pattern }
+import ./pattern { Pattern, Role }
 import ./suggest { suggest }
 
 // Writes the marks out, as in "app-[release 1.2]-[system linux]".
@@ -21,6 +21,31 @@ pub fn sketch(pattern: Pattern) -> Text {
 
   runs.join("")
 }
+
+// Clicks the first piece that has this text.
+pub fn click(edit pattern: Pattern, text: Str, role: Role) {
+  pattern.toggle(
+    pattern.pieces.find_where(piece => piece.text == text) else panic("no {text}"),
+    role,
+  )
+}
+
+pub fn marked(path: Str, clicks: [(Str, Role)]) -> Pattern {
+  var pattern = Pattern.unmarked(1, path)
+  for (text, role) in clicks { click(edit pattern, text, role) }
+  pattern
+}
+
+// The release, stage and machine that the path is read as, or else why it's stuck.
+pub fn verdict(patterns: [Pattern], path: Str, words: Glossary = Glossary {}) -> Text {
+  match reading.read_all([Entry { path }], patterns, words)[0].outcome {
+    :understood(found, target) => "{found.release.label}, {found.release.stage.name}, {target.system.name}, {target.processor.name}"
+    :stuck(_, problem) => problem.explain()
+  }
+}
+
+// It has all three marks.
+pub const full: List<Pattern> = [guess_pattern(1, "app-1.0-linux-x64.zip")]
 
 // Reads names such as app-1.0-linux-x64.zip.
 pub fn catalog_of(text: Str, rule: DefaultRule = :newest) -> Catalog {

@@ -1,9 +1,7 @@
 // Finds the words of a path that speak of a machine. Many don't settle which, as "arm" and "苹果"
 // don't, so they have no usual meaning, but they still set a file apart from one without them.
-import ./glossary { Glossary, usual_processor, usual_system }
+import ./glossary { usual_processor, usual_system }
 import ./pieces
-
-const digits = ascii_set("0123456789")
 
 // A system's name may run into a processor's, as in "macarm64".
 const system_starts: List<Text> = [
@@ -48,33 +46,6 @@ pub fn is_bare_width(word: Str) -> Bool {
 pub fn beyond_intel(path: [Text]) -> List<Text> {
   of_processor(path).filter(word => usual_processor(word) is not some(:x64 | :x86 | :universal))
 }
-
-// The a of each word such as amd64a1, and the b of each such as win32b2. It works on the text,
-// since the letter is no piece of its own in linuxb2.
-pub fn test_letters(path: Str, words: Glossary) -> List<Text> {
-  var letters = List<Text>()
-  for at, letter in path.bytes {
-    if letter is not ('a' | 'b') { continue }
-    end = path.bytes.skip(at + 1, digits)
-    if end > at + 1 and not has_alphanumeric_at(path, end) and ends_in_machine(path[..at], words) {
-      letters.push(path[at..at + 1])
-    }
-  }
-
-  letters
-}
-
-fn ends_in_machine(text: Str, words: Glossary) -> Bool {
-  for start in 0..text.size {
-    if has_alphanumeric_at(text, start - 1) { continue }
-    word = text.bytes[start..].utf8() else continue
-    if words.system(word) is not none or words.processor(word) is not none { return true }
-  }
-
-  false
-}
-
-fn has_alphanumeric_at(text: Str, at: Int) -> Bool { text.get(at) is some('a'..='z' | '0'..='9') }
 
 fn words_in(path: [Text]) -> List<Text> {
   path.filter(is_word).flat_map(word => [word] + glossary.latin_inside(word))

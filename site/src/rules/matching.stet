@@ -6,6 +6,7 @@ import ./hints
 import ./pattern { Pattern, Role }
 import ./pieces
 import ./release { Release }
+import ./test_words
 
 // No mark stretches over more pieces than this, which keeps the search short for a very long name.
 const widest_mark = 16
@@ -27,7 +28,7 @@ fn Name.uncut(self) -> Name {
 }
 
 pub fn Name.test_letters(self, words: Glossary) -> List<Text> {
-  hints.test_letters(@words.join(""), words)
+  test_words.letters(@words.join(""), words)
 }
 
 // The text under each mark, as the name spells it.

@@ -1,17 +1,13 @@
-import ./helpers { sketch }
-
-fn Pattern.click(edit self, text: Str, role: Role) {
-  @toggle(@pieces.find_where(piece => piece.text == text) else panic("no such piece"), role)
-}
+import ./helpers { click, sketch }
 
 test "a mark grows over its neighbors, moves to a far piece, and rubs out" {
   var pattern = Pattern.unmarked(1, "app-1.0-rc.2-linux.zip")
-  for text in ["rc", "1.0", "2"] { pattern.click(text, :release) }
+  for text in ["rc", "1.0", "2"] { click(edit pattern, text, :release) }
   expect sketch(pattern) == "app-[release 1.0-rc.2]-linux"
-  pattern.click("rc", :edition)
+  click(edit pattern, "rc", :edition)
   expect sketch(pattern) == "app-[release 1.0]-[edition rc].2-linux"
-  pattern.click("linux", :edition)
-  pattern.click("1.0", :release)
+  click(edit pattern, "linux", :edition)
+  click(edit pattern, "1.0", :release)
   expect sketch(pattern) == "app-1.0-rc.2-[edition linux]"
 }
 

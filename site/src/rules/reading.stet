@@ -6,13 +6,14 @@ import ./listing { Entry }
 import ./machine { Processor, System, Target }
 import ./matching { Captures, Name, Template }
 import ./meaning {
-  can_flag, is_called_a_test, is_contradicted, is_meant_by, is_openable, is_plainly_test,
-  is_read_by, is_safe_reading, is_under_marks, has_sound_revision, meant_target, mentions,
+  is_called_a_test, is_contradicted, is_meant_by, is_openable, is_plainly_test, is_read_by,
+  is_safe_reading, is_under_marks, has_sound_revision, meant_target, mentions,
 }
 import ./pattern { Pattern }
 import ./pieces
 import ./problem { Problem }
 import ./release { Release, Revision }
+import ./test_words
 
 // What a pattern found in a name. A word is none if the pattern has no mark for it.
 // `revision` is the other way to read a release such as 3.5-1.
@@ -100,7 +101,7 @@ fn interpret(pattern_id: Int, captures: Captures, name: Name, words: Glossary) -
 
   marked = try Release.parse(try captures.get(:release), word => words.stage_in_mark(word))
   revision = if marked.is_test() { none } else { Revision.parse(marked.label) }
-  flags = test_flags(name.words) + name.test_letters(words)
+  flags = test_words.flags(name.words) + name.test_letters(words)
   Found {
     pattern_id,
     release: with_flags(marked, flags, words),
@@ -110,22 +111,6 @@ fn interpret(pattern_id: Int, captures: Captures, name: Name, words: Glossary) -
     edition: captures.get(:edition) else "",
     stage_words: marked.suffix.map(part => part.0).filter(word => word != "") + flags,
   }
-}
-
-// The whole path is searched, since a mark may have missed the "rc1", or a folder may be "nightly".
-fn test_flags(path: [Text]) -> List<Text> {
-  claim every word in path { result.has(word) or not glossary.hints_at_test(word) }
-  claim every word in result { path.has(word) and can_flag(word) }
-
-  var flags = List<Text>()
-  for at, word in path {
-    follows_number = pieces.follows_dotted_number(path, at)
-    is_suffix = follows_number and glossary.usual_stage(word) is some(stage) and stage != :stable
-    is_channel = glossary.is_test_channel(word) and path.get(at + 1) == "/"
-    if is_suffix or is_channel or glossary.hints_at_test(word) { flags.push(word) }
-  }
-
-  flags
 }
 
 fn with_flags(marked: Release, flags: [Text], words: Glossary) -> Release {

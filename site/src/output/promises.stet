@@ -8,8 +8,8 @@ import ../rules/formats { can_open }
 import ../rules/links { Base, leads_to, path_below }
 import ../rules/listing { Listing, is_folderless, is_linkable, knows_its_folder }
 import ../rules/machine { Machine, is_wrong_for }
-import ../rules/matching { Name }
 import ../rules/meaning { is_plainly_test }
+import ../rules/names { Name }
 import ../rules/project { Content, Project }
 import ../rules/survey { Survey }
 import ./contents { is_check_of, is_in_block, is_in_table, is_page_of }

@@ -1,5 +1,8 @@
 import ./guess { guess_pattern }
 import ./helpers { sketch }
+import ./pattern { Role }
+import ./pieces
+import ./release { Release }
 
 // The release, the system and the processor that the example's pattern finds in the path.
 fn found(example: Str, path: Str) -> Text {

@@ -3,11 +3,13 @@
 import ./formats { can_open }
 import ./glossary { Glossary }
 import ./machine { Machine, Processor, System, Target, is_wrong_for }
-import ./matching { Captures, Name, Template }
+import ./matching { Template }
+import ./names { Name }
 import ./pattern { Pattern }
 import ./pieces
 import ./reading { Found }
 import ./release { Release, has_word, opens_with, without_v }
+import ./shape { Captures }
 
 // Whether one of the patterns matches the path, and its marks there mean this release and machine.
 pub spec fn is_meant_by(
@@ -55,7 +57,7 @@ spec fn is_release_of(mark: Str, release: Release, name: Name, words: Glossary) 
     has_word(mark, word) and (glossary.hints_at_test(word) or words.stage(word) != :stable)
   }
 
-  doubtful = name.words.filter(word => words.stage(word) != :stable)
+  doubtful = name.lower.filter(word => words.stage(word) != :stable)
   has_test_letter = any letter in name.test_letters(words) { words.stage(letter) != :stable }
   opens_with(mark, release.numbers)
     and if release.stage == :stable {
@@ -98,7 +100,7 @@ pub spec fn is_called_a_test(release: Release) -> Bool {
 }
 
 pub spec fn is_plainly_test(name: Name) -> Bool {
-  any word in name.words { word is "alpha" | "beta" | "rc" | "nightly" | "prerelease" }
+  any word in name.lower { word is "alpha" | "beta" | "rc" | "nightly" | "prerelease" }
 }
 
 // A marked word decides, and the pattern's answer stands in only for a mark that it lacks.
@@ -118,13 +120,13 @@ pub spec fn meant_target(pattern: Pattern, found: Found, words: Glossary) -> Tar
 // path to a processor that isn't.
 pub spec fn is_contradicted(target: Target, found: Found, name: Name, words: Glossary) -> Bool {
   edition = pieces.cut(found.edition.lower_ascii())
-  folders = name.words[..name.words.find_last("/") else 0]
+  folders = name.lower[..name.lower.find_last("/") else 0]
   has_other_system = formats.system_needed_by(name.ending) is some(needed)
       and needed != target.system
     or names_other_system(edition, target.system, words)
     or (found.system_word is none and names_other_system(folders, target.system, words))
   has_other_processor = if found.processor_word is none {
-    names_other_processor(name.words, target.processor, words)
+    names_other_processor(name.lower, target.processor, words)
   } else {
     names_other_processor(edition, target.processor, words)
   }

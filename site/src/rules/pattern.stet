@@ -31,37 +31,11 @@ pub fn Pattern.unmarked(id: Int, path: Str) -> Pattern {
   Pattern { id, pieces: unmarked_pieces(stem), ending }
 }
 
-fn unmarked_pieces(name: Str) -> List<Piece> { pieces.cut(name).map(text => Piece { text }) }
+pub fn unmarked_pieces(name: Str) -> List<Piece> { pieces.cut(name).map(text => Piece { text }) }
 
 pub fn Pattern.example(self) -> Text {
   stem = @pieces.map(piece => piece.text).join("")
   if @ending == "" { stem } else { "{stem}.{@ending}" }
-}
-
-// A saved pattern may have been cut by older rules. This cuts it as names are cut now, and gives
-// each piece the mark that its first byte had. A strange ending stays in pieces if it has a mark.
-pub fn Pattern.cut_afresh(self) -> Pattern {
-  roles = @pieces.flat_map(piece => List.filled(piece.text.size, piece.role))
-  example = @example()
-  (stem, ending) = endings.cut(example)
-  has_marked_ending = roles[min(stem.size, roles.size)..].any(role => role is not none)
-  var fresh = if has_marked_ending and not endings.is_known(ending) {
-    Pattern { ..self, pieces: unmarked_pieces(example), ending: "" }
-  } else {
-    Pattern { ..self, pieces: unmarked_pieces(stem), ending }
-  }
-
-  var at = 0
-  for edit piece in fresh.pieces {
-    piece.role = roles.get(at) else none
-    at += piece.text.size
-  }
-
-  for role in Role.all {
-    if fresh.run_of(role) is some((first, last)) { fresh.mark(first, last, role) }
-  }
-
-  fresh
 }
 
 pub fn Pattern.has_mark(self, role: Role) -> Bool { @pieces.any(piece => piece.role == role) }

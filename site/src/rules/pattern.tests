@@ -18,12 +18,3 @@ test "no clicks break a mark in two, or change the name" (clicks: List<(u8, Role
   expect Role.all.all(role => runs.count(run => run[0].role == role) <= 1)
   expect pattern.example() == "1.0/app-1.0--rc2-win64.zip"
 }
-
-test "cutting a pattern afresh changes nothing, if it was cut by today's rules" (
-  clicks: List<(u8, Role)>,
-) {
-  path = each("1.0/App-1.0--rc2-win64.TAR.bz2", "app.x86_64.1.0.zip.001", "app-linux-x64-1.0")
-  var pattern = Pattern { ..Pattern.unmarked(7, path), system: :linux, processor: :x86 }
-  for (at, role) in clicks { pattern.toggle(at % 13, role) }
-  expect pattern.cut_afresh() == pattern
-}

@@ -5,6 +5,7 @@ import ./choices { Choice, Choices }
 import ./glossary { Glossary }
 import ./links { Base }
 import ./machine { System }
+import ./old_patterns
 import ./pattern { Pattern }
 
 pub table Language | label: Str           | tag: Literal {
@@ -61,7 +62,7 @@ pub fn Project.read(text: Str) -> Project? {
     and are_distinct(project.choices.map(choice => choice.id))
   has_one_rule = project.held_at == "" or project.series is none
   if not (has_own_ids and has_one_rule) { return none }
-  Project { ..project, patterns: project.patterns.map(pattern => pattern.cut_afresh()) }
+  Project { ..project, patterns: project.patterns.map(old_patterns.cut_afresh) }
 }
 
 data HasListing is Json { listing: Text }

@@ -4,15 +4,17 @@ import ./formats
 import ./glossary { Glossary }
 import ./listing { Entry }
 import ./machine { Processor, System, Target }
-import ./matching { Captures, Name, Template }
+import ./matching { Template }
 import ./meaning {
   is_called_a_test, is_contradicted, is_meant_by, is_openable, is_plainly_test, is_read_by,
   is_safe_reading, is_under_marks, has_sound_revision, meant_target, mentions,
 }
+import ./names { Name }
 import ./pattern { Pattern }
 import ./pieces
 import ./problem { Problem }
 import ./release { Release, Revision }
+import ./shape { Captures }
 import ./test_words
 
 // What a pattern found in a name. A word is none if the pattern has no mark for it.
@@ -101,7 +103,7 @@ fn interpret(pattern_id: Int, captures: Captures, name: Name, words: Glossary) -
 
   marked = try Release.parse(try captures.get(:release), word => words.stage_in_mark(word))
   revision = if marked.is_test() { none } else { Revision.parse(marked.label) }
-  flags = test_words.flags(name.words) + name.test_letters(words)
+  flags = test_words.flags(name.lower) + name.test_letters(words)
   Found {
     pattern_id,
     release: with_flags(marked, flags, words),
@@ -161,14 +163,14 @@ fn other_system(system: System, found: Found, name: Name, words: Glossary) -> Te
   }
 
   var clues = pieces.cut(found.edition.lower_ascii())
-  if found.system_word is none { clues.extend(name.words[..name.words.find_last("/") else 0]) }
+  if found.system_word is none { clues.extend(name.lower[..name.lower.find_last("/") else 0]) }
   try with_inner_words(clues)
     .first_where(word => words.system(word) is some(named) and named != system)
 }
 
 fn other_processor(processor: Processor, found: Found, name: Name, words: Glossary) -> Text? {
   clues = if found.processor_word is none {
-    name.words
+    name.lower
   } else {
     pieces.cut(found.edition.lower_ascii())
   }

@@ -1,7 +1,8 @@
 // Proposes patterns for the names that none reads yet.
 import ./glossary { Glossary }
 import ./guess { guess_pattern }
-import ./matching { Name, Template }
+import ./matching { Template }
+import ./names { Name }
 import ./pattern { Pattern, Role }
 
 // A listing of many unrelated programs would otherwise get more patterns than anyone could check.

@@ -4,8 +4,8 @@ import ./checksums
 import ./download { Download, is_from, is_in_its_release }
 import ./glossary { Glossary }
 import ./listing { Entry, Listing, is_linkable }
-import ./matching { Name }
 import ./meaning { is_meant_by, is_safe_reading }
+import ./names { Name }
 import ./pattern { Pattern }
 import ./reading { Reading }
 import ./release { Release }

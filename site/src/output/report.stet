@@ -25,10 +25,7 @@ pub fn find_unplaced(survey: Survey, page: Node) -> Map<Text, Problem> {
 }
 
 fn reason_for(entry: Entry, problems: Map<Text, Problem?>) -> Problem {
-  if entry.is_branch() { return :tree_branch }
-  if entry.has_unknown_folder { return :unknown_folder }
-  if entry.is_cut_short() { return :cut_short }
-  if entry.has_odd_address() { return :odd_address }
+  if entry.obstacles().first() is some(obstacle) { return obstacle }
   if problems.get(entry.path) is some(some(problem)) { return problem }
   if checksums.is_check(entry.path) { :checks_nothing } else { :in_no_block }
 }

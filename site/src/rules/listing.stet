@@ -4,6 +4,7 @@ import ./folders
 import ./links
 import ./listing_lines { Row, Skip }
 import ./pasted_html
+import ./problem { Problem }
 import ./text_listing
 import ./trees
 
@@ -27,9 +28,18 @@ pub fn Entry.has_odd_address(self) -> Bool {
 
 pub fn Entry.is_branch(self) -> Bool { trees.is_branch(@path) }
 
-pub fn Entry.can_be_linked(self) -> Bool {
-  not @has_unknown_folder and not @is_cut_short() and not @has_odd_address() and not @is_branch()
+// Each reason why no link can be made to it, with the one to mend first at the front. Listing again
+// with `find .` is the remedy for the first two, and also mends a name that was cut short.
+pub fn Entry.obstacles(self) -> List<Problem> {
+  var found = List<Problem>()
+  if @is_branch() { found.push(:tree_branch) }
+  if @has_unknown_folder { found.push(:unknown_folder) }
+  if @is_cut_short() { found.push(:cut_short) }
+  if @has_odd_address() { found.push(:odd_address) }
+  found
 }
+
+pub fn Entry.can_be_linked(self) -> Bool { @obstacles().is_empty() }
 
 // Whether the listing has this path, and a link to it wouldn't be a guess.
 pub spec fn is_linkable(entries: [Entry], path: Str) -> Bool {

@@ -69,9 +69,12 @@ fn read_entry(entry: Entry, templates: [Template], words: Glossary) -> Outcome {
       }
   }
 
-  if entry.is_branch() { return :stuck(none, :tree_branch) }
-  if entry.is_cut_short() { return :stuck(none, :cut_short) }
-  if entry.has_odd_address() { return :stuck(none, :odd_address) }
+  // A name that lacks only its folder is whole, so it's still matched, and can be marked meanwhile.
+  obstacles = entry.obstacles()
+  if obstacles.first_where(it => it != :unknown_folder) is some(damage) {
+    return :stuck(none, damage)
+  }
+
   name = Name(entry.path)
   var closest: Outcome? = none
   for template in templates {
@@ -79,7 +82,7 @@ fn read_entry(entry: Entry, templates: [Template], words: Glossary) -> Outcome {
 
     captures = template.captures(name, words) else continue
     found = interpret(template.pattern.id, captures, name, words) else continue
-    if entry.has_unknown_folder { return :stuck(found, :unknown_folder) }
+    if obstacles.first() is some(obstacle) { return :stuck(found, obstacle) }
     target = find_target(template.pattern, found, name, words) catch problem {
       if closest is none { closest = :stuck(found, problem) }
       continue

@@ -74,6 +74,13 @@ test "a later pattern takes a name that an earlier one is stuck on" {
 
 expect verdict(full, "app-1.0-linux-x64.ta{each("..>", "…")}") == Problem.cut_short.explain()
 
+test "a full path with no listed folder is still matched, unless its name is damaged too" {
+  (path, pattern_id) =
+    each(("/srv/app-1.0-linux-x64.zip", some(1)), (`/srv/a\b/app-1.0-linux-x64.zip`, none))
+  file = read_all([Entry { path, has_unknown_folder: true }], full, Glossary {})[0]
+  expect file.found()?.pattern_id == pattern_id and file.problem() is not none
+}
+
 test "no name makes guessing or reading panic" (before: Text, after: Text) {
   path = "{before}1.2{after}"
   _ = verdict(full + [guess_pattern(2, path)], path)

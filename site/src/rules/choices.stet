@@ -1,6 +1,7 @@
 // The author's say in which file a button offers, and which files each choice is about.
 import unicode
 import ./download { Download }
+import ./ids { HasId }
 import ./machine { Machine, System, machine_with }
 import ./paths
 
@@ -11,6 +12,10 @@ pub table Effect | label: Str {
 
 // An `audience` of none is every visitor.
 pub data Choice { key id: Int, effect: Effect, text: Text = "", audience: System? = none }
+
+pub Choice is HasId {
+  fn own_id(self) -> Int { @id }
+}
 
 // What the builder calls it, as in: Prefer “msi” for Windows.
 pub fn Choice.name(self) -> Text {

@@ -2,6 +2,7 @@
 // it's asked of. Whatever the files are called, none may then be read as another machine's.
 import ./guess { guess_pattern }
 import ./helpers { survey_of }
+import ./ids
 import ./machine { Processor, System, Target }
 import ./pattern { Pattern }
 import ./project { Project }
@@ -53,7 +54,7 @@ fn answered(truth: Map<Text, Target>) -> Project {
   var project = Project { listing: truth.keys().join("\n") }
   for _ in 0..3 {
     unread = survey_of(project).unread()
-    for guess in suggest(unread, project.next_pattern_id(), project.glossary) {
+    for guess in suggest(unread, ids.next_in(project.patterns), project.glossary) {
       Target { system, processor } = truth.get(guess.example()) else panic("it was listed")
       project.patterns.push(Pattern { ..guess, system, processor })
     }
@@ -65,7 +66,7 @@ fn answered(truth: Map<Text, Target>) -> Project {
         some(:strange_processor(word)) => project.glossary.processors[word] = processor
         // This is what Mend does.
         some(:conflict(_)) => {
-          guess = guess_pattern(project.next_pattern_id(), file.entry.path)
+          guess = guess_pattern(ids.next_in(project.patterns), file.entry.path)
           project.patterns.insert(0, Pattern { ..guess, system, processor })
         }
         else => {}

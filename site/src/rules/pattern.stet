@@ -2,6 +2,7 @@
 // processor.
 import json { Json }
 import ./endings
+import ./ids { HasId }
 import ./machine { Processor, System }
 import ./pieces
 
@@ -25,6 +26,10 @@ pub data Pattern {
 }
 
 pub Pattern is Json
+
+pub Pattern is HasId {
+  fn own_id(self) -> Int { @id }
+}
 
 pub fn Pattern.unmarked(id: Int, path: Str) -> Pattern {
   (stem, ending) = endings.cut(path)

@@ -3,6 +3,7 @@ import json { Json }
 import ./catalog { DefaultRule }
 import ./choices { Choice, Choices }
 import ./glossary { Glossary }
+import ./ids { HasId }
 import ./links { Base }
 import ./machine { System }
 import ./old_patterns
@@ -26,6 +27,10 @@ pub type Content = button | file_table(TableOf) | archive(has_tests: Bool) | set
 
 // A blank heading stands for the usual one, in the page's language.
 pub data Block { key id: Int, content: Content, heading: Text = "" }
+
+pub Block is HasId {
+  fn own_id(self) -> Int { @id }
+}
 
 // `address` is the folder that the listing is of. `held_at` and `series` are how the default's rule
 // is saved, and at most one of them is set.
@@ -57,17 +62,15 @@ pub fn Project.read(text: Str) -> Project? {
   // Every field has a default, so any other JSON object would pass for a blank project.
   _ = try json.try_decode<HasListing>(text)
   project = try json.try_decode<Project>(text)
-  has_own_ids = are_distinct(project.patterns.map(pattern => pattern.id))
-    and are_distinct(project.blocks.map(block => block.id))
-    and are_distinct(project.choices.map(choice => choice.id))
+  has_own_ids = ids.are_distinct(project.patterns)
+    and ids.are_distinct(project.blocks)
+    and ids.are_distinct(project.choices)
   has_one_rule = project.held_at == "" or project.series is none
   if not (has_own_ids and has_one_rule) { return none }
   Project { ..project, patterns: project.patterns.map(old_patterns.cut_afresh) }
 }
 
 data HasListing is Json { listing: Text }
-
-fn are_distinct(ids: [Int]) -> Bool { Set.of(ids).size == ids.size }
 
 pub fn Project.default_rule(self) -> DefaultRule {
   if @series is some(text) { return :series(text) }
@@ -96,11 +99,3 @@ pub fn Project.choices_in(self, listed_folder: Str) -> Choices {
 
   Choices { list: @choices, folders: @base(listed_folder).spellings() }
 }
-
-pub fn Project.next_pattern_id(self) -> Int {
-  (@patterns.map(pattern => pattern.id).max() else 0) + 1
-}
-
-pub fn Project.next_block_id(self) -> Int { (@blocks.map(block => block.id).max() else 0) + 1 }
-
-pub fn Project.next_choice_id(self) -> Int { (@choices.map(choice => choice.id).max() else 0) + 1 }

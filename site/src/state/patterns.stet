@@ -1,6 +1,7 @@
 // The changes that can be made to the project's patterns.
 import widgets/toasts
 import ../rules/guess { guess_pattern }
+import ../rules/ids
 import ../rules/pattern { Pattern }
 import ../rules/reading { Reading }
 import ../rules/suggest { suggest }
@@ -15,20 +16,16 @@ pub live unused =
   editor.project.patterns.map(pattern => pattern.id).filter(id => not @matches.has(id))
 
 pub fn change(id: Int, make_change: fn(edit Pattern)) {
-  editor.change(
-    project => if edit project.patterns.first_where(pattern => pattern.id == id) is some(pattern) {
-      make_change(edit pattern)
-    }
-  )
+  editor.change(project => ids.change(edit project.patterns, id, make_change))
 }
 
-pub fn remove(ids: List<Int>) {
-  editor.change(project => project.patterns.retain(pattern => not ids.has(pattern.id)))
+pub fn remove(unwanted: List<Int>) {
+  editor.change(project => ids.remove(edit project.patterns, unwanted))
 }
 
 // A name that's marked by hand goes first, so that its marks win over any other pattern's.
 pub fn start_from(path: Str) {
-  guess = guess_pattern(editor.project.next_pattern_id(), path)
+  guess = guess_pattern(ids.next_in(editor.project.patterns), path)
   existing =
     editor.project.patterns.first_where(pattern => pattern.example() == guess.example())?.id
   if existing is none { editor.change(project => project.patterns.insert(0, guess)) }
@@ -36,7 +33,8 @@ pub fn start_from(path: Str) {
 }
 
 pub fn suggest_for_unread() {
-  found = suggest(editor.survey.unread(), editor.project.next_pattern_id(), editor.project.glossary)
+  found =
+    suggest(editor.survey.unread(), ids.next_in(editor.project.patterns), editor.project.glossary)
   first = found.first()
     else return toasts.show("No release number could be found in these names.", kind: :warning)
   editor.change(project => project.patterns.extend(found))

@@ -19,6 +19,9 @@ pub var step = Step.listing
 pub var outcome = Outcome.preview
 pub var visitor = Machine.windows_x64
 
+// The block whose settings are shown.
+pub var open_block_id: Int? = none
+
 pub fn go_to(next: Step) { @step = next }
 
 // Moving the focus also scrolls there, which matters on a phone, where the steps are out of sight.
@@ -33,3 +36,5 @@ pub fn visit_as(machine: Machine) {
   @visitor = machine
   @outcome = :preview
 }
+
+pub fn open_block(id: Int?) { @open_block_id = id }

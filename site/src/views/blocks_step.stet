@@ -2,10 +2,12 @@
 import icons { Icon }
 import extra/sortable { Sortable }
 import ../output/compose
-import ../rules/machine { visitor_systems }
 import ../rules/project { Block, Content, Setup, TableOf }
+import ../state/blocks
 import ../state/editor
+import ../state/workspace
 import ./button_choices { ButtonChoices }
+import ./choosers { AudienceChooser }
 
 const new_contents: List<Content> = [
   :button,
@@ -13,27 +15,6 @@ const new_contents: List<Content> = [
   :archive(true),
   :setup(Setup { steps: "Open \{file}." }),
 ]
-
-var open_id: Int? = none
-
-pub fn add(content: Content) {
-  id = editor.project.next_block_id()
-  editor.change(project => project.blocks.push(Block { id, content }))
-  @open_id = id
-}
-
-fn remove(id: Int) {
-  editor.change(project => project.blocks.retain(block => block.id != id))
-}
-
-fn change(id: Int, make_change: fn(edit Block), typed_in: Str? = none) {
-  editor.change(
-    project => if edit project.blocks.first_where(block => block.id == id) is some(block) {
-      make_change(edit block)
-    },
-    typed_in: typed_in.map(field => "{field} of block {id}"),
-  )
-}
 
 table kind_of(content: Content) -> Str {
   :button        => "Button"
@@ -63,7 +44,7 @@ pub view BlocksStep() {
   </hgroup>
   <div class="adders">
     for at, content in new_contents key at {
-      <button aria-label="Add {kind_of(content)}" on.click={add(content)}>
+      <button aria-label="Add {kind_of(content)}" on.click={blocks.add(content)}>
         <Icon name={icons.plus}/>{kind_of(content)}
       </button>
     }
@@ -78,7 +59,7 @@ pub view BlocksStep() {
     name={name_of}
     label="Blocks"
     by_handle_only
-    on.move={editor.change(project => value.apply(edit project.blocks, block => block.id))}
+    on.move={blocks.reorder(value)}
   >
     view row(block) { <BlockRow block={block}/> }
   </Sortable>
@@ -86,14 +67,14 @@ pub view BlocksStep() {
 }
 
 view BlockRow(block: Block) {
-  live is_open = @open_id == block.id
+  live is_open = workspace.open_block_id == block.id
   live is_empty = compose.fill(block, editor.project, editor.survey).is_empty()
 
   <button
     class="plain title"
     aria-label="Edit {name_of(block)}"
     aria-expanded={@is_open}
-    on.click={@open_id = if @is_open { none } else { block.id }}
+    on.click={workspace.open_block(if @is_open { none } else { block.id })}
   >
     <BlockIcon content={block.content}/>
     <span><b>{kind_of(block.content)}</b><small>{summary_of(block.content)}</small></span>
@@ -104,7 +85,7 @@ view BlockRow(block: Block) {
     class="ghost icon small"
     aria-label="Remove {name_of(block)}"
     data-tip="Remove"
-    on.click={remove(block.id)}
+    on.click={blocks.remove(block.id)}
   >
     <Icon name={icons.trash_2}/>
   </button>
@@ -131,14 +112,17 @@ view Settings(block: Block) {
           block.content, editor.survey.catalog, editor.project.language,
         )}
         value={block.heading}
-        on.input={change(block.id, it => it.heading = value, typed_in: "heading")}
+        on.input={blocks.change(block.id, it => it.heading = value, typed_in: "heading")}
       />
     </label>
     match block.content {
       :button => {}
       :file_table(shown) => <label>
         "Shows"
-        <select value={shown} on.change={change(block.id, it => it.content = :file_table(value))}>
+        <select
+          value={shown}
+          on.change={blocks.change(block.id, it => it.content = :file_table(value))}
+        >
           for choice in TableOf.all {
             <option value={choice.name}>{summary_of(:file_table(choice))}</option>
           }
@@ -148,7 +132,7 @@ view Settings(block: Block) {
         <input
           type="checkbox"
           checked={has_tests}
-          on.change={change(block.id, it => it.content = :archive(checked))}
+          on.change={blocks.change(block.id, it => it.content = :archive(checked))}
         />
         "Include old test releases"
       </label>
@@ -160,20 +144,17 @@ view Settings(block: Block) {
 view SetupSettings(id: Int, setup: Setup) {
   <label>
     "Shown to"
-    <select
-      value={setup.audience}
-      on.change={change(id, it => it.content = :setup(Setup { ..setup, audience: value }))}
-    >
-      <option value="">"Everyone"</option>
-      for system in visitor_systems { <option value={system.name}>{system.label}</option> }
-    </select>
+    <AudienceChooser
+      chosen={setup.audience}
+      on.choose={blocks.change(id, it => it.content = :setup(Setup { ..setup, audience: value }))}
+    />
   </label>
   <label>
     "One step on each line"
     <textarea
       aria-label="One step on each line"
       value={setup.steps}
-      on.input={change(
+      on.input={blocks.change(
         id,
         it => it.content = :setup(Setup { ..setup, steps: value }),
         typed_in: "steps",

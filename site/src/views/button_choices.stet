@@ -1,29 +1,10 @@
 // The list of button choices, where they're added, edited and put in order.
 import icons { Icon }
 import extra/sortable { Sortable }
-import ../rules/choices { Choice, Effect }
-import ../rules/machine { visitor_systems }
+import ../rules/choices as choice_rules { Choice, Effect }
+import ../state/choices
 import ../state/editor
-
-fn add(effect: Effect) {
-  id = editor.project.next_choice_id()
-  editor.change(project => project.choices.push(Choice { id, effect }))
-  Window.focus("choice-{id}")
-}
-
-fn remove(id: Int) {
-  editor.change(project => project.choices.retain(choice => choice.id != id))
-  Window.focus("button-choices")
-}
-
-fn change(id: Int, make_change: fn(edit Choice), typed_in: Text? = none) {
-  editor.change(
-    project => if edit project.choices.first_where(choice => choice.id == id) is some(choice) {
-      make_change(edit choice)
-    },
-    typed_in: typed_in,
-  )
-}
+import ./choosers { AudienceChooser }
 
 fn paths_matching(choice: Choice) -> List<Text> {
   editor.survey.catalog.groups.flat_map(group => {
@@ -48,14 +29,14 @@ pub view ButtonChoices() {
         name={choice => choice.name()}
         label="Choices, in order"
         by_handle_only
-        on.move={editor.change(project => value.apply(edit project.choices, choice => choice.id))}
+        on.move={choices.reorder(value)}
       >
         view row(choice) { <ChoiceRow choice={choice}/> }
       </Sortable>
     }
     <div class="row">
       for effect in Effect.all {
-        <button aria-label="Add {effect.label}" on.click={add(effect)}>
+        <button aria-label="Add {effect.label}" on.click={choices.add(effect)}>
           <Icon name={icons.plus}/>{effect.label}
         </button>
       }
@@ -73,7 +54,7 @@ view ChoiceRow(choice: Choice) {
     <select
       aria-label="Kind of {label}"
       value={choice.effect}
-      on.change={change(choice.id, it => it.effect = value)}
+      on.change={choices.change(choice.id, it => it.effect = value)}
     >
       for effect in Effect.all { <option value={effect.name}>{effect.label}</option> }
     </select>
@@ -84,22 +65,19 @@ view ChoiceRow(choice: Choice) {
       spellcheck="false"
       autocapitalize="off"
       value={choice.text}
-      on.input={change(choice.id, it => it.text = value, typed_in: "choice {choice.id}")}
+      on.input={choices.change(choice.id, it => it.text = value, typed_in: "text")}
     />
-    <select
+    <AudienceChooser
       aria-label="Visitors of {label}"
-      value={choice.audience}
-      on.change={change(choice.id, it => it.audience = value)}
-    >
-      <option value="">"Everyone"</option>
-      for system in visitor_systems { <option value={system.name}>{system.label}</option> }
-    </select>
+      chosen={choice.audience}
+      on.choose={choices.change(choice.id, it => it.audience = value)}
+    />
   </div>
   <button
     class="ghost icon small"
     aria-label="Remove {label}"
     data-tip="Remove"
-    on.click={remove(choice.id)}
+    on.click={choices.remove(choice.id)}
   >
     <Icon name={icons.trash_2}/>
   </button>

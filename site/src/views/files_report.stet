@@ -5,10 +5,10 @@ import ../output/phrases
 import ../rules/download { Download }
 import ../rules/guess
 import ../rules/problem { Problem }
+import ../state/blocks
 import ../state/editor
 import ../state/patterns
 import ../state/workspace
-import ./blocks_step
 
 pub data FileRow { path: Text, status: Text, note: Text, kept_by: Text? }
 pub FileRow is fields.Fields
@@ -107,7 +107,7 @@ view MendButton(path: Str, problem: Problem) {
       class="small"
       aria-label="List {path}"
       data-tip="Add a table of the files that no pattern reads"
-      on.click={blocks_step.add(:file_table(:unread))}
+      on.click={blocks.add(:file_table(:unread))}
     >
       "List"
     </button>

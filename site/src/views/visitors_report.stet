@@ -7,16 +7,23 @@ import ../rules/machine { Machine }
 import ../state/editor
 import ../state/workspace
 
-pub data VisitorRow { visitor: Machine, verdict: Text, file: Text, prefer: Text? }
+// `color` is the class that the label is shown with.
+pub table Verdict | label: Str        | color: Literal {
+  default         | "Default release" | "success"
+  older           | "Older release"   | "warning"
+  question        | "A question"      | "primary"
+  no_button       | "No button"       | "muted"
+}
+
+// `gets` is the verdict's label, which is what its column sorts by.
+pub data VisitorRow { visitor: Machine, verdict: Verdict, gets: Text, file: Text, prefer: Text? }
 pub VisitorRow is fields.Fields
 
-// Returns the words, and the class that colors them.
-fn verdict_on(advice: Advice) -> (Text, Literal) {
+fn verdict_on(advice: Advice) -> Verdict {
   match advice {
-    :offer(offer) if offer.is_older => ("Older release", "warning")
-    :offer(_) => ("Default release", "success")
-    :ask_system | :ask_processor(_) => ("A question", "primary")
-    :no_build | :no_stable_release => ("No button", "muted")
+    :offer(offer) => if offer.is_older { :older } else { :default }
+    :ask_system | :ask_processor(_) => :question
+    :no_build | :no_stable_release => :no_button
   }
 }
 
@@ -31,9 +38,11 @@ fn name_of(visitor: Machine) -> Text {
 
 fn row_for(visitor: Machine) -> VisitorRow {
   advice = advise(editor.survey.catalog, editor.choices, visitor)
+  verdict = verdict_on(advice)
   VisitorRow {
     visitor,
-    verdict: verdict_on(advice).0,
+    verdict,
+    gets: verdict.label,
     file: if advice is :offer(offer) { offer.best.name() } else { "" },
     prefer: if advice is :offer(offer) {
       editor.choices.first_favoring(offer.best, visitor)?.name()
@@ -46,7 +55,7 @@ fn row_for(visitor: Machine) -> VisitorRow {
 pub view VisitorsReport() {
   live columns = [
     column("visitor", "Visitor"),
-    column("verdict", "Gets"),
+    column("gets", "Gets"),
     column("file", "File", cell_class: "wrap", also_shows: ["prefer"]),
   ]
   live rows = Machine.all.map(visitor => row_for(visitor))
@@ -62,9 +71,7 @@ pub view VisitorsReport() {
           "visitor" => <button class="link" on.click={workspace.visit_as(row.visitor)}>
             {name_of(row.visitor)}
           </button>
-          "verdict" => <span class="status {verdict_on(advise(editor.survey.catalog, editor.choices, row.visitor)).1}">
-            {row.verdict}
-          </span>
+          "gets" => <span class="status {row.verdict.color}">{row.gets}</span>
           else => <div class="two-lines">
             <code>{row.file}</code>
             if row.prefer is some(name) { <small>{name}</small> }

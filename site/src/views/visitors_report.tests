@@ -14,6 +14,12 @@ test "every visitor's file is listed, and is the one that their preview offers" 
     "-2.10.0-android-universal.apk", "-2.10.0-android-universal.apk",
   ]
   expect tab.texts(css("td .status"))[1..4] == ["Default release", "Older release", "A question"]
+  for (color, verdict) in [
+    ("success", "Default release"), ("warning", "Older release"), ("primary", "A question"),
+    ("muted", "No button"),
+  ] {
+    expect Set.of(tab.texts(css("td .status.{color}"))).keys() == [verdict]
+  }
 
   tab.click("Linux · ARM 64-bit")
   expect offered(tab) == [files[6]]

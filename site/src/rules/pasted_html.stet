@@ -71,7 +71,7 @@ fn add_link(edit lines: List<Line>, name: Str, href: Str) {
   address = listing_lines.with_plain_spaces(href.trim().replace("\n", ""))
 
   // An `href=` inside the address counts as a loose link too. README.md has this as a known fault.
-  if cut_at_hrefs(address).size > 1 {
+  if has_href(address) {
     return add_markup(edit lines, editing.written(Tag { name, attributes: [("href", address)] }))
   }
 
@@ -109,14 +109,13 @@ fn links_on(line: Line) -> List<Item> {
 // cut short. It's taken for a file, so that none vanishes. The HTML parser has passed over it, so
 // its case and its quotes are dealt with here.
 fn with_loose_links(stretch: Stretch) -> List<Stretch> {
-  parts = cut_at_hrefs(stretch.markup)
+  if not has_href(stretch.markup) { return [stretch] }
+  parts = stretch.markup.replace("HREF=", "href=").split_text("href=").map(part => part.text())
   [Stretch { address: stretch.address, markup: parts[0] }]
     + parts[1..].map(markup => Stretch { address: loose_address(markup), markup })
 }
 
-fn cut_at_hrefs(text: Str) -> List<Text> {
-  text.replace("HREF=", "href=").split_text("href=").map(part => part.text())
-}
+fn has_href(text: Str) -> Bool { text.contains("href=") or text.contains("HREF=") }
 
 // The markup begins just after "href=".
 fn loose_address(markup: Str) -> Text {

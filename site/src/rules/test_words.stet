@@ -16,7 +16,7 @@ pub fn flags(path: [Text]) -> List<Text> {
   for at, word in path {
     follows_number = pieces.follows_dotted_number(path, at)
     is_suffix = follows_number and glossary.usual_stage(word) is some(stage) and stage != :stable
-    is_channel = glossary.is_test_channel(word) and path.get(at + 1) == "/"
+    is_channel = path.get(at + 1) == "/" and glossary.is_test_channel(word)
     if is_suffix or is_channel or glossary.hints_at_test(word) { found.push(word) }
   }
 

@@ -5,8 +5,12 @@ import ./endings
 const forks: List<Text> = ["├─", "└─", "|--", "`--", "+--", `\--`]
 const trunks: List<Text> = ["│ ", "|  "]
 
+// Each ASCII drawing starts with one of these, so most lines are ruled out at a glance.
+const ascii_starts = ascii_set("|`+\\")
+
 // An option may put a size before the fork, and a line below a heading of ls's has a folder there.
 pub fn is_branch(line: Str) -> Bool {
+  if line.is_ascii() and line.bytes.find_in(ascii_starts) is none { return false }
   trunks.any(trunk => stands_after(line, trunk, "/"))
     or forks.any(fork => stands_after(line, fork, "/ \t"))
 }

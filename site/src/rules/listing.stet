@@ -2,7 +2,7 @@
 // that it's reported as unplaced and never vanishes.
 import ./folders
 import ./links
-import ./listing_lines { Row, Skip }
+import ./listing_lines { Row, Skip, is_file_in }
 import ./pasted_html
 import ./problem { Problem }
 import ./text_listing
@@ -81,6 +81,8 @@ fn format_of(text: Str, lines: [(Int, Text)]) -> Format {
 
 // Makes an entry of each file, the first time that it's listed.
 fn gather(rows: [Row], folder: Str, lacks_folder: Bool) -> Listing {
+  proved require every row in rows { is_file_in(row.1, folder) }
+
   var listing = Listing { folder }, seen = Set<Text>()
   for (line_number, item) in rows {
     invariant listing.folder == folder

@@ -33,6 +33,8 @@ pub spec fn is_read_by(
   target: Target,
   words: Glossary,
 ) -> Bool {
+  opaque
+
   template.captures(name, words) is some(captures) and any found: Found {
     found.release == release
       and is_under_marks(found, captures, name, words)

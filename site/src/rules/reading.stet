@@ -88,6 +88,8 @@ fn read_entry(entry: Entry, templates: [Template], words: Glossary) -> Outcome {
       continue
     }
 
+    proof unfold is_read_by(template, name, found.release, target, words)
+    prove is_read_by(template, name, found.release, target, words)
     return :understood(found, target)
   }
 

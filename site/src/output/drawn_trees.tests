@@ -1,9 +1,8 @@
 // Draws a folder as `tree` does, and expects its files to be reported, with no link to any line.
-import ../rules/helpers { survey_of }
-import ./compose { compose }
-import ./made_up_folder { Folder, FolderName, Parent, Subfolder, project_for }
+import ../rules/helpers as rule_helpers { suggested_for }
+import ./helpers { other_links, page_of, unplaced_in }
+import ./made_up_folder { Folder, FolderName, Parent, Subfolder }
 import ./node { collect_links }
-import ./report { find_unplaced }
 
 table Pen | fork: Str | last: Str | trunk: Str {
   boxes   | "├── "    | "└── "    | "│\u{a0}\u{a0} "
@@ -49,18 +48,20 @@ test "whatever tree draws, no pattern is suggested, nothing is linked, and each 
   name: FolderName?,
 ) {
   root = "{parent.text}{name?.text else "."}"
-  var project = project_for(pen.draw(root, folder, detail), "https://m.example/")
+  var project = suggested_for(
+    pen.draw(root, folder, detail),
+    address: "https://m.example/",
+    more_blocks: other_links,
+  )
   expect project.patterns == []
 
   // A saved project may have patterns that fit the drawn lines.
-  project.patterns = project_for(folder.paths().join("\n"), "").patterns
-  survey = survey_of(project)
-  page = compose(project, survey)
+  project.patterns = suggested_for(folder.paths().join("\n")).patterns
   var linked = Set<Text>()
-  collect_links([page], edit linked)
+  collect_links([page_of(project)], edit linked)
   expect linked.is_empty()
 
-  unplaced = find_unplaced(survey, page)
+  unplaced = unplaced_in(project)
   for _, problem in unplaced { expect problem.explain().contains("find .") }
   files = unplaced.keys()
     .filter(line => line.contains("app-") or line.contains("SUMS") or line.contains(".txt"))

@@ -1,7 +1,4 @@
 // A made-up folder on a mirror's disk, and what find and ls print for it.
-import ../rules/helpers { survey_of }
-import ../rules/project { Block, Project, Setup }
-import ../rules/suggest { suggest }
 
 pub table Subfolder | path: Str {
   top               | ""
@@ -78,13 +75,4 @@ pub fn Folder.listed_by(self, tool: Tool, given: Str) -> Text {
 
 fn ls_row(tool: Tool, kind: Str, name: Str) -> Text {
   if tool == :long_ls { "{kind}rwxr-xr-x 1 ftp ftp 4096 Jan  8 07:45 {name}" } else { name }
-}
-
-// It has the suggested patterns, and every kind of block that can hold a link.
-pub fn project_for(listing: Str, address: Str) -> Project {
-  var project = Project { listing, address }
-  project.patterns = suggest(survey_of(project).unread(), 1, project.glossary)
-  project.blocks.push(Block { id: 5, content: :file_table(:unread) })
-  project.blocks.push(Block { id: 6, content: :setup(Setup { steps: "$ curl -O \{url}" }) })
-  project
 }

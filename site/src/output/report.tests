@@ -1,12 +1,6 @@
-import ../rules/helpers { survey_of }
 import ../rules/project { Block, Project }
 import ../samples/samples
-import ./compose { compose }
-
-fn unplaced_in(project: Project) -> Map<Text, Problem> {
-  survey = survey_of(project)
-  find_unplaced(survey, compose(project, survey))
-}
+import ./helpers { unplaced_in }
 
 test "the sample leaves two files, and a stray checksum makes three" {
   var project = samples.desktop_app()

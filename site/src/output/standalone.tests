@@ -1,10 +1,11 @@
 import ../rules/guess { guess_pattern }
-import ../rules/helpers { survey_of }
+import ../rules/helpers as rule_helpers { setup, suggested_for, survey_of }
 import ../rules/machine { Machine }
-import ../rules/project { Block, Content, Language, Setup }
+import ../rules/project { Block, Content, Language }
 import ../samples/samples
 import ./compose { compose }
-import ./made_up_folder { Folder, FolderName, Parent, Tool, project_for }
+import ./helpers { other_links, unplaced_in }
+import ./made_up_folder { Folder, FolderName, Parent, Tool }
 import ./made_up_releases { Build, Number, Pin, Printer }
 import ./report { find_unplaced }
 
@@ -48,14 +49,16 @@ test "however a folder is listed, the page is the same, and its links lead to th
   given = "{parent.text}{name?.text else "."}{if has_slash { "/" } else { "" }}"
   printed = folder.listed_by(tool, given)
   listing = if has_blank_lines { "\n{printed}".replace("\n", "\r\n \n") } else { printed }
-  project = project_for(listing, address)
-  (html, survey) = (exported(project), survey_of(project))
+  project = suggested_for(listing, address: address, more_blocks: other_links)
+  html = exported(project)
 
   served = folder.paths().map(path => address + path.replace(" ", "%20"))
   linked = Set.of(addresses_in(html))
   for link in linked { expect served.has(link) }
-  expect linked.size + find_unplaced(survey, compose(project, survey)).size == served.size
-  expect html == exported(project_for(folder.listed_by(tool, "."), address))
+  expect linked.size + unplaced_in(project).size == served.size
+  expect html == exported(
+    suggested_for(folder.listed_by(tool, "."), address: address, more_blocks: other_links)
+  )
 }
 
 test "a full path is never linked unless its folder opens the listing" (
@@ -69,10 +72,13 @@ test "a full path is never linked unless its folder opens the listing" (
     none => folder.paths().map(path => "/srv/app/{path}\n/srv/app2/{path}").join("\n")
   }
 
-  var project = project_for("{each("", "KEYS\n")}{listing}", "https://m.example/")
+  var project = suggested_for(
+    "{each("", "KEYS\n")}{listing}",
+    address: "https://m.example/",
+    more_blocks: other_links,
+  )
   if not has_patterns { project.patterns = [] }
-  survey = survey_of(project)
-  unplaced = find_unplaced(survey, compose(project, survey))
+  unplaced = unplaced_in(project)
   expect not exported(project).contains("/srv")
   expect unplaced.size == 2 * folder.paths().size and not unplaced.has("KEYS")
   for _, problem in unplaced { expect problem.explain().contains("List again from inside") }
@@ -80,7 +86,7 @@ test "a full path is never linked unless its folder opens the listing" (
 
 test "a release can be read from the listed folder's name, and still finds its checksums" {
   listing = "app/1.10\napp/1.10/app-windows-x64.exe\napp/1.10/app_1.10_checksums.txt"
-  html = exported(project_for(listing, ""))
+  html = exported(suggested_for(listing, more_blocks: other_links))
   expect html.contains("All files for 1.10")
   expect addresses_in(html)[..2] == ["app-windows-x64.exe", "app_1.10_checksums.txt"]
 }
@@ -156,7 +162,7 @@ test "each visitor is offered the newest stable build that runs on their machine
   pin: Pin?,
 ) {
   set_time_limit(2m)
-  project = project_of(builds, printer, [:button, :setup(Setup { steps: "$ curl -O \{url}" })])
+  project = project_of(builds, printer, [:button, setup("$ curl -O \{url}")])
   html = exported(match pin {
     none => project
     some(:hold(number)) => Project { ..project, held_at: number.text }
@@ -205,9 +211,8 @@ test "the tables have each build once, newest first, and the rest are reported" 
   ranks = rows.map(build => (Int(build.number), build.trial is none))
   expect ranks == ranks.sorted().reversed()
 
-  survey = survey_of(project)
   left = builds.filter(build => not build.can_be_placed()).map(build => build.path())
-  expect Set.of(find_unplaced(survey, compose(project, survey)).keys())
+  expect Set.of(unplaced_in(project).keys())
     == Set.of(left.flat_map(path => [path, "{path}.sha256"]))
 }
 
@@ -266,11 +271,10 @@ test "a table's row names its file's machine, and a test release has a badge" {
 
 // The one file's link, or none if it's reported as unplaced.
 fn link_from(listing: Str) -> Text? {
-  var project = project_for(listing, "https://m.example/pub/")
+  var project = suggested_for(listing, address: "https://m.example/pub/", more_blocks: other_links)
   project.blocks.retain(block => block.content is :file_table(_))
-  survey = survey_of(project)
   links = addresses_in(exported(project))
-  expect links.size + find_unplaced(survey, compose(project, survey)).size == 1
+  expect links.size + unplaced_in(project).size == 1
   try links.first()
 }
 

@@ -1,4 +1,4 @@
-import ./helpers { catalog_of, following, listing_of, survey_of }
+import ./helpers { catalog_of, listing_of }
 
 const files = """
   app-1.9-win-x64.exe app-2.0-rc1-win-x64.exe app-1.10-win-x64.exe app-1.10-beta-win-x64.exe
@@ -32,7 +32,7 @@ test "with only test releases there's no default" {
 }
 
 fn default_following(series: Str, releases: Str) -> Text? {
-  survey_of(following(series, listing_of(releases))).catalog.default()?.release.label
+  catalog_of(listing_of(releases), rule: :series(series)).default()?.release.label
 }
 
 test "a series gives its latest release, by the value of the numbers" {

@@ -1,16 +1,16 @@
-import ./project { Project }
-import ./survey { Survey }
+// Makes the patterns, projects and catalogs that tests start from.
 import ./catalog { Catalog, DefaultRule }
-import ./checksums
 import ./choices { Choice }
-import ./download
 import ./glossary { Glossary }
 import ./guess { guess_pattern }
+import ./ids
 import ./listing { Entry }
 import ./machine { System }
-import ./reading
 import ./pattern { Pattern, Role }
+import ./project { Block, Content, Project, Setup }
+import ./reading
 import ./suggest { suggest }
+import ./survey { Survey }
 
 // Writes the marks out, as in "app-[release 1.2]-[system linux]".
 pub fn sketch(pattern: Pattern) -> Text {
@@ -47,23 +47,42 @@ pub fn verdict(patterns: [Pattern], path: Str, words: Glossary = Glossary {}) ->
 // It has all three marks.
 pub const full: List<Pattern> = [guess_pattern(1, "app-1.0-linux-x64.zip")]
 
-// Reads names such as app-1.0-linux-x64.zip.
-pub fn catalog_of(text: Str, rule: DefaultRule = :newest) -> Catalog {
-  patterns = [guess_pattern(1, "app-1.0-linux-x64.zip")]
-  readings = reading.read_all(listing.parse(text).entries, patterns, Glossary {})
-  if readings.any(file => file.problem() is not none) { panic("a name has the wrong shape") }
-  Catalog(download.downloads_from(readings, checksums.Index([])), rule)
-}
-
 pub fn survey_of(project: Project) -> Survey {
   Survey(listing.parse(project.listing), project.patterns, project.glossary, project.default_rule())
 }
 
-// A blank project with this listing, once Suggest has been pressed.
-pub fn suggested_for(listing_text: Str) -> Project {
-  var project = Project { listing: listing_text }
+// A blank project with this listing, once Suggest has been pressed. Each choice, and each block
+// that's added to the usual ones, gets an id of its own.
+pub fn suggested_for(
+  listing_text: Str,
+  address: Str = "",
+  series: Text? = none,
+  choices: [Choice] = [],
+  more_blocks: [Content] = [],
+) -> Project {
+  var project = Project { listing: listing_text, address, series }
   project.patterns = suggest(survey_of(project).unread(), 1, project.glossary)
+  for choice in choices {
+    project.choices.push(Choice { ..choice, id: ids.next_in(project.choices) })
+  }
+
+  for content in more_blocks {
+    project.blocks.push(Block { id: ids.next_in(project.blocks), content })
+  }
+
   project
+}
+
+// The catalog of that project. Every name has to be understood.
+pub fn catalog_of(listing_text: Str, rule: DefaultRule = :newest) -> Catalog {
+  var project = suggested_for(listing_text)
+  project.choose_default(rule)
+  survey = survey_of(project)
+  for file in survey.readings {
+    if file.problem() is some(problem) { panic("{file.entry.path}: {problem.explain()}") }
+  }
+
+  survey.catalog
 }
 
 // A listing with one file for each of these releases.
@@ -71,9 +90,7 @@ pub fn listing_of(releases: Str) -> Text {
   releases.words().list().map(release => "app-{release}-windows-x64.exe").join("\n")
 }
 
-pub fn following(series: Str, listing_text: Str) -> Project {
-  Project { ..suggested_for(listing_text), series }
-}
+pub fn setup(steps: Str) -> Content { :setup(Setup { steps }) }
 
 pub fn prefer(text: Str, audience: System? = none) -> Choice {
   Choice { id: 0, effect: :prefer, text, audience }
@@ -81,11 +98,4 @@ pub fn prefer(text: Str, audience: System? = none) -> Choice {
 
 pub fn tables_only(text: Str, audience: System? = none) -> Choice {
   Choice { id: 0, effect: :tables_only, text, audience }
-}
-
-// A suggested project with these choices, each under an id of its own.
-pub fn choosing(listing_text: Str, choices: [Choice]) -> Project {
-  var project = suggested_for(listing_text)
-  for at, choice in choices { project.choices.push(Choice { ..choice, id: at + 1 }) }
-  project
 }

@@ -2,13 +2,9 @@
 import ./advice { advise }
 import ./catalog { Catalog }
 import ./choices { Choices }
-import ./helpers { suggested_for, survey_of }
+import ./helpers { catalog_of, suggested_for, survey_of }
 import ./machine { Machine }
 import ./project { Project }
-
-fn catalog_for(paths: [Text], held_at: Str = "") -> Catalog {
-  survey_of(Project { ..suggested_for(paths.join("\n")), held_at }).catalog
-}
 
 // Each release, with its count of files.
 fn releases(catalog: Catalog) -> List<(Text, Int)> {
@@ -24,17 +20,17 @@ const rebuilt: List<Text> = [
 ]
 
 test "the button takes the higher of two revisions, however they're listed" (places: [u8; 4]) {
-  catalog = catalog_for([0, 1, 2, 3].sorted_by(at => places[at]).map(at => rebuilt[at]))
+  catalog = catalog_of([0, 1, 2, 3].sorted_by(at => places[at]).map(at => rebuilt[at]).join("\n"))
   expect releases(catalog) == [("2.0", 3), ("1.9", 1)]
   expect catalog.default()?.release.label == "2.0"
   expect on_button(catalog, :linux_x64) == "app_2.0-10_amd64.deb"
 }
 
 test "a number that another download has too makes a release of its own" {
-  catalog = catalog_for([
-    "app-2024.09.1-394-windows-x64.exe", "app-2024.09.1-394-amd64.deb",
-    "app-2024.09.1-380-windows-x64.exe", "app-2024.09.1-380-amd64.deb",
-  ])
+  catalog = catalog_of("""
+    app-2024.09.1-394-windows-x64.exe app-2024.09.1-394-amd64.deb
+    app-2024.09.1-380-windows-x64.exe app-2024.09.1-380-amd64.deb
+    """)
   expect releases(catalog) == [("2024.09.1-394", 2), ("2024.09.1-380", 2)]
   expect catalog.default()?.release.label == "2024.09.1-394"
 }
@@ -52,14 +48,13 @@ test "a hyphen and one number make a revision, and nothing else does" {
     ("3.5-rc-1", "3.5-rc-1"),
     ("3.5-rc1-1", "3.5-rc1-1"),
   )
-  expect releases(catalog_for(["app_{marked}_amd64.deb"])) == [(shown, 1)]
+  expect releases(catalog_of("app_{marked}_amd64.deb")) == [(shown, 1)]
 }
 
 test "another download's release may be spelled differently, but 7.1 isn't 7-1" {
   other = each("3.5.0-1", "3.5+1")
-  expect releases(catalog_for(["app_3.5-1_amd64.deb", "app-{other}-win-x64.exe"])) == [("3.5-1", 2)]
-  expect releases(catalog_for(["app_7-1_amd64.deb", "app-7.1-win-x64.exe"]))
-    == [("7.1", 1), ("7", 1)]
+  expect releases(catalog_of("app_3.5-1_amd64.deb app-{other}-win-x64.exe")) == [("3.5-1", 2)]
+  expect releases(catalog_of("app_7-1_amd64.deb app-7.1-win-x64.exe")) == [("7.1", 1), ("7", 1)]
 }
 
 test "a hold at a revision outlasts that package, unless it's at a release of its own" {
@@ -68,7 +63,7 @@ test "a hold at a revision outlasts that package, unless it's at a release of it
     ("app_1.9-12_amd64.deb app-1.9-11-win-x64.exe", "1.9-11"),
     ("app-1.9-win-x64.exe", "2.0"),
   )
-  catalog = catalog_for([older, "app-2.0-win-x64.exe"], held_at: "1.9-11")
+  catalog = catalog_of("{older} app-2.0-win-x64.exe", rule: :hold("1.9-11"))
   expect catalog.default()?.release.label == default
 }
 
@@ -78,7 +73,7 @@ test "a package has its release's list of checksums and its revision's, but no o
     lists + ["app_2.0-10_amd64.deb"],
     ["2.0-10", "2.0-10/app_amd64.deb"] + lists.map(name => "2.0-10/{name}"),
   )
-  checks = catalog_for(paths).groups[0].downloads[0].checks
+  checks = catalog_of(paths.join("\n")).groups[0].downloads[0].checks
   expect checks.map(check => check.path.trim_prefix("2.0-10/").text()) == [lists[0], lists[2]]
 }
 
@@ -120,6 +115,7 @@ fn Build.release(self, builds: [Build]) -> (Number, Revision) {
   (@number, if counts { @revision } else { :absent })
 }
 
+// The patterns are those of the plainest names, whichever builds are listed.
 fn catalog_of_builds(builds: [Build], folder: Str) -> Catalog {
   shapes = Kind.all
     .filter(kind => kind != :strange)

@@ -1,4 +1,5 @@
-// A made-up folder on a mirror's disk, and what find and ls print for it.
+// A made-up folder on a mirror's disk.
+import ../rules/tools { Stored, Tool }
 
 pub table Subfolder | path: Str {
   top               | ""
@@ -34,9 +35,6 @@ pub table FolderName | text: Str {
   like_two_names     | "Paint.NET Portable"
 }
 
-// BSD's find adds a slash even to a folder that was given with one.
-pub type Tool = find | bsd_find | ls | long_ls
-
 pub data Folder { files: [(Subfolder, FileName); 6] }
 
 // Each file's path below the folder.
@@ -48,31 +46,20 @@ pub fn Folder.names_in(self, place: Subfolder) -> List<Text> {
   FileName.all.filter(name => @files.has((place, name))).map(name => name.text.text())
 }
 
-// What the tool prints when it's given the folder by this name.
+// These open their listing with the folder that they're given.
+pub type FolderTool = Tool where it is :find | :bsd_find | :ls(:piped) | :long_ls(:piped, _)
+
+// What the tool prints when it's given the folder by this name. There's no empty subfolder.
 pub fn Folder.listed_by(self, tool: Tool, given: Str) -> Text {
-  start = if tool == :bsd_find { "{given}/" } else { "{given.trim_suffix("/")}/" }
-  below = Subfolder.all.filter(place => place != :top and not @names_in(place).is_empty())
-  var lines = List<Text>()
-  for place in Subfolder.all.filter(place => place == :top or below.has(place)) {
-    title: Text = if place == :top { given } else { start + place.path.trim_suffix("/") }
-    if tool is :find | :bsd_find {
-      lines += [title] + @names_in(place).map(name => start + place.path + name)
-      continue
+  var disk = List<Stored>()
+  for place in Subfolder.all {
+    names = @names_in(place)
+    if place != :top and not names.is_empty() {
+      disk.push(Stored { name: place.path.trim_suffix("/"), kind: :folder })
     }
 
-    lines.push("{title}:")
-    if tool == :long_ls { lines.push("total 8") }
-    if place == :top {
-      lines += below.map(inner => ls_row(tool, "d", inner.path.trim_suffix("/")))
-    }
-
-    lines += @names_in(place).map(name => ls_row(tool, "-", name))
-    lines.push("")
+    disk += names.map(name => Stored { folder: place.path, name })
   }
 
-  lines.join("\n")
-}
-
-fn ls_row(tool: Tool, kind: Str, name: Str) -> Text {
-  if tool == :long_ls { "{kind}rwxr-xr-x 1 ftp ftp 4096 Jan  8 07:45 {name}" } else { name }
+  tool.print(disk, given: given)
 }

@@ -76,17 +76,3 @@ pub fn Build.can_be_placed(self) -> Bool { @platform is not (:contradicted | :st
 pub fn Build.runs_on(self, visitor: Machine) -> Bool {
   @platform.runs_on.words().any(name => name == visitor.name)
 }
-
-pub type Printer = find | rsync | index_text | index_html
-
-pub fn Printer.list(self, paths: [Text]) -> Text {
-  lines = paths.map(path => match self {
-    :find => "./{path}"
-    :rsync => "-rw-r--r--     12,345,678 2026/11/02 09:15:00 {path}"
-    :index_text => "{path}    08-Jan-2026 07:45    5000"
-    :index_html =>
-      "<a href=\"{path.replace("版", "%E7%89%88")}\">app..&gt;</a> 08-Jan-2026 07:45  5000"
-  })
-
-  lines.join("\n")
-}

@@ -2,11 +2,12 @@ import ../rules/guess { guess_pattern }
 import ../rules/helpers as rule_helpers { setup, suggested_for, survey_of }
 import ../rules/machine { Machine }
 import ../rules/project { Block, Content, Language }
+import ../rules/tools { Stored, Tool }
 import ../samples/samples
 import ./compose { compose }
 import ./helpers { other_links, unplaced_in }
-import ./made_up_folder { Folder, FolderName, Parent, Tool }
-import ./made_up_releases { Build, Number, Pin, Printer }
+import ./made_up_folder { Folder, FolderName, FolderTool, Parent }
+import ./made_up_releases { Build, Number, Pin }
 import ./report { find_unplaced }
 
 fn exported(project: Project) -> Text {
@@ -37,7 +38,7 @@ fn addresses_in(html: Str) -> List<Text> {
 
 test "however a folder is listed, the page is the same, and its links lead to the files" (
   folder: Folder,
-  tool: Tool,
+  tool: FolderTool,
   parent: Parent,
   name: FolderName?,
   has_slash: Bool,
@@ -63,7 +64,7 @@ test "however a folder is listed, the page is the same, and its links lead to th
 
 test "a full path is never linked unless its folder opens the listing" (
   folder: Folder,
-  tool: Tool?,
+  tool: FolderTool?,
   has_patterns: Bool,
 ) {
   set_time_limit(2m)
@@ -135,11 +136,15 @@ test "a visitor can pick any machine, so a file that only a button links to can 
 
 const mirror = "https://m.example/"
 
+// These print each file's whole path on its line.
+type PathTool = Tool where it is :find_files | :rsync(false) | :index_text | :index_html
+
 // Each build is listed with its own checksum file.
-fn project_of(builds: [Build], printer: Printer, contents: [Content]) -> Project {
+fn project_of(builds: [Build], tool: Tool, contents: [Content]) -> Project {
+  paths = builds.flat_map(build => [build.path(), "{build.path()}.sha256"])
   Project {
     address: mirror,
-    listing: printer.list(builds.flat_map(build => [build.path(), "{build.path()}.sha256"])),
+    listing: tool.print(paths.map(name => Stored { name, bytes: 12_345_678 })),
     patterns: [guess_pattern(1, "app-1.0-linux-x64.zip")],
     blocks: contents.map(content => Block { id: 0, content }),
   }
@@ -158,11 +163,11 @@ fn shown_to(visitor: Machine, html: Str) -> Text {
 
 test "each visitor is offered the newest stable build that runs on their machine" (
   builds: [Build; 12],
-  printer: Printer,
+  tool: PathTool,
   pin: Pin?,
 ) {
   set_time_limit(2m)
-  project = project_of(builds, printer, [:button, setup("$ curl -O \{url}")])
+  project = project_of(builds, tool, [:button, setup("$ curl -O \{url}")])
   html = exported(match pin {
     none => project
     some(:hold(number)) => Project { ..project, held_at: number.text }
@@ -196,11 +201,10 @@ test "each visitor is offered the newest stable build that runs on their machine
 
 test "the tables have each build once, newest first, and the rest are reported" (
   builds: [Build; 12],
-  printer: Printer,
+  tool: PathTool,
 ) {
   set_time_limit(2m)
-  project =
-    project_of(builds, printer, [:file_table(:newer), :file_table(:default), :archive(true)])
+  project = project_of(builds, tool, [:file_table(:newer), :file_table(:default), :archive(true)])
   rows = paths_in(exported(project)).chunks(2).map(row => {
     expect row[1] == "{row[0]}.sha256"
     builds.first_where(build => build.path() == row[0]) else panic("{row[0]} wasn't listed")
@@ -258,7 +262,7 @@ test "a table's row names its file's machine, and a test release has a badge" {
     Build { number: :one_ten, trial: none, platform: :mainframe },
     Build { number: :one_nine, trial: :candidate, platform: :windows_old },
   ]
-  html = exported(project_of(builds, :find, [
+  html = exported(project_of(builds, :find_files, [
     :file_table(:newer), :file_table(:default), :archive(true),
   ]))
   expect texts_after("'dl-system'>", html) == ["Linux", "macOS", "Linux", "Windows"]

@@ -1,7 +1,54 @@
 import test_tabs { css, open_tab }
-import ./views/helpers { go_to }
+import ./views/helpers { card_of, counts, export_warnings, go_to, linux, windows }
 
 with test_tabs
+
+test "README.md's example gives what README.md says" {
+  set_time_limit(2m)
+  tab = open_tab("/")
+  tab.click("Start my own")
+  tab.type(
+    "Directory listing",
+    """
+      1.9/app-1.9-windows-x64.exe
+      1.9/app-1.9-windows-x86.exe
+      1.10/app-1.10-windows-x64.exe
+      1.10/app-1.10-windows-x64.exe.sha256
+      1.10/app-1.10-macos-arm64.dmg
+      1.10/app-1.10-linux-x64.tar.gz
+      2.0-rc1/app-2.0-rc1-windows-x64.exe
+      """,
+  )
+  tab.click("Suggest patterns")
+  expect tab.texts(css(".marked button")) == ["1.9", "windows", "x64"]
+  go_to(tab, "Details")
+  tab.type("Address of the listed folder", "https://mirror.example/app/")
+  go_to(tab, "Every visitor")
+  expect tab.texts(css("td code")).count(name => name != "") == 4
+  expect tab.texts(css("td .status")).count(verdict => verdict == "A question") == 4
+  expect counts(tab) == ["7", "7", "0"]
+  expect export_warnings(tab) == []
+
+  link = "https://mirror.example/app/1.10/app-1.10-windows-x64.exe"
+  expect tab.downloads()[0].text().contains("class='dl-button' href='{link}'")
+  for (visitor, release, build) in [
+    (windows, "1.10", "windows-x64.exe"),
+    ("Windows · Intel / AMD 32-bit", "1.9", "windows-x86.exe"),
+    ("macOS · Apple silicon", "1.10", "macos-arm64.dmg"),
+    (linux, "1.10", "linux-x64.tar.gz"),
+  ] {
+    expect card_of(tab, visitor) == ["app-{release}-{build}"]
+    expect tab.texts(css(".dl-action")) == ["Download {release}"]
+    expect tab.has_text(css(".dl-card"), "1.10 has no build for this machine.")
+      == (release == "1.9")
+    expect tab.has_text(css(".dl-card"), "SHA-256") == (visitor == windows)
+  }
+
+  expect card_of(tab, "macOS · Intel") == []
+  expect tab.is_visible("There's no recommended download for this machine.")
+  expect tab.texts(css(".dl-heading, .dl-label"))
+    == ["All files for 1.10", "Test releases", "2.0-rc1", "Older releases", "1.9"]
+}
 
 const two_files = "inkstone-9.0-windows-x64.exe\ninkstone-10.0-windows-x64.exe\nold/"
 

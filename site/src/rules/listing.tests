@@ -105,6 +105,10 @@ test "an href that's no tag's attribute is a file, however it's quoted" {
   expect files("{start}{address}") == ["a&b.zip"]
 }
 
+test "so is one inside a link's address, which is a known fault" {
+  expect files("<a href='get?href=a.zip'>a</a>") == ["get", `a.zip"`]
+}
+
 test "find's folders and repeated names are skipped, and said to be" {
   listing = parse(".\n./a\n./a/b\n./a/b/c.zip\na/b/c.zip")
   expect listing.entries == [Entry { path: "a/b/c.zip" }]
